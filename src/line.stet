@@ -1,0 +1,17 @@
+// The pipeline: its types of section, and the fixed order in which they're laid.
+
+pub const max_types = 50
+pub const max_sections = 100_000
+
+// A type of section, as an index into its project's list of types.
+pub type Kind = Int where 0 <= it < max_types
+
+pub type Name = Text where 1 <= it.size <= 100
+pub type Kilograms = Int where 1 <= it <= 1_000_000_000
+pub data SectionType { name: Name, weight_kg: Kilograms }
+
+// A stretch of the line that is all of one type.
+pub type RunLength = Int where 1 <= it <= max_sections
+pub data Run { kind: Kind, count: RunLength }
+
+pub fn length(runs: [Run]) -> Int { runs.sum(run => Int(run.count)) }

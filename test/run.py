@@ -1,0 +1,66 @@
+#!/usr/bin/env python3
+"""Runs the built server on real sockets and files, with the largest project that it allows."""
+import datetime
+import json
+import os
+import subprocess
+import time
+import urllib.error
+import urllib.request
+
+SECTIONS = 100_000
+TYPES = [f"{i:0100}" for i in range(50)]
+slowest = {}
+
+
+def start():
+    server = subprocess.Popen([os.environ["PROGRAM"]], stdout=subprocess.PIPE)
+    assert server.stdout.readline(), "the server didn't start"
+    return server
+
+
+def call(token, route, body=None, status=200, **params):
+    method, path = route.format(**params).split()
+    headers = {"Content-Type": "application/json"}
+    if token:
+        headers["Authorization"] = f"Bearer {token}"
+    data = None if body is None else json.dumps(body).encode()
+    request = urllib.request.Request(os.environ["URL"] + path, data, headers, method=method)
+    began = time.monotonic()
+    try:
+        reply = urllib.request.urlopen(request, timeout=60)
+    except urllib.error.HTTPError as refusal:
+        reply = refusal
+    text = reply.read()
+    slowest[route] = max(slowest.get(route, 0), time.monotonic() - began)
+    assert reply.status == status, f"{route}: {reply.status} {text[:300]}"
+    return json.loads(text) if text else None
+
+
+def join(name):
+    return call(None, "POST /join", {"name": name, "password": "a long password"})["token"]
+
+
+def in_hours(hours):
+    return (datetime.datetime.now(datetime.timezone.utc) + datetime.timedelta(hours=hours)).isoformat()
+
+
+server = start()
+try:
+    sue = join("sue")
+    project = call(sue, "POST /projects", {
+        "name": "Longest",
+        "types": [{"name": name, "weight_kg": 10_000} for name in TYPES],
+        "line": [{"type": TYPES[i % len(TYPES)], "count": 1} for i in range(SECTIONS)],
+        "deck_space": 1_000,
+        "seconds_per_section": 600,
+        "starts": in_hours(100),
+    }, 201)["id"]
+
+    server.terminate()
+    assert server.wait(30) == 0, "the server didn't stop cleanly"
+finally:
+    server.kill()
+
+for route, seconds in slowest.items():
+    print(f"{seconds:6.2f} s  {route}")
