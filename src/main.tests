@@ -1,4 +1,6 @@
 // These tests run the real server on a simulated network, disk and clock.
+import server/access_test { Customer }
+import server/request_search
 import server/scenarios { TestClient, anonymous, as_user }
 
 fn with_server(scenario: fn()) { scenarios.run(main, scenario) }
@@ -36,4 +38,77 @@ test "a project is refused unless its line makes sense" with scenarios {
       expect reply.status() == 400 and reply.contains(code)
     }
   })
+}
+
+// A project with a superintendent, a vessel and two captains. `path` begins each of its routes.
+data Team { path: Text, sue: TestClient, val: TestClient, cal: TestClient, cam: TestClient }
+
+// Cal's boat takes one stack of three. Cam's has room for four, but only takes 25 kg.
+const tall_boat = `{"max_weight_kg": 100, "stacks": 1, "stack_height": 3}`
+const light_boat = `{"max_weight_kg": 25, "stacks": 2, "stack_height": 2}`
+
+fn captain_of(boat: Str) -> Text { "\{\"role\": \"captain\", \"boat\": {boat}}" }
+
+fn new_team(prefix: Str = "") -> Team {
+  sue = sign_up("{prefix}sue")
+  id = sue.post("/projects", north_line.replace("North", "{prefix}North")).text_at("id")
+  team = Team {
+    path: "/projects/{id}",
+    sue,
+    val: sign_up("{prefix}val"),
+    cal: sign_up("{prefix}cal"),
+    cam: sign_up("{prefix}cam"),
+  }
+
+  expect sue.put("{team.path}/crew/{prefix}val", `{"role": "vessel"}`).status() == 200
+  expect sue.put("{team.path}/crew/{prefix}cal", captain_of(tall_boat)).status() == 200
+  expect sue.put("{team.path}/crew/{prefix}cam", captain_of(light_boat)).status() == 200
+  team
+}
+
+test "only the crew see a project, and only a superintendent changes the crew" with scenarios {
+  with_server(() => {
+    Team { path, sue, val, cal, .. } = new_team()
+    expect cal.get(path).text_at("line.1.type") == "anode"
+    expect cal.get("/projects").text_at("projects.0.name") == "North"
+    expect sue.get("{path}/crew").int_at("crew.size") == 4
+
+    expect val.put("{path}/crew/cal", `{"role": "vessel"}`).status() == 403
+    expect sue.put("{path}/crew/cal", `{"role": "captain"}`).status() == 400
+    expect sue.put("{path}/crew/nobody", `{"role": "vessel"}`).status() == 404
+    expect sue.delete("{path}/crew/sue").status() == 409
+
+    expect sue.delete("{path}/crew/cal").status() == 204
+    expect cal.get(path).status() == 404
+    expect cal.get("/projects").int_at("projects.size") == 0
+  })
+}
+
+// The next two tests find each route by themselves. If they can't make one work, send it here.
+fn set_up_customer(name: Str) -> Customer {
+  Team { path, sue, val, cal, cam } = new_team(name)
+  spare = sign_up("{name}spare")
+  expect sue.put("{path}/crew/{name}spare", `{"role": "superintendent"}`).status() == 200
+
+  Customer {
+    people: [sue, val, cal, cam],
+    leavers: [(spare, sue.new_request("DELETE", "{path}/crew/{name}spare", ""))],
+    refused: [
+      (val, "GET PUT DELETE /projects/:project/crew/*"),
+      (cal, "GET PUT DELETE /projects/:project/crew/*"),
+    ],
+  }
+}
+
+test "each route keeps projects apart" with scenarios {
+  set_time_limit(5m)
+
+  // A captain may work for several projects, so a superintendent can appoint any account by name.
+  access_test.run(with_server, set_up_customer, [
+    :shared_input("/projects/:project/crew/:name", "name"),
+  ])
+}
+
+test "no sequence of requests breaks a rule" (seed: request_search.Seed) with scenarios {
+  request_search.run(with_server, seed, set_up_customer)
 }

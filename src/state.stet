@@ -3,6 +3,7 @@ import server/private_rows { Private }
 import server/saved_state { Tx }
 import server/store
 import ./line { Kind, Name, Run, SectionType }
+import ./load { Boat }
 
 pub type DeckSpace = Int where 1 <= it <= 1_000
 pub type SecondsPerSection = Int where 1 <= it <= 86_400
@@ -21,8 +22,25 @@ pub fn Project.kind_named(self, name: Str) -> Kind? {
   Kind.of(try @types.find_where(each => each.name == name))
 }
 
+pub type Role = superintendent | vessel | captain(Boat)
+pub data CrewMember { name: Text, role: Role }
+
+pub data CrewIndexes { member: store.Index<Text> }
+
+pub CrewIndexes is store.Indexes<(Text, Text), Private<CrewMember>> {
+  fn add_keys(edit self, key: (Text, Text), _row: Private<CrewMember>) { @member.add(key.1) }
+}
+
 // Every row is private to its project, whose id is the row's owner and the start of its key.
-pub type State { pub projects: store.Table<Text, Private<Project>> = store.Table() }
+pub type State {
+  pub projects: store.Table<Text, Private<Project>> = store.Table(),
+  // By project and member's id.
+  pub crew: store.Table<(Text, Text), Private<CrewMember>, store.InMemory, CrewIndexes> =
+    store.Table(),
+  // How many projects each member has created.
+  pub created: store.Table<Text, Int> = store.Table(),
+}
+
 pub State is store.Tables
 
 pub const database = saved_state.Database<State>.new()
@@ -32,8 +50,30 @@ pub State is saved_state.Stored {
 
   fn rules(before: State, after: State, edit tx: Tx) {
     // A new table won't compile until it's listed here.
-    State { projects } = after
+    State { projects, crew, created } = after
 
     tx.guard_rule("a project's line is fixed", projects.all_old_rows(before.projects, _ => false))
+
+    by_superintendent = crew.all_changes(before.crew, ((project, member), _, _) => {
+      if not before.projects.has(project) { return member == tx.user_id }
+      actor = before.crew.get((project, tx.user_id)) else return false
+      member != tx.user_id and actor.read(private_rows.read_as(project))?.role == :superintendent
+    })
+
+    tx.guard_rule(
+      "only a superintendent changes the crew, and never their own place",
+      by_superintendent,
+    )
+
+    tx.guard_rule(
+      "a member creates at most 20 projects",
+      created.all_new_values(before.created, count => count, count => count <= 20),
+      message: "You have created as many projects as you may.",
+    )
+    tx.guard_rule(
+      "a project has at most 200 crew",
+      crew.all_changes(before.crew, ((project, _), _, _) => crew.count_under(project) <= 200),
+      message: "This project's crew is full.",
+    )
   }
 }

@@ -1,0 +1,53 @@
+// Who may do what. Handlers look inside rows only through a Viewer, and don't test roles
+// themselves.
+import error
+import server/private_rows { Private, Reader }
+import ./state { Project, Role, State }
+
+pub type Action = see_board | see_pipe | manage
+
+table may(role: Role, action: Action) -> Bool {
+  _               | :see_board           => true
+  :superintendent | :see_pipe or :manage => true
+  :vessel         | :see_pipe            => true
+  _               | _                    => false
+}
+
+// A member of a project's crew, whose role allows what they asked to do.
+pub check Viewer { reader: Reader, member: Text, role: Role }
+
+// Someone who isn't in the crew gets 404, as if the project didn't exist.
+pub fn viewer_for(state: State, member: Str, project: Str, action: Action) -> Viewer {
+  claim if succeeds {
+    state.crew.row((project, member)) is not none
+      and result.reader.owner == project
+      and may(result.role, action)
+  }
+
+  reader = private_rows.read_as(project)
+  stored = error.found(state.crew.get((project, member)))
+  role = error.found(stored.read(reader)).role
+  if not may(role, action) {
+    fail error.forbidden("that isn't your job", code: "not_allowed")
+  }
+
+  Viewer { reader, member, role }
+}
+
+// The id of the viewer's project, which begins the key of each of its rows.
+pub fn Viewer.project_id(self) -> Str { @reader.owner }
+
+pub fn Viewer.read<T: Copy + Owned>(self, stored: Private<T>) -> T {
+  stored.read(@reader) else panic("a row is stored under another project's key")
+}
+
+pub fn Viewer.project(self, state: State) -> Project {
+  @read(state.projects.get(@project_id()) else panic("a crew has no project"))
+}
+
+// Nobody changes their own place, so a project always has a superintendent.
+pub fn Viewer.check_is_not(self, member: Str) {
+  if member == @member {
+    fail error.conflict("you can't change your own place", code: "own_place")
+  }
+}

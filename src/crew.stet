@@ -1,0 +1,75 @@
+// The routes by which a superintendent contracts captains, and names the rest of the crew.
+import error
+import json { Json }
+import server/http { Request, Response, SignedIn }
+import server/private_rows { Private }
+import server/verbs { Verbs }
+import ./access
+import ./load { Boat }
+import ./state { database, CrewMember, Role }
+
+pub fn add_routes(edit router: http.Router<Text>) {
+  router.read("GET /projects/:project/crew", list)
+  router.write("PUT /projects/:project/crew/:name", appoint)
+  router.write("DELETE /projects/:project/crew/:name", dismiss)
+}
+
+type RoleName = superintendent | vessel | captain
+data Appointment is Json { role: RoleName, boat: Boat? }
+
+fn Appointment.to_role(self) -> Role {
+  match (@role, @boat) {
+    (:superintendent, none) => :superintendent
+    (:vessel, none) => :vessel
+    (:captain, some(boat)) => :captain(boat)
+    else => fail error.bad_request("a captain needs a boat, and nobody else has one", code: "boat")
+  }
+}
+
+data CrewView is Json { name: Text, role: RoleName, boat: Boat? = none }
+data CrewList is Json { crew: List<CrewView> }
+
+fn view(member: CrewMember) -> CrewView {
+  match member.role {
+    :superintendent => CrewView { name: member.name, role: :superintendent }
+    :vessel => CrewView { name: member.name, role: :vessel }
+    :captain(boat) => CrewView { name: member.name, role: :captain, boat }
+  }
+}
+
+fn list(caller: SignedIn<Text>, request: Request, project: Str) -> CrewList {
+  database.read(request, state => {
+    viewer = access.viewer_for(state, caller.id, project, :manage)
+    CrewList { crew: state.crew.all().under(project).values().map(row => view(viewer.read(row))) }
+  })
+}
+
+fn appoint(
+  caller: SignedIn<Text>,
+  request: Request,
+  project: Str,
+  name: Str,
+  appointment: Appointment,
+) -> Response {
+  database.write(request, caller, (state, tx) => {
+    viewer = access.viewer_for(state, tx.user_id, project, :manage)
+    account = error.found(tx.members.by_name(name))
+    viewer.check_is_not(account.id)
+    member = CrewMember { name: account.name, role: appointment.to_role() }
+    state.crew.put((project, account.id), Private(project, member))
+    tx.withhold_stored_responses(account.id)
+    http.json_of(200, view(member))
+  })
+}
+
+fn dismiss(caller: SignedIn<Text>, request: Request, project: Str, name: Str) -> Response {
+  database.write(request, caller, (state, tx) => {
+    viewer = access.viewer_for(state, tx.user_id, project, :manage)
+    account = error.found(tx.members.by_name(name))
+    viewer.check_is_not(account.id)
+    _ = error.found(state.crew.get((project, account.id)))
+    state.crew.remove((project, account.id))
+    tx.withhold_stored_responses(account.id)
+    http.empty(204)
+  })
+}
