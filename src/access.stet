@@ -2,7 +2,7 @@
 // themselves.
 import error
 import server/private_rows { Private, Reader }
-import ./state { Project, Role, State }
+import ./state { Project, Role, Section, State }
 
 pub type Action = see_board | see_pipe | manage
 
@@ -43,6 +43,10 @@ pub fn Viewer.read<T: Copy + Owned>(self, stored: Private<T>) -> T {
 
 pub fn Viewer.project(self, state: State) -> Project {
   @read(state.projects.get(@project_id()) else panic("a crew has no project"))
+}
+
+pub fn Viewer.section(self, state: State, number: Int) -> Section {
+  @read(error.found(state.sections.get((@project_id(), number))))
 }
 
 // Nobody changes their own place, so a project always has a superintendent.

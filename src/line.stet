@@ -10,6 +10,9 @@ pub type Name = Text where 1 <= it.size <= 100
 pub type Kilograms = Int where 1 <= it <= 1_000_000_000
 pub data SectionType { name: Name, weight_kg: Kilograms }
 
+// The number that's painted on a section. It's small enough for any JSON reader to keep exact.
+pub type Number = Int where 0 <= it <= 999_999_999_999_999
+
 // A stretch of the line that is all of one type.
 pub type RunLength = Int where 1 <= it <= max_sections
 pub data Run { kind: Kind, count: RunLength }

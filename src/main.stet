@@ -15,6 +15,7 @@ import ./accounts
 import ./crew
 import ./projects
 import ./state { database }
+import ./stock
 
 // A project's rows are read only for its crew, and by the rules that check each change.
 claim never uses private_rows.read_as except [access.viewer_for, state.State.rules]
@@ -23,6 +24,7 @@ fn add_routes(edit router: http.Router<Text>) {
   accounts.add_routes(edit router)
   projects.add_routes(edit router)
   crew.add_routes(edit router)
+  stock.add_routes(edit router)
   router.health("/healthz", () => true)
 }
 

@@ -1,4 +1,5 @@
 // These tests run the real server on a simulated network, disk and clock.
+import json
 import server/access_test { Customer }
 import server/request_search
 import server/scenarios { TestClient, anonymous, as_user }
@@ -84,9 +85,37 @@ test "only the crew see a project, and only a superintendent changes the crew" w
   })
 }
 
+fn Team.stock(self, kind: Str, numbers: [Int]) -> Int {
+  @sue.post("{@path}/sections", json.object().put("type", kind).put("numbers", numbers).finish())
+    .status()
+}
+
+fn Team.place_of(self, number: Int) -> Text {
+  @sue.get("{@path}/sections/{number}").text_at("place")
+}
+
+test "a number is given to one section, and a delivery that repeats one adds nothing"
+    with scenarios {
+  with_server(() => {
+    team = new_team()
+    expect team.stock("plain", [1, 2]) == 204
+    expect team.stock("anode", [3, 2]) == 409
+    expect team.stock("anode", [4, 4]) == 409
+    expect team.stock("tee", [5]) == 400
+    expect team.place_of(2) == "port"
+
+    first = team.val.get("{team.path}/sections?limit=1")
+    second = team.val.get("{team.path}/sections?from={first.text_at("next").percent_encode()}")
+    expect first.int_at("sections.0.number") == 1
+    expect second.int_at("sections.size") == 1 and second.text_at("sections.0.type") == "plain"
+  })
+}
+
 // The next two tests find each route by themselves. If they can't make one work, send it here.
 fn set_up_customer(name: Str) -> Customer {
-  Team { path, sue, val, cal, cam } = new_team(name)
+  team = new_team(name)
+  Team { path, sue, val, cal, cam } = team
+  expect team.stock("plain", [1, 2, 3, 4, 5]) == 204 and team.stock("anode", [11, 12]) == 204
   spare = sign_up("{name}spare")
   expect sue.put("{path}/crew/{name}spare", `{"role": "superintendent"}`).status() == 200
 
@@ -96,6 +125,8 @@ fn set_up_customer(name: Str) -> Customer {
     refused: [
       (val, "GET PUT DELETE /projects/:project/crew/*"),
       (cal, "GET PUT DELETE /projects/:project/crew/*"),
+      (val, "POST /projects/:project/sections"),
+      (cal, "GET POST /projects/:project/sections/*"),
     ],
   }
 }

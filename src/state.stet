@@ -31,12 +31,20 @@ pub CrewIndexes is store.Indexes<(Text, Text), Private<CrewMember>> {
   fn add_keys(edit self, key: (Text, Text), _row: Private<CrewMember>) { @member.add(key.1) }
 }
 
+pub type Place = port
+
+pub fn Place.name(self) -> Str { "port" }
+
+pub data Section { kind: Kind, place: Place }
+
 // Every row is private to its project, whose id is the row's owner and the start of its key.
 pub type State {
   pub projects: store.Table<Text, Private<Project>> = store.Table(),
   // By project and member's id.
   pub crew: store.Table<(Text, Text), Private<CrewMember>, store.InMemory, CrewIndexes> =
     store.Table(),
+  // By project and number.
+  pub sections: store.Table<(Text, Int), Private<Section>> = store.Table(),
   // How many projects each member has created.
   pub created: store.Table<Text, Int> = store.Table(),
 }
@@ -50,7 +58,7 @@ pub State is saved_state.Stored {
 
   fn rules(before: State, after: State, edit tx: Tx) {
     // A new table won't compile until it's listed here.
-    State { projects, crew, created } = after
+    State { projects, crew, sections, created } = after
 
     tx.guard_rule("a project's line is fixed", projects.all_old_rows(before.projects, _ => false))
 
@@ -65,6 +73,17 @@ pub State is saved_state.Stored {
       by_superintendent,
     )
 
+    is_kept = sections.all_changes(before.sections, (_, old_row, _) => old_row is none)
+    tx.guard_rule("a section is never lost or replaced", is_kept)
+
+    tx.guard_rule(
+      "a project has at most 200,000 sections",
+      sections.all_changes(
+        before.sections,
+        ((project, _), _, _) => sections.count_under(project) <= 200_000,
+      ),
+      message: "This project has as many sections as it may.",
+    )
     tx.guard_rule(
       "a member creates at most 20 projects",
       created.all_new_values(before.created, count => count, count => count <= 20),

@@ -23,6 +23,7 @@ fn example() -> State {
   state.projects.put("p", Private("p", project))
   appoint(edit state, "sue", :superintendent)
   appoint(edit state, "val", :vessel)
+  put_section(edit state, 1, :port)
   state
 }
 
@@ -54,4 +55,15 @@ test "projects and crews have quotas" {
   expect broken_by("sue", state => for i in 0..198 { appoint(edit state, "{i}", :vessel) }) == ""
   expect broken_by("sue", state => for i in 0..199 { appoint(edit state, "{i}", :vessel) })
     .contains("full")
+}
+
+fn put_section(edit state: State, number: Int, place: Place, kind: Kind = 0) {
+  state.sections.put(("p", number), Private("p", Section { kind, place }))
+}
+
+test "a section is never lost or replaced" {
+  expect broken_by("sue", state => put_section(edit state, 9, :port)) == ""
+  expect broken_by("sue", state => state.sections.remove(("p", 1))).contains("never lost")
+  expect broken_by("sue", state => put_section(edit state, 1, :port, kind: 1))
+    .contains("never lost")
 }

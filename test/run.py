@@ -57,6 +57,14 @@ try:
         "starts": in_hours(100),
     }, 201)["id"]
 
+    # Twice as many sections as the line needs is as many as a project may have.
+    for i, name in enumerate(TYPES):
+        numbers = list(range(i, 2 * SECTIONS, len(TYPES)))
+        call(sue, "POST /projects/{p}/sections", {"type": name, "numbers": numbers}, 204, p=project)
+    call(sue, "POST /projects/{p}/sections", {"type": TYPES[0], "numbers": [2 * SECTIONS]}, 409, p=project)
+    assert len(call(sue, "GET /projects/{p}", p=project)["line"]) == SECTIONS
+    assert len(call(sue, "GET /projects/{p}/sections?limit=200", p=project)["sections"]) == 200
+
     server.terminate()
     assert server.wait(30) == 0, "the server didn't stop cleanly"
 finally:

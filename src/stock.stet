@@ -1,0 +1,70 @@
+// The routes for bringing numbered sections into port, and finding where each one is.
+import error
+import json { Json }
+import server/http { Request, Response, SignedIn }
+import server/private_rows { Private }
+import server/verbs { Verbs }
+import ./access
+import ./line { Name, Number }
+import ./projects { Paging }
+import ./state { database, Project, Section }
+
+pub fn add_routes(edit router: http.Router<Text>) {
+  router.with(http.Options { max_body: 256 << 10 }, group => {
+    group.write("POST /projects/:project/sections", receive)
+  })
+
+  router.read("GET /projects/:project/sections", list)
+  router.read("GET /projects/:project/sections/:number", show)
+}
+
+type Numbers = List<Number> where 1 <= it.size <= 5_000
+data Delivery { kind: Name, numbers: Numbers }
+Delivery is Json { kind as "type" }
+
+// Adds all of the sections to the port's stock, or none of them.
+fn receive(caller: SignedIn<Text>, request: Request, project: Str, delivery: Delivery) -> Response {
+  database.write(request, caller, (state, tx) => {
+    viewer = access.viewer_for(state, tx.user_id, project, :manage)
+    kind = projects.known_kind(viewer.project(state), delivery.kind)
+    for number in delivery.numbers {
+      if state.sections.has((project, number)) {
+        fail error.conflict("there is already a section {number}", code: "number_taken")
+      }
+
+      state.sections.insert((project, number), Private(project, Section { kind, place: :port }))
+    }
+
+    http.empty(204)
+  })
+}
+
+pub data SectionView { number: Int, kind: Text, place: Text }
+pub SectionView is Json { kind as "type" }
+
+pub fn view(project: Project, number: Int, section: Section) -> SectionView {
+  SectionView { number, kind: project.types[section.kind].name, place: section.place.name() }
+}
+
+fn show(caller: SignedIn<Text>, request: Request, project: Str, number: Int) -> SectionView {
+  database.read(request, state => {
+    viewer = access.viewer_for(state, caller.id, project, :see_pipe)
+    view(viewer.project(state), number, viewer.section(state, number))
+  })
+}
+
+data SectionList is Json { sections: List<SectionView>, next: Text? }
+
+fn list(caller: SignedIn<Text>, request: Request, project: Str, paging: Paging) -> SectionList {
+  database.read(request, state => {
+    viewer = access.viewer_for(state, caller.id, project, :see_pipe)
+    found = viewer.project(state)
+    page = state.sections.all()
+      .under(project)
+      .page(paging.from, paging.limit, ((_, number), row) => {
+        view(found, number, viewer.read(row))
+      })
+
+    SectionList { sections: page.items, next: page.next }
+  })
+}
