@@ -1,8 +1,87 @@
-// What a boat can carry.
+// A boat's load, which can't be overweight, over its stack limits or stacked out of order.
 import json { Json }
-import ./line { Kilograms }
+import server/store
+import ./line { Kilograms, Kind, Number }
 
 pub type StackCount = Int where 1 <= it <= 40
 pub type StackHeight = Int where 1 <= it <= 15
 
 pub data Boat is Json { max_weight_kg: Kilograms, stacks: StackCount, stack_height: StackHeight }
+
+// A section on a boat. `position` is the place in the line that it was loaded for, counting from 1,
+// so sections are planned to come off in the order of their positions.
+pub data Cargo { number: Number, kind: Kind, weight_kg: Kilograms, position: Int }
+
+// Each stack is listed from the top down. `last_position` is the latest that was ever loaded.
+pub type Load {
+  pub readonly boat: Boat,
+  pub readonly stacks: List<List<Cargo>>,
+  pub readonly weight_kg: Int,
+  pub readonly last_position: Int,
+}
+  // The boat's limits are kept.
+  claim @weight_kg == @stacks.sum(stack => stack.sum(cargo => cargo.weight_kg))
+  claim @weight_kg <= @boat.max_weight_kg
+  claim @stacks.size == @boat.stacks
+  claim every stack in @stacks { stack.size <= @boat.stack_height }
+  // No section lies beneath one that's planned to come off later.
+  claim every stack in @stacks {
+    every below in 0..stack.size {
+      every above in 0..below { stack[above].position < stack[below].position }
+    }
+  }
+  claim every stack in @stacks {
+    every cargo in stack { cargo.position <= @last_position }
+  }
+
+pub Load is store.Row
+pub Load is Equal
+
+pub fn Load.new(boat: Boat) -> Load {
+  claim result.boat == boat and result.stacks.all(stack => stack.is_empty())
+
+  Load { boat, stacks: List.filled(boat.stacks, List<Cargo>()), weight_kg: 0, last_position: 0 }
+}
+
+pub fn Load.size(self) -> Int { @stacks.sum(stack => stack.size) }
+
+pub fn Load.is_empty(self) -> Bool { @stacks.all(stack => stack.is_empty()) }
+
+// Adds a section that's needed later than all the others, and returns false if it doesn't fit. It
+// goes beneath the lowest stack, which leaves the least to dig through if the plan changes.
+pub fn Load.add(edit self, cargo: Cargo) -> Bool {
+  require cargo.position > @last_position
+  claim result
+    == (old @weight_kg + cargo.weight_kg <= @boat.max_weight_kg
+      and (old @stacks).any(stack => stack.size < @boat.stack_height))
+  claim @boat == old @boat
+  claim if result {
+    any at in 0..@stacks.size {
+      @stacks[at] == (old @stacks)[at] + [cargo]
+        and every other in 0..@stacks.size { other == at or @stacks[other] == (old @stacks)[other] }
+    }
+  } else {
+    @stacks == old @stacks
+  }
+
+  lowest = @stacks.find_min_by(stack => stack.size) else panic("a boat has no stacks")
+  if @stacks[lowest].size == @boat.stack_height { return false }
+  if @weight_kg + cargo.weight_kg > @boat.max_weight_kg { return false }
+
+  @stacks[lowest].push(cargo)
+  @weight_kg += cargo.weight_kg
+  @last_position = cargo.position
+  true
+}
+
+// Takes the top section off a stack, which is the only way that a section leaves a load.
+pub fn Load.lift(edit self, stack: Size) -> Cargo {
+  require stack < @stacks.size and not @stacks[stack].is_empty()
+  claim @boat == old @boat
+  claim [result] + @stacks[stack] == (old @stacks)[stack]
+  claim every other in 0..@stacks.size { other == stack or @stacks[other] == (old @stacks)[other] }
+
+  cargo = @stacks[stack].remove(0)
+  @weight_kg -= cargo.weight_kg
+  cargo
+}
