@@ -18,3 +18,11 @@ pub type RunLength = Int where 1 <= it <= max_sections
 pub data Run { kind: Kind, count: RunLength }
 
 pub fn length(runs: [Run]) -> Int { runs.sum(run => Int(run.count)) }
+
+// The type of each section that is still to be laid, in order.
+pub fn remaining(runs: [Run], laid: Size) -> List<Kind> {
+  var kinds = List<Kind>()
+  for run in runs { kinds.grow_by(run.count, run.kind) }
+
+  copy kinds[laid..]
+}

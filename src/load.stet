@@ -85,3 +85,26 @@ pub fn Load.lift(edit self, stack: Size) -> Cargo {
   @weight_kg -= cargo.weight_kg
   cargo
 }
+
+// Where a section lies in a load. `depth` is how many sections are on top of it.
+pub data Slot { stack: Size, depth: Size }
+
+// Finds the section of this type that has the fewest on top of it, and of those the first planned.
+// It only looks through the top `reach` layers, at sections loaded for positions up to `due_by`.
+pub fn Load.nearest(self, kind: Kind, reach: Int, due_by: Int) -> Slot? {
+  var best: Slot? = none, best_rank = (Int.max_value(), Int.max_value())
+  for stack, pile in @stacks {
+    for depth, cargo in pile {
+      if depth >= reach or cargo.position > due_by { break }
+      if cargo.kind != kind { continue }
+      if (Int(depth), cargo.position) < best_rank {
+        best = Slot { stack, depth }
+        best_rank = (depth, cargo.position)
+      }
+
+      break
+    }
+  }
+
+  best
+}
