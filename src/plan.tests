@@ -108,3 +108,103 @@ test "a finished line needs nothing" {
   plan = make(situation(""), [offer("x", 9)])
   expect plan.first_stop is none and numbers(plan) == [[]]
 }
+
+// Small generated worlds, in which ties, shortages and jammed decks are common.
+type Letter = a | b
+type Letters = List<Letter> where it.size <= 12
+type Hour = Int where 8 <= it <= 20
+type Few = Int where 1 <= it <= 4
+type Stock = Int where 0 <= it <= 8
+data DrawnClaim { arrives: Hour, cargo: Letters, first: Few }
+data DrawnOffer { arrives: Hour, stacks: Few, height: Few, tens_of_kg: Few }
+type DrawnClaims = List<DrawnClaim> where it.size <= 3
+type DrawnOffers = List<DrawnOffer> where it.size <= 4
+
+data World {
+  line: Letters,
+  a: Stock,
+  b: Stock,
+  deck: Letters,
+  deck_space: Few,
+  claims: DrawnClaims,
+  offers: DrawnOffers,
+}
+
+fn spell(letters: [Letter]) -> Text { letters.map(letter => letter.name).join("") }
+
+fn World.situation(self) -> Situation {
+  boats = List.filled_by(@claims.size, i => {
+    claimed("claimed {i}", @claims[i].arrives, spell(@claims[i].cargo), @claims[i].first)
+  })
+
+  situation(spell(@line), @a, @b, spell(@deck.first_items(@deck_space)), @deck_space, boats)
+}
+
+fn World.sorted_offers(self) -> List<Offer> {
+  drawn = @offers.sorted_by(each => each.arrives)
+  List.filled_by(drawn.size, i => {
+    DrawnOffer { arrives, stacks, height, tens_of_kg } = drawn[i]
+    boat = Boat { max_weight_kg: 10 * tens_of_kg, stacks, stack_height: height }
+    Offer { trip: "offer {i}", arrives: hour(arrives), boat }
+  })
+}
+
+test "planned cargo comes from the port, once each, and is what its position needs" (world: World) {
+  given = world.situation()
+  var seen_numbers = Set<Int>(), seen_positions = Set<Int>()
+  for voyage in make(given, world.sorted_offers()).unclaimed {
+    for cargo in voyage.load.stacks.flat_map(stack => stack) {
+      expect not seen_numbers.has(cargo.number) and not seen_positions.has(cargo.position)
+      expect given.port[cargo.kind].has(cargo.number)
+      expect cargo.kind == given.to_lay[cargo.position - 1]
+      expect cargo.weight_kg == given.weights[cargo.kind]
+      seen_numbers.add(cargo.number)
+      seen_positions.add(cargo.position)
+    }
+  }
+}
+
+test "claiming a trip as it's offered changes no other load, and not the stop" (world: World) {
+  offers = world.sorted_offers()
+  before = make(world.situation(), offers)
+  for chosen, voyage in before.unclaimed {
+    var given = world.situation()
+    given.claimed.push(voyage)
+    for cargo in voyage.load.stacks.flat_map(stack => stack) {
+      given.port[cargo.kind].retain(number => number != cargo.number)
+    }
+
+    after = make(given, offers.filter(each => each.trip != offers[chosen].trip))
+    expect after.unclaimed == before.unclaimed.filter(each => each.trip != voyage.trip)
+    expect after.first_stop?.at == before.first_stop?.at
+  }
+}
+
+// The first position for which too few sections of its type have arrived. It ignores stacking.
+fn first_shortfall(given: Situation, voyages: [Voyage]) -> Int? {
+  for done, kind in given.to_lay {
+    arrived = voyages.filter(voyage => voyage.arrives <= hour(10 + done))
+    cargo = arrived.flat_map(voyage => voyage.load.stacks.flat_map(stack => stack))
+    have = given.deck.count(each => each == kind) + cargo.count(each => each.kind == kind)
+    if have < given.to_lay[..done + 1].count(each => each == kind) { return done + 1 }
+  }
+
+  none
+}
+
+test "the stop is never later than a count of the pipe says" (world: World) {
+  given = world.situation()
+  plan = make(given, world.sorted_offers())
+  if first_shortfall(given, given.claimed + plan.unclaimed) is some(position) {
+    expect plan.first_stop is some(stop) and stop.position <= position
+  }
+}
+
+test "with room on deck to dig, the stop is just where a count of the pipe says" (world: World) {
+  given = Situation { ..world.situation(), deck_space: 100 }
+  plan = make(given, world.sorted_offers())
+  expect plan.first_stop?.position == first_shortfall(given, given.claimed + plan.unclaimed)
+  if plan.first_stop is some(stop) {
+    expect stop.at == hour(9 + stop.position) and stop.kind == given.to_lay[stop.position - 1]
+  }
+}
