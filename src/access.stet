@@ -2,7 +2,7 @@
 // themselves.
 import error
 import server/private_rows { Private, Reader }
-import ./state { Project, Role, Section, State }
+import ./state { Project, Role, Section, State, Trip }
 
 pub type Action = see_board | see_pipe | manage
 
@@ -47,6 +47,15 @@ pub fn Viewer.project(self, state: State) -> Project {
 
 pub fn Viewer.section(self, state: State, number: Int) -> Section {
   @read(error.found(state.sections.get((@project_id(), number))))
+}
+
+pub fn Viewer.trip(self, state: State, id: Str) -> Trip {
+  @read(error.found(state.trips.get((@project_id(), id))))
+}
+
+// Each trip with its id, in the order that they were posted.
+pub fn Viewer.trips(self, state: State) -> List<(Text, Trip)> {
+  state.trips.all().under(@project_id()).to_list().map((((_, id), row)) => (id, @read(row)))
 }
 
 // Nobody changes their own place, so a project always has a superintendent.

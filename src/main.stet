@@ -16,6 +16,7 @@ import ./crew
 import ./projects
 import ./state { database }
 import ./stock
+import ./trips
 
 // A project's rows are read only for its crew, and by the rules that check each change.
 claim never uses private_rows.read_as except [access.viewer_for, state.State.rules]
@@ -25,6 +26,7 @@ fn add_routes(edit router: http.Router<Text>) {
   projects.add_routes(edit router)
   crew.add_routes(edit router)
   stock.add_routes(edit router)
+  trips.add_routes(edit router)
   router.health("/healthz", () => true)
 }
 

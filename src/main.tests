@@ -2,7 +2,7 @@
 import json
 import server/access_test { Customer }
 import server/request_search
-import server/scenarios { TestClient, anonymous, as_user }
+import server/scenarios { Reply, TestClient, anonymous, as_user, wait }
 
 fn with_server(scenario: fn()) { scenarios.run(main, scenario) }
 
@@ -111,11 +111,57 @@ test "a number is given to one section, and a delivery that repeats one adds not
   })
 }
 
+// A team with plain sections 1 to 6 and anodes 11 to 13 in port.
+fn stocked_team(prefix: Str = "") -> Team {
+  team = new_team(prefix)
+  expect team.stock("plain", [1, 2, 3, 4, 5, 6]) == 204 and team.stock("anode", [11, 12, 13]) == 204
+  team
+}
+
+fn trip_at(time: Str) -> Text { "\{\"arrives\": \"{at(time)}\", \"boat\": {tall_boat}}" }
+
+// Posts a trip for a boat like Cal's, and returns its path.
+fn Team.post_trip(self, time: Str) -> Text {
+  "{@path}/trips/{@sue.post("{@path}/trips", trip_at(time)).text_at("id")}"
+}
+
+// The numbers in each of a trip's stacks, from the top down.
+fn stacks(trip: Reply) -> List<List<Int>> {
+  List.filled_by(trip.int_at("stacks.size"), stack => {
+    List.filled_by(
+      trip.int_at("stacks.{stack}.size"),
+      depth => trip.int_at("stacks.{stack}.{depth}.number"),
+    )
+  })
+}
+
+test "unclaimed loads follow the line, and move up when a trip is canceled or lapses"
+    with scenarios {
+  with_server(() => {
+    team = stocked_team()
+    (third, first, second) =
+      (team.post_trip("13:00"), team.post_trip("10:00"), team.post_trip("11:00"))
+    expect stacks(team.cal.get(first)) == [[1, 2, 11]]
+    expect stacks(team.cal.get(second)) == [[3, 4, 12]]
+    expect stacks(team.cal.get(third)) == [[]]
+    expect team.cal.get("{team.path}/trips").text_at("trips.2.arrives") == at("13:00")
+    expect team.place_of(1) == "port"
+
+    expect team.sue.delete(first).status() == 204
+    expect stacks(team.cal.get(second)) == [[1, 2, 11]]
+
+    wait(2h)
+    expect team.cal.get(second).text_at("status") == "lapsed"
+    expect stacks(team.cal.get(second)) == [[]] and stacks(team.cal.get(third)) == [[1, 2, 11]]
+    expect team.sue.post("{team.path}/trips", trip_at("10:00")).status() == 400
+  })
+}
+
 // The next two tests find each route by themselves. If they can't make one work, send it here.
 fn set_up_customer(name: Str) -> Customer {
-  team = new_team(name)
+  team = stocked_team(name)
   Team { path, sue, val, cal, cam } = team
-  expect team.stock("plain", [1, 2, 3, 4, 5]) == 204 and team.stock("anode", [11, 12]) == 204
+  _ = team.post_trip("10:00")
   spare = sign_up("{name}spare")
   expect sue.put("{path}/crew/{name}spare", `{"role": "superintendent"}`).status() == 200
 
@@ -125,7 +171,8 @@ fn set_up_customer(name: Str) -> Customer {
     refused: [
       (val, "GET PUT DELETE /projects/:project/crew/*"),
       (cal, "GET PUT DELETE /projects/:project/crew/*"),
-      (val, "POST /projects/:project/sections"),
+      (val, "POST /projects/:project/sections /projects/:project/trips"),
+      (cal, "POST DELETE /projects/:project/trips /projects/:project/trips/:trip"),
       (cal, "GET POST /projects/:project/sections/*"),
     ],
   }

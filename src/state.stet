@@ -37,6 +37,25 @@ pub fn Place.name(self) -> Str { "port" }
 
 pub data Section { kind: Kind, place: Place }
 
+pub data SectionIndexes { place: store.Index<(Text, Text, Int)> }  // project, place and type
+
+pub SectionIndexes is store.Indexes<(Text, Int), Private<Section>> {
+  fn add_keys(edit self, key: (Text, Int), row: Private<Section>) {
+    section = row.read_for_index(@place)
+    @place.add((key.0, section.place.name(), section.kind))
+  }
+}
+
+// A trip as it was posted. Its load is planned for this time and this size of boat.
+pub data Trip { arrives: Moment, boat: Boat }
+
+// A trip lapses if its time passes with nobody having claimed it.
+pub type TripStatus = open | lapsed
+
+pub fn Trip.status(self, now: Moment) -> TripStatus {
+  if @arrives > now { :open } else { :lapsed }
+}
+
 // Every row is private to its project, whose id is the row's owner and the start of its key.
 pub type State {
   pub projects: store.Table<Text, Private<Project>> = store.Table(),
@@ -44,7 +63,10 @@ pub type State {
   pub crew: store.Table<(Text, Text), Private<CrewMember>, store.InMemory, CrewIndexes> =
     store.Table(),
   // By project and number.
-  pub sections: store.Table<(Text, Int), Private<Section>> = store.Table(),
+  pub sections: store.Table<(Text, Int), Private<Section>, store.InMemory, SectionIndexes> =
+    store.Table(),
+  // By project and trip's id. A trip is removed when it's over.
+  pub trips: store.Table<(Text, Text), Private<Trip>> = store.Table(),
   // How many projects each member has created.
   pub created: store.Table<Text, Int> = store.Table(),
 }
@@ -58,7 +80,7 @@ pub State is saved_state.Stored {
 
   fn rules(before: State, after: State, edit tx: Tx) {
     // A new table won't compile until it's listed here.
-    State { projects, crew, sections, created } = after
+    State { projects, crew, sections, trips, created } = after
 
     tx.guard_rule("a project's line is fixed", projects.all_old_rows(before.projects, _ => false))
 
@@ -83,6 +105,11 @@ pub State is saved_state.Stored {
         ((project, _), _, _) => sections.count_under(project) <= 200_000,
       ),
       message: "This project has as many sections as it may.",
+    )
+    tx.guard_rule(
+      "a project has at most 40 trips at once",
+      trips.all_changes(before.trips, ((project, _), _, _) => trips.count_under(project) <= 40),
+      message: "This project's board is full.",
     )
     tx.guard_rule(
       "a member creates at most 20 projects",

@@ -65,6 +65,13 @@ try:
     assert len(call(sue, "GET /projects/{p}", p=project)["line"]) == SECTIONS
     assert len(call(sue, "GET /projects/{p}/sections?limit=200", p=project)["sections"]) == 200
 
+    boat = {"max_weight_kg": 6_000_000, "stacks": 40, "stack_height": 15}
+    trips = [call(sue, "POST /projects/{p}/trips", {"arrives": in_hours(1 + i), "boat": boat}, 201, p=project)["id"]
+             for i in range(40)]
+    call(sue, "POST /projects/{p}/trips", {"arrives": in_hours(1), "boat": boat}, 409, p=project)
+    board = call(sue, "GET /projects/{p}/trips", p=project)["trips"]
+    assert [trip["weight_kg"] for trip in board] == [6_000_000] * 40
+
     server.terminate()
     assert server.wait(30) == 0, "the server didn't stop cleanly"
 finally:
