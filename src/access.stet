@@ -2,15 +2,17 @@
 // themselves.
 import error
 import server/private_rows { Private, Reader }
-import ./state { Project, Role, Section, State, Trip }
+import ./load { Boat }
+import ./state { CrewMember, Place, Project, Role, Sailing, Section, State, Trip }
 
-pub type Action = see_board | see_pipe | manage
+pub type Action = see_board | see_pipe | manage | sail | change_sailing
 
 table may(role: Role, action: Action) -> Bool {
-  _               | :see_board           => true
-  :superintendent | :see_pipe or :manage => true
-  :vessel         | :see_pipe            => true
-  _               | _                    => false
+  _               | :see_board                              => true
+  :superintendent | :see_pipe or :manage or :change_sailing => true
+  :vessel         | :see_pipe                               => true
+  :captain(_)     | :sail or :change_sailing                => true
+  _               | _                                       => false
 }
 
 // A member of a project's crew, whose role allows what they asked to do.
@@ -58,9 +60,34 @@ pub fn Viewer.trips(self, state: State) -> List<(Text, Trip)> {
   state.trips.all().under(@project_id()).to_list().map((((_, id), row)) => (id, @read(row)))
 }
 
+pub fn Viewer.boat(self) -> Boat {
+  :captain(boat) = @role else panic("only a captain may sail")
+  boat
+}
+
+// A captain may change only their own sailing, and a superintendent may change anyone's.
+pub fn Viewer.check_commands(self, sailing: Sailing) {
+  if @role is not :superintendent and sailing.captain != @member {
+    fail error.forbidden("that's another captain's trip", code: "not_allowed")
+  }
+}
+
+pub fn Viewer.crew_member(self, state: State, member: Str) -> CrewMember {
+  @read(error.found(state.crew.get((@project_id(), member))))
+}
+
 // Nobody changes their own place, so a project always has a superintendent.
 pub fn Viewer.check_is_not(self, member: Str) {
   if member == @member {
     fail error.conflict("you can't change your own place", code: "own_place")
   }
+}
+
+pub fn Viewer.move_section(self, edit state: State, number: Int, place: Place) {
+  section = Section { ..@section(state, number), place }
+  state.sections.put((@project_id(), number), Private(@project_id(), section))
+}
+
+pub fn Viewer.save_trip(self, edit state: State, id: Str, trip: Trip) {
+  state.trips.put((@project_id(), id), Private(@project_id(), trip))
 }

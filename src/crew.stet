@@ -6,7 +6,7 @@ import server/private_rows { Private }
 import server/verbs { Verbs }
 import ./access
 import ./load { Boat }
-import ./state { database, CrewMember, Role }
+import ./state { database, CrewMember, Role, State }
 
 pub fn add_routes(edit router: http.Router<Text>) {
   router.read("GET /projects/:project/crew", list)
@@ -44,6 +44,13 @@ fn list(caller: SignedIn<Text>, request: Request, project: Str) -> CrewList {
   })
 }
 
+// A load was built for its captain's boat, so the contract stands until that trip is over.
+fn check_ashore(state: State, project: Str, member: Str) {
+  if state.is_sailing(project, member) {
+    fail error.conflict("that captain has a claimed trip", code: "has_trip")
+  }
+}
+
 fn appoint(
   caller: SignedIn<Text>,
   request: Request,
@@ -55,6 +62,7 @@ fn appoint(
     viewer = access.viewer_for(state, tx.user_id, project, :manage)
     account = error.found(tx.members.by_name(name))
     viewer.check_is_not(account.id)
+    check_ashore(state, project, account.id)
     member = CrewMember { name: account.name, role: appointment.to_role() }
     state.crew.put((project, account.id), Private(project, member))
     tx.withhold_stored_responses(account.id)
@@ -67,7 +75,8 @@ fn dismiss(caller: SignedIn<Text>, request: Request, project: Str, name: Str) ->
     viewer = access.viewer_for(state, tx.user_id, project, :manage)
     account = error.found(tx.members.by_name(name))
     viewer.check_is_not(account.id)
-    _ = error.found(state.crew.get((project, account.id)))
+    check_ashore(state, project, account.id)
+    _ = viewer.crew_member(state, account.id)
     state.crew.remove((project, account.id))
     tx.withhold_stored_responses(account.id)
     http.empty(204)

@@ -43,7 +43,7 @@ pub fn Load.new(boat: Boat) -> Load {
   Load { boat, stacks: List.filled(boat.stacks, List<Cargo>()), weight_kg: 0, last_position: 0 }
 }
 
-pub fn Load.size(self) -> Int { @stacks.sum(stack => stack.size) }
+pub fn Load.cargo(self) -> List<Cargo> { @stacks.flat_map(stack => stack) }
 
 pub fn Load.is_empty(self) -> Bool { @stacks.all(stack => stack.is_empty()) }
 

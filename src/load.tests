@@ -13,7 +13,7 @@ test "sections are spread over the stacks, with the first needed on top" {
   expect not load.add(cargo(5))
   expect positions(load) == [[1, 3], [2, 4]]
   expect load.lift(1).position == 2
-  expect positions(load) == [[1, 3], [4]] and load.weight_kg == 30 and load.size() == 3
+  expect positions(load) == [[1, 3], [4]] and load.weight_kg == 30 and load.cargo().size == 3
 }
 
 test "a boat is loaded up to its weight exactly, and no further" {

@@ -1,8 +1,9 @@
 // These tests run the real server on a simulated network, disk and clock.
 import json
+import tasks
 import server/access_test { Customer }
 import server/request_search
-import server/scenarios { Reply, TestClient, anonymous, as_user, wait }
+import server/scenarios { Reply, TestClient, anonymous, as_user, kill, start, wait }
 
 fn with_server(scenario: fn()) { scenarios.run(main, scenario) }
 
@@ -157,11 +158,85 @@ test "unclaimed loads follow the line, and move up when a trip is canceled or la
   })
 }
 
+fn arriving(time: Str) -> Text { json.object().put("arrives", at(time)).finish() }
+
+test "a claimed load suits the captain's boat, and the next trip takes what it left"
+    with scenarios {
+  with_server(() => {
+    team = stocked_team()
+    (first, second) = (team.post_trip("10:00"), team.post_trip("11:00"))
+    expect stacks(team.cam.post("{first}/claim", arriving("10:30"))) == [[1], [2]]
+    expect stacks(team.cal.get(second)) == [[11, 3, 4]]
+    expect team.place_of(2) == "boat" and team.place_of(11) == "port"
+
+    expect team.cal.post("{first}/claim", arriving("10:00")).contains("claimed")
+    expect team.cam.post("{second}/claim", arriving("11:00")).contains("has_trip")
+    expect team.sue.delete(first).status() == 409
+    expect team.sue.put("{team.path}/crew/cam", captain_of(tall_boat)).status() == 409
+    expect team.sue.delete("{team.path}/crew/cam").status() == 409
+
+    kill()
+    start([])
+    expect team.val.get(first).text_at("captain") == "cam"
+    expect team.cal.post("{first}/release", "").status() == 403
+    expect team.cam.post("{first}/release", "").status() == 204
+    expect team.place_of(2) == "port" and stacks(team.cal.get(first)) == [[1, 2, 11]]
+  })
+}
+
+test "a boat that isn't needed gets no trip" with scenarios {
+  with_server(() => {
+    team = stocked_team()
+    (_, _, third) = (team.post_trip("10:00"), team.post_trip("11:00"), team.post_trip("12:00"))
+    expect team.cal.post("{third}/claim", arriving("12:00")).contains("nothing_to_carry")
+    expect stacks(team.cal.post("{third}/claim", arriving("09:30"))) == [[1, 2, 11]]
+  })
+}
+
+test "a delay leaves the claimed load alone, and an unclaimed trip covers for it" with scenarios {
+  with_server(() => {
+    team = stocked_team()
+    (first, second) = (team.post_trip("10:00"), team.post_trip("11:00"))
+    expect team.cal.post("{first}/claim", arriving("10:00")).status() == 200
+    expect team.cam.post("{first}/delay", arriving("14:00")).status() == 403
+    expect team.cal.post("{first}/delay", arriving("08:00")).status() == 400
+    expect team.cal.post("{first}/delay", arriving("15:00")).status() == 204
+    expect stacks(team.cal.get(first)) == [[1, 2, 11]]
+    expect team.cal.get(second).int_at("stacks.0.0.position") == 1
+  })
+}
+
+test "of two captains who claim a trip at once, one gets it" with scenarios {
+  with_server(() => {
+    team = stocked_team()
+    (trip, captains) = (team.post_trip("10:00"), [team.cal, team.cam])
+    statuses = simulate(only: [], () => {
+      tasks.map_index(2, i => captains[i].post("{trip}/claim", arriving("10:00")).status())
+    })
+
+    expect statuses.sorted() == [200, 409]
+  })
+}
+
+test "captains who claim two trips at once get different sections" with scenarios {
+  with_server(() => {
+    team = stocked_team()
+    (paths, captains) = ([team.post_trip("10:00"), team.post_trip("11:00")], [team.cal, team.cam])
+    replies = simulate(only: [], () => {
+      tasks.map_index(2, i => captains[i].post("{paths[i]}/claim", arriving("10:00")))
+    })
+
+    expect replies.map(reply => stacks(reply)) == [[[1, 2, 11]], [[3], [4]]]
+  })
+}
+
 // The next two tests find each route by themselves. If they can't make one work, send it here.
 fn set_up_customer(name: Str) -> Customer {
   team = stocked_team(name)
   Team { path, sue, val, cal, cam } = team
-  _ = team.post_trip("10:00")
+  (trip, _) = (team.post_trip("10:00"), team.post_trip("11:00"))
+  expect cal.post("{trip}/claim", arriving("10:00")).status() == 200
+  expect cal.post("{trip}/delay", arriving("10:30")).status() == 204
   spare = sign_up("{name}spare")
   expect sue.put("{path}/crew/{name}spare", `{"role": "superintendent"}`).status() == 200
 

@@ -2,7 +2,8 @@
 // planned again from these rows whenever someone looks, so they follow every report at once.
 import ./access { Viewer }
 import ./line { Kind, Number }
-import ./plan { Offer, Situation }
+import ./load { Load }
+import ./plan { Offer, Situation, Voyage }
 import ./state { Place, Project, State, Trip }
 
 pub data Outlook {
@@ -14,10 +15,10 @@ pub data Outlook {
 
 pub fn of(state: State, viewer: Viewer, now: Moment) -> Outlook {
   project = viewer.project(state)
-  trips = viewer.trips(state).sorted_by(((_, trip)) => trip.arrives)
+  trips = viewer.trips(state).sorted_by(((_, trip)) => trip.arrives())
   offers = trips
     .filter(((_, trip)) => trip.status(now) is :open)
-    .map(((id, trip)) => Offer { trip: id, arrives: trip.arrives, boat: trip.boat })
+    .map(((id, trip)) => Offer { trip: id, arrives: trip.posted_for, boat: trip.boat })
 
   situation = Situation {
     weights: project.types.map(each => each.weight_kg),
@@ -28,10 +29,27 @@ pub fn of(state: State, viewer: Viewer, now: Moment) -> Outlook {
     next_position: 1,
     next_needed: max(now, project.starts),
     pace: 1s * project.seconds_per_section,
-    claimed: [],
+    claimed: claimed_voyages(trips, now),
   }
 
   Outlook { project, trips, situation, offers }
+}
+
+fn claimed_voyages(trips: [(Text, Trip)], now: Moment) -> List<Voyage> {
+  sailings = trips.filter_map(((id, trip)) => trip.sailing.map(sailing => (id, sailing)))
+  sailings.sorted_by(((_, sailing)) => sailing.turn[..]).map(((id, sailing)) => {
+    // An overdue boat is expected at any moment, but it isn't here yet.
+    Voyage { trip: id, arrives: max(sailing.arrives, now + 1ms), load: sailing.load }
+  })
+}
+
+// The load that a trip gets if this boat takes it at this time, with the other trips as they are.
+pub fn Outlook.load_for(self, wanted: Offer) -> Load {
+  others = @offers.filter(offer => offer.trip != wanted.trip)
+  offers = (others + [wanted]).sorted_by(offer => (offer.arrives, offer.trip[..]))
+  planned = plan.make(@situation, offers).unclaimed
+  planned.first_where(voyage => voyage.trip == wanted.trip)?.load
+    else panic("an offer wasn't planned")
 }
 
 // Lowest first.

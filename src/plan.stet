@@ -166,8 +166,7 @@ fn Rehearsal.ship(edit self, situation: Situation, kind: Kind, position: Int) ->
 
 // Says why a section of this type can't be had, even when every boat has arrived.
 fn Rehearsal.dead_end(self, situation: Situation, kind: Kind) -> Cause {
-  is_afloat =
-    @claimed.any(voyage => voyage.load.stacks.any(stack => stack.any(cargo => cargo.kind == kind)))
+  is_afloat = @claimed.any(voyage => voyage.load.cargo().any(cargo => cargo.kind == kind))
   is_in_port = @shipped[kind] < situation.port[kind].size
   if not is_afloat and not is_in_port { return :no_stock }
   if @free_space == 0 { :deck_full } else if is_afloat { :buried } else { :no_trip }

@@ -153,7 +153,7 @@ test "planned cargo comes from the port, once each, and is what its position nee
   given = world.situation()
   var seen_numbers = Set<Int>(), seen_positions = Set<Int>()
   for voyage in make(given, world.sorted_offers()).unclaimed {
-    for cargo in voyage.load.stacks.flat_map(stack => stack) {
+    for cargo in voyage.load.cargo() {
       expect not seen_numbers.has(cargo.number) and not seen_positions.has(cargo.position)
       expect given.port[cargo.kind].has(cargo.number)
       expect cargo.kind == given.to_lay[cargo.position - 1]
@@ -170,7 +170,7 @@ test "claiming a trip as it's offered changes no other load, and not the stop" (
   for chosen, voyage in before.unclaimed {
     var given = world.situation()
     given.claimed.push(voyage)
-    for cargo in voyage.load.stacks.flat_map(stack => stack) {
+    for cargo in voyage.load.cargo() {
       given.port[cargo.kind].retain(number => number != cargo.number)
     }
 
@@ -184,7 +184,7 @@ test "claiming a trip as it's offered changes no other load, and not the stop" (
 fn first_shortfall(given: Situation, voyages: [Voyage]) -> Int? {
   for done, kind in given.to_lay {
     arrived = voyages.filter(voyage => voyage.arrives <= hour(10 + done))
-    cargo = arrived.flat_map(voyage => voyage.load.stacks.flat_map(stack => stack))
+    cargo = arrived.flat_map(voyage => voyage.load.cargo())
     have = given.deck.count(each => each == kind) + cargo.count(each => each.kind == kind)
     if have < given.to_lay[..done + 1].count(each => each == kind) { return done + 1 }
   }

@@ -1,9 +1,9 @@
 // The stored data, and the rules that every change to it has to pass.
-import server/private_rows { Private }
+import server/private_rows { Private, Reader }
 import server/saved_state { Tx }
 import server/store
 import ./line { Kind, Name, Run, SectionType }
-import ./load { Boat }
+import ./load { Boat, Load }
 
 pub type DeckSpace = Int where 1 <= it <= 1_000
 pub type SecondsPerSection = Int where 1 <= it <= 86_400
@@ -31,29 +31,62 @@ pub CrewIndexes is store.Indexes<(Text, Text), Private<CrewMember>> {
   fn add_keys(edit self, key: (Text, Text), _row: Private<CrewMember>) { @member.add(key.1) }
 }
 
-pub type Place = port
+pub type Place = port | boat(trip: Text)
 
-pub fn Place.name(self) -> Str { "port" }
+pub fn Place.name(self) -> Str {
+  match self {
+    :port => "port"
+    :boat(_) => "boat"
+  }
+}
+
+table is_possible_move(from: Place, to: Place) -> Bool {
+  :port    | :boat(_) => true
+  :boat(_) | :port    => true
+  _        | _        => false
+}
 
 pub data Section { kind: Kind, place: Place }
 
-pub data SectionIndexes { place: store.Index<(Text, Text, Int)> }  // project, place and type
+pub data SectionIndexes {
+  place: store.Index<(Text, Text, Int)>,  // project, place and type
+  trip: store.Index<(Text, Text)>,        // project and trip
+}
 
 pub SectionIndexes is store.Indexes<(Text, Int), Private<Section>> {
   fn add_keys(edit self, key: (Text, Int), row: Private<Section>) {
     section = row.read_for_index(@place)
     @place.add((key.0, section.place.name(), section.kind))
+    if section.place is :boat(trip) { @trip.add((key.0, trip)) }
   }
 }
 
-// A trip as it was posted. Its load is planned for this time and this size of boat.
-pub data Trip { arrives: Moment, boat: Boat }
+// What a captain has taken on by claiming a trip. `captain` is a member's id, and `turn` sorts
+// sailings in the order that they were claimed.
+pub data Sailing { captain: Text, turn: Text, arrives: Moment, load: Load }
 
-// A trip lapses if its time passes with nobody having claimed it.
-pub type TripStatus = open | lapsed
+// Until a trip is claimed, its load is planned for the time and the size of boat that were posted.
+pub data Trip { posted_for: Moment, boat: Boat, sailing: Sailing? = none }
+
+pub fn Trip.arrives(self) -> Moment { @sailing?.arrives else @posted_for }
+
+// When its time passes, a trip that nobody has claimed lapses, and a claimed one is overdue.
+pub type TripStatus = open | lapsed | claimed | overdue
 
 pub fn Trip.status(self, now: Moment) -> TripStatus {
-  if @arrives > now { :open } else { :lapsed }
+  sailing = @sailing else return if @posted_for > now { :open } else { :lapsed }
+  if sailing.arrives > now { :claimed } else { :overdue }
+}
+
+pub data TripIndexes { captain: store.Index<(Text, Text)> }  // project and member's id
+
+pub TripIndexes is store.Indexes<(Text, Text), Private<Trip>> {
+  fn add_keys(edit self, key: (Text, Text), row: Private<Trip>) {
+    // A boat with two loads could be over its limits, though each load was within them.
+    if row.read_for_index(@captain).sailing is some(sailing) {
+      @captain.add_unique((key.0, sailing.captain))
+    }
+  }
 }
 
 // Every row is private to its project, whose id is the row's owner and the start of its key.
@@ -66,12 +99,16 @@ pub type State {
   pub sections: store.Table<(Text, Int), Private<Section>, store.InMemory, SectionIndexes> =
     store.Table(),
   // By project and trip's id. A trip is removed when it's over.
-  pub trips: store.Table<(Text, Text), Private<Trip>> = store.Table(),
+  pub trips: store.Table<(Text, Text), Private<Trip>, store.InMemory, TripIndexes> = store.Table(),
   // How many projects each member has created.
   pub created: store.Table<Text, Int> = store.Table(),
 }
 
 pub State is store.Tables
+
+pub fn State.is_sailing(self, project: Str, member: Str) -> Bool {
+  @trips.count_by(it => it.captain, (project, member)) > 0
+}
 
 pub const database = saved_state.Database<State>.new()
 
@@ -95,8 +132,43 @@ pub State is saved_state.Stored {
       by_superintendent,
     )
 
-    is_kept = sections.all_changes(before.sections, (_, old_row, _) => old_row is none)
-    tx.guard_rule("a section is never lost or replaced", is_kept)
+    moves_are_possible = sections.all_changes(before.sections, ((project, _), old_row, new_row) => {
+      reader = private_rows.read_as(project)
+      is_possible_change(old_row?.read(reader), new_row?.read(reader))
+    })
+
+    tx.guard_rule("a section is never lost, and only moves as pipe can", moves_are_possible)
+
+    // A claimed load lists its sections, and each of those names its trip, so a change to either
+    // table could make the two disagree.
+    var touched = Set<(Text, Text)>()
+    _ = trips.all_changes(before.trips, (key, _, _) => {
+      touched.add(key)
+      true
+    })
+
+    _ = sections.all_changes(before.sections, ((project, _), old_row, new_row) => {
+      reader = private_rows.read_as(project)
+      if old_row?.read(reader)?.place is some(:boat(trip)) { touched.add((project, trip)) }
+      if new_row?.read(reader)?.place is some(:boat(trip)) { touched.add((project, trip)) }
+      true
+    })
+
+    loads_agree =
+      touched.all(((project, trip)) => after.load_agrees(private_rows.read_as(project), trip))
+    tx.guard_rule("a load lists just the sections that are on its boat", loads_agree)
+
+    loads_are_true = touched.all(
+      ((project, trip)) => after.load_is_true(private_rows.read_as(project), trip)
+    )
+      and crew.all_changes(
+        before.crew,
+        ((project, member), _, _) => not after.is_sailing(project, member),
+      )
+    tx.guard_rule(
+      "a load is built from its captain's boat and its sections' weights",
+      loads_are_true,
+    )
 
     tx.guard_rule(
       "a project has at most 200,000 sections",
@@ -122,4 +194,33 @@ pub State is saved_state.Stored {
       message: "This project's crew is full.",
     )
   }
+}
+
+fn is_possible_change(before: Section?, after: Section?) -> Bool {
+  now = after else return false
+  was = before else return now.place is :port
+  was.kind == now.kind and (was.place == now.place or is_possible_move(was.place, now.place))
+}
+
+fn State.sailing(self, reader: Reader, trip: Str) -> Sailing? {
+  stored = try @trips.get((reader.owner, trip))
+  (try stored.read(reader)).sailing
+}
+
+fn State.load_agrees(self, reader: Reader, trip: Str) -> Bool {
+  on_boat = @sections.all_with_key(it => it.trip, (reader.owner, trip)).keys().map(key => key.1)
+  sailing = @sailing(reader, trip) else return on_boat.is_empty()
+  sailing.load.cargo().map(cargo => Int(cargo.number)).sorted() == on_boat
+}
+
+// A Load keeps to the limits and weights that it was given. This checks that they're the real ones.
+fn State.load_is_true(self, reader: Reader, trip: Str) -> Bool {
+  sailing = @sailing(reader, trip) else return true
+  captain = @crew.get((reader.owner, sailing.captain))
+  project = @projects.get(reader.owner)
+  types = project?.read(reader)?.types else return false
+  captain?.read(reader)?.role == :captain(sailing.load.boat) and sailing.load.cargo().all(cargo => {
+    section = @sections.get((reader.owner, cargo.number))
+    section?.read(reader)?.kind == cargo.kind and types[cargo.kind].weight_kg == cargo.weight_kg
+  })
 }

@@ -5,7 +5,8 @@ fn appoint(edit state: State, name: Str, role: Role) {
   state.crew.put(("p", name), Private("p", CrewMember { name, role }))
 }
 
-// Project p, whose superintendent is sue and whose vessel is val.
+// Project p, whose superintendent is sue and whose vessel is val. Section 1 is in port, and section
+// 2 is on cal's boat.
 fn example() -> State {
   var state = State {}
   project = Project {
@@ -23,7 +24,10 @@ fn example() -> State {
   state.projects.put("p", Private("p", project))
   appoint(edit state, "sue", :superintendent)
   appoint(edit state, "val", :vessel)
+  appoint(edit state, "cal", :captain(boat))
   put_section(edit state, 1, :port)
+  put_section(edit state, 2, :boat("t"))
+  put_sailing(edit state, [2])
   state
 }
 
@@ -52,8 +56,8 @@ test "only a superintendent changes the crew, and never their own place" {
 test "projects and crews have quotas" {
   expect broken_by("sue", state => state.created.put("sue", 20)) == ""
   expect broken_by("sue", state => state.created.put("sue", 21)).contains("many projects")
-  expect broken_by("sue", state => for i in 0..198 { appoint(edit state, "{i}", :vessel) }) == ""
-  expect broken_by("sue", state => for i in 0..199 { appoint(edit state, "{i}", :vessel) })
+  expect broken_by("sue", state => for i in 0..197 { appoint(edit state, "{i}", :vessel) }) == ""
+  expect broken_by("sue", state => for i in 0..198 { appoint(edit state, "{i}", :vessel) })
     .contains("full")
 }
 
@@ -61,9 +65,50 @@ fn put_section(edit state: State, number: Int, place: Place, kind: Kind = 0) {
   state.sections.put(("p", number), Private("p", Section { kind, place }))
 }
 
-test "a section is never lost or replaced" {
+test "a section is never lost, and only moves as pipe can" {
   expect broken_by("sue", state => put_section(edit state, 9, :port)) == ""
   expect broken_by("sue", state => state.sections.remove(("p", 1))).contains("never lost")
   expect broken_by("sue", state => put_section(edit state, 1, :port, kind: 1))
     .contains("never lost")
+}
+
+const boat = Boat { max_weight_kg: 100, stacks: 1, stack_height: 3 }
+
+// Saves trip t as claimed by cal, with these sections listed in its load.
+fn put_sailing(
+  edit state: State,
+  numbers: [line.Number],
+  built_for: Boat = boat,
+  weight_kg: line.Kilograms = 10,
+) {
+  var stacked = Load(built_for)
+  for i, number in numbers {
+    expect stacked.add(load.Cargo { number, kind: 0, weight_kg, position: i + 1 })
+  }
+
+  sailing = Sailing { captain: "cal", turn: "1", arrives: Moment.epoch(), load: stacked }
+  state.trips.put(("p", "t"), Private("p", Trip { posted_for: Moment.epoch(), boat, sailing }))
+}
+
+test "a load lists just the sections that are on its boat" {
+  expect broken_by("cal", state => {
+    put_section(edit state, 1, :boat("t"))
+    put_sailing(edit state, [1, 2])
+  }) == ""
+
+  for numbers in [List<line.Number>(), [1, 2], [2, 2]] {
+    expect broken_by("cal", state => put_sailing(edit state, numbers)).contains("lists just")
+  }
+
+  expect broken_by("cal", state => put_section(edit state, 1, :boat("t"))).contains("lists just")
+  expect broken_by("cal", state => put_section(edit state, 2, :port)).contains("lists just")
+  expect broken_by("cal", state => state.trips.remove(("p", "t"))).contains("lists just")
+}
+
+test "a load is built from its captain's boat and its sections' weights" {
+  larger = Boat { ..boat, stack_height: 4 }
+  expect broken_by("cal", state => put_sailing(edit state, [2], built_for: larger))
+    .contains("built")
+  expect broken_by("cal", state => put_sailing(edit state, [2], weight_kg: 9)).contains("built")
+  expect broken_by("sue", state => appoint(edit state, "cal", :captain(larger))).contains("built")
 }

@@ -39,11 +39,17 @@ fn receive(caller: SignedIn<Text>, request: Request, project: Str, delivery: Del
   })
 }
 
-pub data SectionView { number: Int, kind: Text, place: Text }
+pub data SectionView { number: Int, kind: Text, place: Text, trip: Text? = none }
 pub SectionView is Json { kind as "type" }
 
 pub fn view(project: Project, number: Int, section: Section) -> SectionView {
-  SectionView { number, kind: project.types[section.kind].name, place: section.place.name() }
+  shown = SectionView {
+    number,
+    kind: project.types[section.kind].name,
+    place: section.place.name(),
+  }
+
+  if section.place is :boat(trip) { SectionView { ..shown, trip } } else { shown }
 }
 
 fn show(caller: SignedIn<Text>, request: Request, project: Str, number: Int) -> SectionView {

@@ -1,24 +1,26 @@
-// The routes of the job board, where the superintendent posts trips.
+// The routes of the job board, where the superintendent posts trips and captains claim them.
 import error
 import json { Json }
 import server/http { Created, Request, Response, SignedIn }
-import server/private_rows { Private }
 import server/verbs { Verbs }
-import ./access
+import ./access { Viewer }
 import ./load { Boat, Cargo, Load }
 import ./outlook
-import ./plan
+import ./plan { Offer }
 import ./projects
-import ./state { database, Project, Trip, TripStatus }
+import ./state { database, Project, Sailing, State, Trip, TripStatus }
 
 pub fn add_routes(edit router: http.Router<Text>) {
   router.with(http.Options { cpu: 2s }, group => {
     group.read("GET /projects/:project/trips", list)
     group.read("GET /projects/:project/trips/:trip", show)
+    group.write("POST /projects/:project/trips/:trip/claim", claim_trip)
   })
 
   router.write("POST /projects/:project/trips", post)
   router.write("DELETE /projects/:project/trips/:trip", cancel)
+  router.write("POST /projects/:project/trips/:trip/delay", delay)
+  router.write("POST /projects/:project/trips/:trip/release", release)
 }
 
 data CargoView { number: Int, kind: Text, position: Int }
@@ -28,17 +30,29 @@ CargoView is Json { kind as "type" }
 data TripView is Json {
   id: Text,
   status: TripStatus,
+  captain: Text?,
   arrives: Moment,
   boat: Boat,
   weight_kg: Int,
   stacks: List<List<CargoView>>,
 }
 
-fn view(project: Project, id: Str, trip: Trip, carried: Load, now: Moment) -> TripView {
+// `planned` is the load to show if the trip hasn't been claimed.
+fn view(
+  state: State,
+  viewer: Viewer,
+  project: Project,
+  id: Str,
+  trip: Trip,
+  planned: Load?,
+  now: Moment,
+) -> TripView {
+  carried = trip.sailing?.load else planned else Load(trip.boat)
   TripView {
     id,
     status: trip.status(now),
-    arrives: trip.arrives,
+    captain: trip.sailing.map(sailing => viewer.crew_member(state, sailing.captain).name),
+    arrives: trip.arrives(),
     boat: carried.boat,
     weight_kg: carried.weight_kg,
     stacks: carried.stacks.map(stack => stack.map(cargo => cargo_view(project, cargo))),
@@ -54,11 +68,12 @@ data Board is Json { trips: List<TripView> }
 fn list(caller: SignedIn<Text>, request: Request, project: Str) -> Board {
   now = Clock.now()
   database.read(request, state => {
-    ahead = outlook.of(state, access.viewer_for(state, caller.id, project, :see_board), now)
+    viewer = access.viewer_for(state, caller.id, project, :see_board)
+    ahead = outlook.of(state, viewer, now)
     planned = plan.make(ahead.situation, ahead.offers).unclaimed
     trips = ahead.trips.map(((id, trip)) => {
-      carried = planned.first_where(voyage => voyage.trip == id)?.load else Load(trip.boat)
-      view(ahead.project, id, trip, carried, now)
+      voyage: read plan.Voyage? = planned.first_where(each => each.trip == id)
+      view(state, viewer, ahead.project, id, trip, voyage?.load, now)
     })
 
     Board { trips }
@@ -80,22 +95,100 @@ data TripId is Json { id: Text }
 
 fn post(caller: SignedIn<Text>, request: Request, project: Str, new: NewTrip) -> Response {
   database.write(request, caller, (state, tx) => {
-    _ = access.viewer_for(state, tx.user_id, project, :manage)
+    viewer = access.viewer_for(state, tx.user_id, project, :manage)
     check_arrival(new.arrives, tx.now)
     id = tx.new_id()
-    state.trips.insert((project, id), Private(project, Trip {
-      arrives: new.arrives,
-      boat: new.boat,
-    }))
-
+    viewer.save_trip(edit state, id, Trip { posted_for: new.arrives, boat: new.boat })
     Created(TripId { id }).respond()
   })
 }
 
+fn check_unclaimed(trip: Trip) {
+  if trip.sailing is not none {
+    fail error.conflict("the trip has been claimed", code: "claimed")
+  }
+}
+
+pub fn sailing_of(trip: Trip) -> Sailing {
+  trip.sailing else fail error.conflict("the trip hasn't been claimed", code: "unclaimed")
+}
+
 fn cancel(caller: SignedIn<Text>, request: Request, project: Str, trip: Str) -> Response {
   database.write(request, caller, (state, tx) => {
-    _ = access.viewer_for(state, tx.user_id, project, :manage).trip(state, trip)
+    check_unclaimed(access.viewer_for(state, tx.user_id, project, :manage).trip(state, trip))
     state.trips.remove((project, trip))
+    http.empty(204)
+  })
+}
+
+data Arrival is Json { arrives: Moment }
+
+// Builds the load for the captain's own boat and time, and moves its sections from port to boat.
+fn claim_trip(
+  caller: SignedIn<Text>,
+  request: Request,
+  project: Str,
+  trip: Str,
+  arrival: Arrival,
+) -> Response {
+  database.write(request, caller, (state, tx) => {
+    viewer = access.viewer_for(state, tx.user_id, project, :sail)
+    posted = viewer.trip(state, trip)
+    check_unclaimed(posted)
+    check_arrival(arrival.arrives, tx.now)
+    if state.is_sailing(project, tx.user_id) {
+      fail error.conflict("your boat already has a load", code: "has_trip")
+    }
+
+    ahead = outlook.of(state, viewer, tx.now)
+    built = ahead.load_for(Offer { trip, arrives: arrival.arrives, boat: viewer.boat() })
+    if built.is_empty() {
+      fail error.conflict("there is nothing for your boat to bring then", code: "nothing_to_carry")
+    }
+
+    for cargo in built.cargo() { viewer.move_section(edit state, cargo.number, :boat(trip)) }
+
+    turn = tx.new_id()
+    sailing = Sailing { captain: tx.user_id, turn, arrives: arrival.arrives, load: built }
+    claimed = Trip { ..posted, sailing }
+    viewer.save_trip(edit state, trip, claimed)
+    http.json_of(200, view(state, viewer, ahead.project, trip, claimed, none, tx.now))
+  })
+}
+
+// The load is already stacked, so only its time changes.
+fn delay(
+  caller: SignedIn<Text>,
+  request: Request,
+  project: Str,
+  trip: Str,
+  arrival: Arrival,
+) -> Response {
+  database.write(request, caller, (state, tx) => {
+    viewer = access.viewer_for(state, tx.user_id, project, :change_sailing)
+    found = viewer.trip(state, trip)
+    sailing = sailing_of(found)
+    viewer.check_commands(sailing)
+    check_arrival(arrival.arrives, tx.now)
+    viewer.save_trip(edit state, trip, Trip {
+      ..found,
+      sailing: Sailing { ..sailing, arrives: arrival.arrives },
+    })
+
+    http.empty(204)
+  })
+}
+
+// Puts the load back in port, and the trip back on the board.
+fn release(caller: SignedIn<Text>, request: Request, project: Str, trip: Str) -> Response {
+  database.write(request, caller, (state, tx) => {
+    viewer = access.viewer_for(state, tx.user_id, project, :change_sailing)
+    found = viewer.trip(state, trip)
+    sailing = sailing_of(found)
+    viewer.check_commands(sailing)
+    for cargo in sailing.load.cargo() { viewer.move_section(edit state, cargo.number, :port) }
+
+    viewer.save_trip(edit state, trip, Trip { ..found, sailing: none })
     http.empty(204)
   })
 }
