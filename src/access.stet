@@ -5,12 +5,12 @@ import server/private_rows { Private, Reader }
 import ./load { Boat }
 import ./state { CrewMember, Place, Project, Role, Sailing, Section, State, Trip }
 
-pub type Action = see_board | see_pipe | manage | sail | change_sailing
+pub type Action = see_board | see_pipe | manage | sail | change_sailing | handle_pipe
 
 table may(role: Role, action: Action) -> Bool {
   _               | :see_board                              => true
   :superintendent | :see_pipe or :manage or :change_sailing => true
-  :vessel         | :see_pipe                               => true
+  :vessel         | :see_pipe or :handle_pipe               => true
   :captain(_)     | :sail or :change_sailing                => true
   _               | _                                       => false
 }
@@ -43,8 +43,12 @@ pub fn Viewer.read<T: Copy + Owned>(self, stored: Private<T>) -> T {
   stored.read(@reader) else panic("a row is stored under another project's key")
 }
 
-pub fn Viewer.project(self, state: State) -> Project {
-  @read(state.projects.get(@project_id()) else panic("a crew has no project"))
+pub fn Viewer.project(self, state: State) -> Project { state.project(@reader) }
+
+pub fn Viewer.laid(self, state: State) -> Size { state.laid(@reader) }
+
+pub fn Viewer.last_laid_at(self, state: State) -> Moment? {
+  state.progress_of(@reader)?.last_laid_at
 }
 
 pub fn Viewer.section(self, state: State, number: Int) -> Section {

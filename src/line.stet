@@ -19,6 +19,19 @@ pub data Run { kind: Kind, count: RunLength }
 
 pub fn length(runs: [Run]) -> Int { runs.sum(run => Int(run.count)) }
 
+// The type that the line takes at a position, counting from 1. It's none beyond the line's end.
+pub fn kind_at(runs: [Run], position: Int) -> Kind? {
+  require position >= 1
+
+  var left = position
+  for run in runs {
+    if left <= run.count { return run.kind }
+    left -= run.count
+  }
+
+  none
+}
+
 // The type of each section that is still to be laid, in order.
 pub fn remaining(runs: [Run], laid: Size) -> List<Kind> {
   var kinds = List<Kind>()

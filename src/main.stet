@@ -17,6 +17,7 @@ import ./projects
 import ./state { database }
 import ./stock
 import ./trips
+import ./vessel
 
 // A project's rows are read only for its crew, and by the rules that check each change.
 claim never uses private_rows.read_as except [access.viewer_for, state.State.rules]
@@ -27,6 +28,7 @@ fn add_routes(edit router: http.Router<Text>) {
   crew.add_routes(edit router)
   stock.add_routes(edit router)
   trips.add_routes(edit router)
+  vessel.add_routes(edit router)
   router.health("/healthz", () => true)
 }
 

@@ -169,8 +169,8 @@ test "a claimed load suits the captain's boat, and the next trip takes what it l
     expect stacks(team.cal.get(second)) == [[11, 3, 4]]
     expect team.place_of(2) == "boat" and team.place_of(11) == "port"
 
-    expect team.cal.post("{first}/claim", arriving("10:00")).contains("claimed")
-    expect team.cam.post("{second}/claim", arriving("11:00")).contains("has_trip")
+    expect team.cal.post("{first}/claim", arriving("10:00")).text_at("error") == "claimed"
+    expect team.cam.post("{second}/claim", arriving("11:00")).text_at("error") == "has_trip"
     expect team.sue.delete(first).status() == 409
     expect team.sue.put("{team.path}/crew/cam", captain_of(tall_boat)).status() == 409
     expect team.sue.delete("{team.path}/crew/cam").status() == 409
@@ -188,7 +188,7 @@ test "a boat that isn't needed gets no trip" with scenarios {
   with_server(() => {
     team = stocked_team()
     (_, _, third) = (team.post_trip("10:00"), team.post_trip("11:00"), team.post_trip("12:00"))
-    expect team.cal.post("{third}/claim", arriving("12:00")).contains("nothing_to_carry")
+    expect team.cal.post("{third}/claim", arriving("12:00")).text_at("error") == "nothing_to_carry"
     expect stacks(team.cal.post("{third}/claim", arriving("09:30"))) == [[1, 2, 11]]
   })
 }
@@ -230,6 +230,87 @@ test "captains who claim two trips at once get different sections" with scenario
   })
 }
 
+// Has the vessel report on a section. Returns "done", or the code of the refusal.
+fn Team.report(self, action: Str, number: Int) -> Text {
+  reply = @val.post("{@path}/sections/{number}/{action}", "")
+  if reply.status() == 204 { "done" } else { reply.text_at("error") }
+}
+
+// Posts a trip that Cal claims and brings alongside, and returns its path.
+fn Team.bring_load(self) -> Text {
+  trip = @post_trip("10:00")
+  expect @cal.post("{trip}/claim", arriving("10:00")).status() == 200
+  expect @val.post("{trip}/arrive", "").status() == 204
+  trip
+}
+
+test "pipe goes from the top of a stack to the deck, and is laid in the line's order"
+    with scenarios {
+  with_server(() => {
+    team = stocked_team()
+    trip = team.post_trip("10:00")
+    expect team.val.post("{trip}/arrive", "").text_at("error") == "unclaimed"
+    expect team.report("lift", 1) == "not_on_boat"
+    expect stacks(team.cal.post("{trip}/claim", arriving("10:00"))) == [[1, 2, 11]]
+    expect team.report("lift", 1) == "not_alongside"
+    expect team.val.post("{trip}/arrive", "").status() == 204
+    expect team.cal.post("{trip}/delay", arriving("11:00")).text_at("error") == "alongside"
+
+    for (action, number, outcome) in [
+      ("lay", 1, "not_on_deck"),
+      ("lift", 2, "buried"),
+      ("lift", 1, "done"),
+      ("lift", 2, "done"),
+      ("lift", 11, "deck_full"),
+      ("lay", 2, "done"),
+      ("lay", 2, "not_on_deck"),
+      ("lift", 11, "done"),
+      ("lay", 11, "wrong_type"),
+      ("lay", 1, "done"),
+      ("return", 1, "not_on_deck"),
+      ("return", 11, "done"),
+    ] {
+      expect team.report(action, number) == outcome
+    }
+
+    expect team.val.get("{team.path}/sections/1").int_at("position") == 2
+    expect team.cal.get(trip).status() == 404
+    expect stacks(team.cal.get(team.bring_load())) == [[11, 3, 4]]
+  })
+}
+
+test "a boat that's sent back takes the rest of its load to port" with scenarios {
+  with_server(() => {
+    team = stocked_team()
+    trip = team.bring_load()
+    expect team.report("lift", 1) == "done"
+    expect team.sue.post("{trip}/release", "").status() == 204
+    expect [1, 2, 11].map(number => team.place_of(number)) == ["deck", "port", "port"]
+    expect team.sue.get(trip).status() == 404
+  })
+}
+
+test "each role is refused the others' jobs" with scenarios {
+  with_server(() => {
+    team = stocked_team()
+    Team { path, sue, val, cal, .. } = team
+    trip = team.bring_load()
+    for (people, route, body) in [
+      ([val, cal], "{path}/sections", `{"type": "plain", "numbers": [50]}`),
+      ([val, cal], "{path}/trips", trip_at("10:00")),
+      ([sue, val], "{trip}/claim", arriving("10:00")),
+      ([val, team.cam], "{trip}/delay", arriving("10:00")),
+      ([val, team.cam], "{trip}/release", ""),
+      ([sue, cal], "{trip}/arrive", ""),
+      ([sue, cal], "{path}/sections/1/lift", ""),
+      ([sue, cal], "{path}/sections/1/lay", ""),
+      ([sue, cal], "{path}/sections/1/return", ""),
+    ] {
+      for person in people { expect person.post(route, body).status() == 403 }
+    }
+  })
+}
+
 // The next two tests find each route by themselves. If they can't make one work, send it here.
 fn set_up_customer(name: Str) -> Customer {
   team = stocked_team(name)
@@ -237,9 +318,13 @@ fn set_up_customer(name: Str) -> Customer {
   (trip, _) = (team.post_trip("10:00"), team.post_trip("11:00"))
   expect cal.post("{trip}/claim", arriving("10:00")).status() == 200
   expect cal.post("{trip}/delay", arriving("10:30")).status() == 204
+  expect val.post("{trip}/arrive", "").status() == 204
+  expect team.report("lift", 1) == "done" and team.report("lay", 1) == "done"
+  expect team.report("lift", 2) == "done"
   spare = sign_up("{name}spare")
   expect sue.put("{path}/crew/{name}spare", `{"role": "superintendent"}`).status() == 200
 
+  expect team.stock("plain", [7]) == 204
   Customer {
     people: [sue, val, cal, cam],
     leavers: [(spare, sue.new_request("DELETE", "{path}/crew/{name}spare", ""))],

@@ -20,15 +20,19 @@ pub fn of(state: State, viewer: Viewer, now: Moment) -> Outlook {
     .filter(((_, trip)) => trip.status(now) is :open)
     .map(((id, trip)) => Offer { trip: id, arrives: trip.posted_for, boat: trip.boat })
 
+  laid = viewer.laid(state)
+  pace = 1s * project.seconds_per_section
+  ready = viewer.last_laid_at(state).map(last => last + pace) else project.starts
+  on_deck = state.sections.all_by(it => it.place).under((viewer.project_id(), "deck")).values()
   situation = Situation {
     weights: project.types.map(each => each.weight_kg),
     port: List.filled_by(project.types.size, kind => numbers_in(state, viewer, :port, Kind(kind))),
-    deck: [],
+    deck: on_deck.map(row => viewer.read(row).kind),
     deck_space: project.deck_space,
-    to_lay: line.remaining(project.line, 0),
-    next_position: 1,
-    next_needed: max(now, project.starts),
-    pace: 1s * project.seconds_per_section,
+    to_lay: line.remaining(project.line, laid),
+    next_position: laid + 1,
+    next_needed: max(now, ready),
+    pace,
     claimed: claimed_voyages(trips, now),
   }
 
@@ -39,7 +43,8 @@ fn claimed_voyages(trips: [(Text, Trip)], now: Moment) -> List<Voyage> {
   sailings = trips.filter_map(((id, trip)) => trip.sailing.map(sailing => (id, sailing)))
   sailings.sorted_by(((_, sailing)) => sailing.turn[..]).map(((id, sailing)) => {
     // An overdue boat is expected at any moment, but it isn't here yet.
-    Voyage { trip: id, arrives: max(sailing.arrives, now + 1ms), load: sailing.load }
+    arrives = if sailing.is_alongside { now } else { max(sailing.arrives, now + 1ms) }
+    Voyage { trip: id, arrives, load: sailing.load }
   })
 }
 

@@ -31,19 +31,22 @@ pub CrewIndexes is store.Indexes<(Text, Text), Private<CrewMember>> {
   fn add_keys(edit self, key: (Text, Text), _row: Private<CrewMember>) { @member.add(key.1) }
 }
 
-pub type Place = port | boat(trip: Text)
+pub type Place = port | boat(trip: Text) | deck | laid(position: Int)
 
 pub fn Place.name(self) -> Str {
   match self {
     :port => "port"
     :boat(_) => "boat"
+    :deck => "deck"
+    :laid(_) => "laid"
   }
 }
 
 table is_possible_move(from: Place, to: Place) -> Bool {
-  :port    | :boat(_) => true
-  :boat(_) | :port    => true
-  _        | _        => false
+  :port    | :boat(_)          => true
+  :boat(_) | :port or :deck    => true
+  :deck    | :port or :laid(_) => true
+  _        | _                 => false
 }
 
 pub data Section { kind: Kind, place: Place }
@@ -63,7 +66,13 @@ pub SectionIndexes is store.Indexes<(Text, Int), Private<Section>> {
 
 // What a captain has taken on by claiming a trip. `captain` is a member's id, and `turn` sorts
 // sailings in the order that they were claimed.
-pub data Sailing { captain: Text, turn: Text, arrives: Moment, load: Load }
+pub data Sailing {
+  captain: Text,
+  turn: Text,
+  arrives: Moment,
+  load: Load,
+  is_alongside: Bool = false,
+}
 
 // Until a trip is claimed, its load is planned for the time and the size of boat that were posted.
 pub data Trip { posted_for: Moment, boat: Boat, sailing: Sailing? = none }
@@ -71,11 +80,17 @@ pub data Trip { posted_for: Moment, boat: Boat, sailing: Sailing? = none }
 pub fn Trip.arrives(self) -> Moment { @sailing?.arrives else @posted_for }
 
 // When its time passes, a trip that nobody has claimed lapses, and a claimed one is overdue.
-pub type TripStatus = open | lapsed | claimed | overdue
+pub type TripStatus = open | lapsed | claimed | overdue | alongside
 
 pub fn Trip.status(self, now: Moment) -> TripStatus {
   sailing = @sailing else return if @posted_for > now { :open } else { :lapsed }
-  if sailing.arrives > now { :claimed } else { :overdue }
+  if sailing.is_alongside {
+    :alongside
+  } else if sailing.arrives > now {
+    :claimed
+  } else {
+    :overdue
+  }
 }
 
 pub data TripIndexes { captain: store.Index<(Text, Text)> }  // project and member's id
@@ -89,6 +104,8 @@ pub TripIndexes is store.Indexes<(Text, Text), Private<Trip>> {
   }
 }
 
+pub data Progress { laid: Size, last_laid_at: Moment }
+
 // Every row is private to its project, whose id is the row's owner and the start of its key.
 pub type State {
   pub projects: store.Table<Text, Private<Project>> = store.Table(),
@@ -100,6 +117,8 @@ pub type State {
     store.Table(),
   // By project and trip's id. A trip is removed when it's over.
   pub trips: store.Table<(Text, Text), Private<Trip>, store.InMemory, TripIndexes> = store.Table(),
+  // A project has a row here once its first section is laid.
+  pub progress: store.Table<Text, Private<Progress>> = store.Table(),
   // How many projects each member has created.
   pub created: store.Table<Text, Int> = store.Table(),
 }
@@ -110,6 +129,16 @@ pub fn State.is_sailing(self, project: Str, member: Str) -> Bool {
   @trips.count_by(it => it.captain, (project, member)) > 0
 }
 
+// Counts the sections in a kind of place, such as on any boat.
+pub fn State.count_in(self, project: Str, place: Place) -> Int {
+  var count = 0
+  for kind in 0..line.max_types {
+    count += @sections.count_by(it => it.place, (project, place.name(), kind))
+  }
+
+  count
+}
+
 pub const database = saved_state.Database<State>.new()
 
 pub State is saved_state.Stored {
@@ -117,7 +146,7 @@ pub State is saved_state.Stored {
 
   fn rules(before: State, after: State, edit tx: Tx) {
     // A new table won't compile until it's listed here.
-    State { projects, crew, sections, trips, created } = after
+    State { projects, crew, sections, trips, progress, created } = after
 
     tx.guard_rule("a project's line is fixed", projects.all_old_rows(before.projects, _ => false))
 
@@ -170,6 +199,27 @@ pub State is saved_state.Stored {
       loads_are_true,
     )
 
+    is_in_order = sections.all_changes(before.sections, ((project, _), _, new_row) => {
+      reader = private_rows.read_as(project)
+      some(Section { kind, place: :laid(position) }) = new_row?.read(reader) else return true
+      position == before.laid(reader) + 1
+        and position == after.laid(reader)
+        and line.kind_at(after.project(reader).line, position) == kind
+    })
+      and progress.all_changes(before.progress, (project, _, _) => {
+        after.laid(private_rows.read_as(project)) == after.count_in(project, :laid(0))
+      })
+
+    tx.guard_rule("the line is laid one section at a time, in its order", is_in_order)
+
+    deck_has_room = sections.all_changes(before.sections, ((project, _), _, new_row) => {
+      reader = private_rows.read_as(project)
+      new_row?.read(reader)?.place != :deck
+        or after.count_in(project, :deck) <= after.project(reader).deck_space
+    })
+
+    tx.guard_rule("the deck holds no more than it has room for", deck_has_room)
+
     tx.guard_rule(
       "a project has at most 200,000 sections",
       sections.all_changes(
@@ -202,6 +252,17 @@ fn is_possible_change(before: Section?, after: Section?) -> Bool {
   was.kind == now.kind and (was.place == now.place or is_possible_move(was.place, now.place))
 }
 
+pub fn State.project(self, reader: Reader) -> Project {
+  stored = @projects.get(reader.owner) else panic("a row belongs to no project")
+  stored.read(reader) else panic("a project is stored under another's key")
+}
+
+pub fn State.progress_of(self, reader: Reader) -> Progress? {
+  (try @progress.get(reader.owner)).read(reader)
+}
+
+pub fn State.laid(self, reader: Reader) -> Size { @progress_of(reader)?.laid else 0 }
+
 fn State.sailing(self, reader: Reader, trip: Str) -> Sailing? {
   stored = try @trips.get((reader.owner, trip))
   (try stored.read(reader)).sailing
@@ -217,8 +278,7 @@ fn State.load_agrees(self, reader: Reader, trip: Str) -> Bool {
 fn State.load_is_true(self, reader: Reader, trip: Str) -> Bool {
   sailing = @sailing(reader, trip) else return true
   captain = @crew.get((reader.owner, sailing.captain))
-  project = @projects.get(reader.owner)
-  types = project?.read(reader)?.types else return false
+  types = @project(reader).types
   captain?.read(reader)?.role == :captain(sailing.load.boat) and sailing.load.cargo().all(cargo => {
     section = @sections.get((reader.owner, cargo.number))
     section?.read(reader)?.kind == cargo.kind and types[cargo.kind].weight_kg == cargo.weight_kg

@@ -5,8 +5,8 @@ fn appoint(edit state: State, name: Str, role: Role) {
   state.crew.put(("p", name), Private("p", CrewMember { name, role }))
 }
 
-// Project p, whose superintendent is sue and whose vessel is val. Section 1 is in port, and section
-// 2 is on cal's boat.
+// Project p has sue as its superintendent and val as its vessel. Section 1 is in port, 2 is on
+// cal's boat, and 3 and 4 fill the deck.
 fn example() -> State {
   var state = State {}
   project = Project {
@@ -28,6 +28,8 @@ fn example() -> State {
   put_section(edit state, 1, :port)
   put_section(edit state, 2, :boat("t"))
   put_sailing(edit state, [2])
+  put_section(edit state, 3, :deck)
+  put_section(edit state, 4, :deck, kind: 1)
   state
 }
 
@@ -111,4 +113,28 @@ test "a load is built from its captain's boat and its sections' weights" {
     .contains("built")
   expect broken_by("cal", state => put_sailing(edit state, [2], weight_kg: 9)).contains("built")
   expect broken_by("sue", state => appoint(edit state, "cal", :captain(larger))).contains("built")
+}
+
+fn put_laid(edit state: State, number: Int, position: Size) {
+  put_section(edit state, number, :laid(position))
+  state.progress.put("p", Private("p", Progress { laid: position, last_laid_at: Moment.epoch() }))
+}
+
+test "the line is laid one section at a time, in its order" {
+  expect broken_by("val", state => put_laid(edit state, 3, 1)) == ""
+  expect broken_by("val", state => put_laid(edit state, 3, 2)).contains("in its order")
+  expect broken_by("val", state => put_laid(edit state, 1, 1)).contains("moves as pipe can")
+  expect broken_by("val", state => put_section(edit state, 3, :laid(1))).contains("in its order")
+  expect broken_by("val", state => {
+    put_laid(edit state, 3, 1)
+    put_section(edit state, 3, :deck)
+    put_section(edit state, 4, :laid(1), kind: 1)
+  }).contains("in its order")
+}
+
+test "the deck holds no more than it has room for" {
+  expect broken_by("val", state => {
+    put_section(edit state, 2, :deck)
+    state.trips.remove(("p", "t"))
+  }).contains("has room for")
 }

@@ -39,7 +39,14 @@ fn receive(caller: SignedIn<Text>, request: Request, project: Str, delivery: Del
   })
 }
 
-pub data SectionView { number: Int, kind: Text, place: Text, trip: Text? = none }
+pub data SectionView {
+  number: Int,
+  kind: Text,
+  place: Text,
+  trip: Text? = none,
+  position: Int? = none,
+}
+
 pub SectionView is Json { kind as "type" }
 
 pub fn view(project: Project, number: Int, section: Section) -> SectionView {
@@ -49,7 +56,11 @@ pub fn view(project: Project, number: Int, section: Section) -> SectionView {
     place: section.place.name(),
   }
 
-  if section.place is :boat(trip) { SectionView { ..shown, trip } } else { shown }
+  match section.place {
+    :boat(trip) => SectionView { ..shown, trip }
+    :laid(position) => SectionView { ..shown, position }
+    :port | :deck => shown
+  }
 }
 
 fn show(caller: SignedIn<Text>, request: Request, project: Str, number: Int) -> SectionView {

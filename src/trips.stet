@@ -113,6 +113,12 @@ pub fn sailing_of(trip: Trip) -> Sailing {
   trip.sailing else fail error.conflict("the trip hasn't been claimed", code: "unclaimed")
 }
 
+pub fn check_at_sea(sailing: Sailing) {
+  if sailing.is_alongside {
+    fail error.conflict("the boat has already arrived", code: "alongside")
+  }
+}
+
 fn cancel(caller: SignedIn<Text>, request: Request, project: Str, trip: Str) -> Response {
   database.write(request, caller, (state, tx) => {
     check_unclaimed(access.viewer_for(state, tx.user_id, project, :manage).trip(state, trip))
@@ -169,6 +175,7 @@ fn delay(
     found = viewer.trip(state, trip)
     sailing = sailing_of(found)
     viewer.check_commands(sailing)
+    check_at_sea(sailing)
     check_arrival(arrival.arrives, tx.now)
     viewer.save_trip(edit state, trip, Trip {
       ..found,
@@ -179,7 +186,8 @@ fn delay(
   })
 }
 
-// Puts the load back in port, and the trip back on the board.
+// Puts what's left of the load back in port. A trip that had reached the vessel is then over, and
+// any other goes back on the board.
 fn release(caller: SignedIn<Text>, request: Request, project: Str, trip: Str) -> Response {
   database.write(request, caller, (state, tx) => {
     viewer = access.viewer_for(state, tx.user_id, project, :change_sailing)
@@ -188,7 +196,12 @@ fn release(caller: SignedIn<Text>, request: Request, project: Str, trip: Str) ->
     viewer.check_commands(sailing)
     for cargo in sailing.load.cargo() { viewer.move_section(edit state, cargo.number, :port) }
 
-    viewer.save_trip(edit state, trip, Trip { ..found, sailing: none })
+    if sailing.is_alongside {
+      state.trips.remove((project, trip))
+    } else {
+      viewer.save_trip(edit state, trip, Trip { ..found, sailing: none })
+    }
+
     http.empty(204)
   })
 }
