@@ -2,7 +2,7 @@
 // themselves.
 import error
 import server/private_rows { Private, Reader }
-import ./load { Boat }
+import ./load { Boat, Load }
 import ./state { CrewMember, Place, Project, Role, Sailing, Section, State, Trip }
 
 pub type Action = see_board | see_pipe | manage | sail | change_sailing | handle_pipe
@@ -90,6 +90,17 @@ pub fn Viewer.check_is_not(self, member: Str) {
 pub fn Viewer.move_section(self, edit state: State, number: Int, place: Place) {
   section = Section { ..@section(state, number), place }
   state.sections.put((@project_id(), number), Private(@project_id(), section))
+}
+
+pub fn Viewer.move_cargo(self, edit state: State, moved: Load, place: Place) {
+  require place is not :rejected
+  claim state.rejects_nothing_since(old state)
+
+  for cargo in moved.cargo() {
+    invariant state.rejects_nothing_since(old state)
+
+    @move_section(edit state, cargo.number, place)
+  }
 }
 
 pub fn Viewer.save_trip(self, edit state: State, id: Str, trip: Trip) {

@@ -14,6 +14,7 @@ import ./access
 import ./accounts
 import ./crew
 import ./projects
+import ./replacements
 import ./state { database }
 import ./stock
 import ./trips
@@ -29,6 +30,7 @@ fn add_routes(edit router: http.Router<Text>) {
   stock.add_routes(edit router)
   trips.add_routes(edit router)
   vessel.add_routes(edit router)
+  replacements.add_routes(edit router)
   router.health("/healthz", () => true)
 }
 

@@ -305,9 +305,35 @@ test "each role is refused the others' jobs" with scenarios {
       ([sue, cal], "{path}/sections/1/lift", ""),
       ([sue, cal], "{path}/sections/1/lay", ""),
       ([sue, cal], "{path}/sections/1/return", ""),
+      ([sue, cal], "{path}/sections/1/reject", ""),
     ] {
       for person in people { expect person.post(route, body).status() == 403 }
     }
+  })
+}
+
+test "a rejection leaves one need, which the next trip carries and the next lay meets"
+    with scenarios {
+  with_server(() => {
+    team = stocked_team()
+    _ = team.bring_load()
+    next = team.post_trip("11:00")
+    expect stacks(team.cal.get(next)) == [[3, 4, 12]]
+    expect team.report("reject", 1) == "not_on_deck"
+    expect team.report("lift", 1) == "done"
+
+    outcomes = simulate(only: [], () => tasks.map_index(3, _ => team.report("reject", 1)))
+    expect outcomes.sorted() == ["done", "not_on_deck", "not_on_deck"]
+    expect team.place_of(1) == "rejected" and team.report("lay", 1) == "not_on_deck"
+
+    needs = team.sue.get("{team.path}/replacements")
+    expect needs.int_at("replacements.size") == 1 and needs.int_at("replacements.0.rejected") == 1
+    expect needs.text_at("replacements.0.type") == "plain" and not needs.contains("replaced_by")
+    expect stacks(team.cal.get(next)) == [[3, 4, 5]]
+    expect team.cal.get(next).int_at("stacks.0.0.position") == 1
+
+    expect team.report("lift", 2) == "done" and team.report("lay", 2) == "done"
+    expect team.sue.get("{team.path}/replacements").int_at("replacements.0.replaced_by") == 2
   })
 }
 
@@ -320,11 +346,11 @@ fn set_up_customer(name: Str) -> Customer {
   expect cal.post("{trip}/delay", arriving("10:30")).status() == 204
   expect val.post("{trip}/arrive", "").status() == 204
   expect team.report("lift", 1) == "done" and team.report("lay", 1) == "done"
-  expect team.report("lift", 2) == "done"
+  expect team.report("lift", 2) == "done" and team.report("reject", 2) == "done"
+  expect team.report("lift", 11) == "done"
   spare = sign_up("{name}spare")
   expect sue.put("{path}/crew/{name}spare", `{"role": "superintendent"}`).status() == 200
 
-  expect team.stock("plain", [7]) == 204
   Customer {
     people: [sue, val, cal, cam],
     leavers: [(spare, sue.new_request("DELETE", "{path}/crew/{name}spare", ""))],
@@ -333,7 +359,7 @@ fn set_up_customer(name: Str) -> Customer {
       (cal, "GET PUT DELETE /projects/:project/crew/*"),
       (val, "POST /projects/:project/sections /projects/:project/trips"),
       (cal, "POST DELETE /projects/:project/trips /projects/:project/trips/:trip"),
-      (cal, "GET POST /projects/:project/sections/*"),
+      (cal, "GET POST /projects/:project/sections/* /projects/:project/replacements"),
     ],
   }
 }

@@ -31,7 +31,7 @@ pub CrewIndexes is store.Indexes<(Text, Text), Private<CrewMember>> {
   fn add_keys(edit self, key: (Text, Text), _row: Private<CrewMember>) { @member.add(key.1) }
 }
 
-pub type Place = port | boat(trip: Text) | deck | laid(position: Int)
+pub type Place = port | boat(trip: Text) | deck | laid(position: Int) | rejected
 
 pub fn Place.name(self) -> Str {
   match self {
@@ -39,14 +39,15 @@ pub fn Place.name(self) -> Str {
     :boat(_) => "boat"
     :deck => "deck"
     :laid(_) => "laid"
+    :rejected => "rejected"
   }
 }
 
 table is_possible_move(from: Place, to: Place) -> Bool {
-  :port    | :boat(_)          => true
-  :boat(_) | :port or :deck    => true
-  :deck    | :port or :laid(_) => true
-  _        | _                 => false
+  :port    | :boat(_)                       => true
+  :boat(_) | :port or :deck                 => true
+  :deck    | :port or :laid(_) or :rejected => true
+  _        | _                              => false
 }
 
 pub data Section { kind: Kind, place: Place }
@@ -106,6 +107,18 @@ pub TripIndexes is store.Indexes<(Text, Text), Private<Trip>> {
 
 pub data Progress { laid: Size, last_laid_at: Moment }
 
+// The need that a rejected section leaves. The next section of its type to be laid meets it.
+pub data Replacement { kind: Kind, rejected_at: Moment, replaced_by: Int? = none }
+
+pub data ReplacementIndexes { open: store.Index<(Text, Int, Moment)> }  // project, type and age
+
+pub ReplacementIndexes is store.Indexes<(Text, Int), Private<Replacement>> {
+  fn add_keys(edit self, key: (Text, Int), row: Private<Replacement>) {
+    need = row.read_for_index(@open)
+    if need.replaced_by is none { @open.add((key.0, need.kind, need.rejected_at)) }
+  }
+}
+
 // Every row is private to its project, whose id is the row's owner and the start of its key.
 pub type State {
   pub projects: store.Table<Text, Private<Project>> = store.Table(),
@@ -119,6 +132,11 @@ pub type State {
   pub trips: store.Table<(Text, Text), Private<Trip>, store.InMemory, TripIndexes> = store.Table(),
   // A project has a row here once its first section is laid.
   pub progress: store.Table<Text, Private<Progress>> = store.Table(),
+  // By project and the rejected section's number, so a section can't have two.
+  pub replacements: store.Table<(
+    Text,
+    Int,
+  ), Private<Replacement>, store.InMemory, ReplacementIndexes> = store.Table(),
   // How many projects each member has created.
   pub created: store.Table<Text, Int> = store.Table(),
 }
@@ -146,7 +164,7 @@ pub State is saved_state.Stored {
 
   fn rules(before: State, after: State, edit tx: Tx) {
     // A new table won't compile until it's listed here.
-    State { projects, crew, sections, trips, progress, created } = after
+    State { projects, crew, sections, trips, progress, replacements, created } = after
 
     tx.guard_rule("a project's line is fixed", projects.all_old_rows(before.projects, _ => false))
 
@@ -220,6 +238,27 @@ pub State is saved_state.Stored {
 
     tx.guard_rule("the deck holds no more than it has room for", deck_has_room)
 
+    each_has_a_need = sections.all_changes(before.sections, (key, old_row, new_row) => {
+      reader = private_rows.read_as(key.0)
+      not is_rejected(new_row, reader)
+        or is_rejected(old_row, reader)
+        or (replacements.has(key) and not before.replacements.has(key))
+    })
+
+    no_other_needs = replacements.all_changes(before.replacements, (key, old_row, new_row) => {
+      reader = private_rows.read_as(key.0)
+      new_row is not none
+        and (old_row is not none
+          or (is_rejected(sections.get(key), reader)
+            and not is_rejected(before.sections.get(key), reader)))
+    })
+
+    kept_one_need = tx.keeps_rule(
+      "a rejected section has exactly one replacement need",
+      each_has_a_need and no_other_needs,
+    )
+    proved require kept_one_need
+
     tx.guard_rule(
       "a project has at most 200,000 sections",
       sections.all_changes(
@@ -244,6 +283,18 @@ pub State is saved_state.Stored {
       message: "This project's crew is full.",
     )
   }
+}
+
+// Whether no section has been rejected, and no need touched, since `before`.
+pub spec fn State.rejects_nothing_since(self, before: State) -> Bool {
+  identical(@replacements, before.replacements) and every key: (Text, Int) {
+    @sections.row(key) == before.sections.row(key)
+      or not is_rejected(@sections.row(key), private_rows.read_as(key.0))
+  }
+}
+
+fn is_rejected(row: Private<Section>?, reader: Reader) -> Bool {
+  row?.read(reader)?.place == :rejected
 }
 
 fn is_possible_change(before: Section?, after: Section?) -> Bool {

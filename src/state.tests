@@ -6,7 +6,7 @@ fn appoint(edit state: State, name: Str, role: Role) {
 }
 
 // Project p has sue as its superintendent and val as its vessel. Section 1 is in port, 2 is on
-// cal's boat, and 3 and 4 fill the deck.
+// cal's boat, 3 and 4 fill the deck, and 5 was rejected.
 fn example() -> State {
   var state = State {}
   project = Project {
@@ -30,6 +30,8 @@ fn example() -> State {
   put_sailing(edit state, [2])
   put_section(edit state, 3, :deck)
   put_section(edit state, 4, :deck, kind: 1)
+  put_section(edit state, 5, :rejected)
+  put_need(edit state, 5)
   state
 }
 
@@ -137,4 +139,23 @@ test "the deck holds no more than it has room for" {
     put_section(edit state, 2, :deck)
     state.trips.remove(("p", "t"))
   }).contains("has room for")
+}
+
+fn put_need(edit state: State, number: Int) {
+  state.replacements.put(("p", number), Private("p", Replacement {
+    kind: 0,
+    rejected_at: Moment.epoch(),
+  }))
+}
+
+test "a rejected section has exactly one replacement need" {
+  expect broken_by("val", state => {
+    put_section(edit state, 3, :rejected)
+    put_need(edit state, 3)
+  }) == ""
+
+  expect broken_by("val", state => put_section(edit state, 3, :rejected)).contains("exactly one")
+  expect broken_by("val", state => put_need(edit state, 3)).contains("exactly one")
+  expect broken_by("val", state => state.replacements.remove(("p", 5))).contains("exactly one")
+  expect broken_by("val", state => put_section(edit state, 5, :deck)).contains("moves as pipe can")
 }

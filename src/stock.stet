@@ -5,9 +5,9 @@ import server/http { Request, Response, SignedIn }
 import server/private_rows { Private }
 import server/verbs { Verbs }
 import ./access
-import ./line { Name, Number }
+import ./line { Kind, Name, Number }
 import ./projects { Paging }
-import ./state { database, Project, Section }
+import ./state { database, Project, Section, State }
 
 pub fn add_routes(edit router: http.Router<Text>) {
   router.with(http.Options { max_body: 256 << 10 }, group => {
@@ -27,16 +27,23 @@ fn receive(caller: SignedIn<Text>, request: Request, project: Str, delivery: Del
   database.write(request, caller, (state, tx) => {
     viewer = access.viewer_for(state, tx.user_id, project, :manage)
     kind = projects.known_kind(viewer.project(state), delivery.kind)
-    for number in delivery.numbers {
-      if state.sections.has((project, number)) {
-        fail error.conflict("there is already a section {number}", code: "number_taken")
-      }
-
-      state.sections.insert((project, number), Private(project, Section { kind, place: :port }))
-    }
-
+    add_to_port(edit state, project, kind, delivery.numbers)
     http.empty(204)
   })
+}
+
+fn add_to_port(edit state: State, project: Str, kind: Kind, numbers: [Number]) {
+  claim state.rejects_nothing_since(old state)
+
+  for number in numbers {
+    invariant state.rejects_nothing_since(old state)
+
+    if state.sections.has((project, number)) {
+      fail error.conflict("there is already a section {number}", code: "number_taken")
+    }
+
+    state.sections.insert((project, number), Private(project, Section { kind, place: :port }))
+  }
 }
 
 pub data SectionView {
@@ -59,7 +66,7 @@ pub fn view(project: Project, number: Int, section: Section) -> SectionView {
   match section.place {
     :boat(trip) => SectionView { ..shown, trip }
     :laid(position) => SectionView { ..shown, position }
-    :port | :deck => shown
+    :port | :deck | :rejected => shown
   }
 }
 

@@ -152,8 +152,7 @@ fn claim_trip(
       fail error.conflict("there is nothing for your boat to bring then", code: "nothing_to_carry")
     }
 
-    for cargo in built.cargo() { viewer.move_section(edit state, cargo.number, :boat(trip)) }
-
+    viewer.move_cargo(edit state, built, :boat(trip))
     turn = tx.new_id()
     sailing = Sailing { captain: tx.user_id, turn, arrives: arrival.arrives, load: built }
     claimed = Trip { ..posted, sailing }
@@ -194,8 +193,7 @@ fn release(caller: SignedIn<Text>, request: Request, project: Str, trip: Str) ->
     found = viewer.trip(state, trip)
     sailing = sailing_of(found)
     viewer.check_commands(sailing)
-    for cargo in sailing.load.cargo() { viewer.move_section(edit state, cargo.number, :port) }
-
+    viewer.move_cargo(edit state, sailing.load, :port)
     if sailing.is_alongside {
       state.trips.remove((project, trip))
     } else {

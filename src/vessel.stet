@@ -5,7 +5,8 @@ import server/private_rows { Private }
 import server/verbs { Verbs }
 import ./access { Viewer }
 import ./line
-import ./state { database, Progress, Section, State, Trip }
+import ./replacements
+import ./state { database, Progress, Replacement, Section, State, Trip }
 import ./trips
 
 pub fn add_routes(edit router: http.Router<Text>) {
@@ -13,6 +14,7 @@ pub fn add_routes(edit router: http.Router<Text>) {
   router.write("POST /projects/:project/sections/:number/lift", lift)
   router.write("POST /projects/:project/sections/:number/lay", lay)
   router.write("POST /projects/:project/sections/:number/return", send_back)
+  router.write("POST /projects/:project/sections/:number/reject", reject)
 }
 
 fn arrive(caller: SignedIn<Text>, request: Request, project: Str, trip: Str) -> Response {
@@ -80,7 +82,20 @@ fn lay(caller: SignedIn<Text>, request: Request, project: Str, number: Int) -> R
     }
 
     viewer.move_section(edit state, number, :laid(position))
+    replacements.meet_oldest(edit state, viewer, section.kind, number)
     state.progress.put(project, Private(project, Progress { laid: position, last_laid_at: tx.now }))
+    http.empty(204)
+  })
+}
+
+// The line's positions don't change, so the planner finds one more section of this type for them.
+fn reject(caller: SignedIn<Text>, request: Request, project: Str, number: Int) -> Response {
+  database.write(request, caller, (state, tx) => {
+    viewer = access.viewer_for(state, tx.user_id, project, :handle_pipe)
+    section = section_on_deck(state, viewer, number)
+    viewer.move_section(edit state, number, :rejected)
+    need = Replacement { kind: section.kind, rejected_at: tx.now }
+    state.replacements.insert((project, number), Private(project, need))
     http.empty(204)
   })
 }

@@ -1,0 +1,40 @@
+// The needs that rejected sections leave.
+import json { Json }
+import server/http { Request, SignedIn }
+import server/private_rows { Private }
+import server/verbs { Verbs }
+import ./access { Viewer }
+import ./line { Kind }
+import ./projects { Paging }
+import ./state { database, Replacement, State }
+
+pub fn add_routes(edit router: http.Router<Text>) {
+  router.read("GET /projects/:project/replacements", list)
+}
+
+// Records that a section which has just been laid stands in for a rejected one, if any is waiting.
+pub fn meet_oldest(edit state: State, viewer: Viewer, kind: Kind, laid: Int) {
+  waiting = state.replacements.all_by(it => it.open).under((viewer.project_id(), kind))
+  [key] = waiting.limit(1).keys() else return
+  _ = state.replacements.update(key, row => {
+    row = Private(viewer.project_id(), Replacement { ..viewer.read(row), replaced_by: laid })
+  })
+}
+
+data NeedView { rejected: Int, kind: Text, rejected_at: Moment, replaced_by: Int? }
+NeedView is Json { kind as "type" }
+data NeedList is Json { replacements: List<NeedView>, next: Text? }
+
+fn list(caller: SignedIn<Text>, request: Request, project: Str, paging: Paging) -> NeedList {
+  database.read(request, state => {
+    viewer = access.viewer_for(state, caller.id, project, :see_pipe)
+    types = viewer.project(state).types
+    rows = state.replacements.all().under(project)
+    page = rows.page(paging.from, paging.limit, ((_, rejected), row) => {
+      Replacement { kind, rejected_at, replaced_by } = viewer.read(row)
+      NeedView { rejected, kind: types[kind].name, rejected_at, replaced_by }
+    })
+
+    NeedList { replacements: page.items, next: page.next }
+  })
+}
