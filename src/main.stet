@@ -13,6 +13,7 @@ import server/saved_state
 import ./access
 import ./accounts
 import ./crew
+import ./forecast
 import ./projects
 import ./replacements
 import ./state { database }
@@ -31,6 +32,7 @@ fn add_routes(edit router: http.Router<Text>) {
   trips.add_routes(edit router)
   vessel.add_routes(edit router)
   replacements.add_routes(edit router)
+  forecast.add_routes(edit router)
   router.health("/healthz", () => true)
 }
 

@@ -337,6 +337,76 @@ test "a rejection leaves one need, which the next trip carries and the next lay 
   })
 }
 
+fn Team.forecast(self) -> Reply { @sue.get("{@path}/forecast") }
+
+// A stop as its time of day, type and cause, or "none".
+fn stop(forecast: Reply, field: Str = "first_stop") -> Text {
+  if forecast.json_at(field) == "null" { return "none" }
+  time = forecast.text_at("{field}.at")[11..16]
+  "{time} {forecast.text_at("{field}.type")} {forecast.text_at("{field}.cause")}"
+}
+
+test "the forecast follows stock, trips, claims and delays" with scenarios {
+  with_server(() => {
+    team = new_team()
+    expect stop(team.forecast()) == "12:00 plain no_stock"
+    expect team.stock("plain", [1, 2, 3, 4]) == 204
+    expect stop(team.forecast()) == "12:00 plain no_trip"
+    (first, second) = (team.post_trip("10:00"), team.post_trip("15:00"))
+    expect stop(team.forecast()) == "14:00 anode no_stock"
+    expect team.stock("anode", [11, 12]) == 204
+    expect stop(team.forecast()) == "none"
+
+    expect team.cal.post("{first}/claim", arriving("10:00")).status() == 200
+    expect stop(team.forecast(), "first_stop_if_nobody_claims") == "15:00 plain no_trip"
+    expect team.cal.post("{first}/delay", arriving("13:30")).status() == 204
+    late = team.forecast()
+    expect stop(late) == "12:00 plain late_boat" and late.text_at("first_stop.until") == at("13:30")
+    expect first.ends_with(late.text_at("first_stop.trip"))
+    expect late.json_at("types.0")
+      == `{"type":"plain","to_lay":4,"on_deck":[],"on_boats":2,"in_port":2,"open_replacements":0}`
+
+    // Cam's boat comes first and covers for the late one.
+    expect stacks(team.cam.post("{second}/claim", arriving("11:00"))) == [[3], [4]]
+
+    // That leaves the late boat's anode under two spare sections, and the deck only takes two.
+    expect stop(team.forecast()) == "14:00 anode buried"
+    expect team.val.post("{first}/arrive", "").status() == 204
+    expect team.report("lift", 1) == "done" and team.report("return", 1) == "done"
+    expect stop(team.forecast()) == "16:00 plain no_trip"
+  })
+}
+
+test "a boat that misses its time isn't counted as having arrived" with scenarios {
+  with_server(() => {
+    team = stocked_team()
+    trip = team.post_trip("10:00")
+    expect team.cal.post("{trip}/claim", arriving("10:00")).status() == 200
+    wait(4h)
+    overdue = team.forecast()
+    expect stop(overdue) == "13:00 plain late_boat" and not overdue.contains("until")
+    expect trip.ends_with(overdue.text_at("overdue_trips.0"))
+
+    expect team.val.post("{trip}/arrive", "").status() == 204
+    expect stop(team.forecast()) == "16:00 plain no_trip"
+    expect team.forecast().json_at("next.lift") == "[1]"
+  })
+}
+
+test "a rejection brings the stop forward, and the pace runs from the last lay" with scenarios {
+  with_server(() => {
+    team = stocked_team()
+    _ = team.bring_load()
+    expect stop(team.forecast()) == "15:00 plain no_trip"
+    expect team.report("lift", 1) == "done" and team.report("reject", 1) == "done"
+    expect stop(team.forecast()) == "13:00 plain no_trip"
+    expect team.forecast().int_at("types.0.open_replacements") == 1
+
+    expect team.report("lift", 2) == "done" and team.report("lay", 2) == "done"
+    expect stop(team.forecast()) == "10:00 plain no_trip"
+  })
+}
+
 // The next two tests find each route by themselves. If they can't make one work, send it here.
 fn set_up_customer(name: Str) -> Customer {
   team = stocked_team(name)
@@ -360,6 +430,7 @@ fn set_up_customer(name: Str) -> Customer {
       (val, "POST /projects/:project/sections /projects/:project/trips"),
       (cal, "POST DELETE /projects/:project/trips /projects/:project/trips/:trip"),
       (cal, "GET POST /projects/:project/sections/* /projects/:project/replacements"),
+      (cal, "GET /projects/:project/forecast"),
     ],
   }
 }

@@ -58,7 +58,7 @@ pub fn Outlook.load_for(self, wanted: Offer) -> Load {
 }
 
 // Lowest first.
-fn numbers_in(state: State, viewer: Viewer, place: Place, kind: Kind) -> List<Number> {
+pub fn numbers_in(state: State, viewer: Viewer, place: Place, kind: Kind) -> List<Number> {
   rows = state.sections.all_with_key(it => it.place, (viewer.project_id(), place.name(), kind))
   rows.keys().map(((_, number)) => Number(number))
 }
