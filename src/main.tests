@@ -1,6 +1,7 @@
 // These tests run the real server on a simulated network, disk and clock.
 import json
 import tasks
+import time
 import server/access_test { Customer }
 import server/request_search
 import server/scenarios { Reply, TestClient, anonymous, as_user, kill, start, wait }
@@ -446,4 +447,275 @@ test "each route keeps projects apart" with scenarios {
 
 test "no sequence of requests breaks a rule" (seed: request_search.Seed) with scenarios {
   request_search.run(with_server, seed, set_up_customer)
+}
+
+// A model of where the pipe is, written from the spec. It takes each claimed load from the server's
+// reply, since the spec allows many, and works out everything else for itself.
+type Captain = cal | cam
+type Pick = Int where 0 <= it <= 3
+
+type Action =
+  | sail(Captain, hours: Pick)
+  | post(hours: Pick)
+  | delay(Captain, hours: Pick)
+  | release(Captain)
+  | arrive(Captain)
+  | lift(Captain, stack: Pick)
+  | lay(Pick)
+  | reject(Pick)
+  | send_back(Pick)
+  | pass_an_hour
+  | crash
+
+type Actions = List<Action> where it.size <= 24
+
+data ModelBoat { path: Text, arrives: Moment, stacks: List<List<Int>>, is_here: Bool = false }
+
+data Model {
+  team: Team,
+  port: List<Int> = [1, 2, 3, 4, 5, 6, 11, 12, 13],
+  boats: Map<Captain, ModelBoat> = Map(),
+  deck: List<Int> = [],
+  laid: List<Int> = [],
+  rejected: List<Int> = [],
+}
+
+const model_line: List<Text> = ["plain", "plain", "anode", "plain", "plain", "anode"]
+
+fn type_of(number: Int) -> Text {
+  if number > 10 { "anode" } else { "plain" }
+}
+
+// Boats come at half past the hour and sections are needed on it, so milliseconds never decide.
+fn in_hours(hours: Int) -> Moment { Clock.now().round_down(1h) + 1h * hours + 30m }
+
+fn Model.captain(self, captain: Captain) -> TestClient {
+  if captain is :cal { @team.cal } else { @team.cam }
+}
+
+fn Model.post(self, hours: Int) -> Text {
+  body = "\{\"arrives\": \"{in_hours(hours)}\", \"boat\": {tall_boat}}"
+  "{@team.path}/trips/{@team.sue.post("{@team.path}/trips", body).text_at("id")}"
+}
+
+fn Model.sail(edit self, captain: Captain, hours: Int) {
+  (path, arrives) = (@post(hours), in_hours(hours))
+  reply = @captain(captain).post("{path}/claim", "\{\"arrives\": \"{arrives}\"}")
+  if reply.status() != 200 {
+    expect reply.text_at("error")
+      == if @boats.has(captain) { "has_trip" } else { "nothing_to_carry" }
+    return
+  }
+
+  expect not @boats.has(captain)
+  expect reply.json_at("boat")
+    == (if captain is :cal { tall_boat } else { light_boat }).replace(" ", "")
+  for number in stacks(reply).flat_map(stack => stack) {
+    expect @port.has(number)
+    @port.retain(each => each != number)
+  }
+
+  @boats[captain] = ModelBoat { path, arrives, stacks: stacks(reply) }
+}
+
+fn Model.arrive(edit self, captain: Captain) {
+  edit boat = @boats.get(captain) else return
+  expect @team.val.post("{boat.path}/arrive", "").status() == if boat.is_here { 409 } else { 204 }
+  boat.is_here = true
+}
+
+// Returns whether the section could be lifted. So does `lay`.
+fn Model.lift(edit self, number: Int) -> Bool {
+  outcome = @team.report("lift", number)
+  for _, edit boat in @boats {
+    for edit stack in boat.stacks {
+      if boat.is_here and stack.first() == number and @deck.size < 2 { @deck.push(stack.remove(0)) }
+    }
+  }
+
+  @boats.retain((_, boat) => boat.stacks.any(stack => not stack.is_empty()))
+  expect (outcome == "done") == @deck.has(number)
+  outcome == "done"
+}
+
+fn Model.lay(edit self, number: Int) -> Bool {
+  fits = model_line.get(@laid.size) == type_of(number)
+  expect (@team.report("lay", number) == "done") == fits
+  if fits {
+    @deck.retain(each => each != number)
+    @laid.push(number)
+  }
+
+  fits
+}
+
+fn Model.act(edit self, action: Action) {
+  match action {
+    :sail(captain, hours) => @sail(captain, hours)
+    :post(hours) => _ = @post(hours)
+    :delay(captain, hours) => if edit @boats.get(captain) is some(boat) {
+      arrives = in_hours(2 * hours)
+      reply = @team.sue.post("{boat.path}/delay", "\{\"arrives\": \"{arrives}\"}")
+      expect reply.status() == if boat.is_here { 409 } else { 204 }
+      boat.arrives = arrives
+    }
+    :release(captain) => if @boats.swap_remove(captain) is some(boat) {
+      expect @captain(captain).post("{boat.path}/release", "").status() == 204
+      @port += boat.stacks.flat_map(stack => stack)
+    }
+    :arrive(captain) => @arrive(captain)
+    :lift(captain, stack) => if @boats.get(captain) is some(boat) {
+      if boat.stacks[stack % boat.stacks.size].first() is some(top) { _ = @lift(top) }
+    }
+    :lay(pick) => if @deck.get(pick % 2) is some(number) { _ = @lay(number) }
+    :reject(pick) => if pick % 2 < @deck.size {
+      @rejected.push(@deck.remove(pick % 2))
+      for outcome in ["done", "not_on_deck"] {
+        expect @team.report("reject", @rejected[@rejected.size - 1]) == outcome
+      }
+    }
+    :send_back(pick) => if pick % 2 < @deck.size {
+      expect @team.report("return", @deck[pick % 2]) == "done"
+      @port.push(@deck.remove(pick % 2))
+    }
+    :pass_an_hour => wait(1h)
+    :crash => {
+      kill()
+      start([])
+    }
+  }
+}
+
+fn Model.expect_same_places(self) {
+  afloat = @boats.values().flat_map(boat => boat.stacks.flat_map(stack => stack))
+  listed = @team.sue.get("{@team.path}/sections")
+  expect listed.int_at("sections.size") == 9
+  for i in 0..9 {
+    number = listed.int_at("sections.{i}.number")
+    places = [
+      ("port", @port),
+      ("boat", afloat),
+      ("deck", @deck),
+      ("laid", @laid),
+      ("rejected", @rejected),
+    ]
+    expect places.filter(place => place.1.has(number)).map(place => place.0)
+      == [listed.text_at("sections.{i}.place")]
+  }
+
+  needs = @team.sue.get("{@team.path}/replacements")
+  expect List.filled_by(
+    needs.int_at("replacements.size"),
+    i => needs.int_at("replacements.{i}.rejected"),
+  ) == @rejected.sorted()
+  for _, boat in @boats { expect stacks(@team.sue.get(boat.path)) == boat.stacks }
+}
+
+// Checks every load on the board, claimed or not, as a captain would see it.
+fn Model.expect_safe_loads(self) {
+  board = @team.cal.get("{@team.path}/trips")
+  var seen = List<Int>()
+  for i in 0..board.int_at("trips.size") {
+    trip = "trips.{i}"
+    var weight = 0
+    expect board.int_at("{trip}.stacks.size") <= board.int_at("{trip}.boat.stacks")
+    for stack in 0..board.int_at("{trip}.stacks.size") {
+      height = board.int_at("{trip}.stacks.{stack}.size")
+      expect height <= board.int_at("{trip}.boat.stack_height")
+      expect List
+        .filled_by(height, depth => board.int_at("{trip}.stacks.{stack}.{depth}.position"))
+        .is_sorted()
+      for depth in 0..height {
+        number = board.int_at("{trip}.stacks.{stack}.{depth}.number")
+        expect not seen.has(number)
+        expect @port.has(number) == (board.text_at("{trip}.status") == "open")
+        seen.push(number)
+        weight += if type_of(number) == "anode" { 15 } else { 10 }
+      }
+    }
+
+    expect weight <= board.int_at("{trip}.boat.max_weight_kg")
+  }
+}
+
+fn Model.receive_due_boats(edit self) {
+  for captain in Captain.all {
+    if @boats.get(captain) is some(boat) and not boat.is_here and boat.arrives <= Clock.now() {
+      @arrive(captain)
+    }
+  }
+}
+
+fn Model.can_reach(self, kind: Str) -> Bool {
+  stacks_here = @boats.values().filter(boat => boat.is_here).flat_map(boat => boat.stacks)
+  in_reach = @deck + stacks_here.flat_map(stack => stack.first_items(2 - @deck.size))
+  in_reach.any(number => type_of(number) == kind)
+}
+
+// Lets the boats keep their times and the vessel make the lifts that it's told to, until it's
+// stuck.
+fn Model.expect_true_forecast(edit self) {
+  @receive_due_boats()
+  foretold = @team.forecast()
+  field = "first_stop_if_nobody_claims"
+  while model_line.get(@laid.size) is some(kind) {
+    needed = time.parse(@team.forecast().text_at("next.needed_at")) else panic("that's no time")
+    wait(max(needed - Clock.now(), 0s) + 1s)  // A long wait can end a moment early.
+    expect Clock.now() >= needed
+    @receive_due_boats()
+    if not @can_reach(kind) {
+      expect foretold.int_at("{field}.position") == @laid.size + 1
+      expect foretold.text_at("{field}.type") == kind
+      expect foretold.text_at("{field}.at")[..13] == "{Clock.now()}"[..13]
+      return
+    }
+
+    advice = @team.forecast()
+    for i in 0..advice.int_at("next.lift.size") { expect @lift(advice.int_at("next.lift.{i}")) }
+
+    expect @lay(@deck.first_where(number => type_of(number) == kind) else panic("it wasn't lifted"))
+  }
+
+  expect foretold.json_at(field) == "null"
+}
+
+test "the pipe is where a model says, and the work stops when it was foretold" (actions: Actions)
+    with scenarios {
+  set_time_limit(120s)
+  with_server(() => {
+    var model = Model { team: stocked_team() }
+
+    // With a boat alongside and another at sea, most of the actions have something to act on.
+    opening: List<Action> = [:sail(:cal, 0), :sail(:cam, 3), :arrive(:cal), :lift(:cal, 0)]
+    for action in opening + actions {
+      model.act(action)
+      model.expect_same_places()
+      model.expect_safe_loads()
+    }
+
+    model.expect_true_forecast()
+  })
+}
+
+test "whatever fails, a report that's retried under its key takes effect once" with scenarios {
+  with_server(() => {
+    team = stocked_team()
+    _ = team.bring_load()
+    expect team.report("lift", 1) == "done" and team.report("lift", 2) == "done"
+    next = team.post_trip("11:00")
+    calls = [
+      (team.val, "{team.path}/sections/1/reject", ""),
+      (team.val, "{team.path}/sections/2/lay", ""),
+      (team.cam, "{next}/claim", arriving("09:30")),
+    ].map(((client, path, body)) => (client.with_header("idempotency-key", path), path, body))
+
+    replies = simulate(() => tasks.map_index(3, i => calls[i].0.post(calls[i].1, calls[i].2)))
+    if replies[0].end is :status(204) { expect team.place_of(1) == "rejected" }
+    if replies[1].end is :status(204) { expect team.place_of(2) == "laid" }
+    if replies[2].end is :status(200) { expect stacks(team.cam.get(next)) == stacks(replies[2]) }
+
+    expect calls.map(((client, path, body)) => client.post(path, body).status()) == [204, 204, 200]
+    expect team.sue.get("{team.path}/replacements").int_at("replacements.size") == 1
+    expect team.forecast().int_at("laid") == 1 and team.forecast().int_at("types.0.on_boats") == 2
+  })
 }
