@@ -72,6 +72,52 @@ try:
     board = call(sue, "GET /projects/{p}/trips", p=project)["trips"]
     assert [trip["weight_kg"] for trip in board] == [6_000_000] * 40
 
+    # Every trip is claimed, so each claim and forecast rehearses 24,000 sections.
+    val, captains = join("val"), [join(f"captain{i}") for i in range(40)]
+    call(sue, "PUT /projects/{p}/crew/{n}", {"role": "vessel"}, p=project, n="val")
+    for i, captain in enumerate(captains):
+        call(sue, "PUT /projects/{p}/crew/{n}", {"role": "captain", "boat": boat}, p=project, n=f"captain{i}")
+        arrival = {"arrives": board[i]["arrives"]}
+        claimed = call(captain, "POST /projects/{p}/trips/{t}/claim", arrival, p=project, t=trips[i])
+        assert claimed["stacks"] == board[i]["stacks"]
+    stop = call(sue, "GET /projects/{p}/forecast", p=project)["first_stop"]
+    assert (stop["position"], stop["cause"]) == (24_001, "no_trip")
+
+    call(val, "POST /projects/{p}/trips/{t}/arrive", {}, 204, p=project, t=trips[0])
+    for number, action in [(0, "lift"), (0, "lay"), (1, "lift"), (1, "reject"), (2, "lift"), (2, "return")]:
+        call(val, "POST /projects/{p}/sections/{n}/" + action, {}, 204, p=project, n=number)
+
+    # What was acknowledged is really on the disk.
+    server.kill()
+    server.wait()
+    server = start()
+    assert call(sue, "GET /projects/{p}/forecast", p=project)["laid"] == 1
+    assert [need["rejected"] for need in call(sue, "GET /projects/{p}/replacements", p=project)["replacements"]] == [1]
+
+    # A slow case for the planner. Ten boats come so late that the line has gone past their type, so
+    # it searches all of their cargo for each section after that.
+    project = call(sue, "POST /projects", {
+        "name": "Slowest",
+        "types": [{"name": name, "weight_kg": 1} for name in "ab"],
+        "line": [{"type": "a", "count": 12_000}, {"type": "b", "count": 88_000}],
+        "deck_space": 1_000,
+        "seconds_per_section": 600,
+        "starts": in_hours(100),
+    }, 201)["id"]
+    for first in range(0, 50_000, 5_000):
+        delivery = {"type": "a" if first < 25_000 else "b", "numbers": list(range(first, first + 5_000))}
+        call(sue, "POST /projects/{p}/sections", delivery, 204, p=project)
+    for i, captain in enumerate(captains):
+        call(sue, "PUT /projects/{p}/crew/{n}", {"role": "captain", "boat": boat}, p=project, n=f"captain{i}")
+        trip = call(sue, "POST /projects/{p}/trips", {"arrives": in_hours(50), "boat": boat}, 201, p=project)["id"]
+        if i < 20:
+            call(captain, "POST /projects/{p}/trips/{t}/claim", {"arrives": in_hours(1)}, p=project, t=trip)
+    for each in call(sue, "GET /projects/{p}/trips", p=project)["trips"][10:20]:
+        call(sue, "POST /projects/{p}/trips/{t}/delay", {"arrives": in_hours(2_200)}, 204, p=project, t=each["id"])
+    call(captains[39], "POST /projects/{p}/trips/{t}/claim", {"arrives": in_hours(51)}, p=project, t=trip)
+    call(sue, "GET /projects/{p}/forecast", p=project)
+    call(captains[39], "POST /projects/{p}/trips/{t}/release", {}, 204, p=project, t=trip)
+
     server.terminate()
     assert server.wait(30) == 0, "the server didn't stop cleanly"
 finally:
