@@ -14,5 +14,25 @@
 3. Each numbered section is in exactly one place, and a laid or rejected one stays there.
 4. Rejecting a section creates exactly one replacement need, however often it's reported.
 5. The line is laid in its fixed order, from a deck that never holds more than it has room for.
-6. If the boats keep their times, the work doesn't stop before the superintendent was told it would.
+6. If the boats keep their times and the vessel lifts as advised, the work doesn't stop before the
+   superintendent was told it would.
 7. Only a project's crew can see it, and each of them can do only their own job.
+
+## Other rules
+- A claim moves the load's sections from port to boat at once, and fixes the load. Only lifting or releasing changes it.
+- A claim is refused if there's nothing for that boat to bring at that time, as when earlier trips cover the line.
+- Sections in an unclaimed load are still in port. The lowest numbers of a type are shipped first.
+- Unclaimed trips are filled in order of arrival, then of posting. Nothing is loaded beyond a position that nothing can supply.
+- If a claimed boat will be late, an earlier unclaimed trip carries spares for its positions. The late boat's sections are used further on, and the vessel may have to return some to reach the rest.
+- The forecast supposes that the vessel makes the lifts it advises, only as it needs them, and returns nothing. A crew that finds better lifts may get further.
+- To reach a section, the deck needs room for it and for all that lie on top of it.
+- The next section is needed one `seconds_per_section` after the last was laid, or at `starts` for the first, and never before now.
+- An unclaimed trip whose time has passed is `lapsed`. It has no load and isn't counted on, but can still be claimed for a new time.
+- A claimed boat whose time has passed is `overdue`. It's expected at any moment, so no trip covers for it until it's given a new time or released.
+- A delay may give any future time, even an earlier one.
+- A trip leaves the board when its last section is lifted, or when it's released after arriving. One released before that is open again, for its posted time and boat.
+- A released or returned section counts as in port at once, so report it when it's back there.
+- Only a section on deck can be rejected. Its need is met by the next section of its type to be laid, oldest need first, and stays open if the line takes no more of that type.
+- A project's line and types can't be changed, and a section can't be removed or renumbered.
+- Any account can be appointed by its name. Nobody can change their own place, or that of a captain who has a claimed trip.
+- Limits: 20 projects created by a member. In a project, 50 types, a line of 100,000, 200,000 sections (5,000 in a request), 200 crew, 40 trips at once, a deck of 1,000 and a day for each section. On a boat, 40 stacks of 15. Times are within ten years of now.
