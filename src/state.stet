@@ -50,6 +50,7 @@ table is_possible_move(from: Place, to: Place) -> Bool {
   _        | _                              => false
 }
 
+pub type SectionKey = (Text, Int)  // project and number
 pub data Section { kind: Kind, place: Place }
 
 pub data SectionIndexes {
@@ -57,8 +58,8 @@ pub data SectionIndexes {
   trip: store.Index<(Text, Text)>,        // project and trip
 }
 
-pub SectionIndexes is store.Indexes<(Text, Int), Private<Section>> {
-  fn add_keys(edit self, key: (Text, Int), row: Private<Section>) {
+pub SectionIndexes is store.Indexes<SectionKey, Private<Section>> {
+  fn add_keys(edit self, key: SectionKey, row: Private<Section>) {
     section = row.read_for_index(@place)
     @place.add((key.0, section.place.name(), section.kind))
     if section.place is :boat(trip) { @trip.add((key.0, trip)) }
@@ -112,8 +113,8 @@ pub data Replacement { kind: Kind, rejected_at: Moment, replaced_by: Int? = none
 
 pub data ReplacementIndexes { open: store.Index<(Text, Int, Moment)> }  // project, type and age
 
-pub ReplacementIndexes is store.Indexes<(Text, Int), Private<Replacement>> {
-  fn add_keys(edit self, key: (Text, Int), row: Private<Replacement>) {
+pub ReplacementIndexes is store.Indexes<SectionKey, Private<Replacement>> {
+  fn add_keys(edit self, key: SectionKey, row: Private<Replacement>) {
     need = row.read_for_index(@open)
     if need.replaced_by is none { @open.add((key.0, need.kind, need.rejected_at)) }
   }
@@ -125,18 +126,15 @@ pub type State {
   // By project and member's id.
   pub crew: store.Table<(Text, Text), Private<CrewMember>, store.InMemory, CrewIndexes> =
     store.Table(),
-  // By project and number.
-  pub sections: store.Table<(Text, Int), Private<Section>, store.InMemory, SectionIndexes> =
+  pub sections: store.Table<SectionKey, Private<Section>, store.InMemory, SectionIndexes> =
     store.Table(),
   // By project and trip's id. A trip is removed when it's over.
   pub trips: store.Table<(Text, Text), Private<Trip>, store.InMemory, TripIndexes> = store.Table(),
   // A project has a row here once its first section is laid.
   pub progress: store.Table<Text, Private<Progress>> = store.Table(),
   // By project and the rejected section's number, so a section can't have two.
-  pub replacements: store.Table<(
-    Text,
-    Int,
-  ), Private<Replacement>, store.InMemory, ReplacementIndexes> = store.Table(),
+  pub replacements: store.Table<SectionKey, Private<Replacement>, store.InMemory, ReplacementIndexes> =
+    store.Table(),
   // How many projects each member has created.
   pub created: store.Table<Text, Int> = store.Table(),
 }
@@ -205,16 +203,15 @@ pub State is saved_state.Stored {
       touched.all(((project, trip)) => after.load_agrees(private_rows.read_as(project), trip))
     tx.guard_rule("a load lists just the sections that are on its boat", loads_agree)
 
-    loads_are_true = touched.all(
-      ((project, trip)) => after.load_is_true(private_rows.read_as(project), trip)
-    )
-      and crew.all_changes(
-        before.crew,
-        ((project, member), _, _) => not after.is_sailing(project, member),
-      )
+    loads_are_true =
+      touched.all(((project, trip)) => after.load_is_true(private_rows.read_as(project), trip))
+    boats_are_unchanged = crew.all_changes(before.crew, ((project, member), _, _) => {
+      not after.is_sailing(project, member)
+    })
+
     tx.guard_rule(
       "a load is built from its captain's boat and its sections' weights",
-      loads_are_true,
+      loads_are_true and boats_are_unchanged,
     )
 
     is_in_order = sections.all_changes(before.sections, ((project, _), _, new_row) => {
@@ -224,11 +221,15 @@ pub State is saved_state.Stored {
         and position == after.laid(reader)
         and line.kind_at(after.project(reader).line, position) == kind
     })
-      and progress.all_changes(before.progress, (project, _, _) => {
-        after.laid(private_rows.read_as(project)) == after.count_in(project, :laid(0))
-      })
 
-    tx.guard_rule("the line is laid one section at a time, in its order", is_in_order)
+    laid_adds_up = progress.all_changes(before.progress, (project, _, _) => {
+      after.laid(private_rows.read_as(project)) == after.count_in(project, :laid(0))
+    })
+
+    tx.guard_rule(
+      "the line is laid one section at a time, in its order",
+      is_in_order and laid_adds_up,
+    )
 
     deck_has_room = sections.all_changes(before.sections, ((project, _), _, new_row) => {
       reader = private_rows.read_as(project)
@@ -285,9 +286,10 @@ pub State is saved_state.Stored {
   }
 }
 
-// Whether no section has been rejected, and no need touched, since `before`.
+// Whether no section has been rejected, and no need touched, since `before`. A loop over sections
+// claims this, so that its route is known to keep the rule about replacement needs.
 pub spec fn State.rejects_nothing_since(self, before: State) -> Bool {
-  identical(@replacements, before.replacements) and every key: (Text, Int) {
+  identical(@replacements, before.replacements) and every key: SectionKey {
     @sections.row(key) == before.sections.row(key)
       or not is_rejected(@sections.row(key), private_rows.read_as(key.0))
   }
