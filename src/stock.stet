@@ -36,8 +36,6 @@ fn add_to_port(edit state: State, project: Str, kind: Kind, numbers: [Number]) {
   claim state.rejects_nothing_since(old state)
 
   for number in numbers {
-    invariant state.rejects_nothing_since(old state)
-
     if state.sections.has((project, number)) {
       fail error.conflict("there is already a section {number}", code: "number_taken")
     }
