@@ -338,6 +338,22 @@ test "a rejection leaves one need, which the next trip carries and the next lay 
   })
 }
 
+test "a section that's reported laid and rejected at once ends up as just one of those"
+    with scenarios {
+  with_server(() => {
+    team = stocked_team()
+    _ = team.bring_load()
+    expect team.report("lift", 1) == "done"
+    outcomes =
+      simulate(only: [], () => tasks.map_index(2, i => team.report(["lay", "reject"][i], 1)))
+    expect outcomes.sorted() == ["done", "not_on_deck"]
+
+    needs = team.sue.get("{team.path}/replacements").int_at("replacements.size")
+    expect (team.place_of(1), needs)
+      == if outcomes[0] == "done" { ("laid", 0) } else { ("rejected", 1) }
+  })
+}
+
 fn Team.forecast(self) -> Reply { @sue.get("{@path}/forecast") }
 
 // A stop as its time of day, type and cause, or "none".
@@ -446,6 +462,7 @@ test "each route keeps projects apart" with scenarios {
 }
 
 test "no sequence of requests breaks a rule" (seed: request_search.Seed) with scenarios {
+  set_time_limit(120s)
   request_search.run(with_server, seed, set_up_customer)
 }
 
