@@ -338,6 +338,55 @@ test "a rejection leaves one need, which the next trip carries and the next lay 
   })
 }
 
+// Each need as its rejected section, its type and the section that met it, such as "2 plain 3".
+fn Team.needs(self) -> List<Text> {
+  listed = json.parse(@sue.get("{@path}/replacements").body)
+  var needs = List<Text>()
+  for need in listed.at("replacements").items() {
+    met_by = need.at("replaced_by").opt_int().map(number => "{number}") else "open"
+    needs.push("{need.at("rejected").int()} {need.at("type").text()} {met_by}")
+  }
+
+  needs
+}
+
+fn Team.lift_and(self, action: Str, number: Int) {
+  expect @report("lift", number) == "done" and @report(action, number) == "done"
+}
+
+test "a lay meets the oldest open need of its own type, and a need is met only once"
+    with scenarios {
+  with_server(() => {
+    team = stocked_team()
+    _ = team.bring_load()
+
+    // The anode's need is the oldest, and the older plain one has the higher number.
+    expect team.report("lift", 1) == "done" and team.report("lift", 2) == "done"
+    expect team.report("return", 1) == "done"
+    team.lift_and("reject", 11)
+    wait(1m)
+    expect team.report("reject", 2) == "done"
+    wait(1m)
+    expect stacks(team.cal.get(team.bring_load())) == [[1, 3, 12]]
+    team.lift_and("reject", 1)
+    expect team.needs() == ["1 plain open", "2 plain open", "11 anode open"]
+    expect team.forecast().int_at("types.0.open_replacements") == 2
+
+    team.lift_and("lay", 3)
+    expect team.needs() == ["1 plain open", "2 plain 3", "11 anode open"]
+    expect team.report("lift", 12) == "done"
+    expect stacks(team.cal.get(team.bring_load())) == [[4, 5, 6]]
+    team.lift_and("lay", 4)
+    expect team.needs() == ["1 plain 4", "2 plain 3", "11 anode open"]
+    expect [0, 1].map(kind => team.forecast().int_at("types.{kind}.open_replacements")) == [0, 1]
+
+    expect team.report("lay", 12) == "done"
+    team.lift_and("lay", 5)
+    expect team.needs() == ["1 plain 4", "2 plain 3", "11 anode 12"]
+    expect [0, 1].map(kind => team.forecast().int_at("types.{kind}.open_replacements")) == [0, 0]
+  })
+}
+
 test "a section that's reported laid and rejected at once ends up as just one of those"
     with scenarios {
   with_server(() => {
@@ -494,7 +543,8 @@ data Model {
   boats: Map<Captain, ModelBoat> = Map(),
   deck: List<Int> = [],
   laid: List<Int> = [],
-  rejected: List<Int> = [],
+  rejected: List<Int> = [],  // oldest first
+  replaced_by: Map<Int, Int> = Map(),
 }
 
 const model_line: List<Text> = ["plain", "plain", "anode", "plain", "plain", "anode"]
@@ -561,6 +611,9 @@ fn Model.lay(edit self, number: Int) -> Bool {
   if fits {
     @deck.retain(each => each != number)
     @laid.push(number)
+    waiting =
+      @rejected.filter(each => type_of(each) == type_of(number) and not @replaced_by.has(each))
+    if waiting.first() is some(oldest) { @replaced_by[oldest] = number }
   }
 
   fits
@@ -620,11 +673,11 @@ fn Model.expect_same_places(self) {
       == [listed.text_at("sections.{i}.place")]
   }
 
-  needs = @team.sue.get("{@team.path}/replacements")
-  expect List.filled_by(
-    needs.int_at("replacements.size"),
-    i => needs.int_at("replacements.{i}.rejected"),
-  ) == @rejected.sorted()
+  expect @team.needs() == @rejected.sorted().map(number => {
+    met_by = @replaced_by.get(number).map(laid => "{laid}") else "open"
+    "{number} {type_of(number)} {met_by}"
+  })
+
   for _, boat in @boats { expect stacks(@team.sue.get(boat.path)) == boat.stacks }
 }
 
