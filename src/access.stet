@@ -93,11 +93,11 @@ pub fn Viewer.move_section(self, edit state: State, number: Int, place: Place) {
 }
 
 pub fn Viewer.move_cargo(self, edit state: State, moved: Load, place: Place) {
-  require place is not :rejected
-  claim state.rejects_nothing_since(old state)
+  require place is :port | :boat(_)
+  claim state.uses_up_nothing_since(old state)
 
   for cargo in moved.cargo() {
-    invariant state.rejects_nothing_since(old state)
+    invariant state.uses_up_nothing_since(old state)
 
     @move_section(edit state, cargo.number, place)
   }

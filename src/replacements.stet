@@ -14,9 +14,8 @@ pub fn add_routes(edit router: http.Router<Text>) {
 
 // Records that a section which has just been laid stands in for a rejected one, if any is waiting.
 pub fn meet_oldest(edit state: State, viewer: Viewer, kind: Kind, laid: Int) {
-  waiting = state.replacements.all_by(it => it.open).under((viewer.project_id(), kind))
-  [key] = waiting.limit(1).keys() else return
-  _ = state.replacements.update(key, row => {
+  oldest = state.oldest_open_need(viewer.project_id(), kind) else return
+  _ = state.replacements.update(oldest, row => {
     row = Private(viewer.project_id(), Replacement { ..viewer.read(row), replaced_by: laid })
   })
 }

@@ -155,6 +155,28 @@ pub fn State.count_in(self, project: Str, place: Place) -> Int {
   count
 }
 
+// What a claim finds under a key, when it reads as the project that the key begins with.
+pub spec fn State.section_at(self, project: Text, number: Int) -> Section? {
+  @sections.row((project, number))?.read(private_rows.read_as(project))
+}
+
+spec fn State.has_open_need(self, key: SectionKey, kind: Kind) -> Bool {
+  @replacements.row(key) is some(row)
+    and row.read(private_rows.read_as(row.owner)) is some(need)
+    and need.kind == kind
+    and need.replaced_by is none
+}
+
+// The key of the need that has waited longest for a section of this type.
+pub fn State.oldest_open_need(self, project: Str, kind: Kind) -> SectionKey? {
+  claim if result is some(oldest) { oldest.0 == project and @has_open_need(oldest, kind) }
+  claim every key: SectionKey {
+    if key.0 == project and @has_open_need(key, kind) { result is not none }
+  }
+
+  @replacements.all_by(it => it.open).under((project, kind)).limit(1).keys().first()
+}
+
 pub const database = saved_state.Database<State>.new()
 
 pub State is saved_state.Stored {
@@ -248,10 +270,10 @@ pub State is saved_state.Stored {
 
     no_other_needs = replacements.all_changes(before.replacements, (key, old_row, new_row) => {
       reader = private_rows.read_as(key.0)
-      new_row is not none
-        and (old_row is not none
-          or (is_rejected(sections.get(key), reader)
-            and not is_rejected(before.sections.get(key), reader)))
+      if old_row is not none { return new_row is not none }
+      some(Section { kind, place: :rejected }) = sections.get(key)?.read(reader) else return false
+      not is_rejected(before.sections.get(key), reader)
+        and new_row?.read(reader) == Replacement { kind, rejected_at: tx.now }
     })
 
     kept_one_need = tx.keeps_rule(
@@ -259,6 +281,30 @@ pub State is saved_state.Stored {
       each_has_a_need and no_other_needs,
     )
     proved require kept_one_need
+
+    only_met_by_a_lay = replacements.all_changes(before.replacements, (key, old_row, new_row) => {
+      reader = private_rows.read_as(key.0)
+      was = old_row?.read(reader) else return true
+      laid = new_row?.read(reader)?.replaced_by else return false
+      was.replaced_by is none
+        and new_row?.read(reader) == Replacement { ..was, replaced_by: laid }
+        and before.oldest_open_need(key.0, was.kind) == key
+        and laid_kind(before.sections.get((key.0, laid)), reader) is none
+        and laid_kind(sections.get((key.0, laid)), reader) == was.kind
+    })
+
+    each_lay_meets_one = sections.all_changes(before.sections, ((project, number), _, new_row) => {
+      reader = private_rows.read_as(project)
+      kind = laid_kind(new_row, reader) else return true
+      oldest = before.oldest_open_need(project, kind) else return true
+      replacements.get(oldest)?.read(reader)?.replaced_by == number
+    })
+
+    kept_met_once = tx.keeps_rule(
+      "a need is met once, by the next section of its type to be laid, oldest first",
+      only_met_by_a_lay and each_lay_meets_one,
+    )
+    proved require kept_met_once
 
     tx.guard_rule(
       "a project has at most 200,000 sections",
@@ -286,17 +332,23 @@ pub State is saved_state.Stored {
   }
 }
 
-// Whether no section has been rejected, and no need touched, since `before`. A loop over sections
-// claims this, so that its route is known to keep the rule about replacement needs.
-pub spec fn State.rejects_nothing_since(self, before: State) -> Bool {
+// Whether no section has been laid or rejected, and no need touched, since `before`. A loop over
+// sections claims this, so that its route is known to keep the rules about replacement needs.
+pub spec fn State.uses_up_nothing_since(self, before: State) -> Bool {
   identical(@replacements, before.replacements) and every key: SectionKey {
     @sections.row(key) == before.sections.row(key)
-      or not is_rejected(@sections.row(key), private_rows.read_as(key.0))
+      or @section_at(key.0, key.1)?.place is not (some(:rejected) | some(:laid(_)))
   }
 }
 
 fn is_rejected(row: Private<Section>?, reader: Reader) -> Bool {
   row?.read(reader)?.place == :rejected
+}
+
+// A section's type, if it has been laid.
+fn laid_kind(row: Private<Section>?, reader: Reader) -> Kind? {
+  some(Section { kind, place: :laid(_) }) = row?.read(reader) else return none
+  kind
 }
 
 fn is_possible_change(before: Section?, after: Section?) -> Bool {

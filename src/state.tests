@@ -38,7 +38,10 @@ fn example() -> State {
 // Returns the name or message of the rule that this edit of the example breaks, or "" if it's
 // allowed.
 fn broken_by(user_id: Str, make_edit: fn(edit State)) -> Text {
-  before = example()
+  broken_in(example(), user_id, make_edit)
+}
+
+fn broken_in(before: State, user_id: Str, make_edit: fn(edit State)) -> Text {
   var after = copy before, tx = saved_state.fake_tx(user_id, Moment.epoch())
   make_edit(edit after)
   saved_state.run_rules(before, after, edit tx)
@@ -123,7 +126,11 @@ fn put_laid(edit state: State, number: Int, position: Size) {
 }
 
 test "the line is laid one section at a time, in its order" {
-  expect broken_by("val", state => put_laid(edit state, 3, 1)) == ""
+  expect broken_by("val", state => {
+    put_laid(edit state, 3, 1)
+    put_need(edit state, 5, replaced_by: 3)
+  }) == ""
+
   expect broken_by("val", state => put_laid(edit state, 3, 2)).contains("in its order")
   expect broken_by("val", state => put_laid(edit state, 1, 1)).contains("moves as pipe can")
   expect broken_by("val", state => put_section(edit state, 3, :laid(1))).contains("in its order")
@@ -141,11 +148,15 @@ test "the deck holds no more than it has room for" {
   }).contains("has room for")
 }
 
-fn put_need(edit state: State, number: Int) {
-  state.replacements.put(("p", number), Private("p", Replacement {
-    kind: 0,
-    rejected_at: Moment.epoch(),
-  }))
+fn put_need(
+  edit state: State,
+  number: Int,
+  kind: Kind = 0,
+  age: Duration = 0s,
+  replaced_by: Int? = none,
+) {
+  need = Replacement { kind, rejected_at: Moment.epoch() - age, replaced_by }
+  state.replacements.put(("p", number), Private("p", need))
 }
 
 test "a rejected section has exactly one replacement need" {
@@ -158,4 +169,61 @@ test "a rejected section has exactly one replacement need" {
   expect broken_by("val", state => put_need(edit state, 3)).contains("exactly one")
   expect broken_by("val", state => state.replacements.remove(("p", 5))).contains("exactly one")
   expect broken_by("val", state => put_section(edit state, 5, :deck)).contains("moves as pipe can")
+}
+
+test "a new need is open, and has its section's type and the time of the rejection" {
+  needs: List<(Kind, Duration, Int?, Bool)> = [
+    (1, 0s, none, true),
+    (0, 0s, none, false),
+    (1, 1s, none, false),
+    (1, 0s, 3, false),
+  ]
+
+  for (kind, age, replaced_by, is_allowed) in needs {
+    broken = broken_by("val", state => {
+      put_section(edit state, 4, :rejected, kind: 1)
+      put_need(edit state, 4, kind, age, replaced_by)
+    })
+
+    expect if is_allowed { broken == "" } else { broken.contains("exactly one") }
+  }
+}
+
+// The example, whose need 5 is now the newest. Need 6 is older, 7 is for an anode, and 8 was met.
+fn with_more_needs() -> State {
+  var state = example()
+  put_need(edit state, 6, age: 1h)
+  put_need(edit state, 7, kind: 1, age: 2h)
+  put_need(edit state, 8, age: 3h, replaced_by: 9)
+  state
+}
+
+// Lays section 3, and says that it met these needs.
+fn broken_by_meeting(numbers: [Int]) -> Text {
+  broken_in(with_more_needs(), "val", state => {
+    put_laid(edit state, 3, 1)
+    for number in numbers {
+      _ = state.replacements.update(("p", number), row => {
+        need = row.read(private_rows.read_as("p")) else panic("it isn't p's")
+        row = Private("p", Replacement { ..need, replaced_by: 3 })
+      })
+    }
+  })
+}
+
+test "a need is met once, by the next section of its type to be laid, oldest first" {
+  expect broken_by_meeting([6]) == ""
+  for numbers in [List<Int>(), [5], [7], [8], [5, 6], [6, 7], [6, 8]] {
+    expect broken_by_meeting(numbers).contains("met once")
+  }
+
+  expect broken_by("val", state => put_need(edit state, 5, replaced_by: 3)).contains("met once")
+  expect broken_by("val", state => put_need(edit state, 5, kind: 1)).contains("met once")
+  expect broken_by("val", state => {
+    put_laid(edit state, 3, 1)
+    put_need(edit state, 5, age: 1h, replaced_by: 3)
+  }).contains("met once")
+
+  expect broken_in(with_more_needs(), "val", state => put_need(edit state, 8, age: 3h))
+    .contains("met once")
 }

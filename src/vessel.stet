@@ -81,8 +81,8 @@ fn lay(caller: SignedIn<Text>, request: Request, project: Str, number: Int) -> R
       fail error.conflict("position {position} takes another type", code: "wrong_type")
     }
 
-    viewer.move_section(edit state, number, :laid(position))
     replacements.meet_oldest(edit state, viewer, section.kind, number)
+    viewer.move_section(edit state, number, :laid(position))
     state.progress.put(project, Private(project, Progress { laid: position, last_laid_at: tx.now }))
     http.empty(204)
   })
