@@ -52,9 +52,9 @@ const light_boat = `{"max_weight_kg": 25, "stacks": 2, "stack_height": 2}`
 
 fn captain_of(boat: Str) -> Text { "\{\"role\": \"captain\", \"boat\": {boat}}" }
 
-fn new_team(prefix: Str = "") -> Team {
+fn new_team(prefix: Str = "", project: Str = north_line) -> Team {
   sue = sign_up("{prefix}sue")
-  id = sue.post("/projects", north_line.replace("North", "{prefix}North")).text_at("id")
+  id = sue.post("/projects", project.replace("North", "{prefix}North")).text_at("id")
   team = Team {
     path: "/projects/{id}",
     sue,
@@ -440,6 +440,26 @@ test "the forecast follows stock, trips, claims and delays" with scenarios {
     expect team.val.post("{first}/arrive", "").status() == 204
     expect team.report("lift", 1) == "done" and team.report("return", 1) == "done"
     expect stop(team.forecast()) == "16:00 plain no_trip"
+  })
+}
+
+test "a deck that's full of other types stops the work until one is sent back" with scenarios {
+  with_server(() => {
+    team = new_team(project: north_line.replace(`"deck_space": 2`, `"deck_space": 1`))
+    expect team.stock("plain", [1, 2, 3, 4]) == 204 and team.stock("anode", [11, 12]) == 204
+    _ = team.bring_load()
+    _ = team.post_trip("11:00")
+    team.lift_and("reject", 1)
+    team.lift_and("return", 2)
+    expect team.report("lift", 11) == "done"
+    for field in ["first_stop", "first_stop_if_nobody_claims"] {
+      expect team.forecast().json_at(field)
+        == "\{\"at\":\"{at("12:00")}\",\"position\":1,\"type\":\"plain\",\"cause\":\"deck_full\"}"
+    }
+
+    expect team.forecast().json_at("types.1.on_deck") == "[11]"
+    expect team.report("return", 11) == "done"
+    expect stop(team.forecast()) == "15:00 plain no_trip"
   })
 }
 
