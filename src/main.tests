@@ -5,6 +5,7 @@ import time
 import server/access_test { Customer }
 import server/request_search
 import server/scenarios { Reply, TestClient, anonymous, as_user, kill, start, wait }
+import ./load
 
 fn with_server(scenario: fn()) { scenarios.run(main, scenario) }
 
@@ -560,14 +561,14 @@ data ModelBoat { path: Text, arrives: Moment, stacks: List<List<Int>>, is_here: 
 data Model {
   team: Team,
   port: List<Int> = [1, 2, 3, 4, 5, 6, 11, 12, 13],
-  boats: Map<Captain, ModelBoat> = Map(),
+  line: List<Text> = ["plain", "plain", "anode", "plain", "plain", "anode"],
+  deck_space: Int = 2,
+  boats: Map<Text, ModelBoat> = Map(),  // by captain's name
   deck: List<Int> = [],
   laid: List<Int> = [],
   rejected: List<Int> = [],  // oldest first
   replaced_by: Map<Int, Int> = Map(),
 }
-
-const model_line: List<Text> = ["plain", "plain", "anode", "plain", "plain", "anode"]
 
 fn type_of(number: Int) -> Text {
   if number > 10 { "anode" } else { "plain" }
@@ -580,8 +581,8 @@ fn Model.captain(self, captain: Captain) -> TestClient {
   if captain is :cal { @team.cal } else { @team.cam }
 }
 
-fn Model.post(self, hours: Int) -> Text {
-  body = "\{\"arrives\": \"{in_hours(hours)}\", \"boat\": {tall_boat}}"
+fn Model.post(self, hours: Int, boat: Str = tall_boat) -> Text {
+  body = "\{\"arrives\": \"{in_hours(hours)}\", \"boat\": {boat}}"
   "{@team.path}/trips/{@team.sue.post("{@team.path}/trips", body).text_at("id")}"
 }
 
@@ -590,22 +591,26 @@ fn Model.sail(edit self, captain: Captain, hours: Int) {
   reply = @captain(captain).post("{path}/claim", "\{\"arrives\": \"{arrives}\"}")
   if reply.status() != 200 {
     expect reply.text_at("error")
-      == if @boats.has(captain) { "has_trip" } else { "nothing_to_carry" }
+      == if @boats.has(captain.name) { "has_trip" } else { "nothing_to_carry" }
     return
   }
 
-  expect not @boats.has(captain)
+  expect not @boats.has(captain.name)
   expect reply.json_at("boat")
     == (if captain is :cal { tall_boat } else { light_boat }).replace(" ", "")
-  for number in stacks(reply).flat_map(stack => stack) {
+  @load(captain.name, ModelBoat { path, arrives, stacks: stacks(reply) })
+}
+
+fn Model.load(edit self, captain: Str, take boat: ModelBoat) {
+  for number in boat.stacks.flat_map(stack => stack) {
     expect @port.has(number)
     @port.retain(each => each != number)
   }
 
-  @boats[captain] = ModelBoat { path, arrives, stacks: stacks(reply) }
+  @boats[captain] = boat
 }
 
-fn Model.arrive(edit self, captain: Captain) {
+fn Model.arrive(edit self, captain: Str) {
   edit boat = @boats.get(captain) else return
   expect @team.val.post("{boat.path}/arrive", "").status() == if boat.is_here { 409 } else { 204 }
   boat.is_here = true
@@ -616,7 +621,9 @@ fn Model.lift(edit self, number: Int) -> Bool {
   outcome = @team.report("lift", number)
   for _, edit boat in @boats {
     for edit stack in boat.stacks {
-      if boat.is_here and stack.first() == number and @deck.size < 2 { @deck.push(stack.remove(0)) }
+      if boat.is_here and stack.first() == number and @deck.size < @deck_space {
+        @deck.push(stack.remove(0))
+      }
     }
   }
 
@@ -626,7 +633,7 @@ fn Model.lift(edit self, number: Int) -> Bool {
 }
 
 fn Model.lay(edit self, number: Int) -> Bool {
-  fits = model_line.get(@laid.size) == type_of(number)
+  fits = @line.get(@laid.size) == type_of(number)
   expect (@team.report("lay", number) == "done") == fits
   if fits {
     @deck.retain(each => each != number)
@@ -643,18 +650,18 @@ fn Model.act(edit self, action: Action) {
   match action {
     :sail(captain, hours) => @sail(captain, hours)
     :post(hours) => _ = @post(hours)
-    :delay(captain, hours) => if edit @boats.get(captain) is some(boat) {
+    :delay(captain, hours) => if edit @boats.get(captain.name) is some(boat) {
       arrives = in_hours(2 * hours)
       reply = @team.sue.post("{boat.path}/delay", "\{\"arrives\": \"{arrives}\"}")
       expect reply.status() == if boat.is_here { 409 } else { 204 }
       boat.arrives = arrives
     }
-    :release(captain) => if @boats.swap_remove(captain) is some(boat) {
+    :release(captain) => if @boats.swap_remove(captain.name) is some(boat) {
       expect @captain(captain).post("{boat.path}/release", "").status() == 204
       @port += boat.stacks.flat_map(stack => stack)
     }
-    :arrive(captain) => @arrive(captain)
-    :lift(captain, stack) => if @boats.get(captain) is some(boat) {
+    :arrive(captain) => @arrive(captain.name)
+    :lift(captain, stack) => if @boats.get(captain.name) is some(boat) {
       if boat.stacks[stack % boat.stacks.size].first() is some(top) { _ = @lift(top) }
     }
     :lay(pick) => if @deck.get(pick % 2) is some(number) { _ = @lay(number) }
@@ -679,8 +686,9 @@ fn Model.act(edit self, action: Action) {
 fn Model.expect_same_places(self) {
   afloat = @boats.values().flat_map(boat => boat.stacks.flat_map(stack => stack))
   listed = @team.sue.get("{@team.path}/sections")
-  expect listed.int_at("sections.size") == 9
-  for i in 0..9 {
+  count = @port.size + afloat.size + @deck.size + @laid.size + @rejected.size
+  expect listed.int_at("sections.size") == count
+  for i in 0..count {
     number = listed.int_at("sections.{i}.number")
     places = [
       ("port", @port),
@@ -729,26 +737,39 @@ fn Model.expect_safe_loads(self) {
 }
 
 fn Model.receive_due_boats(edit self) {
-  for captain in Captain.all {
+  for captain in @boats.keys() {
     if @boats.get(captain) is some(boat) and not boat.is_here and boat.arrives <= Clock.now() {
       @arrive(captain)
     }
   }
 }
 
+fn has_type(numbers: [Int], kind: Str) -> Bool { numbers.any(number => type_of(number) == kind) }
+
+// The boats that have this type near enough to the top for the deck's free space.
+fn Model.boats_offering(self, kind: Str) -> List<ModelBoat> {
+  free_space = @deck_space - @deck.size
+  @boats.values()
+    .filter(boat => boat.stacks.any(stack => has_type(stack.first_items(free_space), kind)))
+}
+
 fn Model.can_reach(self, kind: Str) -> Bool {
-  stacks_here = @boats.values().filter(boat => boat.is_here).flat_map(boat => boat.stacks)
-  in_reach = @deck + stacks_here.flat_map(stack => stack.first_items(2 - @deck.size))
-  in_reach.any(number => type_of(number) == kind)
+  has_type(@deck, kind) or @boats_offering(kind).any(boat => boat.is_here)
+}
+
+// Why the vessel can't reach a section of this type.
+fn Model.cause_of_stop(self, kind: Str) -> Text {
+  is_afloat = @boats.values().any(boat => boat.stacks.any(stack => has_type(stack, kind)))
+  if not is_afloat and not has_type(@port, kind) { return "no_stock" }
+  if @deck.size == @deck_space { return "deck_full" }
+  if not @boats_offering(kind).is_empty() { return "late_boat" }
+  if is_afloat { "buried" } else { "no_trip" }
 }
 
 // Lets the boats keep their times and the vessel make the lifts that it's told to, until it's
-// stuck.
-fn Model.expect_true_forecast(edit self) {
-  @receive_due_boats()
-  foretold = @team.forecast()
-  field = "first_stop_if_nobody_claims"
-  while model_line.get(@laid.size) is some(kind) {
+// stuck. That has to be where, when and why this field of an earlier forecast said.
+fn Model.expect_true_forecast(edit self, foretold: Reply, field: Str) {
+  while copy @line.get(@laid.size) is some(kind) {
     needed = time.parse(@team.forecast().text_at("next.needed_at")) else panic("that's no time")
     wait(max(needed - Clock.now(), 0s) + 1s)  // A long wait can end a moment early.
     expect Clock.now() >= needed
@@ -757,6 +778,14 @@ fn Model.expect_true_forecast(edit self) {
       expect foretold.int_at("{field}.position") == @laid.size + 1
       expect foretold.text_at("{field}.type") == kind
       expect foretold.text_at("{field}.at")[..13] == "{Clock.now()}"[..13]
+      expect foretold.text_at("{field}.cause") == @cause_of_stop(kind)
+      if @boats_offering(kind).map(boat => boat.arrives).min() is some(relief) {
+        expect foretold.text_at("{field}.until")[..16] == "{relief}"[..16]
+        awaited = foretold.text_at("{field}.trip")
+        expect @boats_offering(kind)
+          .any(boat => boat.path.ends_with(awaited) and boat.arrives == relief)
+      }
+
       return
     }
 
@@ -783,8 +812,138 @@ test "the pipe is where a model says, and the work stops when it was foretold" (
       model.expect_safe_loads()
     }
 
-    model.expect_true_forecast()
+    model.receive_due_boats()
+    model.expect_true_forecast(model.team.forecast(), "first_stop_if_nobody_claims")
   })
+}
+
+// A drawn project: its line, deck and stock, what has happened so far, and the trips still open.
+type PipeType = plain | anode
+type DrawnLine = List<PipeType> where 1 <= it.size <= 10
+type Few = Int where 1 <= it <= 3
+type Stock = Int where 1 <= it <= 9
+type Hours = Int where 0 <= it <= 8
+data DrawnTrip { hours: Hours, stacks: Few, height: Few, tens_of_kg: Stock }
+type DrawnTrips = List<DrawnTrip> where 1 <= it.size <= 4
+type History = List<Action> where it.size <= 8
+
+data Job {
+  line: DrawnLine,
+  deck_space: Few,
+  plain: Stock,
+  anodes: Stock,
+  history: History,
+  trips: DrawnTrips,
+  is_claimed_last_first: Bool,
+}
+
+fn Job.set_up(self) -> Model {
+  runs = @line.map(kind => "\{\"type\": \"{kind.name}\", \"count\": 1}").join(", ")
+  heading =
+    north_line.cut_text(`"line"`).0.replace(`"deck_space": 2`, "\"deck_space\": {@deck_space}")
+  team = new_team(project: "{heading} \"line\": [{runs}]}")
+  (plain, anodes) = (List.filled_by(@plain, i => 1 + i), List.filled_by(@anodes, i => 11 + i))
+  expect team.stock("plain", plain) == 204 and team.stock("anode", anodes) == 204
+
+  var model = Model {
+    team,
+    port: plain + anodes,
+    line: @line.map(kind => Text(kind.name)),
+    deck_space: @deck_space,
+  }
+
+  for action in @history { model.act(action) }
+
+  for DrawnTrip { hours, stacks: count, height, tens_of_kg } in @trips {
+    _ = model.post(hours, json.encode(load.Boat {
+      max_weight_kg: 10 * tens_of_kg,
+      stacks: count,
+      stack_height: height,
+    }))
+  }
+
+  model.receive_due_boats()
+  model
+}
+
+// Gives each open trip to a new captain who has just the boat and the time that were posted. Each
+// has to get the load that the board showed before any of them claimed.
+fn Model.claim_as_posted(edit self, is_last_first: Bool) {
+  board = @team.sue.get("{@team.path}/trips")
+  var ids = List.filled_by(board.int_at("trips.size"), i => board.text_at("trips.{i}.id"))
+  if is_last_first { ids.reverse() }
+
+  shown = ids.map(id => @team.sue.get("{@team.path}/trips/{id}"))
+  for i, trip in shown.filter(each => each.text_at("status") == "open") {
+    (name, path) = ("extra{i}", "{@team.path}/trips/{trip.text_at("id")}")
+    captain = sign_up(name)
+    expect @team.sue.put("{@team.path}/crew/{name}", captain_of(trip.json_at("boat"))).status()
+      == 200
+
+    arrives = time.parse(trip.text_at("arrives")) else panic("that's no time")
+    reply = captain.post("{path}/claim", "\{\"arrives\": \"{arrives}\"}")
+    if trip.int_at("weight_kg") == 0 {
+      expect reply.text_at("error") == "nothing_to_carry"
+    } else {
+      expect reply.json_at("stacks") == trip.json_at("stacks")
+      @load(name, ModelBoat { path, arrives, stacks: stacks(reply) })
+    }
+  }
+}
+
+// Claims the open trips, acts the work out against `first_stop`, and returns that stop.
+fn Job.act_out(self) -> Text {
+  var model = @set_up()
+  foretold = model.team.forecast()
+  model.expect_safe_loads()
+  model.claim_as_posted(@is_claimed_last_first)
+  model.expect_true_forecast(foretold, "first_stop")
+  model.expect_same_places()
+  stop(foretold)
+}
+
+test "once the open trips are claimed as posted, the work stops when it was foretold" (job: Job)
+    with scenarios {
+  set_time_limit(120s)
+  with_server(() => { _ = job.act_out() })
+}
+
+fn drawn_trip(hours: Hours, stacks: Few = 1, height: Few = 3) -> DrawnTrip {
+  DrawnTrip { hours, stacks, height, tens_of_kg: 9 }
+}
+
+// A few drawn jobs needn't meet every cause, so this has one for each.
+test "each kind of stop comes as it was foretold" with scenarios {
+  usual = Job {
+    line: [:plain, :anode, :anode, :plain, :plain, :plain, :anode, :plain],
+    deck_space: 1,
+    plain: 9,
+    anodes: 9,
+    history: [],
+    trips: [drawn_trip(4, stacks: 2), drawn_trip(1)],
+    is_claimed_last_first: each(false, true),
+  }
+
+  first_is_lost: List<Action> = [:sail(:cal, 0), :arrive(:cal), :lift(:cal, 0), :reject(0)]
+  jobs: List<(Job, Text)> = [
+    (usual, "none"),
+    (Job { ..usual, trips: [drawn_trip(1), drawn_trip(7)] }, "15:00 plain late_boat"),
+    (Job { ..usual, trips: [drawn_trip(1), drawn_trip(2)] }, "18:00 anode no_trip"),
+    (Job { ..usual, anodes: 2 }, "18:00 anode no_stock"),
+    (Job { ..usual, history: first_is_lost + [:lift(:cal, 0)] }, "12:00 plain deck_full"),
+    (
+      Job {
+        ..usual,
+        history: [:sail(:cal, 0), :delay(:cal, 3)],
+        trips: [drawn_trip(1, height: 1)],
+      },
+      "13:00 anode buried",
+    ),
+    (Job { ..usual, deck_space: 3, history: first_is_lost }, "none"),
+  ]
+
+  (job, expected) = jobs[each(0..7)]
+  with_server(() => { expect job.act_out() == expected })
 }
 
 test "whatever fails, a report that's retried under its key takes effect once" with scenarios {

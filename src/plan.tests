@@ -39,11 +39,12 @@ fn offer(
   }
 }
 
-// A claimed boat with one stack. Its sections' numbers are their positions, from `first` on.
-fn claimed(trip: Str, arrives: Int, letters: Str, first: Int = 1) -> Voyage {
+// A claimed boat with one stack. Its sections' positions run from `first` on, and their numbers
+// are those plus `base`.
+fn claimed(trip: Str, arrives: Int, letters: Str, first: Int = 1, base: Int = 0) -> Voyage {
   var stacked = Load(Boat { max_weight_kg: 1_000, stacks: 1, stack_height: 15 })
   for i, kind in kinds(letters) {
-    expect stacked.add(Cargo { number: first + i, kind, weight_kg: 10, position: first + i })
+    expect stacked.add(Cargo { number: base + first + i, kind, weight_kg: 10, position: first + i })
   }
 
   Voyage { trip, arrives: hour(arrives), load: stacked }
@@ -134,7 +135,7 @@ fn spell(letters: [Letter]) -> Text { letters.map(letter => letter.name).join(""
 
 fn World.situation(self) -> Situation {
   boats = List.filled_by(@claims.size, i => {
-    claimed("claimed {i}", @claims[i].arrives, spell(@claims[i].cargo), @claims[i].first)
+    claimed("claimed {i}", @claims[i].arrives, spell(@claims[i].cargo), @claims[i].first, 20 * i)
   })
 
   situation(spell(@line), @a, @b, spell(@deck.first_items(@deck_space)), @deck_space, boats)
@@ -207,4 +208,51 @@ test "with room on deck to dig, the stop is just where a count of the pipe says"
   if plan.first_stop is some(stop) {
     expect stop.at == hour(9 + stop.position) and stop.kind == given.to_lay[stop.position - 1]
   }
+}
+
+// What the vessel does when it's given advice: it takes this section off the top of a stack.
+fn Situation.lift(edit self, number: Number) {
+  expect @deck.size < @deck_space
+  for edit voyage in @claimed {
+    stack = voyage.load.stacks.find_where(each => each.first()?.number == number) else continue
+    expect voyage.arrives <= @next_needed
+    @deck.push(voyage.load.lift(stack).kind)
+    return
+  }
+
+  panic("section {number} isn't on top of a stack")
+}
+
+fn Situation.can_reach(self, kind: Kind) -> Bool {
+  here =
+    @claimed.filter(voyage => voyage.arrives <= @next_needed).flat_map(voyage => voyage.load.stacks)
+  @deck.has(kind)
+    or here.any(
+      stack => stack.first_items(@deck_space - @deck.size).any(cargo => cargo.kind == kind)
+    )
+}
+
+test "with every offer claimed and fresh advice for each section, the work stops as foretold" (
+  world: World,
+) {
+  var now = world.situation()
+  foretold = make(now, world.sorted_offers())
+  now.claimed += foretold.unclaimed
+  for voyage in foretold.unclaimed {
+    for cargo in voyage.load.cargo() {
+      now.port[cargo.kind].retain(number => number != cargo.number)
+    }
+  }
+
+  while now.to_lay.first() is some(kind) and now.can_reach(kind) {
+    for number in make(now, []).next_lifts { now.lift(number) }
+
+    _ = now.deck.remove(now.deck.find(kind) else panic("it wasn't lifted"))
+    _ = now.to_lay.remove(0)
+    now.next_position += 1
+    now.next_needed += now.pace
+  }
+
+  expect foretold.first_stop.map(stop => (stop.at, stop.position, stop.kind))
+    == now.to_lay.first().map(kind => (now.next_needed, now.next_position, kind))
 }
