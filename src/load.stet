@@ -37,8 +37,20 @@ pub type Load {
 pub Load is store.Row
 pub Load is Equal
 
+pub spec fn Load.carries(self, cargo: Cargo) -> Bool {
+  any stack in @stacks { stack.has(cargo) }
+}
+
+// How many of the load's sections have this number.
+pub spec fn Load.times_listed(self, number: Int) -> Int {
+  claim result >= 0
+
+  @stacks.sum(stack => stack.count(cargo => cargo.number == number))
+}
+
 pub fn Load.new(boat: Boat) -> Load {
   claim result.boat == boat and result.stacks.all(stack => stack.is_empty())
+  claim every number: Int { result.times_listed(number) == 0 }
 
   Load { boat, stacks: List.filled(boat.stacks, List<Cargo>()), weight_kg: 0, last_position: 0 }
 }
@@ -64,6 +76,15 @@ pub fn Load.add(edit self, cargo: Cargo) -> Bool {
     @stacks == old @stacks
   }
 
+  claim every other: Cargo {
+    @carries(other) == ((old self).carries(other) or (result and other == cargo))
+  }
+
+  claim every number: Int {
+    @times_listed(number) - (old self).times_listed(number)
+      == if result and number == cargo.number { 1 } else { 0 }
+  }
+
   lowest = @stacks.find_min_by(stack => stack.size) else panic("a boat has no stacks")
   if @stacks[lowest].size == @boat.stack_height { return false }
   if @weight_kg + cargo.weight_kg > @boat.max_weight_kg { return false }
@@ -80,6 +101,14 @@ pub fn Load.lift(edit self, stack: Size) -> Cargo {
   claim @boat == old @boat
   claim [result] + @stacks[stack] == (old @stacks)[stack]
   claim every other in 0..@stacks.size { other == stack or @stacks[other] == (old @stacks)[other] }
+  claim every other: Cargo {
+    (old self).carries(other) == (@carries(other) or other == result)
+  }
+
+  claim every number: Int {
+    (old self).times_listed(number) - @times_listed(number)
+      == if number == result.number { 1 } else { 0 }
+  }
 
   cargo = @stacks[stack].remove(0)
   @weight_kg -= cargo.weight_kg

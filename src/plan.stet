@@ -58,14 +58,79 @@ type Rehearsal {
 // A section that's ready to be laid. If it came from a claimed boat, it's the last of `lifts`.
 data Supply { trip: Text = "", lifts: List<Number> = [] }
 
+// Whether this is a section in port, listed with its type's weight, and labeled with a position
+// that is still to be laid and takes its type.
+pub spec fn Situation.calls_for(self, cargo: Cargo) -> Bool {
+  @port.get(cargo.kind) is some(numbers)
+    and numbers.has(cargo.number)
+    and @weights.get(cargo.kind) == cargo.weight_kg
+    and @takes(cargo.kind, cargo.position)
+}
+
+pub spec fn Situation.takes(self, kind: Kind, position: Int) -> Bool {
+  0 <= position - @next_position < @to_lay.size and @to_lay[position - @next_position] == kind
+}
+
+pub spec fn Situation.calls_for_all(self, voyages: [Voyage]) -> Bool {
+  every voyage in voyages {
+    every cargo: Cargo {
+      if voyage.load.carries(cargo) { @calls_for(cargo) }
+    }
+  }
+}
+
+// Whether no number is in port twice, under one type or two.
+pub spec fn Situation.has_distinct_stock(self) -> Bool {
+  every kind, numbers in @port {
+    every other_kind, others in @port {
+      every i, number in numbers {
+        every j, other in others {
+          if number == other { kind == other_kind and i == j }
+        }
+      }
+    }
+  }
+}
+
+pub spec fn times_loaded(voyages: [Voyage], number: Int) -> Int {
+  voyages.sum(voyage => voyage.load.times_listed(number))
+}
+
+spec fn answer(voyages: [Voyage], offers: [Offer]) -> Bool {
+  voyages.size == offers.size and every i, offer in offers {
+    voyages[i].trip == offer.trip and voyages[i].load.boat == offer.boat
+  }
+}
+
+// Whether no section has been loaded twice, and none has been loaded that's still to be shipped.
+spec fn Rehearsal.has_no_repeats(self, situation: Situation) -> Bool {
+  (every number: Int { times_loaded(@unclaimed, number) <= 1 })
+    and every kind, numbers in situation.port {
+      every i, number in numbers {
+        if i >= (@shipped.get(kind) else 0) { times_loaded(@unclaimed, number) == 0 }
+      }
+    }
+}
+
 // The offers are filled in the order given, so pass the earliest first.
 pub fn make(situation: Situation, offers: [Offer]) -> Plan {
   claim result.unclaimed.size == offers.size
   claim every i in 0..offers.size { result.unclaimed[i].load.boat == offers[i].boat }
+  claim every i in 0..offers.size { result.unclaimed[i].trip == offers[i].trip }
+  claim situation.calls_for_all(result.unclaimed)
+
+  // No section is offered twice, in one load or in two.
+  claim if situation.has_distinct_stock() {
+    every number: Int { times_loaded(result.unclaimed, number) <= 1 }
+  }
 
   var rehearsal = Rehearsal(situation, offers)
   var first_stop: Stop? = none, next_lifts = List<Number>()
   for done, kind in situation.to_lay {
+    invariant answer(rehearsal.unclaimed, offers)
+    invariant situation.calls_for_all(rehearsal.unclaimed)
+    invariant if situation.has_distinct_stock() { rehearsal.has_no_repeats(situation) }
+
     position = situation.next_position + done
     needed = rehearsal.time
     supply = rehearsal.wait_for(situation, kind, position) else {
@@ -91,6 +156,10 @@ pub fn make(situation: Situation, offers: [Offer]) -> Plan {
 }
 
 fn Rehearsal.new(situation: Situation, offers: [Offer]) -> Rehearsal {
+  claim answer(result.unclaimed, offers)
+  claim situation.calls_for_all(result.unclaimed)
+  claim every number: Int { times_loaded(result.unclaimed, number) == 0 }
+
   var on_deck = List.filled(situation.weights.size, 0)
   for kind in situation.deck { on_deck[kind] += 1 }
 
@@ -108,9 +177,26 @@ fn Rehearsal.new(situation: Situation, offers: [Offer]) -> Rehearsal {
   }
 }
 
+// Whether all that `make` claims of the unclaimed loads still holds, if it did before.
+spec fn Rehearsal.follows(self, before: Rehearsal, situation: Situation) -> Bool {
+  @unclaimed.size == before.unclaimed.size
+    and (every i, voyage in @unclaimed {
+      voyage.trip == before.unclaimed[i].trip and voyage.load.boat == before.unclaimed[i].load.boat
+    })
+    and (not situation.calls_for_all(before.unclaimed) or situation.calls_for_all(@unclaimed))
+    and (not situation.has_distinct_stock()
+      or not before.has_no_repeats(situation)
+      or @has_no_repeats(situation))
+}
+
 // Uses up a section of this type, first moving the time on to later arrivals if it has to.
 fn Rehearsal.wait_for(edit self, situation: Situation, kind: Kind, position: Int) -> Supply? {
+  proved require situation.takes(kind, position)
+  claim @follows(old self, situation)
+
   loop {
+    invariant @follows(old self, situation)
+
     if @supply(situation, kind, position) is some(supply) { return supply }
     arrivals = @claimed.map(each => each.arrives) + @unclaimed.map(each => each.arrives)
     @time = try arrivals.filter(arrives => arrives > @time).min()
@@ -118,6 +204,9 @@ fn Rehearsal.wait_for(edit self, situation: Situation, kind: Kind, position: Int
 }
 
 fn Rehearsal.supply(edit self, situation: Situation, kind: Kind, position: Int) -> Supply? {
+  proved require situation.takes(kind, position)
+  claim @follows(old self, situation)
+
   if @on_deck[kind] > 0 {
     @on_deck[kind] -= 1
     @free_space += 1
@@ -131,6 +220,8 @@ fn Rehearsal.supply(edit self, situation: Situation, kind: Kind, position: Int) 
 
 // Takes a section from a claimed boat, and leaves those that lay on top of it on the deck.
 fn Rehearsal.dig(edit self, kind: Kind, due_by: Int) -> Supply? {
+  claim identical(@unclaimed, old @unclaimed) and identical(@shipped, old @shipped)
+
   for edit voyage in @claimed {
     if voyage.arrives > @time { continue }
     slot = voyage.load.nearest(kind, reach: @free_space, due_by: due_by) else continue
@@ -151,6 +242,9 @@ fn Rehearsal.dig(edit self, kind: Kind, due_by: Int) -> Supply? {
 
 // Adds a section from the port to an unclaimed load.
 fn Rehearsal.ship(edit self, situation: Situation, kind: Kind, position: Int) -> Supply? {
+  proved require situation.takes(kind, position)
+  claim @follows(old self, situation)
+
   if @free_space == 0 { return none }
   number = try situation.port[kind].get(@shipped[kind])
   cargo = Cargo { number, kind, weight_kg: situation.weights[kind], position }
