@@ -19,12 +19,22 @@ pub data Run { kind: Kind, count: RunLength }
 
 pub fn length(runs: [Run]) -> Int { runs.sum(run => Int(run.count)) }
 
+// The line with one item for each section.
+pub spec fn spelled_out(runs: [Run]) -> [Kind] {
+  runs.flat_map(run => range_list(0, run.count).map(_ => run.kind))
+}
+
 // The type that the line takes at a position, counting from 1. It's none beyond the line's end.
 pub fn kind_at(runs: [Run], position: Int) -> Kind? {
   require position >= 1
+  claim result == spelled_out(runs).get(position - 1)
 
   var left = position
-  for run in runs {
+  for done, run in runs {
+    invariant left >= 1 and left == position - spelled_out(runs[..done]).size
+
+    prove spelled_out(runs)
+      == spelled_out(runs[..done]) + spelled_out([run]) + spelled_out(runs[done + 1..])
     if left <= run.count { return run.kind }
     left -= run.count
   }
@@ -34,8 +44,14 @@ pub fn kind_at(runs: [Run], position: Int) -> Kind? {
 
 // The type of each section that is still to be laid, in order.
 pub fn remaining(runs: [Run], laid: Size) -> List<Kind> {
+  claim laid <= spelled_out(runs).size and result == spelled_out(runs)[laid..]
+
   var kinds = List<Kind>()
-  for run in runs { kinds.grow_by(run.count, run.kind) }
+  for done, run in runs {
+    invariant kinds == spelled_out(runs[..done])
+
+    kinds.grow_by(run.count, run.kind)
+  }
 
   copy kinds[laid..]
 }

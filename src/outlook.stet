@@ -2,9 +2,9 @@
 // planned again from these rows whenever someone looks, so they follow every report at once.
 import ./access { Viewer }
 import ./line { Kind, Number }
-import ./load { Load }
+import ./load { Cargo, Load }
 import ./plan { Offer, Situation, Voyage }
-import ./state { Place, Project, State, Trip }
+import ./state { Place, Project, Section, State, Trip }
 
 pub data Outlook {
   project: Project,
@@ -14,6 +14,12 @@ pub data Outlook {
 }
 
 pub fn of(state: State, viewer: Viewer, now: Moment) -> Outlook {
+  // These carry what `plan.make` claims of a situation over to the stored rows.
+  claim result.situation.has_distinct_stock()
+  claim every cargo: Cargo {
+    if result.situation.calls_for(cargo) { state.may_ship(viewer.project_id(), cargo) }
+  }
+
   project = viewer.project(state)
   trips = viewer.trips(state).sorted_by(((_, trip)) => trip.arrives())
   offers = trips
@@ -50,6 +56,16 @@ fn claimed_voyages(trips: [(Text, Trip)], now: Moment) -> List<Voyage> {
 
 // The load that a trip gets if this boat takes it at this time, with the other trips as they are.
 pub fn Outlook.load_for(self, wanted: Offer) -> Load {
+  claim every cargo: Cargo {
+    if result.carries(cargo) { @situation.calls_for(cargo) }
+  }
+
+  claim if @situation.has_distinct_stock() {
+    every number: Int { result.times_listed(number) <= 1 }
+  }
+
+  claim result.boat == wanted.boat
+
   others = @offers.filter(offer => offer.trip != wanted.trip)
   offers = (others + [wanted]).sorted_by(offer => (offer.arrives, offer.trip[..]))
   planned = plan.make(@situation, offers).unclaimed
@@ -59,6 +75,15 @@ pub fn Outlook.load_for(self, wanted: Offer) -> Load {
 
 // Lowest first.
 pub fn numbers_in(state: State, viewer: Viewer, place: Place, kind: Kind) -> List<Number> {
+  require place is :port | :deck
+  claim every number in result {
+    state.section_at(viewer.project_id(), number) == Section { kind, place }
+  }
+
+  claim every later in 0..result.size {
+    every i in 0..later { result[i] < result[later] }
+  }
+
   rows = state.sections.all_with_key(it => it.place, (viewer.project_id(), place.name(), kind))
   rows.keys().map(((_, number)) => Number(number))
 }

@@ -3,7 +3,7 @@ import server/private_rows { Private, Reader }
 import server/saved_state { Tx }
 import server/store
 import ./line { Kind, Name, Run, SectionType }
-import ./load { Boat, Load }
+import ./load { Boat, Cargo, Load }
 
 pub type DeckSpace = Int where 1 <= it <= 1_000
 pub type SecondsPerSection = Int where 1 <= it <= 86_400
@@ -155,9 +155,30 @@ pub fn State.count_in(self, project: Str, place: Place) -> Int {
   count
 }
 
-// What a claim finds under a key, when it reads as the project that the key begins with.
+// What a claim finds in a row, whoever owns it.
+spec fn inside<T: Copy + Owned>(row: Private<T>?) -> T? {
+  stored = try row
+  stored.read(private_rows.read_as(stored.owner))
+}
+
 pub spec fn State.section_at(self, project: Text, number: Int) -> Section? {
-  @sections.row((project, number))?.read(private_rows.read_as(project))
+  inside(@sections.row((project, number)))
+}
+
+// Whether cargo is listed with its section's real type and weight, for a position in the line that
+// takes that type.
+pub spec fn State.bears_out(self, project: Text, cargo: Cargo) -> Bool {
+  inside(@projects.row(project)) is some(found)
+    and @section_at(project, cargo.number)?.kind == cargo.kind
+    and found.types.get(cargo.kind)?.weight_kg == cargo.weight_kg
+    and line.spelled_out(found.line).get(cargo.position - 1) == cargo.kind
+}
+
+// Whether that's so, and its section is in port, and its position is still to be laid.
+pub spec fn State.may_ship(self, project: Text, cargo: Cargo) -> Bool {
+  @bears_out(project, cargo)
+    and @section_at(project, cargo.number)?.place == :port
+    and cargo.position > @laid(private_rows.read_as(project))
 }
 
 spec fn State.has_open_need(self, key: SectionKey, kind: Kind) -> Bool {
