@@ -2,7 +2,7 @@
 // themselves.
 import error
 import server/private_rows { Private, Reader }
-import ./load { Boat, Load }
+import ./load { Boat }
 import ./state { CrewMember, Place, Project, Role, Sailing, Section, State, Trip }
 
 pub type Action = see_board | see_pipe | manage | sail | change_sailing | handle_pipe
@@ -92,15 +92,8 @@ pub fn Viewer.move_section(self, edit state: State, number: Int, place: Place) {
   state.sections.put((@project_id(), number), Private(@project_id(), section))
 }
 
-pub fn Viewer.move_cargo(self, edit state: State, moved: Load, place: Place) {
-  require place is :port | :boat(_)
-  claim state.uses_up_nothing_since(old state)
-
-  for cargo in moved.cargo() {
-    invariant state.uses_up_nothing_since(old state)
-
-    @move_section(edit state, cargo.number, place)
-  }
+pub fn Viewer.add_trip(self, edit state: State, id: Str, trip: Trip) {
+  state.trips.insert((@project_id(), id), Private(@project_id(), trip))
 }
 
 pub fn Viewer.save_trip(self, edit state: State, id: Str, trip: Trip) {

@@ -55,9 +55,35 @@ pub fn Load.new(boat: Boat) -> Load {
   Load { boat, stacks: List.filled(boat.stacks, List<Cargo>()), weight_kg: 0, last_position: 0 }
 }
 
-pub fn Load.cargo(self) -> List<Cargo> { @stacks.flat_map(stack => stack) }
+pub fn Load.cargo(self) -> List<Cargo> {
+  claim every cargo: Cargo { result.has(cargo) == @carries(cargo) }
+  claim every number: Int {
+    result.count(cargo => cargo.number == number) == @times_listed(number)
+  }
 
-pub fn Load.is_empty(self) -> Bool { @stacks.all(stack => stack.is_empty()) }
+  @stacks.flat_map(stack => stack)
+}
+
+pub fn Load.is_empty(self) -> Bool {
+  claim if result {
+    every number: Int { @times_listed(number) == 0 }
+  }
+
+  @stacks.all(stack => stack.is_empty())
+}
+
+pub proof fn listed_means_carried(load: Load, number: Int) {
+  claim (load.times_listed(number) > 0)
+    == any cargo: Cargo { load.carries(cargo) and cargo.number == number }
+
+  if load.stacks.first_where(stack => stack.any(cargo => cargo.number == number)) is some(stack) {
+    if stack.first_where(cargo => cargo.number == number) is some(found) {
+      prove load.carries(found)
+    }
+  } else {
+    prove every stack in load.stacks { stack.count(cargo => cargo.number == number) == 0 }
+  }
+}
 
 // Adds a section that's needed later than all the others, and returns false if it doesn't fit. It
 // goes beneath the lowest stack, which leaves the least to dig through if the plan changes.

@@ -181,6 +181,37 @@ pub spec fn State.may_ship(self, project: Text, cargo: Cargo) -> Bool {
     and cargo.position > @laid(private_rows.read_as(project))
 }
 
+pub spec fn State.sailing_at(self, project: Text, trip: Text) -> Sailing? {
+  inside(@trips.row((project, trip)))?.sailing
+}
+
+// A section has one place, in its own row. If that's a boat, then that boat's load lists it once,
+// and no other claimed load lists it at all.
+pub spec fn State.has_one_place_each(self) -> Bool {
+  every project: Text {
+    every trip: Text {
+      every number: Int { @agrees_on(project, trip, number) }
+    }
+  }
+}
+
+pub spec fn State.agrees_on(self, project: Text, trip: Text, number: Int) -> Bool {
+  is_aboard = @section_at(project, number)?.place is some(:boat(on)) and on == trip
+  (@sailing_at(project, trip)?.load.times_listed(number) else 0) == if is_aboard { 1 } else { 0 }
+}
+
+pub spec fn State.moved_as_pipe_can(self, before: State) -> Bool {
+  every key: SectionKey {
+    @sections.row(key) == before.sections.row(key)
+      or is_possible_change(
+        before.sections.row(key)?.read(private_rows.read_as(key.0)),
+        @sections.row(key)?.read(private_rows.read_as(key.0)),
+      )
+  }
+}
+
+pub proof fn new_state_is_valid() { claim State {}.has_one_place_each() }
+
 spec fn State.has_open_need(self, key: SectionKey, kind: Kind) -> Bool {
   @replacements.row(key) is some(row)
     and row.read(private_rows.read_as(row.owner)) is some(need)
@@ -350,6 +381,12 @@ pub State is saved_state.Stored {
       crew.all_changes(before.crew, ((project, _), _, _) => crew.count_under(project) <= 200),
       message: "This project's crew is full.",
     )
+
+    // These never run. They have the prover show that no route can break them.
+    if not tx.skips_proof {
+      proved require if before.has_one_place_each() { after.has_one_place_each() }
+      proved require if before.has_one_place_each() { moves_are_possible }
+    }
   }
 }
 
@@ -359,6 +396,24 @@ pub spec fn State.uses_up_nothing_since(self, before: State) -> Bool {
   identical(@replacements, before.replacements) and every key: SectionKey {
     @sections.row(key) == before.sections.row(key)
       or @section_at(key.0, key.1)?.place is not (some(:rejected) | some(:laid(_)))
+  }
+}
+
+// Whether a section is now in this place, and is otherwise as it was `before`.
+pub spec fn State.has_moved(self, before: State, key: SectionKey, place: Place) -> Bool {
+  before.sections.row(key)?.owner == key.0
+    and @sections.row(key)?.owner == key.0
+    and before.section_at(key.0, key.1) is some(was)
+    and @section_at(key.0, key.1) == Section { ..was, place }
+}
+
+// Whether the only sections to have changed since `before` are new ones, in port.
+pub spec fn State.only_stocked_since(self, before: State) -> Bool {
+  every key: SectionKey {
+    @sections.row(key) == before.sections.row(key)
+      or (before.sections.row(key) is none
+        and @sections.row(key)?.owner == key.0
+        and @section_at(key.0, key.1)?.place == :port)
   }
 }
 

@@ -8,6 +8,7 @@ import ./load { Boat, Cargo, Load }
 import ./outlook
 import ./plan { Offer }
 import ./projects
+import ./sailings
 import ./state { database, Project, Sailing, State, Trip, TripStatus }
 
 pub fn add_routes(edit router: http.Router<Text>) {
@@ -98,7 +99,7 @@ fn post(caller: SignedIn<Text>, request: Request, project: Str, new: NewTrip) ->
     viewer = access.viewer_for(state, tx.user_id, project, :manage)
     check_arrival(new.arrives, tx.now)
     id = tx.new_id()
-    viewer.save_trip(edit state, id, Trip { posted_for: new.arrives, boat: new.boat })
+    viewer.add_trip(edit state, id, Trip { posted_for: new.arrives, boat: new.boat })
     Created(TripId { id }).respond()
   })
 }
@@ -152,11 +153,10 @@ fn claim_trip(
       fail error.conflict("there is nothing for your boat to bring then", code: "nothing_to_carry")
     }
 
-    viewer.move_cargo(edit state, built, :boat(trip))
     turn = tx.new_id()
     sailing = Sailing { captain: tx.user_id, turn, arrives: arrival.arrives, load: built }
-    claimed = Trip { ..posted, sailing }
-    viewer.save_trip(edit state, trip, claimed)
+    sailings.begin(edit state, viewer, trip, posted, sailing)
+    claimed = viewer.trip(state, trip)
     http.json_of(200, view(state, viewer, ahead.project, trip, claimed, none, tx.now))
   })
 }
@@ -185,21 +185,11 @@ fn delay(
   })
 }
 
-// Puts what's left of the load back in port. A trip that had reached the vessel is then over, and
-// any other goes back on the board.
 fn release(caller: SignedIn<Text>, request: Request, project: Str, trip: Str) -> Response {
   database.write(request, caller, (state, tx) => {
     viewer = access.viewer_for(state, tx.user_id, project, :change_sailing)
-    found = viewer.trip(state, trip)
-    sailing = sailing_of(found)
-    viewer.check_commands(sailing)
-    viewer.move_cargo(edit state, sailing.load, :port)
-    if sailing.is_alongside {
-      state.trips.remove((project, trip))
-    } else {
-      viewer.save_trip(edit state, trip, Trip { ..found, sailing: none })
-    }
-
+    viewer.check_commands(sailing_of(viewer.trip(state, trip)))
+    sailings.release(edit state, viewer, trip)
     http.empty(204)
   })
 }

@@ -6,6 +6,7 @@ import server/verbs { Verbs }
 import ./access { Viewer }
 import ./line
 import ./replacements
+import ./sailings
 import ./state { database, Progress, Replacement, Section, State, Trip }
 import ./trips
 
@@ -30,14 +31,14 @@ fn arrive(caller: SignedIn<Text>, request: Request, project: Str, trip: Str) -> 
   })
 }
 
-// Moves a section from the top of a stack to the deck. Lifting a boat's last one ends its trip.
+// Moves a section from the top of a stack to the deck.
 fn lift(caller: SignedIn<Text>, request: Request, project: Str, number: Int) -> Response {
   database.write(request, caller, (state, tx) => {
     viewer = access.viewer_for(state, tx.user_id, project, :handle_pipe)
     :boat(trip) = viewer.section(state, number).place
       else fail error.conflict("that section isn't on a boat", code: "not_on_boat")
-    found = viewer.trip(state, trip)
-    var sailing = found.sailing else panic("a section is on a trip that nobody claimed")
+    sailing =
+      viewer.trip(state, trip).sailing else panic("a section is on a trip that nobody claimed")
     if not sailing.is_alongside {
       fail error.conflict("its boat isn't here", code: "not_alongside")
     }
@@ -49,14 +50,7 @@ fn lift(caller: SignedIn<Text>, request: Request, project: Str, number: Int) -> 
       fail error.conflict("the deck is full", code: "deck_full")
     }
 
-    _ = sailing.load.lift(stack)
-    viewer.move_section(edit state, number, :deck)
-    if sailing.load.is_empty() {
-      state.trips.remove((project, trip))
-    } else {
-      viewer.save_trip(edit state, trip, Trip { ..found, sailing })
-    }
-
+    sailings.lift(edit state, viewer, trip, stack)
     http.empty(204)
   })
 }

@@ -1,0 +1,127 @@
+// The changes that put pipe on a boat or take it off. Each edits a load and its sections together,
+// so that the two never disagree about where a section is.
+import ./access { Viewer }
+import ./load { Cargo, Load }
+import ./state { Place, Sailing, Section, SectionKey, State, Trip }
+
+// Saves a claim, and moves its load's sections from port to boat.
+pub fn begin(edit state: State, viewer: Viewer, id: Str, posted: Trip, sailing: Sailing) {
+  proved require state.sailing_at(viewer.project_id(), id) is none
+  proved require every number: Int { sailing.load.times_listed(number) <= 1 }
+  proved require every cargo: Cargo {
+    if sailing.load.carries(cargo) { state.may_ship(viewer.project_id(), cargo) }
+  }
+
+  claim if succeeds and (old state).has_one_place_each() { state.has_one_place_each() }
+  claim if succeeds { state.moved_as_pipe_can(old state) }
+
+  prove every number: Int {
+    if sailing.load.times_listed(number) > 0 {
+      state.section_at(viewer.project_id(), number)?.place == :port
+    }
+  } by {
+    load.listed_means_carried(sailing.load, number)
+  }
+
+  move_cargo(edit state, viewer, sailing.load, :boat(id))
+  viewer.save_trip(edit state, id, Trip { ..posted, sailing })
+}
+
+// Moves the top section of a stack to the deck. Lifting a boat's last one ends its trip.
+pub fn lift(edit state: State, viewer: Viewer, id: Str, stack: Size) {
+  claim state.uses_up_nothing_since(old state)
+  claim if succeeds and (old state).has_one_place_each() { state.has_one_place_each() }
+  claim if succeeds and (old state).has_one_place_each() { state.moved_as_pipe_can(old state) }
+
+  trip = viewer.trip(state, id)
+  var sailing = trip.sailing else panic("nobody claimed the trip")
+  number = sailing.load.lift(stack).number
+  prove if state.has_one_place_each() { state.agrees_on(viewer.project_id(), id, number) }
+  prove if state.has_one_place_each() {
+    state.section_at(viewer.project_id(), number)?.place == :boat(id)
+  }
+
+  viewer.move_section(edit state, number, :deck)
+  if sailing.load.is_empty() {
+    state.trips.remove((viewer.project_id(), id))
+  } else {
+    viewer.save_trip(edit state, id, Trip { ..trip, sailing })
+  }
+
+  prove if (old state).has_one_place_each() { state.has_one_place_each() } by {
+    one_trip_changed(old state, state, viewer.project_id(), id)
+  }
+}
+
+// Puts what's left of a load back in port. A trip that had reached the vessel is then over, and any
+// other goes back on the board.
+pub fn release(edit state: State, viewer: Viewer, id: Str) {
+  claim if succeeds and (old state).has_one_place_each() { state.has_one_place_each() }
+  claim if succeeds and (old state).has_one_place_each() { state.moved_as_pipe_can(old state) }
+
+  trip = viewer.trip(state, id)
+  sailing = trip.sailing else panic("nobody claimed the trip")
+  prove if state.has_one_place_each() {
+    every number: Int { state.agrees_on(viewer.project_id(), id, number) }
+  }
+
+  move_cargo(edit state, viewer, sailing.load, :port)
+  if sailing.is_alongside {
+    state.trips.remove((viewer.project_id(), id))
+  } else {
+    viewer.save_trip(edit state, id, Trip { ..trip, sailing: none })
+  }
+
+  prove if (old state).has_one_place_each() { state.has_one_place_each() } by {
+    one_trip_changed(old state, state, viewer.project_id(), id)
+  }
+}
+
+fn move_cargo(edit state: State, viewer: Viewer, moved: Load, place: Place) {
+  require place is :port | :boat(_)
+  claim state.uses_up_nothing_since(old state)
+  claim if succeeds {
+    every key: SectionKey {
+      if key.0 == viewer.project_id() and moved.times_listed(key.1) > 0 {
+        state.has_moved(old state, key, place)
+      } else {
+        state.sections.row(key) == (old state).sections.row(key)
+      }
+    }
+  }
+
+  listed = moved.cargo()
+  for done, cargo in listed {
+    invariant state.uses_up_nothing_since(old state)
+    invariant every key: SectionKey {
+      if key.0 == viewer.project_id() and listed[..done].count(each => each.number == key.1) > 0 {
+        state.has_moved(old state, key, place)
+      } else {
+        state.sections.row(key) == (old state).sections.row(key)
+      }
+    }
+
+    viewer.move_section(edit state, cargo.number, place)
+  }
+}
+
+spec fn is_on_another_boat(section: Section?, id: Text) -> Bool {
+  section?.place is some(:boat(other)) and other != id
+}
+
+// A change to one trip need only be right about that trip, if it leaves other boats' pipe alone.
+proof fn one_trip_changed(before: State, after: State, project: Text, id: Text) {
+  require before.has_one_place_each()
+  require every key: (Text, Text) {
+    key == (project, id) or after.sailing_at(key.0, key.1) == before.sailing_at(key.0, key.1)
+  }
+
+  require every key: SectionKey {
+    (was, now) = (before.section_at(key.0, key.1), after.section_at(key.0, key.1))
+    was == now
+      or (key.0 == project and not is_on_another_boat(was, id) and not is_on_another_boat(now, id))
+  }
+
+  require every number: Int { after.agrees_on(project, id, number) }
+  claim after.has_one_place_each()
+}
