@@ -56,6 +56,8 @@ pub fn Viewer.section(self, state: State, number: Int) -> Section {
 }
 
 pub fn Viewer.trip(self, state: State, id: Str) -> Trip {
+  claim if succeeds { state.sailing_at(@project_id(), id) == result.sailing }
+
   @read(error.found(state.trips.get((@project_id(), id))))
 }
 
@@ -88,6 +90,9 @@ pub fn Viewer.check_is_not(self, member: Str) {
 }
 
 pub fn Viewer.move_section(self, edit state: State, number: Int, place: Place) {
+  claim if succeeds { state.has_moved(old state, (@project_id(), number), place) }
+  claim state.sections.differs_only_at((old state).sections, (@project_id(), number))
+
   section = Section { ..@section(state, number), place }
   state.sections.put((@project_id(), number), Private(@project_id(), section))
 }
@@ -97,5 +102,8 @@ pub fn Viewer.add_trip(self, edit state: State, id: Str, trip: Trip) {
 }
 
 pub fn Viewer.save_trip(self, edit state: State, id: Str, trip: Trip) {
+  claim state.sailing_at(@project_id(), id) == trip.sailing
+  claim state.trips.differs_only_at((old state).trips, (@project_id(), id))
+
   state.trips.put((@project_id(), id), Private(@project_id(), trip))
 }

@@ -7,12 +7,15 @@ import ./state { Place, Sailing, Section, SectionKey, State, Trip }
 // Saves a claim, and moves its load's sections from port to boat.
 pub fn begin(edit state: State, viewer: Viewer, id: Str, posted: Trip, sailing: Sailing) {
   proved require state.sailing_at(viewer.project_id(), id) is none
+  proved require state.role_at(viewer.project_id(), sailing.captain) == :captain(sailing.load.boat)
   proved require every number: Int { sailing.load.times_listed(number) <= 1 }
   proved require every cargo: Cargo {
     if sailing.load.carries(cargo) { state.may_ship(viewer.project_id(), cargo) }
   }
 
   claim if succeeds and (old state).has_one_place_each() { state.has_one_place_each() }
+  claim if succeeds and (old state).has_true_boats() { state.has_true_boats() }
+  claim if succeeds { state.loaded_as_needed(old state) }
   claim if succeeds { state.moved_as_pipe_can(old state) }
 
   prove every number: Int {
@@ -31,11 +34,14 @@ pub fn begin(edit state: State, viewer: Viewer, id: Str, posted: Trip, sailing: 
 pub fn lift(edit state: State, viewer: Viewer, id: Str, stack: Size) {
   claim state.uses_up_nothing_since(old state)
   claim if succeeds and (old state).has_one_place_each() { state.has_one_place_each() }
+  claim if succeeds and (old state).has_true_boats() { state.has_true_boats() }
+  claim if succeeds { state.loaded_as_needed(old state) }
   claim if succeeds and (old state).has_one_place_each() { state.moved_as_pipe_can(old state) }
 
   trip = viewer.trip(state, id)
   var sailing = trip.sailing else panic("nobody claimed the trip")
   number = sailing.load.lift(stack).number
+  spec left = sailing.load
   prove if state.has_one_place_each() { state.agrees_on(viewer.project_id(), id, number) }
   prove if state.has_one_place_each() {
     state.section_at(viewer.project_id(), number)?.place == :boat(id)
@@ -48,6 +54,28 @@ pub fn lift(edit state: State, viewer: Viewer, id: Str, stack: Size) {
     viewer.save_trip(edit state, id, Trip { ..trip, sailing })
   }
 
+  prove every other: Int {
+    (state.sailing_at(viewer.project_id(), id)?.load.times_listed(other) else 0)
+      == left.times_listed(other)
+  }
+
+  prove state.section_at(viewer.project_id(), number)?.place == :deck
+  prove every key: SectionKey {
+    key == (viewer.project_id(), Int(number))
+      or state.section_at(key.0, key.1) == (old state).section_at(key.0, key.1)
+  }
+
+  prove every other: Int {
+    ((old state).sailing_at(viewer.project_id(), id)?.load.times_listed(other) else 0)
+      == left.times_listed(other) + if other == number { 1 } else { 0 }
+  }
+
+  prove every other: Int {
+    if (old state).agrees_on(viewer.project_id(), id, other) and (old state).has_one_place_each() {
+      state.agrees_on(viewer.project_id(), id, other)
+    }
+  }
+
   prove if (old state).has_one_place_each() { state.has_one_place_each() } by {
     one_trip_changed(old state, state, viewer.project_id(), id)
   }
@@ -57,6 +85,8 @@ pub fn lift(edit state: State, viewer: Viewer, id: Str, stack: Size) {
 // other goes back on the board.
 pub fn release(edit state: State, viewer: Viewer, id: Str) {
   claim if succeeds and (old state).has_one_place_each() { state.has_one_place_each() }
+  claim if succeeds and (old state).has_true_boats() { state.has_true_boats() }
+  claim if succeeds { state.loaded_as_needed(old state) }
   claim if succeeds and (old state).has_one_place_each() { state.moved_as_pipe_can(old state) }
 
   trip = viewer.trip(state, id)

@@ -142,6 +142,10 @@ pub type State {
 pub State is store.Tables
 
 pub fn State.is_sailing(self, project: Str, member: Str) -> Bool {
+  claim if not result {
+    every trip: Text { @sailing_at(project, trip)?.captain != member }
+  }
+
   @trips.count_by(it => it.captain, (project, member)) > 0
 }
 
@@ -200,6 +204,38 @@ pub spec fn State.agrees_on(self, project: Text, trip: Text, number: Int) -> Boo
   (@sailing_at(project, trip)?.load.times_listed(number) else 0) == if is_aboard { 1 } else { 0 }
 }
 
+pub spec fn State.role_at(self, project: Text, member: Text) -> Role? {
+  inside(@crew.row((project, member)))?.role
+}
+
+// A Load keeps to the limits of the boat that it names. This says that's its captain's real one.
+pub spec fn State.has_true_boats(self) -> Bool {
+  every project: Text {
+    every trip: Text {
+      if @sailing_at(project, trip) is some(sailing) {
+        @role_at(project, sailing.captain) == :captain(sailing.load.boat)
+      }
+    }
+  }
+}
+
+pub spec fn State.has_aboard(self, project: Text, trip: Text, cargo: Cargo) -> Bool {
+  @sailing_at(project, trip) is some(sailing) and sailing.load.carries(cargo)
+}
+
+// Whether all that has been put on a boat since `before` was then in port, and still called for.
+pub spec fn State.loaded_as_needed(self, before: State) -> Bool {
+  every project: Text {
+    every trip: Text {
+      every cargo: Cargo {
+        if @has_aboard(project, trip, cargo) and not before.has_aboard(project, trip, cargo) {
+          before.may_ship(project, cargo)
+        }
+      }
+    }
+  }
+}
+
 pub spec fn State.moved_as_pipe_can(self, before: State) -> Bool {
   every key: SectionKey {
     @sections.row(key) == before.sections.row(key)
@@ -210,7 +246,9 @@ pub spec fn State.moved_as_pipe_can(self, before: State) -> Bool {
   }
 }
 
-pub proof fn new_state_is_valid() { claim State {}.has_one_place_each() }
+pub proof fn new_state_is_valid() {
+  claim State {}.has_one_place_each() and State {}.has_true_boats()
+}
 
 spec fn State.has_open_need(self, key: SectionKey, kind: Kind) -> Bool {
   @replacements.row(key) is some(row)
@@ -238,7 +276,9 @@ pub State is saved_state.Stored {
     // A new table won't compile until it's listed here.
     State { projects, crew, sections, trips, progress, replacements, created } = after
 
-    tx.guard_rule("a project's line is fixed", projects.all_old_rows(before.projects, _ => false))
+    kept_line =
+      tx.keeps_rule("a project's line is fixed", projects.all_old_rows(before.projects, _ => false))
+    proved require kept_line
 
     by_superintendent = crew.all_changes(before.crew, ((project, member), _, _) => {
       if not before.projects.has(project) { return member == tx.user_id }
@@ -386,6 +426,8 @@ pub State is saved_state.Stored {
     if not tx.skips_proof {
       proved require if before.has_one_place_each() { after.has_one_place_each() }
       proved require if before.has_one_place_each() { moves_are_possible }
+      proved require if before.has_true_boats() { after.has_true_boats() }
+      proved require after.loaded_as_needed(before)
     }
   }
 }
