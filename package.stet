@@ -8,3 +8,5 @@ limits src/main.stet
   may edit ($DATA or data) including $MORE_DATA
   // So that no route is left out of the proofs in `State.rules`.
   nobody may use saved_state.Tx.skip_proof
+  // So that a change is always made in its real caller's name.
+  nobody may use saved_state.Tx.act_for

@@ -1,7 +1,9 @@
 // Who may do what. Handlers look inside rows only through a Viewer, and don't test roles
 // themselves.
 import error
+import server/http { SignedIn }
 import server/private_rows { Private, Reader }
+import server/saved_state { Tx }
 import ./load { Boat }
 import ./state { CrewMember, Place, Project, Role, Sailing, Section, State, Trip }
 
@@ -18,12 +20,41 @@ table may(role: Role, action: Action) -> Bool {
 // A member of a project's crew, whose role allows what they asked to do.
 pub check Viewer { reader: Reader, member: Text, role: Role }
 
-// Someone who isn't in the crew gets 404, as if the project didn't exist.
-pub fn viewer_for(state: State, member: Str, project: Str, action: Action) -> Viewer {
+// Whether this is that member of that project's crew, in the role that's stored for them.
+pub spec fn Viewer.stands_for(self, state: State, member: Text, project: Text) -> Bool {
+  @member == member and @reader.owner == project and state.role_at(project, member) == @role
+}
+
+// Only the server library makes a SignedIn or a Tx, so a route can't name anyone but its caller.
+pub fn viewer_for(state: State, caller: SignedIn<Text>, project: Str, action: Action) -> Viewer {
+  claim if succeeds {
+    result.stands_for(state, caller.id, project) and may(result.role, action)
+  }
+
+  admit(state, caller.id, project, action)
+}
+
+pub fn writer_for(state: State, tx: Tx, project: Str, action: Action) -> Viewer {
+  claim if succeeds {
+    result.stands_for(state, tx.user_id, project) and may(result.role, action)
+  }
+
+  admit(state, tx.user_id, project, action)
+}
+
+fn admit(state: State, member: Str, project: Str, action: Action) -> Viewer {
   claim if succeeds {
     state.crew.row((project, member)) is not none
-      and result.reader.owner == project
+      and result.stands_for(state, member, project)
       and may(result.role, action)
+  }
+
+  // Someone who isn't in the crew gets 404, as if the project didn't exist.
+  claim if state.crew.row((project, member)) is none { fails error.Error { status: 404, .. } }
+  claim if state.crew.row((project, member))?.owner == project
+      and state.role_at(project, member) is some(role)
+      and may(role, action) {
+    succeeds
   }
 
   reader = private_rows.read_as(project)
@@ -34,6 +65,24 @@ pub fn viewer_for(state: State, member: Str, project: Str, action: Action) -> Vi
   }
 
   Viewer { reader, member, role }
+}
+
+// Whether this project has let the caller in, and as what. A route that reads claims one of these,
+// as `State.rules` says who may make each change.
+pub spec fn admitted_as_superintendent(project: Text) -> Bool {
+  any viewer_for(_, _, asked, _) returned viewer {
+    asked == project and viewer.role is :superintendent
+  }
+}
+
+pub spec fn admitted_as_superintendent_or_vessel(project: Text) -> Bool {
+  any viewer_for(_, _, asked, _) returned viewer {
+    asked == project and viewer.role is :superintendent | :vessel
+  }
+}
+
+pub spec fn admitted_as_crew(project: Text) -> Bool {
+  any viewer_for(_, _, asked, _) returned _ { asked == project }
 }
 
 // The id of the viewer's project, which begins the key of each of its rows.

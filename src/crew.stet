@@ -38,8 +38,10 @@ fn view(member: CrewMember) -> CrewView {
 }
 
 fn list(caller: SignedIn<Text>, request: Request, project: Str) -> CrewList {
+  claim if succeeds { access.admitted_as_superintendent(project) }
+
   database.read(request, state => {
-    viewer = access.viewer_for(state, caller.id, project, :manage)
+    viewer = access.viewer_for(state, caller, project, :manage)
     CrewList { crew: state.crew.all().under(project).values().map(row => view(viewer.read(row))) }
   })
 }
@@ -59,7 +61,7 @@ fn appoint(
   appointment: Appointment,
 ) -> Response {
   database.write(request, caller, (state, tx) => {
-    viewer = access.viewer_for(state, tx.user_id, project, :manage)
+    viewer = access.writer_for(state, tx, project, :manage)
     account = error.found(tx.members.by_name(name))
     viewer.check_is_not(account.id)
     check_ashore(state, project, account.id)
@@ -72,7 +74,7 @@ fn appoint(
 
 fn dismiss(caller: SignedIn<Text>, request: Request, project: Str, name: Str) -> Response {
   database.write(request, caller, (state, tx) => {
-    viewer = access.viewer_for(state, tx.user_id, project, :manage)
+    viewer = access.writer_for(state, tx, project, :manage)
     account = error.found(tx.members.by_name(name))
     viewer.check_is_not(account.id)
     check_ashore(state, project, account.id)

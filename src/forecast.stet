@@ -55,9 +55,11 @@ data Forecast {
 Forecast is Json { writes_null = true }
 
 fn show(caller: SignedIn<Text>, request: Request, project: Str) -> Forecast {
+  claim if succeeds { access.admitted_as_superintendent_or_vessel(project) }
+
   now = Clock.now()
   database.read(request, state => {
-    viewer = access.viewer_for(state, caller.id, project, :see_pipe)
+    viewer = access.viewer_for(state, caller, project, :see_pipe)
     ahead = outlook.of(state, viewer, now)
     as_posted = plan.make(ahead.situation, ahead.offers)
     as_claimed = plan.make(ahead.situation, [])

@@ -22,7 +22,11 @@ import ./trips
 import ./vessel
 
 // A project's rows are read only for its crew, and by the rules that check each change.
-claim never uses private_rows.read_as except [access.viewer_for, state.State.rules]
+claim never uses private_rows.read_as except [
+  access.viewer_for,
+  access.writer_for,
+  state.State.rules,
+]
 
 fn add_routes(edit router: http.Router<Text>) {
   accounts.add_routes(edit router)

@@ -94,8 +94,10 @@ data ProjectView is Json {
 }
 
 fn show(caller: SignedIn<Text>, request: Request, project: Str) -> ProjectView {
+  claim if succeeds { access.admitted_as_crew(project) }
+
   database.read(request, state => {
-    found = access.viewer_for(state, caller.id, project, :see_board).project(state)
+    found = access.viewer_for(state, caller, project, :see_board).project(state)
     ProjectView {
       id: project,
       name: found.name,
@@ -120,7 +122,7 @@ fn list(caller: SignedIn<Text>, request: Request, paging: Paging) -> ProjectList
     page = places.page(paging.from, paging.limit, ((id, _), _) => {
       ProjectSummary {
         id,
-        name: access.viewer_for(state, caller.id, id, :see_board).project(state).name,
+        name: access.viewer_for(state, caller, id, :see_board).project(state).name,
       }
     })
 

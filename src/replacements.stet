@@ -25,8 +25,10 @@ NeedView is Json { kind as "type" }
 data NeedList is Json { replacements: List<NeedView>, next: Text? }
 
 fn list(caller: SignedIn<Text>, request: Request, project: Str, paging: Paging) -> NeedList {
+  claim if succeeds { access.admitted_as_superintendent_or_vessel(project) }
+
   database.read(request, state => {
-    viewer = access.viewer_for(state, caller.id, project, :see_pipe)
+    viewer = access.viewer_for(state, caller, project, :see_pipe)
     types = viewer.project(state).types
     rows = state.replacements.all().under(project)
     page = rows.page(paging.from, paging.limit, ((_, rejected), row) => {

@@ -25,7 +25,7 @@ Delivery is Json { kind as "type" }
 // Adds all of the sections to the port's stock, or none of them.
 fn receive(caller: SignedIn<Text>, request: Request, project: Str, delivery: Delivery) -> Response {
   database.write(request, caller, (state, tx) => {
-    viewer = access.viewer_for(state, tx.user_id, project, :manage)
+    viewer = access.writer_for(state, tx, project, :manage)
     kind = projects.known_kind(viewer.project(state), delivery.kind)
     add_to_port(edit state, project, kind, delivery.numbers)
     http.empty(204)
@@ -70,8 +70,10 @@ pub fn view(project: Project, number: Int, section: Section) -> SectionView {
 }
 
 fn show(caller: SignedIn<Text>, request: Request, project: Str, number: Int) -> SectionView {
+  claim if succeeds { access.admitted_as_superintendent_or_vessel(project) }
+
   database.read(request, state => {
-    viewer = access.viewer_for(state, caller.id, project, :see_pipe)
+    viewer = access.viewer_for(state, caller, project, :see_pipe)
     view(viewer.project(state), number, viewer.section(state, number))
   })
 }
@@ -79,8 +81,10 @@ fn show(caller: SignedIn<Text>, request: Request, project: Str, number: Int) -> 
 data SectionList is Json { sections: List<SectionView>, next: Text? }
 
 fn list(caller: SignedIn<Text>, request: Request, project: Str, paging: Paging) -> SectionList {
+  claim if succeeds { access.admitted_as_superintendent_or_vessel(project) }
+
   database.read(request, state => {
-    viewer = access.viewer_for(state, caller.id, project, :see_pipe)
+    viewer = access.viewer_for(state, caller, project, :see_pipe)
     found = viewer.project(state)
     page = state.sections.all()
       .under(project)

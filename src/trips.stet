@@ -67,9 +67,11 @@ fn cargo_view(project: Project, cargo: Cargo) -> CargoView {
 data Board is Json { trips: List<TripView> }
 
 fn list(caller: SignedIn<Text>, request: Request, project: Str) -> Board {
+  claim if succeeds { access.admitted_as_crew(project) }
+
   now = Clock.now()
   database.read(request, state => {
-    viewer = access.viewer_for(state, caller.id, project, :see_board)
+    viewer = access.viewer_for(state, caller, project, :see_board)
     ahead = outlook.of(state, viewer, now)
     planned = plan.make(ahead.situation, ahead.offers).unclaimed
     trips = ahead.trips.map(((id, trip)) => {
@@ -83,6 +85,8 @@ fn list(caller: SignedIn<Text>, request: Request, project: Str) -> Board {
 
 // An unclaimed load depends on every other trip, so showing one takes the whole board.
 fn show(caller: SignedIn<Text>, request: Request, project: Str, trip: Str) -> TripView {
+  claim if succeeds { access.admitted_as_crew(project) }
+
   error.found(list(caller, request, project).trips.first_where(each => each.id == trip))
 }
 
@@ -96,7 +100,7 @@ data TripId is Json { id: Text }
 
 fn post(caller: SignedIn<Text>, request: Request, project: Str, new: NewTrip) -> Response {
   database.write(request, caller, (state, tx) => {
-    viewer = access.viewer_for(state, tx.user_id, project, :manage)
+    viewer = access.writer_for(state, tx, project, :manage)
     check_arrival(new.arrives, tx.now)
     id = tx.new_id()
     viewer.add_trip(edit state, id, Trip { posted_for: new.arrives, boat: new.boat })
@@ -122,7 +126,7 @@ pub fn check_at_sea(sailing: Sailing) {
 
 fn cancel(caller: SignedIn<Text>, request: Request, project: Str, trip: Str) -> Response {
   database.write(request, caller, (state, tx) => {
-    check_unclaimed(access.viewer_for(state, tx.user_id, project, :manage).trip(state, trip))
+    check_unclaimed(access.writer_for(state, tx, project, :manage).trip(state, trip))
     state.trips.remove((project, trip))
     http.empty(204)
   })
@@ -139,7 +143,7 @@ fn claim_trip(
   arrival: Arrival,
 ) -> Response {
   database.write(request, caller, (state, tx) => {
-    viewer = access.viewer_for(state, tx.user_id, project, :sail)
+    viewer = access.writer_for(state, tx, project, :sail)
     posted = viewer.trip(state, trip)
     check_unclaimed(posted)
     check_arrival(arrival.arrives, tx.now)
@@ -170,7 +174,7 @@ fn delay(
   arrival: Arrival,
 ) -> Response {
   database.write(request, caller, (state, tx) => {
-    viewer = access.viewer_for(state, tx.user_id, project, :change_sailing)
+    viewer = access.writer_for(state, tx, project, :change_sailing)
     found = viewer.trip(state, trip)
     sailing = sailing_of(found)
     viewer.check_commands(sailing)
@@ -187,7 +191,7 @@ fn delay(
 
 fn release(caller: SignedIn<Text>, request: Request, project: Str, trip: Str) -> Response {
   database.write(request, caller, (state, tx) => {
-    viewer = access.viewer_for(state, tx.user_id, project, :change_sailing)
+    viewer = access.writer_for(state, tx, project, :change_sailing)
     viewer.check_commands(sailing_of(viewer.trip(state, trip)))
     sailings.release(edit state, viewer, trip)
     http.empty(204)

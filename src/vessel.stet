@@ -20,7 +20,7 @@ pub fn add_routes(edit router: http.Router<Text>) {
 
 fn arrive(caller: SignedIn<Text>, request: Request, project: Str, trip: Str) -> Response {
   database.write(request, caller, (state, tx) => {
-    viewer = access.viewer_for(state, tx.user_id, project, :handle_pipe)
+    viewer = access.writer_for(state, tx, project, :handle_pipe)
     found = viewer.trip(state, trip)
     var sailing = trips.sailing_of(found)
     trips.check_at_sea(sailing)
@@ -34,7 +34,7 @@ fn arrive(caller: SignedIn<Text>, request: Request, project: Str, trip: Str) -> 
 // Moves a section from the top of a stack to the deck.
 fn lift(caller: SignedIn<Text>, request: Request, project: Str, number: Int) -> Response {
   database.write(request, caller, (state, tx) => {
-    viewer = access.viewer_for(state, tx.user_id, project, :handle_pipe)
+    viewer = access.writer_for(state, tx, project, :handle_pipe)
     :boat(trip) = viewer.section(state, number).place
       else fail error.conflict("that section isn't on a boat", code: "not_on_boat")
     sailing =
@@ -66,7 +66,7 @@ fn section_on_deck(state: State, viewer: Viewer, number: Int) -> Section {
 
 fn lay(caller: SignedIn<Text>, request: Request, project: Str, number: Int) -> Response {
   database.write(request, caller, (state, tx) => {
-    viewer = access.viewer_for(state, tx.user_id, project, :handle_pipe)
+    viewer = access.writer_for(state, tx, project, :handle_pipe)
     section = section_on_deck(state, viewer, number)
     position = viewer.laid(state) + 1
     needed = line.kind_at(viewer.project(state).line, position)
@@ -85,7 +85,7 @@ fn lay(caller: SignedIn<Text>, request: Request, project: Str, number: Int) -> R
 // The line's positions don't change, so the planner finds one more section of this type for them.
 fn reject(caller: SignedIn<Text>, request: Request, project: Str, number: Int) -> Response {
   database.write(request, caller, (state, tx) => {
-    viewer = access.viewer_for(state, tx.user_id, project, :handle_pipe)
+    viewer = access.writer_for(state, tx, project, :handle_pipe)
     section = section_on_deck(state, viewer, number)
     viewer.move_section(edit state, number, :rejected)
     need = Replacement { kind: section.kind, rejected_at: tx.now }
@@ -97,7 +97,7 @@ fn reject(caller: SignedIn<Text>, request: Request, project: Str, number: Int) -
 // Sends a section back to port, which is the way out of a deck that's full of the wrong types.
 fn send_back(caller: SignedIn<Text>, request: Request, project: Str, number: Int) -> Response {
   database.write(request, caller, (state, tx) => {
-    viewer = access.viewer_for(state, tx.user_id, project, :handle_pipe)
+    viewer = access.writer_for(state, tx, project, :handle_pipe)
     _ = section_on_deck(state, viewer, number)
     viewer.move_section(edit state, number, :port)
     http.empty(204)
