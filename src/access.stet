@@ -44,7 +44,7 @@ pub fn writer_for(state: State, tx: Tx, project: Str, action: Action) -> Viewer 
 
 fn admit(state: State, member: Str, project: Str, action: Action) -> Viewer {
   claim if succeeds {
-    state.crew.row((project, member)) is not none
+    state.projects.row(project) is not none
       and result.stands_for(state, member, project)
       and may(result.role, action)
   }
@@ -60,6 +60,7 @@ fn admit(state: State, member: Str, project: Str, action: Action) -> Viewer {
   reader = private_rows.read_as(project)
   stored = error.found(state.crew.get((project, member)))
   role = error.found(stored.read(reader)).role
+  if not state.projects.has(project) { panic("a crew belongs to no project") }
   if not may(role, action) {
     fail error.forbidden("that isn't your job", code: "not_allowed")
   }

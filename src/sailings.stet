@@ -16,7 +16,9 @@ pub fn begin(edit state: State, viewer: Viewer, id: Str, posted: Trip, sailing: 
   claim if succeeds and (old state).has_one_place_each() { state.has_one_place_each() }
   claim if succeeds and (old state).has_true_boats() { state.has_true_boats() }
   claim if succeeds { state.loaded_as_needed(old state) }
-  claim if succeeds { state.moved_as_pipe_can(old state) }
+  claim if succeeds {
+    state.only_moved_since(old state, viewer.project_id(), :port, :boat(id))
+  }
 
   prove every number: Int {
     if sailing.load.times_listed(number) > 0 {
@@ -36,7 +38,9 @@ pub fn lift(edit state: State, viewer: Viewer, id: Str, stack: Size) {
   claim if succeeds and (old state).has_one_place_each() { state.has_one_place_each() }
   claim if succeeds and (old state).has_true_boats() { state.has_true_boats() }
   claim if succeeds { state.loaded_as_needed(old state) }
-  claim if succeeds and (old state).has_one_place_each() { state.moved_as_pipe_can(old state) }
+  claim if succeeds and (old state).has_one_place_each() {
+    state.only_moved_since(old state, viewer.project_id(), :boat(id), :deck)
+  }
 
   trip = viewer.trip(state, id)
   var sailing = trip.sailing else panic("nobody claimed the trip")
@@ -87,7 +91,9 @@ pub fn release(edit state: State, viewer: Viewer, id: Str) {
   claim if succeeds and (old state).has_one_place_each() { state.has_one_place_each() }
   claim if succeeds and (old state).has_true_boats() { state.has_true_boats() }
   claim if succeeds { state.loaded_as_needed(old state) }
-  claim if succeeds and (old state).has_one_place_each() { state.moved_as_pipe_can(old state) }
+  claim if succeeds and (old state).has_one_place_each() {
+    state.only_moved_since(old state, viewer.project_id(), :boat(id), :port)
+  }
 
   trip = viewer.trip(state, id)
   sailing = trip.sailing else panic("nobody claimed the trip")

@@ -236,16 +236,6 @@ pub spec fn State.loaded_as_needed(self, before: State) -> Bool {
   }
 }
 
-pub spec fn State.moved_as_pipe_can(self, before: State) -> Bool {
-  every key: SectionKey {
-    @sections.row(key) == before.sections.row(key)
-      or is_possible_change(
-        before.sections.row(key)?.read(private_rows.read_as(key.0)),
-        @sections.row(key)?.read(private_rows.read_as(key.0)),
-      )
-  }
-}
-
 pub proof fn new_state_is_valid() {
   claim State {}.has_one_place_each() and State {}.has_true_boats()
 }
@@ -282,14 +272,15 @@ pub State is saved_state.Stored {
 
     by_superintendent = crew.all_changes(before.crew, ((project, member), _, _) => {
       if not before.projects.has(project) { return member == tx.user_id }
-      actor = before.crew.get((project, tx.user_id)) else return false
-      member != tx.user_id and actor.read(private_rows.read_as(project))?.role == :superintendent
+      member != tx.user_id
+        and before.role_of(private_rows.read_as(project), tx.user_id) == :superintendent
     })
 
-    tx.guard_rule(
+    kept_crew = tx.keeps_rule(
       "only a superintendent changes the crew, and never their own place",
       by_superintendent,
     )
+    proved require kept_crew
 
     moves_are_possible = sections.all_changes(before.sections, ((project, _), old_row, new_row) => {
       reader = private_rows.read_as(project)
@@ -398,6 +389,36 @@ pub State is saved_state.Stored {
     )
     proved require kept_met_once
 
+    pipe_is_theirs = sections.all_changes(before.sections, ((project, _), old_row, new_row) => {
+      reader = private_rows.read_as(project)
+      role = before.role_of(reader, tx.user_id)
+      match (old_row?.read(reader)?.place, new_row?.read(reader)?.place) {
+        (none, _) => role == :superintendent
+        (some(:port), some(:boat(trip))) => after.sailing(reader, trip)?.captain == tx.user_id
+        (some(:boat(trip)), some(:port)) => before.commands(reader, tx.user_id, trip)
+        else => role == :vessel
+      }
+    })
+
+    trips_are_theirs = trips.all_changes(before.trips, ((project, trip), old_row, new_row) => {
+      reader = private_rows.read_as(project)
+      role = before.role_of(reader, tx.user_id)
+      commands = before.commands(reader, tx.user_id, trip)
+      match (before.sailing(reader, trip), after.sailing(reader, trip)) {
+        (none, none) => role == :superintendent
+        (none, some(now)) => old_row is not none
+          and role is some(:captain(_))
+          and now.captain == tx.user_id
+          and not now.is_alongside
+        // A trip also ends when the vessel lifts its last section.
+        (some(was), none) => commands or (role == :vessel and was.is_alongside and new_row is none)
+        (some(was), some(now)) => now.captain == was.captain
+          and if was.is_alongside or now.is_alongside { role == :vessel } else { commands }
+      }
+    })
+
+    tx.guard_rule("each of the crew does only their own job", pipe_is_theirs and trips_are_theirs)
+
     tx.guard_rule(
       "a project has at most 200,000 sections",
       sections.all_changes(
@@ -426,6 +447,8 @@ pub State is saved_state.Stored {
     if not tx.skips_proof {
       proved require if before.has_one_place_each() { after.has_one_place_each() }
       proved require if before.has_one_place_each() { moves_are_possible }
+      proved require if before.has_one_place_each() { pipe_is_theirs }
+      proved require trips_are_theirs
       proved require if before.has_true_boats() { after.has_true_boats() }
       proved require after.loaded_as_needed(before)
     }
@@ -447,6 +470,22 @@ pub spec fn State.has_moved(self, before: State, key: SectionKey, place: Place) 
     and @sections.row(key)?.owner == key.0
     and before.section_at(key.0, key.1) is some(was)
     and @section_at(key.0, key.1) == Section { ..was, place }
+}
+
+// Whether the only sections to have changed since `before` are this project's, by this move.
+pub spec fn State.only_moved_since(
+  self,
+  before: State,
+  project: Text,
+  from: Place,
+  to: Place,
+) -> Bool {
+  every key: SectionKey {
+    @sections.row(key) == before.sections.row(key)
+      or (key.0 == project
+        and before.section_at(key.0, key.1)?.place == from
+        and @has_moved(before, key, to))
+  }
 }
 
 // Whether the only sections to have changed since `before` are new ones, in port.
@@ -489,6 +528,19 @@ pub fn State.laid(self, reader: Reader) -> Size { @progress_of(reader)?.laid els
 fn State.sailing(self, reader: Reader, trip: Str) -> Sailing? {
   stored = try @trips.get((reader.owner, trip))
   (try stored.read(reader)).sailing
+}
+
+fn State.role_of(self, reader: Reader, member: Str) -> Role? {
+  @crew.get((reader.owner, member))?.read(reader)?.role
+}
+
+// Whether a member is a superintendent, or the captain who has claimed this trip.
+fn State.commands(self, reader: Reader, member: Str, trip: Str) -> Bool {
+  match @role_of(reader, member) {
+    some(:superintendent) => true
+    some(:captain(_)) => @sailing(reader, trip)?.captain == member
+    some(:vessel) | none => false
+  }
 }
 
 fn State.load_agrees(self, reader: Reader, trip: Str) -> Bool {

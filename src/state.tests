@@ -227,3 +227,67 @@ test "a need is met once, by the next section of its type to be laid, oldest fir
   expect broken_in(with_more_needs(), "val", state => put_need(edit state, 8, age: 3h))
     .contains("met once")
 }
+
+// The example's crew, a second captain and a stranger.
+const people: List<Text> = ["sue", "val", "cal", "cam", "bo"]
+
+// Those who may make this edit. Everyone else has to be refused because it isn't their job.
+fn allowed_in(start: State, make_edit: fn(edit State)) -> List<Text> {
+  var before = copy start
+  appoint(edit before, "cam", :captain(boat))
+  people.filter(name => {
+    broken = broken_in(before, name, make_edit)
+    expect broken == "" or broken.contains("own job")
+    broken == ""
+  })
+}
+
+fn put_open_trip(edit state: State, id: Str) {
+  state.trips.put(("p", id), Private("p", Trip { posted_for: Moment.epoch(), boat }))
+}
+
+fn edit_sailing(edit state: State, change: fn(edit Sailing)) {
+  var sailing = state.sailing(private_rows.read_as("p"), "t") else panic("t isn't claimed")
+  change(edit sailing)
+  state.trips.put(("p", "t"), Private("p", Trip { posted_for: Moment.epoch(), boat, sailing }))
+}
+
+fn put_release(edit state: State) {
+  put_section(edit state, 2, :port)
+  put_open_trip(edit state, "t")
+}
+
+test "each of the crew does only their own job" {
+  at_sea = example()
+  expect allowed_in(at_sea, state => put_section(edit state, 9, :port)) == ["sue"]
+  expect allowed_in(at_sea, state => put_open_trip(edit state, "u")) == ["sue"]
+  expect allowed_in(at_sea, state => edit_sailing(edit state, it => it.arrives += 1h))
+    == ["sue", "cal"]
+  expect allowed_in(at_sea, put_release) == ["sue", "cal"]
+  expect allowed_in(at_sea, state => edit_sailing(edit state, it => it.captain = "cam")).is_empty()
+  expect allowed_in(at_sea, state => edit_sailing(edit state, it => it.is_alongside = true))
+    == ["val"]
+  expect allowed_in(at_sea, state => put_section(edit state, 3, :port)) == ["val"]
+  expect allowed_in(at_sea, state => {
+    put_section(edit state, 3, :rejected)
+    put_need(edit state, 3)
+  }) == ["val"]
+
+  var unclaimed = example()
+  put_release(edit unclaimed)
+  expect allowed_in(unclaimed, state => state.trips.remove(("p", "t"))) == ["sue"]
+  expect allowed_in(unclaimed, state => {
+    put_section(edit state, 2, :boat("t"))
+    put_sailing(edit state, [2])
+  }) == ["cal"]
+
+  var alongside = example()
+  put_section(edit alongside, 3, :port)
+  edit_sailing(edit alongside, it => it.is_alongside = true)
+  for (place, allowed) in [(Place.deck, "val"), (:port, "sue cal")] {
+    expect allowed_in(alongside, state => {
+      put_section(edit state, 2, place)
+      state.trips.remove(("p", "t"))
+    }).join(" ") == allowed
+  }
+}
