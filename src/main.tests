@@ -5,6 +5,7 @@ import time
 import server/access_test { Customer }
 import server/request_search
 import server/scenarios { Reply, TestClient, anonymous, as_user, kill, start, wait }
+import server/two_worlds
 import ./load
 
 fn with_server(scenario: fn()) { scenarios.run(main, scenario) }
@@ -529,6 +530,27 @@ test "each route keeps projects apart" with scenarios {
   access_test.run(with_server, set_up_customer, [
     :shared_input("/projects/:project/crew/:name", "name"),
   ])
+}
+
+test "nobody outside its crew can tell that a project exists, or what happens in it"
+    with scenarios {
+  set_time_limit(120s)
+  two_worlds.run(with_server, worlds => {
+    // The outsiders have a project of their own, with the same section numbers.
+    (team, rivals) = (stocked_team(), stocked_team("rival"))
+    (trip, outsiders) = (team.post_trip("10:00"), [rivals.sue, rivals.cal])
+    _ = worlds.secretly(
+      owner: team.sue,
+      outsiders: outsiders,
+      () => team.sue.post("/projects", north_line),
+    )
+    _ = worlds.secretly(
+      owner: team.cal,
+      outsiders: outsiders,
+      () => team.cal.post("{trip}/claim", arriving("10:00")),
+    )
+    for outsider in outsiders { _ = outsider.post("{trip}/delay", arriving("11:00")) }
+  })
 }
 
 test "no sequence of requests breaks a rule" (seed: request_search.Seed) with scenarios {

@@ -169,20 +169,20 @@ pub spec fn State.section_at(self, project: Text, number: Int) -> Section? {
   inside(@sections.row((project, number)))
 }
 
-// Whether cargo is listed with its section's real type and weight, for a position in the line that
-// takes that type.
-pub spec fn State.bears_out(self, project: Text, cargo: Cargo) -> Bool {
-  inside(@projects.row(project)) is some(found)
-    and @section_at(project, cargo.number)?.kind == cargo.kind
-    and found.types.get(cargo.kind)?.weight_kg == cargo.weight_kg
-    and line.spelled_out(found.line).get(cargo.position - 1) == cargo.kind
+// Whether cargo is a section in port, listed with its real type and weight, for a position that
+// needs it.
+pub spec fn State.may_ship(self, project: Text, cargo: Cargo) -> Bool {
+  @section_at(project, cargo.number) == Section { kind: cargo.kind, place: :port }
+    and inside(@projects.row(project))?.types.get(cargo.kind)?.weight_kg == cargo.weight_kg
+    and @is_needed_at(project, cargo.number, cargo.position)
 }
 
-// Whether that's so, and its section is in port, and its position is still to be laid.
-pub spec fn State.may_ship(self, project: Text, cargo: Cargo) -> Bool {
-  @bears_out(project, cargo)
-    and @section_at(project, cargo.number)?.place == :port
-    and cargo.position > @laid(private_rows.read_as(project))
+// Whether this position in the line is still to be laid, and takes this section's type.
+pub spec fn State.is_needed_at(self, project: Text, number: Int, position: Int) -> Bool {
+  inside(@projects.row(project)) is some(found)
+    and @section_at(project, number) is some(section)
+    and position > @laid(private_rows.read_as(project))
+    and line.spelled_out(found.line).get(position - 1) == section.kind
 }
 
 pub spec fn State.sailing_at(self, project: Text, trip: Text) -> Sailing? {

@@ -38,6 +38,25 @@ data TripView is Json {
   stacks: List<List<CargoView>>,
 }
 
+// Whether a trip is shown with this load's boat and weight, and with its sections where they lie.
+spec fn TripView.shows(self, load: Load) -> Bool {
+  @boat == load.boat
+    and @weight_kg == load.weight_kg
+    and @stacks.size == load.stacks.size
+    and every i, stack in @stacks {
+      stack.size == load.stacks[i].size and every depth, cargo in stack {
+        cargo.number == load.stacks[i][depth].number
+          and cargo.position == load.stacks[i][depth].position
+      }
+    }
+}
+
+spec fn TripView.offers(self, number: Int) -> Bool {
+  @captain is none and any stack in @stacks {
+    any cargo in stack { cargo.number == number }
+  }
+}
+
 // `planned` is the load to show if the trip hasn't been claimed.
 fn view(
   state: State,
@@ -48,6 +67,22 @@ fn view(
   planned: Load?,
   now: Moment,
 ) -> TripView {
+  claim if succeeds {
+    result.id == id and (result.captain is none) == (trip.sailing is none)
+  }
+
+  claim if succeeds {
+    result.shows(trip.sailing?.load else planned else Load(trip.boat))
+  }
+
+  claim if succeeds {
+    every number: Int {
+      if result.offers(number) {
+        planned is some(offered) and offered.times_listed(number) > 0
+      }
+    }
+  }
+
   carried = trip.sailing?.load else planned else Load(trip.boat)
   TripView {
     id,
@@ -70,17 +105,74 @@ fn list(caller: SignedIn<Text>, request: Request, project: Str) -> Board {
   claim if succeeds { access.admitted_as_crew(project) }
 
   now = Clock.now()
-  database.read(request, state => {
-    viewer = access.viewer_for(state, caller, project, :see_board)
-    ahead = outlook.of(state, viewer, now)
-    planned = plan.make(ahead.situation, ahead.offers).unclaimed
-    trips = ahead.trips.map(((id, trip)) => {
-      voyage: read plan.Voyage? = planned.first_where(each => each.trip == id)
-      view(state, viewer, ahead.project, id, trip, voyage?.load, now)
-    })
+  database.read(
+    request,
+    state => board(state, access.viewer_for(state, caller, project, :see_board), now),
+  )
+}
 
-    Board { trips }
+fn board(state: State, viewer: Viewer, now: Moment) -> Board {
+  // A captain is never offered a section that has left port, or that another trip offers.
+  claim if succeeds {
+    every trip in result.trips {
+      every number: Int {
+        if trip.offers(number) {
+          state.section_at(viewer.project_id(), number)?.place == :port
+            and every other in result.trips {
+              if other.offers(number) { other.id == trip.id }
+            }
+        }
+      }
+    }
+  }
+
+  // Each is labeled with a position that needs it, so the order of the labels is that of the work.
+  claim if succeeds {
+    every trip in result.trips {
+      if trip.captain is none {
+        every stack in trip.stacks {
+          every cargo in stack {
+            state.is_needed_at(viewer.project_id(), cargo.number, cargo.position)
+          }
+        }
+      }
+    }
+  }
+
+  ahead = outlook.of(state, viewer, now)
+  planned = plan.make(ahead.situation, ahead.offers).unclaimed
+  prove every voyage in planned {
+    every number: Int {
+      if voyage.load.times_listed(number) > 0 {
+        state.section_at(viewer.project_id(), number)?.place == :port
+      }
+    }
+  } by {
+    load.listed_means_carried(voyage.load, number)
+  }
+
+  prove every i in 0..planned.size {
+    every j in 0..i {
+      every number: Int {
+        planned[i].load.times_listed(number) == 0 or planned[j].load.times_listed(number) == 0
+      }
+    }
+  }
+
+  prove every voyage in planned {
+    every stack in voyage.load.stacks {
+      every cargo in stack {
+        state.is_needed_at(viewer.project_id(), cargo.number, cargo.position)
+      }
+    }
+  }
+
+  trips = ahead.trips.map(((id, trip)) => {
+    voyage: read plan.Voyage? = planned.first_where(each => each.trip == id)
+    view(state, viewer, ahead.project, id, trip, voyage?.load, now)
   })
+
+  Board { trips }
 }
 
 // An unclaimed load depends on every other trip, so showing one takes the whole board.
