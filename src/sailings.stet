@@ -8,6 +8,10 @@ import ./state { Place, Sailing, Section, SectionKey, State, Trip }
 pub fn begin(edit state: State, viewer: Viewer, id: Str, posted: Trip, sailing: Sailing) {
   proved require state.sailing_at(viewer.project_id(), id) is none
   proved require state.role_at(viewer.project_id(), sailing.captain) == :captain(sailing.load.boat)
+  proved require every other: Text {
+    state.sailing_at(viewer.project_id(), other)?.captain != sailing.captain
+  }
+
   proved require every number: Int { sailing.load.times_listed(number) <= 1 }
   proved require every cargo: Cargo {
     if sailing.load.carries(cargo) { state.may_ship(viewer.project_id(), cargo) }
@@ -15,6 +19,7 @@ pub fn begin(edit state: State, viewer: Viewer, id: Str, posted: Trip, sailing: 
 
   claim if succeeds and (old state).has_one_place_each() { state.has_one_place_each() }
   claim if succeeds and (old state).has_true_boats() { state.has_true_boats() }
+  claim if succeeds and (old state).has_one_load_each() { state.has_one_load_each() }
   claim if succeeds { state.loaded_as_needed(old state) }
   claim if succeeds {
     state.only_moved_since(old state, viewer.project_id(), :port, :boat(id))
@@ -37,6 +42,7 @@ pub fn lift(edit state: State, viewer: Viewer, id: Str, stack: Size) {
   claim state.uses_up_nothing_since(old state)
   claim if succeeds and (old state).has_one_place_each() { state.has_one_place_each() }
   claim if succeeds and (old state).has_true_boats() { state.has_true_boats() }
+  claim if succeeds and (old state).has_one_load_each() { state.has_one_load_each() }
   claim if succeeds { state.loaded_as_needed(old state) }
   claim if succeeds and (old state).has_one_place_each() {
     state.only_moved_since(old state, viewer.project_id(), :boat(id), :deck)
@@ -90,6 +96,7 @@ pub fn lift(edit state: State, viewer: Viewer, id: Str, stack: Size) {
 pub fn release(edit state: State, viewer: Viewer, id: Str) {
   claim if succeeds and (old state).has_one_place_each() { state.has_one_place_each() }
   claim if succeeds and (old state).has_true_boats() { state.has_true_boats() }
+  claim if succeeds and (old state).has_one_load_each() { state.has_one_load_each() }
   claim if succeeds { state.loaded_as_needed(old state) }
   claim if succeeds and (old state).has_one_place_each() {
     state.only_moved_since(old state, viewer.project_id(), :boat(id), :port)

@@ -219,6 +219,20 @@ pub spec fn State.has_true_boats(self) -> Bool {
   }
 }
 
+// A boat with two loads could be over its limits, though each load was within them.
+pub spec fn State.has_one_load_each(self) -> Bool {
+  every project: Text {
+    every trip: Text {
+      every other: Text {
+        if @sailing_at(project, trip) is some(sailing)
+            and @sailing_at(project, other)?.captain == sailing.captain {
+          other == trip
+        }
+      }
+    }
+  }
+}
+
 pub spec fn State.has_aboard(self, project: Text, trip: Text, cargo: Cargo) -> Bool {
   @sailing_at(project, trip) is some(sailing) and sailing.load.carries(cargo)
 }
@@ -237,7 +251,7 @@ pub spec fn State.loaded_as_needed(self, before: State) -> Bool {
 }
 
 pub proof fn new_state_is_valid() {
-  claim State {}.has_one_place_each() and State {}.has_true_boats()
+  claim State {}.has_one_place_each() and State {}.has_true_boats() and State {}.has_one_load_each()
 }
 
 spec fn State.has_open_need(self, key: SectionKey, kind: Kind) -> Bool {
@@ -450,7 +464,9 @@ pub State is saved_state.Stored {
       proved require if before.has_one_place_each() { pipe_is_theirs }
       proved require trips_are_theirs
       proved require if before.has_true_boats() { after.has_true_boats() }
+      proved require if before.has_one_load_each() { after.has_one_load_each() }
       proved require after.loaded_as_needed(before)
+      proved require is_in_order
     }
   }
 }
