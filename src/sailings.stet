@@ -3,6 +3,7 @@
 import ./access { Viewer }
 import ./load { Cargo, Load }
 import ./state { Place, Sailing, Section, SectionKey, State, Trip }
+import ./line
 
 // Saves a claim, and moves its load's sections from port to boat.
 pub fn begin(edit state: State, viewer: Viewer, id: Str, posted: Trip, sailing: Sailing) {
@@ -39,6 +40,11 @@ pub fn begin(edit state: State, viewer: Viewer, id: Str, posted: Trip, sailing: 
 
 // Moves the top section of a stack to the deck. Lifting a boat's last one ends its trip.
 pub fn lift(edit state: State, viewer: Viewer, id: Str, stack: Size) {
+  claim if succeeds {
+    state.count_in(viewer.project_id(), :deck)
+      <= (old state).count_in(viewer.project_id(), :deck) + 1
+  }
+
   claim state.uses_up_nothing_since(old state)
   claim if succeeds and (old state).has_one_place_each() { state.has_one_place_each() }
   claim if succeeds and (old state).has_true_boats() { state.has_true_boats() }
@@ -57,7 +63,9 @@ pub fn lift(edit state: State, viewer: Viewer, id: Str, stack: Size) {
     state.section_at(viewer.project_id(), number)?.place == :boat(id)
   }
 
+  spec lifted = state.section_at(viewer.project_id(), number)?.kind else 0
   viewer.move_section(edit state, number, :deck)
+  proof one_more_on_deck(old state, state, viewer.project_id(), lifted, line.max_types)
   if sailing.load.is_empty() {
     state.trips.remove((viewer.project_id(), id))
   } else {
@@ -167,4 +175,17 @@ proof fn one_trip_changed(before: State, after: State, project: Text, id: Text) 
 
   require every number: Int { after.agrees_on(project, id, number) }
   claim after.has_one_place_each()
+}
+
+proof fn one_more_on_deck(before: State, after: State, project: Text, lifted: Int, kinds: Int) {
+  require every kind in 0..kinds {
+    after.count_of(project, :deck, kind)
+      <= before.count_of(project, :deck, kind) + if kind == lifted { 1 } else { 0 }
+  }
+
+  claim range_list(0, kinds).sum(kind => after.count_of(project, :deck, kind))
+    <= range_list(0, kinds).sum(kind => before.count_of(project, :deck, kind))
+      + if 0 <= lifted < kinds { 1 } else { 0 }
+
+  if kinds > 0 { one_more_on_deck(before, after, project, lifted, kinds - 1) }
 }

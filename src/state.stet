@@ -149,10 +149,18 @@ pub fn State.is_sailing(self, project: Str, member: Str) -> Bool {
   @trips.count_by(it => it.captain, (project, member)) > 0
 }
 
+pub spec fn State.count_of(self, project: Text, place: Place, kind: Int) -> Int {
+  min(@sections.rows_with(it => it.place, (project, place.name(), kind)).size(), 1 << 50)
+}
+
 // Counts the sections in a kind of place, such as on any boat.
 pub fn State.count_in(self, project: Str, place: Place) -> Int {
+  claim result == range_list(0, line.max_types).sum(kind => @count_of(project, place, kind))
+
   var count = 0
   for kind in 0..line.max_types {
+    invariant count == range_list(0, kind).sum(each => @count_of(project, place, each))
+
     count += @sections.count_by(it => it.place, (project, place.name(), kind))
   }
 
@@ -467,6 +475,7 @@ pub State is saved_state.Stored {
       proved require if before.has_one_load_each() { after.has_one_load_each() }
       proved require after.loaded_as_needed(before)
       proved require is_in_order
+      proved require if before.has_one_place_each() { deck_has_room }
     }
   }
 }
