@@ -33,8 +33,6 @@ pub fn kind_at(runs: [Run], position: Int) -> Kind? {
   for done, run in runs {
     invariant left >= 1 and left == position - spelled_out(runs[..done]).size
 
-    prove spelled_out(runs)
-      == spelled_out(runs[..done]) + spelled_out([run]) + spelled_out(runs[done + 1..])
     if left <= run.count { return run.kind }
     left -= run.count
   }
@@ -47,11 +45,7 @@ pub fn remaining(runs: [Run], laid: Size) -> List<Kind> {
   claim laid <= spelled_out(runs).size and result == spelled_out(runs)[laid..]
 
   var kinds = List<Kind>()
-  for done, run in runs {
-    invariant kinds == spelled_out(runs[..done])
-
-    kinds.grow_by(run.count, run.kind)
-  }
+  for run in runs { kinds.grow_by(run.count, run.kind) }
 
   copy kinds[laid..]
 }

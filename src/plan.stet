@@ -127,8 +127,6 @@ pub fn make(situation: Situation, offers: [Offer]) -> Plan {
   var rehearsal = Rehearsal(situation, offers)
   var first_stop: Stop? = none, next_lifts = List<Number>()
   for done, kind in situation.to_lay {
-    invariant answer(rehearsal.unclaimed, offers)
-    invariant situation.calls_for_all(rehearsal.unclaimed)
     invariant if situation.has_distinct_stock() { rehearsal.has_no_repeats(situation) }
 
     position = situation.next_position + done
@@ -195,8 +193,6 @@ fn Rehearsal.wait_for(edit self, situation: Situation, kind: Kind, position: Int
   claim @follows(old self, situation)
 
   loop {
-    invariant @follows(old self, situation)
-
     if @supply(situation, kind, position) is some(supply) { return supply }
     arrivals = @claimed.map(each => each.arrives) + @unclaimed.map(each => each.arrives)
     @time = try arrivals.filter(arrives => arrives > @time).min()

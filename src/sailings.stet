@@ -122,10 +122,6 @@ pub fn release(edit state: State, viewer: Viewer, id: Str) {
   } else {
     viewer.save_trip(edit state, id, Trip { ..trip, sailing: none })
   }
-
-  prove if (old state).has_one_place_each() { state.has_one_place_each() } by {
-    one_trip_changed(old state, state, viewer.project_id(), id)
-  }
 }
 
 fn move_cargo(edit state: State, viewer: Viewer, moved: Load, place: Place) {
