@@ -96,7 +96,7 @@ pub spec fn times_loaded(voyages: [Voyage], number: Int) -> Int {
   voyages.sum(voyage => voyage.load.times_listed(number))
 }
 
-spec fn answer(voyages: [Voyage], offers: [Offer]) -> Bool {
+spec fn are_for(voyages: [Voyage], offers: [Offer]) -> Bool {
   voyages.size == offers.size and every i, offer in offers {
     voyages[i].trip == offer.trip and voyages[i].load.boat == offer.boat
   }
@@ -154,7 +154,7 @@ pub fn make(situation: Situation, offers: [Offer]) -> Plan {
 }
 
 fn Rehearsal.new(situation: Situation, offers: [Offer]) -> Rehearsal {
-  claim answer(result.unclaimed, offers)
+  claim are_for(result.unclaimed, offers)
   claim situation.calls_for_all(result.unclaimed)
   claim every number: Int { times_loaded(result.unclaimed, number) == 0 }
 
