@@ -877,11 +877,9 @@ fn Job.set_up(self) -> Model {
   for action in @history { model.act(action) }
 
   for DrawnTrip { hours, stacks: count, height, tens_of_kg } in @trips {
-    _ = model.post(hours, json.encode(load.Boat {
-      max_weight_kg: 10 * tens_of_kg,
-      stacks: count,
-      stack_height: height,
-    }))
+    boat =
+      json.encode(load.Boat { max_weight_kg: 10 * tens_of_kg, stacks: count, stack_height: height })
+    expect team.sue.get(model.post(hours, boat)).json_at("boat") == boat
   }
 
   model.receive_due_boats()
