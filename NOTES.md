@@ -11,8 +11,10 @@
 ## Rules that must always hold
 1. No boat is given more weight, more stacks or a higher stack than it can take.
 2. No section lies beneath one that is planned to come off later.
-3. Each numbered section is in exactly one place, and a laid or rejected one stays there.
-4. Rejecting a section creates exactly one replacement need, however often it's reported.
+3. Each numbered section is in exactly one place, and a laid or rejected one stays there. The board
+   never offers one twice.
+4. Rejecting a section creates exactly one replacement need, for its type, however often it's reported.
+   A need is met only once.
 5. The line is laid in its fixed order, from a deck that never holds more than it has room for.
 6. If the boats keep their times and the vessel lifts as advised, the work doesn't stop before the
    superintendent was told it would.
@@ -32,7 +34,7 @@
 - A delay may give any future time, even an earlier one.
 - A trip leaves the board when its last section is lifted, or when it's released after arriving. One released before that is open again, for its posted time and boat.
 - A released or returned section counts as in port at once, so report it when it's back there.
-- Only a section on deck can be rejected. Its need is met by the next section of its type to be laid, oldest need first, and stays open if the line takes no more of that type.
+- Only a section on deck can be rejected. Its need is met by the next section of its type to be laid, oldest need first, and stays open if the line takes no more of that type. Of needs from the same millisecond, the lowest section number is met first.
 - A project's line and types can't be changed, and a section can't be removed or renumbered.
 - Any account can be appointed by its name. Nobody can change their own place, or that of a captain who has a claimed trip.
 - Limits: 20 projects created by a member. In a project, 50 types, a line of 100,000, 200,000 sections (5,000 in a request), 200 crew, 40 trips at once, a deck of 1,000 and a day for each section. On a boat, 40 stacks of 15. Times are within ten years of now.

@@ -71,23 +71,41 @@ A refusal is `{"error": CODE, "message": …}`. A write that's repeated with the
 `?limit=`, and `?from=` with the `next` of the page before.
 
 ## How sure it is
+The proofs take the server library's word for its store and its sign-in. Those about stored data
+start from an empty store, and cover every route, including any that's added later.
+
 **Proved**
-- No load, claimed or not, has more weight, more stacks or a higher stack than the boat it was built
-  for can take, going by the weights that it lists.
-- No section in a load lies beneath one that's planned for a later position in the line.
-- No route can reject a section without creating a replacement need for it, create a need in any
-  other way, or remove one. Needs are stored by section number, so there can't be two.
-- A project's rows are read only for a member of its crew, or by the checks below. That each route
-  names its real caller and asks for the right role is only tested.
+- **Limits.** No load, claimed or not, has more weight, more stacks or a higher stack than the boat
+  it was built for can take, going by its sections' real weights. For a claimed load that's its
+  captain's contracted boat, and a captain has one load at a time in a project. That an unclaimed
+  load is built for the boat that was posted is only tested.
+- **Stacking.** No section in a load lies beneath one that's labeled for a later position in the
+  line. When a section is offered or claimed, its label is a position that is still to be laid and
+  takes its type. A claimed load keeps its labels, so after a delay or a rejection the vessel may
+  need its sections in another order. That the forecast then says so is only tested.
+- **One place.** A section is never lost, moves only as pipe can, and stays put once laid or
+  rejected. One that's on a boat is listed once in that boat's load, and a claimed load lists no
+  others. The board offers only sections that are in port, and offers none twice.
+- **Needs.** Rejecting a section creates one open need, for its type. Nothing else creates a need,
+  and nothing removes one. A need changes only once, when a section of its type is laid, and each
+  lay meets one need if any of its type is open. That it's the oldest is only tested.
+- **The line** is laid in its order, and the deck is never over its space.
+- **Callers.** A project's rows are read only for a signed-in caller who is in its crew, or by the
+  rules that check a change. Sections, trips and the crew are changed only by someone whose job the
+  table above says that is. Each `GET` in that table succeeds only for the roles listed there, but
+  a new `GET` needs a claim of its own for that.
 
 **Checked on every change,** which isn't saved if it fails
-- Each section has one place, moves only as pipe can, and stays put once laid or rejected. A claimed
-  load lists just the sections that are on its boat.
-- A claimed load was built from its captain's contracted boat and its sections' real weights, and a
-  captain has one load at a time in a project.
-- The line is laid in order, and the deck is never over its space.
+- The count of laid sections agrees with the sections themselves, and the quotas on projects, crew,
+  sections and trips are kept.
+- Most of the proved rules about stored data are checked too, in `State.rules`.
 
 **Only tested**
+- That valid requests are accepted, that a report acts on the section or trip that it names, and
+  what the replies say, apart from the numbers, positions, weight and boat of a load on the board.
 - Which sections go on which boat, how unclaimed loads adjust, and the forecast. They're compared
-  with a plain count of the pipe, and with a model that acts out the work until it's stuck.
+  with a plain count of the pipe, and both stops with a model that acts out the work until it's
+  stuck. For `first_stop`, it draws a line, a deck and some trips, and claims those as posted.
+- That nobody outside a crew can tell from a refusal, a count or a list that a project exists, or
+  that one of its trips was claimed.
 - Simultaneous claims and reports, crashes and disk faults, and the largest project.
