@@ -845,7 +845,8 @@ type DrawnLine = List<PipeType> where 1 <= it.size <= 10
 type Few = Int where 1 <= it <= 3
 type Stock = Int where 1 <= it <= 9
 type Hours = Int where 0 <= it <= 8
-data DrawnTrip { hours: Hours, stacks: Few, height: Few, tens_of_kg: Stock }
+type Height = Int where 1 <= it <= 4
+data DrawnTrip { hours: Hours, stacks: Few, height: Height, tens_of_kg: Stock }
 type DrawnTrips = List<DrawnTrip> where 1 <= it.size <= 4
 type History = List<Action> where it.size <= 8
 
@@ -928,7 +929,7 @@ test "once the open trips are claimed as posted, the work stops when it was fore
   with_server(() => { _ = job.act_out() })
 }
 
-fn drawn_trip(hours: Hours, stacks: Few = 1, height: Few = 3) -> DrawnTrip {
+fn drawn_trip(hours: Hours, stacks: Few = 1, height: Height = 3) -> DrawnTrip {
   DrawnTrip { hours, stacks, height, tens_of_kg: 9 }
 }
 
@@ -964,6 +965,31 @@ test "each kind of stop comes as it was foretold" with scenarios {
 
   (job, expected) = jobs[each(0..7)]
   with_server(() => { expect job.act_out() == expected })
+}
+
+test "a late boat that makes up time doesn't jam the load that covers for it" with scenarios {
+  with_server(() => {
+    job = Job {
+      line: [:plain, :anode, :plain, :anode, :plain, :anode, :plain],
+      deck_space: 1,
+      plain: 4,
+      anodes: 3,
+      history: [:sail(:cal, 0), :delay(:cal, 3)],
+      trips: [drawn_trip(1, height: 4)],
+      is_claimed_last_first: false,
+    }
+
+    var model = job.set_up()
+    model.claim_as_posted(false)
+    expect model.boats.values().map(boat => boat.stacks) == [[[1, 11, 2]], [[3, 12, 4, 13]]]
+    expect stop(model.team.forecast()) == "none"
+
+    model.act(:delay(:cal, each(0, 1, 2)))
+    foretold = model.team.forecast()
+    expect stop(foretold) == "none"
+    model.expect_true_forecast(foretold, "first_stop")
+    expect model.laid == [3, 12, 4, 13, 1, 11, 2]
+  })
 }
 
 test "whatever fails, a report that's retried under its key takes effect once" with scenarios {
