@@ -210,6 +210,51 @@ test "with room on deck to dig, the stop is just where a count of the pipe says"
   }
 }
 
+// A line of ten, with a section for each position on one of two boats that are in time. Two other
+// boats come as the work goes on, with any cargo. The deck has room for at least one more.
+type OneOrTwo = Int where 1 <= it <= 2
+data OtherBoat { arrives: Hour, cargo: [Letter; 4], first: Few }
+
+data Cover {
+  line: [Letter; 10],
+  carriers: [OneOrTwo; 8],
+  stacks: OneOrTwo,
+  deck: Letters,
+  deck_space: Few,
+  others: [OtherBoat; 2],
+}
+
+// Each boat also has one of the last two positions, so both go further than the others.
+fn Cover.loads_in_order(self) -> List<Voyage> {
+  boat = Boat { max_weight_kg: 1_000, stacks: @stacks, stack_height: 15 }
+  var boats =
+    List.filled_by(2, i => Voyage { trip: "in order {i}", arrives: hour(9), load: Load(boat) })
+  for i, kind in kinds(spell(@line)) {
+    carrier = if i < 8 { @carriers[i] - 1 } else { i - 8 }
+    expect boats[carrier].load.add(Cargo { number: 50 + i, kind, weight_kg: 10, position: i + 1 })
+  }
+
+  boats
+}
+
+test "loads that are stacked as the line needs aren't jammed by others for the same positions" (
+  cover: Cover,
+) {
+  others = List.filled_by(2, i => {
+    OtherBoat { arrives, cargo, first } = cover.others[i]
+    claimed("other {i}", arrives, spell(cargo), first, base: 20 * i)
+  })
+
+  claimed_first = each(0..=2)
+  given = situation(
+    spell(cover.line),
+    deck: spell(cover.deck.first_items(cover.deck_space - 1)),
+    deck_space: cover.deck_space,
+    claimed: others[..claimed_first] + cover.loads_in_order() + others[claimed_first..],
+  )
+  expect make(given, []).first_stop is none
+}
+
 // What the vessel does when it's given advice: it takes this section off the top of a stack.
 fn Situation.lift(edit self, number: Number) {
   expect @deck.size < @deck_space
