@@ -26,6 +26,7 @@
 - Sections in an unclaimed load are still in port. The lowest numbers of a type are shipped first.
 - Unclaimed trips are filled in order of arrival, then of posting. Nothing is loaded beyond a position that nothing can supply.
 - If a claimed boat will be late, an earlier unclaimed trip carries spares for its positions. The late boat's sections are used further on, and the vessel may have to return some to reach the rest.
+- If several claimed boats could supply a position, the vessel is advised to use the one that's loaded furthest along the line, or on a tie the last claimed.
 - The forecast supposes that the vessel makes the lifts it advises, only as it needs them, and returns nothing. A crew that finds better lifts may get further.
 - To reach a section, the deck needs room for it and for all that lie on top of it.
 - The next section is needed one `seconds_per_section` after the last was laid, or at `starts` for the first, and never before now.

@@ -47,7 +47,7 @@ pub data Plan {
 }
 
 type Rehearsal {
-  claimed: List<Voyage>,
+  claimed: List<Voyage>,  // in the order that they're tried
   unclaimed: List<Voyage>,
   on_deck: List<Int>,  // by type
   free_space: Int,
@@ -161,8 +161,13 @@ fn Rehearsal.new(situation: Situation, offers: [Offer]) -> Rehearsal {
   var on_deck = List.filled(situation.weights.size, 0)
   for kind in situation.deck { on_deck[kind] += 1 }
 
+  // When two boats have a section for a position, the one that isn't used is left on top of the
+  // rest of its load. So use the boat that's loaded furthest along the line, or on a tie the last
+  // claimed.
+  claimed = situation.claimed.sorted_by(voyage => voyage.load.last_position).reversed()
+
   Rehearsal {
-    claimed: situation.claimed,
+    claimed,
     unclaimed: offers.map(offer => Voyage {
       trip: offer.trip,
       arrives: offer.arrives,
