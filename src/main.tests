@@ -4,6 +4,7 @@ import tasks
 import time
 import server/access_test { Customer }
 import server/request_search
+import server/rules
 import server/scenarios { Reply, TestClient, anonymous, as_user, kill, start, wait }
 import server/two_worlds
 import ./load
@@ -86,6 +87,55 @@ test "only the crew see a project, and only a superintendent changes the crew" w
     expect sue.delete("{path}/crew/cal").status() == 204
     expect cal.get(path).status() == 404
     expect cal.get("/projects").int_at("projects.size") == 0
+  })
+}
+
+fn try_sign_up(name: Str) -> Reply {
+  anonymous()
+    .post("/join", json.object().put("name", name).put("password", "a long password").finish())
+}
+
+test "an email address can't be a name, since nobody could appoint it" with scenarios {
+  with_server(() => {
+    refusal = try_sign_up("ann@north.example")
+    expect refusal.status() == 400 and refusal.text_at("error") == "bad_name"
+    expect try_sign_up("ann").status() == 200
+  })
+}
+
+// These accounts are from when a name could be an address.
+fn add_addresses() {
+  with saved_state.Store = database.open() {
+    hash = members.hash_password("a long password", database)
+    database.change(rules.no_caller(), (_, tx) => {
+      for name in ["ann@north.example", "bo@north.example"] {
+        _ = members.add_account(edit tx, name, hash, database)
+      }
+    })
+
+    database.close()
+  }
+}
+
+fn main_with_addresses() -> u8 {
+  add_addresses() catch e { panic("{e}") }
+  main()
+}
+
+test "a founder whose name is an address can be demoted and dismissed" with scenarios {
+  scenarios.run(main_with_addresses, () => {
+    login = anonymous().post("/login", "name=ann@north.example&password=a+long+password", :form)
+    (ann, sue) = (as_user("ann").with_login(login), sign_up("sue"))
+    path = "/projects/{ann.post("/projects", north_line).text_at("id")}"
+    expect ann.put("{path}/crew/sue", `{"role": "superintendent"}`).status() == 200
+
+    expect sue.put("{path}/crew/ann@north.example", `{"role": "vessel"}`).status() == 200
+    expect ann.get("{path}/crew").status() == 403
+    expect sue.delete("{path}/crew/ann@north.example").status() == 204
+    expect ann.get(path).status() == 404
+
+    // Nobody has checked whose address this is, so it isn't let in.
+    expect sue.put("{path}/crew/bo@north.example", `{"role": "vessel"}`).status() == 404
   })
 }
 
