@@ -103,6 +103,31 @@ test "an email address can't be a name, since nobody could appoint it" with scen
   })
 }
 
+// Pieces of a name that mean something in an address, a path or a query, or that aren't ASCII.
+const name_pieces: List<Text> = ["ann", "É", "@", ".org", " ", "/", "%41", "+", "?", "#", ":", "船"]
+type NamePiece = Int where 0 <= it < 12
+
+test "whoever can sign up can be appointed and dismissed" (pieces: [NamePiece; 2]) with scenarios {
+  with_server(() => {
+    sue = sign_up("sue")
+    path = "/projects/{sue.post("/projects", north_line).text_at("id")}"
+    for middle in name_pieces {
+      name = name_pieces[pieces[0]] + middle + name_pieces[pieces[1]]
+      joined = try_sign_up(name)
+      if joined.status() != 200 {
+        expect joined.text_at("error") == "bad_name"
+        continue
+      }
+
+      (member, place) = (as_user(name).with_login(joined), "{path}/crew/{name.percent_encode()}")
+      expect sue.put(place, `{"role": "vessel"}`).status() == 200
+      expect member.get(path).status() == 200
+      expect sue.delete(place).status() == 204
+      expect member.get(path).status() == 404
+    }
+  })
+}
+
 // These accounts are from when a name could be an address.
 fn add_addresses() {
   with saved_state.Store = database.open() {
