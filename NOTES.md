@@ -37,5 +37,6 @@
 - A released or returned section counts as in port at once, so report it when it's back there.
 - Only a section on deck can be rejected. Its need is met by the next section of its type to be laid, oldest need first, and stays open if the line takes no more of that type. Of needs from the same millisecond, the lowest section number is met first.
 - A project's line and types can't be changed, and a section can't be removed or renumbered.
-- Any account can be appointed by its name. Nobody can change their own place, or that of a captain who has a claimed trip.
+- A name can't look like an email address, with an @ after its first character. An older account that has such a name can't be added to a crew, but can be demoted or dismissed from one that it founded.
+- Any other account can be appointed by its name. Nobody can change their own place, or that of a captain who has a claimed trip.
 - Limits: 20 projects created by a member. In a project, 50 types, a line of 100,000, 200,000 sections (5,000 in a request), 200 crew, 40 trips at once, a deck of 1,000 and a day for each section. On a boat, 40 stacks of 15. Times are within ten years of now.

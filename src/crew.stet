@@ -2,7 +2,9 @@
 import error
 import json { Json }
 import server/http { Request, Response, SignedIn }
+import server/members { Member }
 import server/private_rows { Private }
+import server/saved_state { Tx }
 import server/verbs { Verbs }
 import ./access
 import ./load { Boat }
@@ -53,6 +55,14 @@ fn check_ashore(state: State, project: Str, member: Str) {
   }
 }
 
+// An older account may be named by an address that isn't its own, so it's found only if it's in the
+// crew already, as the project's founder.
+fn account_named(state: State, tx: Tx, project: Str, name: Str) -> Member {
+  account = error.found(tx.members.any_by_name(name))
+  if account.unconfirmed and not state.crew.has((project, account.id)) { fail error.not_found() }
+  account
+}
+
 fn appoint(
   caller: SignedIn<Text>,
   request: Request,
@@ -62,7 +72,7 @@ fn appoint(
 ) -> Response {
   database.write(request, caller, (state, tx) => {
     viewer = access.writer_for(state, tx, project, :manage)
-    account = error.found(tx.members.by_name(name))
+    account = account_named(state, tx, project, name)
     viewer.check_is_not(account.id)
     check_ashore(state, project, account.id)
     member = CrewMember { name: account.name, role: appointment.to_role() }
@@ -75,7 +85,7 @@ fn appoint(
 fn dismiss(caller: SignedIn<Text>, request: Request, project: Str, name: Str) -> Response {
   database.write(request, caller, (state, tx) => {
     viewer = access.writer_for(state, tx, project, :manage)
-    account = error.found(tx.members.by_name(name))
+    account = account_named(state, tx, project, name)
     viewer.check_is_not(account.id)
     check_ashore(state, project, account.id)
     _ = viewer.crew_member(state, account.id)
