@@ -1089,3 +1089,16 @@ test "whatever fails, a report that's retried under its key takes effect once" w
     expect team.forecast().int_at("laid") == 1 and team.forecast().int_at("types.0.on_boats") == 2
   })
 }
+
+test "a stranger's project doesn't keep a captain from the reply to a claim" with scenarios {
+  with_server(() => {
+    (team, eve) = (stocked_team(), sign_up("eve"))
+    (trip, cal) = (team.post_trip("10:00"), team.cal.with_header("idempotency-key", "once"))
+    expect stacks(cal.post("{trip}/claim", arriving("10:00"))) == [[1, 2, 11]]
+
+    elsewhere = eve.post("/projects", north_line).text_at("id")
+    expect eve.put("/projects/{elsewhere}/crew/cal", `{"role": "vessel"}`).status() == 200
+    retry = cal.post("{trip}/claim", arriving("10:00"))
+    expect retry.status() == 200 and stacks(retry) == [[1, 2, 11]]
+  })
+}
