@@ -10,3 +10,5 @@ limits src/main.stet
   nobody may use saved_state.Tx.skip_proof
   // So that a change is always made in its real caller's name.
   nobody may use saved_state.Tx.act_for
+  // It covers all of an account's projects, so one project could spoil retries in another.
+  nobody may use saved_state.Tx.withhold_stored_responses

@@ -1102,3 +1102,33 @@ test "a stranger's project doesn't keep a captain from the reply to a claim" wit
     expect retry.status() == 200 and stacks(retry) == [[1, 2, 11]]
   })
 }
+
+test "a repeat gets its first reply for just as long as its caller has that job" with scenarios {
+  with_server(() => {
+    (team, eve) = (stocked_team(), sign_up("eve"))
+    (boss, trip) = (sign_up("boss"), team.post_trip("10:00"))
+    expect team.sue.put("{team.path}/crew/boss", `{"role": "superintendent"}`).status() == 200
+    elsewhere = "/projects/{eve.post("/projects", north_line).text_at("id")}"
+
+    // These are the writes whose replies show something of the project.
+    (name, client, method, path, body) = [
+      ("cal", team.cal, "POST", "{trip}/claim", arriving("10:00")),
+      ("sue", team.sue, "POST", "{team.path}/trips", trip_at("11:00")),
+      ("sue", team.sue, "PUT", "{team.path}/crew/cam", captain_of(tall_boat)),
+    ][each(0..3)]
+    keyed = client.with_header("idempotency-key", "once")
+    first = keyed.call(method, path, body)
+    expect first.status() < 300
+
+    expect eve.put("{elsewhere}/crew/{name}", `{"role": "vessel"}`).status() == 200
+    expect keyed.call(method, path, body).body == first.body
+    expect eve.delete("{elsewhere}/crew/{name}").status() == 204
+    expect keyed.call(method, path, body).body == first.body
+
+    if name == "cal" { expect boss.post("{trip}/release", "").status() == 204 }
+    expect boss.put("{team.path}/crew/{name}", `{"role": "vessel"}`).status() == 200
+    expect keyed.call(method, path, body).text_at("error") == "not_allowed"
+    expect boss.delete("{team.path}/crew/{name}").status() == 204
+    expect keyed.call(method, path, body).text_at("error") == "not_found"
+  })
+}
