@@ -67,8 +67,9 @@ The forecast's `first_stop` supposes that every open trip is claimed as it's pos
 is `late_boat`, `buried`, `deck_full`, `no_trip` or `no_stock`.
 
 A refusal is `{"error": CODE, "message": …}`. A write that's repeated with the same
-`Idempotency-Key` header takes effect once. Lists of projects, sections and replacements take
-`?limit=`, and `?from=` with the `next` of the page before.
+`Idempotency-Key` header within a day takes effect once. It gets its first reply, unless that shows
+something of a project where the caller has since lost the job. Lists of projects, sections and
+replacements take `?limit=`, and `?from=` with the `next` of the page before.
 
 ## How sure it is
 The proofs take the server library's word for its store and its sign-in. Those about stored data

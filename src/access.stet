@@ -5,7 +5,7 @@ import server/http { SignedIn }
 import server/private_rows { Private, Reader }
 import server/saved_state { Tx }
 import ./load { Boat }
-import ./state { CrewMember, Place, Project, Role, Sailing, Section, State, Trip }
+import ./state { database, CrewMember, Place, Project, Role, Sailing, Section, State, Trip }
 
 pub type Action = see_board | see_pipe | manage | sail | change_sailing | handle_pipe
 
@@ -42,6 +42,12 @@ pub fn writer_for(state: State, tx: Tx, project: Str, action: Action) -> Viewer 
   admit(state, tx.user_id, project, action)
 }
 
+// A repeat under an idempotency key gets the first reply without reaching `writer_for`. So a write
+// whose reply shows something of the project calls this first.
+pub fn check_may_see_reply(caller: SignedIn<Text>, project: Str, action: Action) {
+  _ = viewer_for(database.state(), caller, project, action)
+}
+
 fn admit(state: State, member: Str, project: Str, action: Action) -> Viewer {
   claim if succeeds {
     state.projects.row(project) is not none
@@ -68,8 +74,8 @@ fn admit(state: State, member: Str, project: Str, action: Action) -> Viewer {
   Viewer { reader, member, role }
 }
 
-// Whether this project has let the caller in, and as what. A route that reads claims one of these,
-// as `State.rules` says who may make each change.
+// Whether this project has let the caller in, and as what. A route that shows something of it
+// claims one of these, as `State.rules` says who may make each change.
 pub spec fn admitted_as_superintendent(project: Text) -> Bool {
   any viewer_for(_, _, asked, _) returned viewer {
     asked == project and viewer.role is :superintendent
@@ -80,6 +86,10 @@ pub spec fn admitted_as_superintendent_or_vessel(project: Text) -> Bool {
   any viewer_for(_, _, asked, _) returned viewer {
     asked == project and viewer.role is :superintendent | :vessel
   }
+}
+
+pub spec fn admitted_as_captain(project: Text) -> Bool {
+  any viewer_for(_, _, asked, _) returned viewer { asked == project and viewer.role is :captain(_) }
 }
 
 pub spec fn admitted_as_crew(project: Text) -> Bool {

@@ -70,6 +70,9 @@ fn appoint(
   name: Str,
   appointment: Appointment,
 ) -> Response {
+  claim if succeeds { access.admitted_as_superintendent(project) }
+
+  access.check_may_see_reply(caller, project, :manage)
   database.write(request, caller, (state, tx) => {
     viewer = access.writer_for(state, tx, project, :manage)
     account = account_named(state, tx, project, name)
@@ -77,7 +80,6 @@ fn appoint(
     check_ashore(state, project, account.id)
     member = CrewMember { name: account.name, role: appointment.to_role() }
     state.crew.put((project, account.id), Private(project, member))
-    tx.withhold_stored_responses(account.id)
     http.json_of(200, view(member))
   })
 }
@@ -90,7 +92,6 @@ fn dismiss(caller: SignedIn<Text>, request: Request, project: Str, name: Str) ->
     check_ashore(state, project, account.id)
     _ = viewer.crew_member(state, account.id)
     state.crew.remove((project, account.id))
-    tx.withhold_stored_responses(account.id)
     http.empty(204)
   })
 }

@@ -191,6 +191,9 @@ data NewTrip is Json { arrives: Moment, boat: Boat }
 data TripId is Json { id: Text }
 
 fn post(caller: SignedIn<Text>, request: Request, project: Str, new: NewTrip) -> Response {
+  claim if succeeds { access.admitted_as_superintendent(project) }
+
+  access.check_may_see_reply(caller, project, :manage)
   database.write(request, caller, (state, tx) => {
     viewer = access.writer_for(state, tx, project, :manage)
     check_arrival(new.arrives, tx.now)
@@ -234,6 +237,9 @@ fn claim_trip(
   trip: Str,
   arrival: Arrival,
 ) -> Response {
+  claim if succeeds { access.admitted_as_captain(project) }
+
+  access.check_may_see_reply(caller, project, :sail)
   database.write(request, caller, (state, tx) => {
     viewer = access.writer_for(state, tx, project, :sail)
     posted = viewer.trip(state, trip)
