@@ -570,6 +570,12 @@ test "a rejection brings the stop forward, and the pace runs from the last lay" 
   })
 }
 
+// The reads that all of the crew may make, and those that the vessel may make as well.
+const board_reads = "/projects/:project /projects/:project/trips /projects/:project/trips/:trip"
+
+const pipe_reads = "/projects/:project/sections /projects/:project/sections/:number "
+  + "/projects/:project/replacements /projects/:project/forecast"
+
 // The next two tests find each route by themselves. If they can't make one work, send it here.
 fn set_up_customer(name: Str) -> Customer {
   team = stocked_team(name)
@@ -594,6 +600,9 @@ fn set_up_customer(name: Str) -> Customer {
       (cal, "POST DELETE /projects/:project/trips /projects/:project/trips/:trip"),
       (cal, "GET POST /projects/:project/sections/* /projects/:project/replacements"),
       (cal, "GET /projects/:project/forecast"),
+      // So that these two are refused a new read until it's listed.
+      (val, "GET /projects/:project/* except {board_reads} {pipe_reads}"),
+      (cal, "GET /projects/:project/* except {board_reads}"),
     ],
   }
 }
