@@ -91,10 +91,12 @@ start from an empty store, and cover every route, including any that's added lat
   and nothing removes one. A need changes only once, when a section of its type is laid, and each
   lay meets one need if any of its type is open. That it's the oldest is only tested.
 - **The line** is laid in its order, and the deck is never over its space.
-- **Callers.** A project's rows are read only for a signed-in caller who is in its crew, or by the
-  rules that check a change. Sections, trips and the crew are changed only by someone whose job the
-  table above says that is. Each `GET` in that table succeeds only for the roles listed there, but
-  a new `GET` needs a claim of its own for that.
+- **Callers.** What's inside a project's rows is read only for a signed-in caller who is in its
+  crew, or by the rules that check a change. That leaves out keys and counts, such as which sections
+  are in port. Sections, trips and the crew are changed only by someone whose job the table above
+  says that is. Each `GET` in that table succeeds only for the roles listed there, and so does
+  appointing someone, or posting or claiming a trip, even as a repeat. That a new `GET` is refused
+  to outsiders, the vessel and captains is only tested, until it has a claim of its own.
 
 **Checked on every change,** which isn't saved if it fails
 - The count of laid sections agrees with the sections themselves, and the quotas on projects, crew,
@@ -107,6 +109,10 @@ start from an empty store, and cover every route, including any that's added lat
 - Which sections go on which boat, how unclaimed loads adjust, and the forecast. They're compared
   with a plain count of the pipe, and both stops with a model that acts out the work until it's
   stuck. For `first_stop`, it draws a line, a deck and some trips, and claims those as posted.
+- That loads which are in time and in the line's order aren't jammed by boats that were loaded for
+  less of it. In other cases, the advice isn't always the best that there is (NOTES.md).
+- That whoever can sign up can be appointed and dismissed, and that another project can't change the
+  reply to a repeat.
 - That nobody outside a crew can tell from a refusal, a count or a list that a project exists, or
   that one of its trips was claimed.
 - Simultaneous claims and reports, crashes and disk faults, and the largest project.
