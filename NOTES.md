@@ -1,6 +1,23 @@
 # Notes
 
 ## Open questions about the spec
+- **Who may sign up and create projects?** Here anyone who can reach the server may, and one account
+  can store some 350 MB. Once memory is full, every project's reports are refused with 507. Two
+  accounts did that to a 512 MB server in 40 seconds. Invitations would prevent it. Until then, keep
+  the server on a private network.
+- **Should people agree to an appointment, or be able to leave?** Here they can't, so a stranger can
+  add their own projects to anyone's list.
+- **Can a project end?** Here none is ever removed, so the limit of 20 lasts for an account's life.
+- **Is a boat contracted to one project?** Here projects know nothing of each other, so a captain can
+  hold a full load in each. If that's the same boat at the same time, it's over its limits.
+- **What if a boat misses its time, and nobody reports a delay?** Here it's listed as overdue but still
+  counted on, so there's no stop and no cover until its pipe is needed. The alternative is to write it
+  off after a while, and ship spares.
+- **Does the plan have to be the best possible?** Here it goes a position at a time and never looks
+  back, so it can foretell a stop that other lifts or loads would avoid. If the first of two boats
+  takes a light section, a heavy one may then fit on neither. A search would do better, but is slower.
+- **Can a claimed load be restacked before it sails?** Here it can only be released and claimed again.
+  So after a delay or a rejection, a section may lie beneath one that's now needed later.
 - **Where do trips come from?** The spec has captains claim them. Here the superintendent posts each
   one, with an arrival time and the size of boat to plan for until a captain claims it.
 - **What is a stack limit?** Here it's how many stacks a boat takes and how many sections high each
@@ -27,7 +44,7 @@
 - Unclaimed trips are filled in order of arrival, then of posting. Nothing is loaded beyond a position that nothing can supply.
 - If a claimed boat will be late, an earlier unclaimed trip carries spares for its positions. The late boat's sections are used further on, and the vessel may have to return some to reach the rest.
 - If several claimed boats could supply a position, the vessel is advised to use the one that's loaded furthest along the line, or on a tie the last claimed.
-- The forecast supposes that the vessel makes the lifts it advises, only as it needs them, and returns nothing. A crew that finds better lifts may get further.
+- The forecast supposes that the vessel makes the lifts it advises, only as it needs them, and returns nothing. The advice goes by claimed boats alone, even if they're still at sea.
 - To reach a section, the deck needs room for it and for all that lie on top of it.
 - The next section is needed one `seconds_per_section` after the last was laid, or at `starts` for the first, and never before now.
 - An unclaimed trip whose time has passed is `lapsed`. It has no load and isn't counted on, but can still be claimed for a new time.
