@@ -5,25 +5,6 @@
   can store some 350 MB. Once memory is full, every project's reports are refused with 507. Two
   accounts did that to a 512 MB server in 40 seconds. Invitations would prevent it. Until then, keep
   the server on a private network.
-- **Should people agree to an appointment, or be able to leave?** Here they can't, so a stranger can
-  add their own projects to anyone's list.
-- **Can a project end?** Here none is ever removed, so the limit of 20 lasts for an account's life.
-- **Is a boat contracted to one project?** Here projects know nothing of each other, so a captain can
-  hold a full load in each. If that's the same boat at the same time, it's over its limits.
-- **What if a boat misses its time, and nobody reports a delay?** Here it's listed as overdue but still
-  counted on, so there's no stop and no cover until its pipe is needed. The alternative is to write it
-  off after a while, and ship spares.
-- **Does the plan have to be the best possible?** Here it goes a position at a time and never looks
-  back, so it can foretell a stop that other lifts or loads would avoid. If the first of two boats
-  takes a light section, a heavy one may then fit on neither. A search would do better, but is slower.
-- **Can a claimed load be restacked before it sails?** Here it can only be released and claimed again.
-  So after a delay or a rejection, a section may lie beneath one that's now needed later.
-- **Where do trips come from?** The spec has captains claim them. Here the superintendent posts each
-  one, with an arrival time and the size of boat to plan for until a captain claims it.
-- **What is a stack limit?** Here it's how many stacks a boat takes and how many sections high each
-  may be. Any type may lie on any other, and all sections of a type weigh the same.
-- **How long will a boat wait?** Here it lies alongside the vessel until it's empty or sent back, so
-  a boat that comes early is still given a load.
 
 ## Rules that must always hold
 1. No boat is given more weight, more stacks or a higher stack than it can take.
@@ -36,9 +17,17 @@
 6. If the boats keep their times and the vessel lifts as advised, the work doesn't stop before the
    superintendent was told it would.
 7. Only a project's crew can see it, and each of them can do only their own job.
+8. While a boat is overdue, the work doesn't stop before `first_stop_without_overdue` says, even if
+   that boat never comes, so long as the other claimed boats keep their times and the vessel lifts as
+   advised.
 
 ## Other rules
+- The superintendent posts each trip, with an arrival time and the size of boat to plan for until a captain claims it.
+- A stack limit is how many stacks a boat takes and how many sections high each may be. Any type may lie on any other, and all sections of a type weigh the same.
+- A boat lies alongside the vessel until it's empty or sent back, so one that comes early is still given a load.
+- The plan needn't be the best possible. It goes a position at a time and never looks back.
 - A claim moves the load's sections from port to boat at once, and fixes the load. Only lifting or releasing changes it.
+- A claimed load isn't restacked. It can be released and claimed again.
 - A claim is refused if there's nothing for that boat to bring at that time, as when earlier trips cover the line.
 - Sections in an unclaimed load are still in port. The lowest numbers of a type are shipped first.
 - Unclaimed trips are filled in order of arrival, then of posting. Nothing is loaded beyond a position that nothing can supply.
@@ -48,12 +37,14 @@
 - To reach a section, the deck needs room for it and for all that lie on top of it.
 - The next section is needed one `seconds_per_section` after the last was laid, or at `starts` for the first, and never before now.
 - An unclaimed trip whose time has passed is `lapsed`. It has no load and isn't counted on, but can still be claimed for a new time.
-- A claimed boat whose time has passed is `overdue`. It's expected at any moment, so no trip covers for it until it's given a new time or released.
+- A claimed boat whose time has passed is `overdue`. The loads, the advice, `first_stop` and `first_stop_if_nobody_claims` expect it at any moment, so no trip covers for it until it's given a new time or released.
+- `first_stop_without_overdue` is what `first_stop_if_nobody_claims` would be if no overdue boat ever came. Their sections count as neither on a boat nor in port, also in choosing the cause. It's null if no boat is overdue, or if the line would be finished without them.
 - A delay may give any future time, even an earlier one.
 - A trip leaves the board when its last section is lifted, or when it's released after arriving. One released before that is open again, for its posted time and boat.
 - A released or returned section counts as in port at once, so report it when it's back there.
 - Only a section on deck can be rejected. Its need is met by the next section of its type to be laid, oldest need first, and stays open if the line takes no more of that type. Of needs from the same millisecond, the lowest section number is met first.
-- A project's line and types can't be changed, and a section can't be removed or renumbered.
+- A project is never removed, its line and types can't be changed, and a section can't be removed or renumbered.
+- Projects know nothing of each other. The superintendent sees to it that a boat isn't working for two at once.
 - A name can't look like an email address, with an @ after its first character. An older account that has such a name can't be added to a crew, but can be demoted or dismissed from one that it founded.
-- Any other account can be appointed by its name. Nobody can change their own place, or that of a captain who has a claimed trip.
+- Any other account can be appointed by its name, and needn't consent. Nobody can change their own place, or that of a captain who has a claimed trip.
 - Limits: 20 projects created by a member. In a project, 50 types, a line of 100,000, 200,000 sections (5,000 in a request), 200 crew, 40 trips at once, a deck of 1,000 and a day for each section. On a boat, 40 stacks of 15. Times are within ten years of now.
