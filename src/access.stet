@@ -17,6 +17,9 @@ table may(role: Role, action: Action) -> Bool {
   _               | _                                       => false
 }
 
+// A signed-in caller who has sent the key for creating projects.
+pub check Founder { pub caller: SignedIn<Text> }
+
 // A member of a project's crew, whose role allows what they asked to do.
 pub check Viewer { reader: Reader, member: Text, role: Role }
 

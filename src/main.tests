@@ -637,6 +637,48 @@ test "nobody outside its crew can tell that a project exists, or what happens in
   })
 }
 
+// All that's stored, apart from accounts and sign-ins.
+fn stored_work() -> List<scenarios.StoredRow> {
+  scenarios.stored_rows()
+    .filter(row => row.table != "kit_people" and not row.table.starts_with("kit_member_sessions"))
+}
+
+test "whoever has neither the key nor a job stores nothing but their account and sign-ins"
+    with scenarios {
+  with_server(() => {
+    (team, eve) = (stocked_team(), sign_up("eve"))
+    trip = [team.bring_load(), team.post_trip("11:00")][each(0..2)]
+    expect team.report("lift", 1) == "done"
+    expect team.sue.delete("{team.path}/crew/cam").status() == 204
+    bodies: List<Text> = [
+      north_line,
+      captain_of(tall_boat),
+      `{"type": "plain", "numbers": [50]}`,
+      trip_at("10:00"),
+      arriving("10:00"),
+      `{"name": "eve2", "password": "a long password"}`,
+    ]
+
+    before = stored_work()
+    for stranger in [anonymous(), eve, team.cam] {
+      // Logging out is the first route, so it's tried last.
+      for (method, route) in scenarios.served_routes().reversed() {
+        path = route
+          .replace("/projects/:project/trips/:trip", trip)
+          .replace("/projects/:project", team.path)
+          .replace(":name", "eve")
+          .replace(":number", "1")
+        keyed = stranger.with_header("idempotency-key", "{method}{route}")
+        statuses = bodies.map(body => keyed.call(method, path, body).status())
+
+        // If a new route can't read any of these, give it a value and a body above.
+        expect not path.contains(":") and statuses.any(status => status != 400)
+        expect stored_work() == before
+      }
+    }
+  })
+}
+
 test "no sequence of requests breaks a rule" (seed: request_search.Seed) with scenarios {
   set_time_limit(120s)
   request_search.run(with_server, seed, set_up_customer)

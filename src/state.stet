@@ -4,6 +4,7 @@ part state_terms
 import server/private_rows { Private, Reader }
 import server/saved_state { Tx }
 import server/store
+import ./access { Founder }
 import ./line { Kind, Name, Run, SectionType }
 import ./load { Boat, Cargo, Load }
 
@@ -124,7 +125,7 @@ pub ReplacementIndexes is store.Indexes<SectionKey, Private<Replacement>> {
 
 // Every row is private to its project, whose id is the row's owner and the start of its key.
 pub type State {
-  pub projects: store.Table<Text, Private<Project>> = store.Table(),
+  pub readonly projects: store.Table<Text, Private<Project>> = store.Table(),
   // By project and member's id.
   pub crew: store.Table<(Text, Text), Private<CrewMember>, store.InMemory, CrewIndexes> =
     store.Table(),
@@ -142,6 +143,11 @@ pub type State {
 }
 
 pub State is store.Tables
+
+// This is the only way to add a project, so none is created without the key.
+pub fn State.add_project(edit self, _founder: Founder, id: Str, project: Project) {
+  @projects.insert(id, Private(id, project))
+}
 
 pub fn State.is_sailing(self, project: Str, member: Str) -> Bool {
   claim if not result {
