@@ -1,10 +1,12 @@
 # Notes
 
 ## Open questions about the spec
-- **Who may sign up and create projects?** Here anyone who can reach the server may, and one account
-  can store some 350 MB. Once memory is full, every project's reports are refused with 507. Two
-  accounts did that to a 512 MB server in 40 seconds. Invitations would prevent it. Until then, keep
-  the server on a private network.
+- **Should there be a limit on accounts?** Anyone may sign up, and accounts are never removed. One
+  address can make 600 an hour, each of up to 8 KB with its 20 sign-ins. At that rate it would fill a
+  256 MB server in under two days, and more addresses would be quicker. A cap on accounts would stop
+  that, but would let a stranger keep real crew from signing up.
+- **Did a stranger create a project before there was a key?** It carries on like any other, so they
+  can still add 200,000 sections to it, and nothing removes it.
 
 ## Rules that must always hold
 1. No boat is given more weight, more stacks or a higher stack than it can take.
@@ -20,6 +22,9 @@
 8. While a boat is overdue, the work doesn't stop before `first_stop_without_overdue` says, even if
    that boat never comes, so long as the other claimed boats keep their times and the vessel lifts as
    advised.
+9. No project is created without the key, so someone who has neither the key nor a job can store
+   nothing but their own account and sign-ins.
+10. The key never appears in a reply, the log or the stored data.
 
 ## Other rules
 - The superintendent posts each trip, with an arrival time and the size of boat to plan for until a captain claims it.
@@ -43,6 +48,7 @@
 - A trip leaves the board when its last section is lifted, or when it's released after arriving. One released before that is open again, for its posted time and boat.
 - A released or returned section counts as in port at once, so report it when it's back there.
 - Only a section on deck can be rejected. Its need is met by the next section of its type to be laid, oldest need first, and stays open if the line takes no more of that type. Of needs from the same millisecond, the lowest section number is met first.
+- A new project without the right key gets 403 whatever its body says. HTTP drops the spaces at either end of a header, so a `FOUNDER_KEY` that has any there can't be sent.
 - A project is never removed, its line and types can't be changed, and a section can't be removed or renumbered.
 - Projects know nothing of each other. The superintendent sees to it that a boat isn't working for two at once.
 - A name can't look like an email address, with an @ after its first character. An older account that has such a name can't be added to a crew, but can be demoted or dismissed from one that it founded.

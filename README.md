@@ -10,7 +10,11 @@ the work would first stop. NOTES.md has the finer rules.
 Build it with `stet build`, and run `tmp/main`. It listens on `HOST` and `PORT` (127.0.0.1:8080) and
 keeps its data in the folder `DATA` (./data). Set `HOSTS` to the names that it should answer to.
 
-This needs curl, jq and GNU date:
+Set `FOUNDER_KEY` to a random secret of at least 20 characters, such as `openssl rand -hex 16` prints,
+and give it to those who may create projects. If it's unset or empty, nobody can create one, and the
+existing ones carry on. If it's too short, the server doesn't start.
+
+This needs curl, jq, GNU date and the server's `FOUNDER_KEY`:
 
 ```sh
 S=http://127.0.0.1:8080
@@ -20,8 +24,8 @@ hours() { date -u -d "+$1 hours" +%FT%TZ; }
 sue=$(join sue) val=$(join val) cal=$(join cal)
 boat='{"max_weight_kg": 40000, "stacks": 2, "stack_height": 2}'
 
-P=$S/projects/$(as $sue $S/projects --json '{"name": "North", "deck_space": 2,
-  "seconds_per_section": 600, "starts": "'$(hours 6)'",
+P=$S/projects/$(as $sue $S/projects -H "Founder-Key: $FOUNDER_KEY" --json '{
+  "name": "North", "deck_space": 2, "seconds_per_section": 600, "starts": "'$(hours 6)'",
   "types": [{"name": "plain", "weight_kg": 9000}, {"name": "anode", "weight_kg": 11000}],
   "line": [{"type": "plain", "count": 3}, {"type": "anode", "count": 1}, {"type": "plain", "count": 3}]
 }' | jq -r .id)
@@ -40,10 +44,26 @@ as $val -X POST $P/sections/1/reject
 as $sue $P/replacements | jq .replacements  # one need, for section 1
 ```
 
+## Memory
+All of the data is held in memory. Set the server's limit with `STET_MEMORY`, as in `STET_MEMORY=1G`.
+Otherwise it's the container's or the machine's.
+
+**Allow 128 MB for the server, and 64 MB more for each project of the largest size,** which has
+200,000 sections. That leaves room to work in. Such a project stores about 18 MB, at some 75 bytes a
+section, and twice that if every section is rejected. A project is never removed, so count the
+finished ones too. An account takes up to 8 KB with its sign-ins, and a write with an
+`Idempotency-Key` keeps about 500 bytes and its reply for a day.
+
+The log warns when half of the limit is used. At three quarters, memory has run out for every
+project. Writes that add data, such as a vessel's lay or rejection, get 507 and aren't saved. Large
+requests, such as a long line's forecast, may get 503 or 500, and soon nobody can sign in. Nothing
+that was saved is lost. Restart the server with a higher limit, and send the refused reports again.
+
 ## Routes
 `POST /join` and `/login` take a name and a password, and return a token, which `POST /logout` ends.
 `POST /projects` makes the caller a new project's superintendent, and `GET /projects` lists theirs.
-The rest begin with `/projects/ID`:
+Creating one takes the server's key in a `Founder-Key` header, even for a repeat, or it gets 403
+`not_allowed`. The key opens no project, and no other route needs it. The rest begin with `/projects/ID`:
 
 | Who | Route | Does |
 |-|-|-|
@@ -97,6 +117,9 @@ start from an empty store, and cover every route, including any that's added lat
   says that is. Each `GET` in that table succeeds only for the roles listed there, and so does
   appointing someone, or posting or claiming a trip, even as a repeat. That a new `GET` is refused
   to outsiders, the vessel and captains is only tested, until it has a claim of its own.
+- **The key.** No route creates a project unless the same request has presented something with the
+  key's SHA-256 hash, so none does if there's no key. Reading the key from its setting and its header
+  is only tested.
 
 **Checked on every change,** which isn't saved if it fails
 - The count of laid sections agrees with the sections themselves, and the quotas on projects, crew,
@@ -113,6 +136,8 @@ start from an empty store, and cover every route, including any that's added lat
   less of it. In other cases, the advice isn't always the best that there is (NOTES.md).
 - That whoever can sign up can be appointed and dismissed, and that another project can't change the
   reply to a repeat.
+- That someone with neither the key nor a job stores nothing but their account and sign-ins, on any
+  route. That a repeat needs the key, and that the key is in no reply, log or stored data.
 - That nobody outside a crew can tell from a refusal, a count or a list that a project exists, or
   that one of its trips was claimed.
 - Simultaneous claims and reports, crashes and disk faults, and the largest project.

@@ -6,6 +6,8 @@ limits src/main.stet
   may read $BACKUP_SENT
   // `including` lets an operator link a subfolder to another disk, which they name in MORE_DATA.
   may edit ($DATA or data) including $MORE_DATA
+  // So that the key for creating projects can't reach a reply, the log or the stored data.
+  only src/founder_key may use settings.Secret.expose
   // So that no route is left out of the proofs in `State.rules`.
   nobody may use saved_state.Tx.skip_proof
   // So that a change is always made in its real caller's name.

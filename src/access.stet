@@ -1,9 +1,12 @@
 // Who may do what. Handlers look inside rows only through a Viewer, and don't test roles
 // themselves.
 import error
-import server/http { SignedIn }
+import settings
+import server/http { Request, SignedIn }
 import server/private_rows { Private, Reader }
 import server/saved_state { Tx }
+import server/verbs
+import ./founder_key { FounderKey }
 import ./load { Boat }
 import ./state { database, CrewMember, Place, Project, Role, Sailing, Section, State, Trip }
 
@@ -19,6 +22,24 @@ table may(role: Role, action: Action) -> Bool {
 
 // A signed-in caller who has sent the key for creating projects.
 pub check Founder { pub caller: SignedIn<Text> }
+
+data Sent { request: Request }
+
+// This runs before a request's body is read, and for a repeat too.
+pub Founder is verbs.Caller<Text> {
+  checks = ["founder key"]
+  fn admit(take by: SignedIn<Text>, given: Sent, edit _tx: verbs.NoDatabase) -> Founder {
+    claim if succeeds { FounderKey.matches returned true }
+
+    // A header that's sent twice can't be read, and is as wrong as any other.
+    sent = given.request.header_bytes("founder-key") catch _ { none }
+    if not (sent is some(key) and settings.Given<FounderKey>.get().matches(key)) {
+      fail error.forbidden("creating a project takes the right Founder-Key", code: "not_allowed")
+    }
+
+    Founder { caller: by }
+  }
+}
 
 // A member of a project's crew, whose role allows what they asked to do.
 pub check Viewer { reader: Reader, member: Text, role: Role }

@@ -14,6 +14,7 @@ import ./access
 import ./accounts
 import ./crew
 import ./forecast
+import ./founder_key
 import ./projects
 import ./replacements
 import ./state { database }
@@ -27,6 +28,11 @@ claim never uses private_rows.read_as except [
   access.writer_for,
   state.State.rules,
 ]
+
+// No project is created unless the same request has had its key accepted.
+claim before state.State.add_project inside http.run_route {
+  founder_key.FounderKey.matches returned true
+}
 
 fn add_routes(edit router: http.Router<Text>) {
   accounts.add_routes(edit router)
@@ -44,16 +50,18 @@ fn sign_in(request: http.SignInRequest) -> auth.SignIn<Text> {
   members.identify_caller(request, database.members())
 }
 
-// HOSTS lists the names that the server answers to, and DATA is the folder for its data.
+// HOSTS lists the names that the server answers to, DATA is the folder for its data, and
+// FOUNDER_KEY is the secret for creating projects.
 fn main() {
   system.private_file_modes()  // so that this machine's other users can't read what it saves
   host = settings.host("HOST") else "127.0.0.1"
   port = settings.port("PORT") else 8080
+  key = founder_key.from_settings()
   http_config = http.Config { max_body: 65_536, logged_params: ["project", "trip", "number"] }
 
   // Check the settings first, since opening the data may upgrade it, and that can't be undone.
   http_config.validate(host)
-  with saved_state.Store = database.open() {
+  with settings.Given = settings.give(key), saved_state.Store = database.open() {
     cores.each(config.core_count(port), _ => {
       http.serve(
         host,

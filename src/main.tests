@@ -5,11 +5,16 @@ import time
 import server/access_test { Customer }
 import server/request_search
 import server/rules
-import server/scenarios { Reply, TestClient, anonymous, as_user, kill, start, wait }
+import server/scenarios {
+  Reply, TestClient, anonymous, as_user, checkpoint, count_writes_containing, kill, start, wait,
+}
 import server/two_worlds
 import ./load
 
-fn with_server(scenario: fn()) { scenarios.run(main, scenario) }
+const the_key = "a-key-of-just-twenty"
+const with_a_key = "FOUNDER_KEY={the_key}"
+
+fn with_server(scenario: fn()) { scenarios.run(main, settings: [with_a_key], scenario) }
 
 fn sign_up(name: Str) -> TestClient {
   as_user(name).with_login(anonymous().post("/join", "name={name}&password={name}+password", :form))
@@ -26,11 +31,19 @@ const north_line = """
             \{"type": "plain", "count": 2}, \{"type": "anode", "count": 1}]}
   """
 
+fn with_key(client: TestClient, key: Str = the_key) -> TestClient {
+  client.with_header("Founder-Key", key)
+}
+
+fn create_project(founder: TestClient, project: Str = north_line) -> Reply {
+  with_key(founder).post("/projects", project)
+}
+
 test "a project is refused unless its line makes sense" with scenarios {
   with_server(() => {
     sue = sign_up("sue")
-    expect sue.post("/projects", north_line).status() == 201
-    expect anonymous().post("/projects", north_line).status() == 401
+    expect create_project(sue).status() == 201
+    expect create_project(anonymous()).status() == 401
 
     for (from, to, code) in [
       (`"name": "anode"`, `"name": "plain"`, "duplicate_type"),
@@ -40,7 +53,7 @@ test "a project is refused unless its line makes sense" with scenarios {
       (`"deck_space": 2`, `"deck_space": 0`, "deck_space"),
       ("2027-", "9999-", "far_off"),
     ] {
-      reply = sue.post("/projects", north_line.replace(from, to))
+      reply = create_project(sue, north_line.replace(from, to))
       expect reply.status() == 400 and reply.contains(code)
     }
   })
@@ -57,7 +70,7 @@ fn captain_of(boat: Str) -> Text { "\{\"role\": \"captain\", \"boat\": {boat}}" 
 
 fn new_team(prefix: Str = "", project: Str = north_line) -> Team {
   sue = sign_up("{prefix}sue")
-  id = sue.post("/projects", project.replace("North", "{prefix}North")).text_at("id")
+  id = create_project(sue, project.replace("North", "{prefix}North")).text_at("id")
   team = Team {
     path: "/projects/{id}",
     sue,
@@ -110,7 +123,7 @@ type NamePiece = Int where 0 <= it < 12
 test "whoever can sign up can be appointed and dismissed" (pieces: [NamePiece; 2]) with scenarios {
   with_server(() => {
     sue = sign_up("sue")
-    path = "/projects/{sue.post("/projects", north_line).text_at("id")}"
+    path = "/projects/{create_project(sue).text_at("id")}"
     for middle in name_pieces {
       name = name_pieces[pieces[0]] + middle + name_pieces[pieces[1]]
       joined = try_sign_up(name)
@@ -148,10 +161,10 @@ fn main_with_addresses() -> u8 {
 }
 
 test "a founder whose name is an address can be demoted and dismissed" with scenarios {
-  scenarios.run(main_with_addresses, () => {
+  scenarios.run(main_with_addresses, settings: [with_a_key], () => {
     login = anonymous().post("/login", "name=ann@north.example&password=a+long+password", :form)
     (ann, sue) = (as_user("ann").with_login(login), sign_up("sue"))
-    path = "/projects/{ann.post("/projects", north_line).text_at("id")}"
+    path = "/projects/{create_project(ann).text_at("id")}"
     expect ann.put("{path}/crew/sue", `{"role": "superintendent"}`).status() == 200
 
     expect sue.put("{path}/crew/ann@north.example", `{"role": "vessel"}`).status() == 200
@@ -233,6 +246,77 @@ test "unclaimed loads follow the line, and move up when a trip is canceled or la
     expect team.cal.get(second).text_at("status") == "lapsed"
     expect stacks(team.cal.get(second)) == [[]] and stacks(team.cal.get(third)) == [[1, 2, 11]]
     expect team.sue.post("{team.path}/trips", trip_at("10:00")).status() == 400
+  })
+}
+
+fn is_not_allowed(reply: Reply) -> Bool {
+  reply.status() == 403 and reply.text_at("error") == "not_allowed"
+}
+
+test "a project isn't created without the key, or without signing in" with scenarios {
+  with_server(() => {
+    (eve, since) = (sign_up("eve"), checkpoint())
+    wrong_keys: List<Text> = [the_key[..19], "{the_key}x", the_key.upper_ascii(), ""]
+    for sender in [eve, with_key(with_key(eve, "a"), "b")]
+        + wrong_keys.map(key => with_key(eve, key)) {
+      // The key is checked before the body is read.
+      for body in [north_line, "not JSON"] {
+        refusal = sender.post("/projects", body)
+        expect is_not_allowed(refusal) and not refusal.contains(the_key[..19])
+      }
+    }
+
+    expect eve.get("/projects").int_at("projects.size") == 0
+    expect create_project(anonymous()).status() == 401
+    expect since.places_reached(the_key[..19]) == []
+  })
+}
+
+test "a repeat needs the key too, and it's good for nothing else and kept nowhere" with scenarios {
+  with_server(() => {
+    since = checkpoint()
+    (sue, eve, _) = (sign_up("sue"), sign_up("eve"), sign_up("val"))
+    keyed = sue.with_header("Idempotency-Key", "once")
+    (first, repeat) = (create_project(keyed), create_project(keyed))
+    expect first.status() == 201 and repeat.text_at("id") == first.text_at("id")
+    expect is_not_allowed(keyed.post("/projects", north_line))
+
+    path = "/projects/{first.text_at("id")}"
+    expect sue.put("{path}/crew/val", `{"role": "vessel"}`).status() == 200
+    expect sue.post("{path}/sections", `{"type": "plain", "numbers": [1]}`).status() == 204
+    expect sue.post("{path}/trips", trip_at("10:00")).status() == 201
+    expect with_key(eve).get(path).status() == 404
+
+    expect not first.contains(the_key) and not repeat.contains(the_key)
+    start([])
+    expect since.places_reached(the_key) == [] and since.was_logged("POST /projects")
+    expect count_writes_containing(the_key) == 0 and count_writes_containing("North") > 0
+  })
+}
+
+test "with an empty key, projects carry on but nobody creates one" with scenarios {
+  with_server(() => {
+    team = stocked_team()
+    start(["FOUNDER_KEY="])
+    expect stacks(team.cal.post("{team.post_trip("10:00")}/claim", arriving("10:00")))
+      == [[1, 2, 11]]
+    for sender in [with_key(team.sue), with_key(team.sue, ""), team.sue] {
+      expect is_not_allowed(sender.post("/projects", north_line))
+    }
+  })
+}
+
+test "the server doesn't start with a key of under 20 characters" with scenarios {
+  keys: List<Text> = ["~", the_key[..19], "é".repeat(19)]
+  key = keys[each(0..3)]
+  scenarios.run(main, autostart: false, settings: ["FOUNDER_KEY={key}"], () => {
+    ended = scenarios.run_command("")
+    said = ended.stdout + ended.stderr
+    expect ended.exit_code == 2 and not said.contains(key)
+    expect said.contains("FOUNDER_KEY") and said.contains("at least 20 characters")
+
+    start(["FOUNDER_KEY={"é".repeat(20)}"])
+    expect with_key(sign_up("sue"), "é".repeat(20)).post("/projects", north_line).status() == 201
   })
 }
 
@@ -591,7 +675,8 @@ fn set_up_customer(name: Str) -> Customer {
   expect sue.put("{path}/crew/{name}spare", `{"role": "superintendent"}`).status() == 200
 
   Customer {
-    people: [sue, val, cal, cam],
+    // The key mustn't open anyone else's project.
+    people: [with_key(sue), val, cal, cam],
     leavers: [(spare, sue.new_request("DELETE", "{path}/crew/{name}spare", ""))],
     refused: [
       (val, "GET PUT DELETE /projects/:project/crew/*"),
@@ -622,12 +707,8 @@ test "nobody outside its crew can tell that a project exists, or what happens in
   two_worlds.run(with_server, worlds => {
     // The outsiders have a project of their own, with the same section numbers.
     (team, rivals) = (stocked_team(), stocked_team("rival"))
-    (trip, outsiders) = (team.post_trip("10:00"), [rivals.sue, rivals.cal])
-    _ = worlds.secretly(
-      owner: team.sue,
-      outsiders: outsiders,
-      () => team.sue.post("/projects", north_line),
-    )
+    (trip, outsiders) = (team.post_trip("10:00"), [with_key(rivals.sue), rivals.cal])
+    _ = worlds.secretly(owner: team.sue, outsiders: outsiders, () => create_project(team.sue))
     _ = worlds.secretly(
       owner: team.cal,
       outsiders: outsiders,
@@ -1147,7 +1228,7 @@ test "a stranger's project doesn't keep a captain from the reply to a claim" wit
     (trip, cal) = (team.post_trip("10:00"), team.cal.with_header("idempotency-key", "once"))
     expect stacks(cal.post("{trip}/claim", arriving("10:00"))) == [[1, 2, 11]]
 
-    elsewhere = eve.post("/projects", north_line).text_at("id")
+    elsewhere = create_project(eve).text_at("id")
     expect eve.put("/projects/{elsewhere}/crew/cal", `{"role": "vessel"}`).status() == 200
     retry = cal.post("{trip}/claim", arriving("10:00"))
     expect retry.status() == 200 and stacks(retry) == [[1, 2, 11]]
@@ -1159,7 +1240,7 @@ test "a repeat gets its first reply for just as long as its caller has that job"
     (team, eve) = (stocked_team(), sign_up("eve"))
     (boss, trip) = (sign_up("boss"), team.post_trip("10:00"))
     expect team.sue.put("{team.path}/crew/boss", `{"role": "superintendent"}`).status() == 200
-    elsewhere = "/projects/{eve.post("/projects", north_line).text_at("id")}"
+    elsewhere = "/projects/{create_project(eve).text_at("id")}"
 
     // These are the writes whose replies show something of the project.
     (name, client, method, path, body) = [

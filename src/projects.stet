@@ -4,7 +4,7 @@ import json { Json }
 import server/http { Created, Request, Response, SignedIn }
 import server/private_rows { Private }
 import server/verbs { Verbs }
-import ./access
+import ./access { Founder }
 import ./line { Name, Run, RunLength, SectionType }
 import ./state { database, CrewMember, DeckSpace, Project, SecondsPerSection }
 
@@ -70,12 +70,12 @@ pub fn check_not_far_off(time: Moment, now: Moment) {
   error.check(is_near, "a time has to be within ten years of now", code: "far_off")
 }
 
-fn create(caller: SignedIn<Text>, request: Request, new: NewProject) -> Response {
+fn create(founder: Founder, request: Request, new: NewProject) -> Response {
   project = new.to_project()
-  database.write(request, caller, (state, tx) => {
+  database.write(request, founder.caller, (state, tx) => {
     check_not_far_off(project.starts, tx.now)
     id = tx.new_id()
-    state.projects.insert(id, Private(id, project))
+    state.add_project(founder, id, project)
     name = error.found(tx.members.get(tx.user_id)).name
     state.crew.insert((id, tx.user_id), Private(id, CrewMember { name, role: :superintendent }))
     state.created.put(tx.user_id, (state.created.get(tx.user_id) else 0) + 1)

@@ -10,11 +10,12 @@ import urllib.request
 
 SECTIONS = 100_000
 TYPES = [f"{i:0100}" for i in range(50)]
+KEY = "a-key-of-just-twenty"
 slowest = {}
 
 
 def start():
-    server = subprocess.Popen([os.environ["PROGRAM"]], stdout=subprocess.PIPE)
+    server = subprocess.Popen([os.environ["PROGRAM"]], env={**os.environ, "FOUNDER_KEY": KEY}, stdout=subprocess.PIPE)
     assert server.stdout.readline(), "the server didn't start"
     return server
 
@@ -24,6 +25,8 @@ def call(token, route, body=None, status=200, **params):
     headers = {"Content-Type": "application/json"}
     if token:
         headers["Authorization"] = f"Bearer {token}"
+    if route == "POST /projects":
+        headers["Founder-Key"] = KEY
     data = None if body is None else json.dumps(body).encode()
     request = urllib.request.Request(os.environ["URL"] + path, data, headers, method=method)
     began = time.monotonic()

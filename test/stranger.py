@@ -14,7 +14,7 @@ def call(token, route, body=None, key=None):
     headers = {"Content-Type": "application/json"}
     if token:
         headers["Authorization"] = f"Bearer {token}"
-    if key:
+    if key is not None:
         headers["Founder-Key"] = key
     connection = http.client.HTTPConnection("127.0.0.1", int(os.environ["PORT"]), timeout=60)
     connection.request(*route.split(), json.dumps(body or {}), headers)
@@ -56,10 +56,16 @@ def fill_a_project(token):
     return status
 
 
-settings = {**os.environ, "STET_MEMORY": "256M", "FOUNDER_KEY": KEY}
-server = subprocess.Popen([os.environ["PROGRAM"]], env=settings, stdout=subprocess.PIPE)
-try:
+def start(**settings):
+    inherited = {name: value for name, value in os.environ.items() if name != "FOUNDER_KEY"}
+    environment = {**inherited, "STET_MEMORY": "256M", **settings}
+    server = subprocess.Popen([os.environ["PROGRAM"]], env=environment, stdout=subprocess.PIPE)
     assert server.stdout.readline(), "the server didn't start"
+    return server
+
+
+server = start(FOUNDER_KEY=KEY)
+try:
     sue, val, cal, eve = map(join, ["sue", "val", "cal", "eve"])
     project = "/projects/" + done(sue, "POST /projects", new_project(4), KEY)["id"]
     boat = {"max_weight_kg": 40_000, "stacks": 1, "stack_height": 2}
@@ -76,5 +82,14 @@ try:
     reports = [call(val, f"POST {project}/sections/{path}")[0] for path in ["1/lay", "2/reject"]]
     assert reports == [204, 204], f"the vessel's reports got {reports}"
     assert statuses == [403] * 20, f"the stranger's projects got {statuses}"
+
+    # With the setting unset, which a scene can't do, the project carries on and no key works.
+    server.terminate()
+    server.wait(30)
+    server = start()
+    assert done(sue, f"GET {project}/forecast")["laid"] == 1
+    done(sue, f"POST {project}/sections", {"type": "plain", "numbers": [3]})
+    for key in [KEY, "", None]:
+        assert call(sue, "POST /projects", new_project(4), key)[0] == 403
 finally:
     server.kill()
