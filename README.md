@@ -86,6 +86,11 @@ The forecast's `first_stop` supposes that every open trip is claimed as it's pos
 `first_stop_if_nobody_claims` that none is. Each is null if the line would be finished. Its `cause`
 is `late_boat`, `buried`, `deck_full`, `no_trip` or `no_stock`.
 
+Those two, the loads and the advice all count on a boat that has missed its time, and is listed in
+`overdue_trips`. `first_stop_without_overdue` says how long it can be waited for. It's what
+`first_stop_if_nobody_claims` would be if no overdue boat ever came, and is null if none is overdue.
+To have a trip cover for such a boat, give it a new time or release it.
+
 A refusal is `{"error": CODE, "message": …}`. A write that's repeated with the same
 `Idempotency-Key` header within a day takes effect once. It gets its first reply, unless that shows
 something of a project where the caller has since lost the job. Lists of projects, sections and

@@ -48,6 +48,7 @@ data Forecast {
   next: NextView?,
   first_stop: StopView?,
   first_stop_if_nobody_claims: StopView?,
+  first_stop_without_overdue: StopView?,
   overdue_trips: List<Text>,
   types: List<TypeView>,
 }
@@ -65,6 +66,12 @@ fn show(caller: SignedIn<Text>, request: Request, project: Str) -> Forecast {
     as_claimed = plan.make(ahead.situation, [])
     overdue_trips =
       ahead.trips.filter(((_, trip)) => trip.status(now) is :overdue).map(each => each.0)
+    stop_without_overdue = if overdue_trips.is_empty() {
+      none
+    } else {
+      plan.make(ahead.situation.without(overdue_trips), []).first_stop
+    }
+
     next = ahead.situation.to_lay.first().map(kind => NextView {
       position: ahead.situation.next_position,
       kind: ahead.project.types[kind].name,
@@ -77,6 +84,9 @@ fn show(caller: SignedIn<Text>, request: Request, project: Str) -> Forecast {
       next,
       first_stop: as_posted.first_stop.map(stop => stop_view(ahead, stop, overdue_trips)),
       first_stop_if_nobody_claims: as_claimed.first_stop.map(
+        stop => stop_view(ahead, stop, overdue_trips)
+      ),
+      first_stop_without_overdue: stop_without_overdue.map(
         stop => stop_view(ahead, stop, overdue_trips)
       ),
       overdue_trips,

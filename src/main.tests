@@ -6,7 +6,8 @@ import server/access_test { Customer }
 import server/request_search
 import server/rules
 import server/scenarios {
-  Reply, TestClient, anonymous, as_user, checkpoint, count_writes_containing, kill, start, wait,
+  Reply, TestClient, anonymous, as_user, checkpoint, count_writes_containing, kill, move_clock,
+  start, wait,
 }
 import server/two_worlds
 import ./load
@@ -210,11 +211,13 @@ fn stocked_team(prefix: Str = "") -> Team {
   team
 }
 
-fn trip_at(time: Str) -> Text { "\{\"arrives\": \"{at(time)}\", \"boat\": {tall_boat}}" }
+fn trip_at(time: Str, boat: Str = tall_boat) -> Text {
+  "\{\"arrives\": \"{at(time)}\", \"boat\": {boat}}"
+}
 
-// Posts a trip for a boat like Cal's, and returns its path.
-fn Team.post_trip(self, time: Str) -> Text {
-  "{@path}/trips/{@sue.post("{@path}/trips", trip_at(time)).text_at("id")}"
+// Posts a trip, by default for a boat like Cal's, and returns its path.
+fn Team.post_trip(self, time: Str, boat: Str = tall_boat) -> Text {
+  "{@path}/trips/{@sue.post("{@path}/trips", trip_at(time, boat)).text_at("id")}"
 }
 
 // The numbers in each of a trip's stacks, from the top down.
@@ -637,6 +640,85 @@ test "a boat that misses its time isn't counted as having arrived" with scenario
     expect team.val.post("{trip}/arrive", "").status() == 204
     expect stop(team.forecast()) == "16:00 plain no_trip"
     expect team.forecast().json_at("next.lift") == "[1]"
+  })
+}
+
+const small_boat = `{"max_weight_kg": 40000, "stacks": 1, "stack_height": 2}`
+
+// Sets the clock, and then a line of plain sections that are laid ten minutes apart from noon. Both
+// captains have the small boat.
+fn plain_team(from: Str, length: Int, in_port: Size) -> Team {
+  move_clock(until(from))
+  team = new_team(project: """
+    \{"name": "Plain", "deck_space": 2, "seconds_per_section": 600, "starts": "{at("12:00")}",
+     "types": [\{"name": "plain", "weight_kg": 9000}], "line": [\{"type": "plain", "count": {length}}]}
+    """)
+  for name in ["cal", "cam"] {
+    expect team.sue.put("{team.path}/crew/{name}", captain_of(small_boat)).status() == 200
+  }
+
+  expect team.stock("plain", List.filled_by(in_port, i => 1 + i)) == 204
+  team
+}
+
+fn until(time_of_day: Str) -> Duration {
+  (time.parse(at(time_of_day)) else panic("that's no time")) - Clock.now()
+}
+
+// Posts a trip, which this captain claims for that time and gets this stack. Returns its path.
+fn Team.sail(self, captain: TestClient, time: Str, stack: List<Int>) -> Text {
+  trip = @post_trip(time, small_boat)
+  expect stacks(captain.post("{trip}/claim", arriving(time))) == [stack]
+  trip
+}
+
+fn Team.all_stops(self) -> List<Text> {
+  forecast = @forecast()
+  ["first_stop", "first_stop_if_nobody_claims", "first_stop_without_overdue"].map(
+    field => forecast.json_at(field)
+  )
+}
+
+fn third_position_stop(cause: Str, more: Str = "") -> Text {
+  "\{\"at\":\"{at("12:20")}\",\"position\":3,\"type\":\"plain\",\"cause\":\"{cause}\"{more}}"
+}
+
+// At 10:30, Cal has brought the first half of a line of four, and Cam is overdue with the rest.
+// Returns the team, and the path of Cam's trip.
+fn with_cam_overdue(in_port: Size) -> (Team, Text) {
+  team = plain_team("08:00", 4, in_port)
+  (first, second) = (team.sail(team.cal, "09:00", [1, 2]), team.sail(team.cam, "10:00", [3, 4]))
+  wait(until("09:00"))
+  expect team.val.post("{first}/arrive", "").status() == 204
+  wait(until("09:30"))
+  expect team.all_stops() == ["null", "null", "null"]
+  wait(until("10:30"))
+  (team, second)
+}
+
+test "the forecast says how long an overdue boat can be waited for, until it comes" with scenarios {
+  // Cam's sections count as neither afloat nor in port.
+  (in_port, cause) = [(6, "no_trip"), (4, "no_stock")][each(0..2)]
+  with_server(() => {
+    (team, missing) = with_cam_overdue(in_port)
+    expect team.all_stops() == ["null", "null", third_position_stop(cause)]
+
+    expect team.val.post("{missing}/arrive", "").status() == 204
+    expect team.all_stops() == ["null", "null", "null"]
+  })
+}
+
+test "no trip covers for an overdue boat until it's given a new time" with scenarios {
+  with_server(() => {
+    (team, missing) = with_cam_overdue(6)
+    cover = team.post_trip("11:00", small_boat)
+    expect stacks(team.sue.get(cover)) == [[]]
+    expect team.all_stops() == ["null", "null", third_position_stop("no_trip")]
+
+    expect team.sue.post("{missing}/delay", arriving("14:00")).status() == 204
+    expect stacks(team.sue.get(cover)) == [[5, 6]]
+    awaited = ",\"trip\":\"{team.sue.get(missing).text_at("id")}\",\"until\":\"{at("14:00")}\""
+    expect team.all_stops() == ["null", third_position_stop("late_boat", awaited), "null"]
   })
 }
 

@@ -28,6 +28,11 @@ pub data Situation {
   claimed: List<Voyage>,  // in the order that they were claimed
 }
 
+// The situation if these claimed boats never come. Their sections aren't back in port.
+pub fn Situation.without(self, trips: [Text]) -> Situation {
+  Situation { ..self, claimed: @claimed.filter(voyage => not trips.has(voyage.trip)) }
+}
+
 pub data Offer { trip: Text, arrives: Moment, boat: Boat }
 
 pub type Cause =
