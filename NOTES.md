@@ -7,6 +7,9 @@
   that, but would let a stranger keep real crew from signing up.
 - **Did a stranger create a project before there was a key?** It carries on like any other, so they
   can still add 200,000 sections to it, and nothing removes it.
+- **Should `first_stop_without_overdue` allow for the boat turning up?** Here it doesn't, and rule 8 is
+  taken to end when the boat arrives. The plan isn't the best possible, so taking a section from that
+  boat can leave another's load buried, and the work can then stop sooner than if it had never come.
 
 ## Rules that must always hold
 1. No boat is given more weight, more stacks or a higher stack than it can take.
@@ -43,6 +46,7 @@
 - The next section is needed one `seconds_per_section` after the last was laid, or at `starts` for the first, and never before now.
 - An unclaimed trip whose time has passed is `lapsed`. It has no load and isn't counted on, but can still be claimed for a new time.
 - A claimed boat whose time has passed is `overdue`. The loads, the advice, `first_stop` and `first_stop_if_nobody_claims` expect it at any moment, so no trip covers for it until it's given a new time or released.
+- Until the next section is needed, the advice may name one on an overdue boat. From that moment it names a boat that's due by then, if one can supply it, so the vessel should ask again.
 - `first_stop_without_overdue` is what `first_stop_if_nobody_claims` would be if no overdue boat ever came. Their sections count as neither on a boat nor in port, also in choosing the cause. It's null if no boat is overdue, or if the line would be finished without them.
 - A delay may give any future time, even an earlier one.
 - A trip leaves the board when its last section is lifted, or when it's released after arriving. One released before that is open again, for its posted time and boat.

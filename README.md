@@ -135,8 +135,9 @@ start from an empty store, and cover every route, including any that's added lat
 - That valid requests are accepted, that a report acts on the section or trip that it names, and
   what the replies say, apart from the numbers, positions, weight and boat of a load on the board.
 - Which sections go on which boat, how unclaimed loads adjust, and the forecast. They're compared
-  with a plain count of the pipe, and both stops with a model that acts out the work until it's
-  stuck. For `first_stop`, it draws a line, a deck and some trips, and claims those as posted.
+  with a plain count of the pipe, and all three stops with a model that acts out the work until it's
+  stuck. For `first_stop`, it draws a line, a deck and some trips, and claims those as posted. For
+  `first_stop_without_overdue`, one or two boats then never come, though the advice counts on them.
 - That loads which are in time and in the line's order aren't jammed by boats that were loaded for
   less of it. In other cases, the advice isn't always the best that there is (NOTES.md).
 - That whoever can sign up can be appointed and dismissed, and that another project can't change the

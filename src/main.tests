@@ -1218,6 +1218,30 @@ test "once the open trips are claimed as posted, the work stops when it was fore
   with_server(() => { _ = job.act_out() })
 }
 
+// Lets a claimed boat miss its time and never come. Returns false if none is at sea.
+fn Model.lose_a_boat(edit self, pick: Pick) -> Bool {
+  at_sea = @boats.keys().filter(captain => @boats.get(captain)?.is_here == false)
+  if at_sea.is_empty() { return false }
+  lost = @boats.swap_remove(at_sea[pick % at_sea.size]) else panic("it was just listed")
+  expect @team.sue.post("{lost.path}/delay", "\{\"arrives\": \"{Clock.now() + 1s}\"}").status()
+    == 204
+  wait(2s)
+  true
+}
+
+test "if an overdue boat never comes, the work stops when it was foretold" (job: Job, pick: Pick)
+    with scenarios {
+  set_time_limit(120s)
+  with_server(() => {
+    var model = job.set_up()
+    model.claim_as_posted(job.is_claimed_last_first)
+    expect stop(model.team.forecast(), "first_stop_without_overdue") == "none"
+    if not model.lose_a_boat(pick) { return }
+    if each(false, true) { _ = model.lose_a_boat(pick) }
+    model.expect_true_forecast(model.team.forecast(), "first_stop_without_overdue")
+  })
+}
+
 fn drawn_trip(hours: Hours, stacks: Few = 1, height: Height = 3) -> DrawnTrip {
   DrawnTrip { hours, stacks, height, tens_of_kg: 9 }
 }
@@ -1278,6 +1302,31 @@ test "a late boat that makes up time doesn't jam the load that covers for it" wi
     expect stop(foretold) == "none"
     model.expect_true_forecast(foretold, "first_stop")
     expect model.laid == [3, 12, 4, 13, 1, 11, 2]
+  })
+}
+
+test "the advice turns from an overdue boat to one that's here when the pipe is needed"
+    with scenarios {
+  with_server(() => {
+    job = Job {
+      line: [:plain, :plain, :anode, :plain, :plain, :plain, :plain],
+      deck_space: 1,
+      plain: 9,
+      anodes: 9,
+      history: [:sail(:cal, 0), :delay(:cal, 3)],
+      trips: [drawn_trip(1, height: 4), drawn_trip(8)],
+      is_claimed_last_first: false,
+    }
+
+    var model = job.set_up()
+    model.claim_as_posted(false)
+    model.act(:arrive(:cal))
+    expect model.lose_a_boat(0)
+    foretold = model.team.forecast()
+    expect foretold.json_at("next.lift") == "[3]"
+    expect stop(foretold, "first_stop_without_overdue") == "15:00 plain late_boat"
+    model.expect_true_forecast(foretold, "first_stop_without_overdue")
+    expect model.laid == [1, 2, 11]
   })
 }
 

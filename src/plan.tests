@@ -277,6 +277,18 @@ fn Situation.can_reach(self, kind: Kind) -> Bool {
     )
 }
 
+fn Situation.lay(edit self, kind: Kind) {
+  _ = @deck.remove(@deck.find(kind) else panic("it wasn't lifted"))
+  _ = @to_lay.remove(0)
+  @next_position += 1
+  @next_needed += @pace
+}
+
+fn Situation.expect_stopped_at(self, foretold: Stop?) {
+  expect foretold.map(stop => (stop.at, stop.position, stop.kind))
+    == @to_lay.first().map(kind => (@next_needed, @next_position, kind))
+}
+
 test "with every offer claimed and fresh advice for each section, the work stops as foretold" (
   world: World,
 ) {
@@ -292,12 +304,54 @@ test "with every offer claimed and fresh advice for each section, the work stops
   while now.to_lay.first() is some(kind) and now.can_reach(kind) {
     for number in make(now, []).next_lifts { now.lift(number) }
 
-    _ = now.deck.remove(now.deck.find(kind) else panic("it wasn't lifted"))
-    _ = now.to_lay.remove(0)
-    now.next_position += 1
-    now.next_needed += now.pace
+    now.lay(kind)
   }
 
-  expect foretold.first_stop.map(stop => (stop.at, stop.position, stop.kind))
-    == now.to_lay.first().map(kind => (now.next_needed, now.next_position, kind))
+  now.expect_stopped_at(foretold.first_stop)
+}
+
+// The advice at this time, which expects the overdue boats at any moment.
+fn Situation.advice_at(edit self, time: Moment, overdue: [Text]) -> List<Number> {
+  for edit voyage in @claimed {
+    if overdue.has(voyage.trip) { voyage.arrives = time + 1ms }
+  }
+
+  make(self, []).next_lifts
+}
+
+fn Situation.is_on(self, trips: [Text], number: Number) -> Bool {
+  @claimed.any(
+    voyage => trips.has(voyage.trip) and voyage.load.cargo().any(cargo => cargo.number == number)
+  )
+}
+
+test "advice that counts on boats which never come doesn't bring the stop forward" (
+  world: World,
+  other: OtherBoat,
+  asks_early: [Bool; 12],
+) {
+  // One more boat is claimed at any turn. It's overdue, and the first that was drawn may be too.
+  var now = world.situation()
+  turn = min(each(0..=3), now.claimed.size)
+  now.claimed.insert(
+    turn,
+    claimed("other", other.arrives, spell(other.cargo), other.first, base: 60),
+  )
+  overdue: List<Text> = if each(false, true) { ["other"] } else { ["other", "claimed 0"] }
+  foretold = make(now.without(overdue), []).first_stop
+
+  while now.to_lay.first() is some(kind) and now.without(overdue).can_reach(kind) {
+    // Ahead of time, the vessel may be told to use an overdue boat, and has to ask again.
+    if asks_early[now.next_position - 1] {
+      for number in now.advice_at(now.next_needed - 30m, overdue) {
+        if not now.is_on(overdue, number) { now.lift(number) }
+      }
+    }
+
+    for number in now.advice_at(now.next_needed, overdue) { now.lift(number) }
+
+    now.lay(kind)
+  }
+
+  now.expect_stopped_at(foretold)
 }
