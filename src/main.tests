@@ -722,6 +722,22 @@ test "no trip covers for an overdue boat until it's given a new time" with scena
   })
 }
 
+test "of two boats that are loaded equally far, the vessel is advised to use the last claimed"
+    with scenarios {
+  with_server(() => {
+    team = plain_team("06:00", 2, 4)
+    first = team.sail(team.cal, "11:00", [1, 2])
+    expect team.cal.post("{first}/delay", arriving("14:00")).status() == 204
+    _ = team.sail(team.cam, "11:00", [3, 4])
+
+    // It makes no difference which of them comes first.
+    for new_time in ["10:00", "11:00", "11:30"] {
+      expect team.cal.post("{first}/delay", arriving(new_time)).status() == 204
+      expect team.forecast().json_at("next.lift") == "[3]"
+    }
+  })
+}
+
 test "a rejection brings the stop forward, and the pace runs from the last lay" with scenarios {
   with_server(() => {
     team = stocked_team()

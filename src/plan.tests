@@ -87,6 +87,14 @@ test "an earlier trip keeps its positions when a later one is claimed first" {
   expect numbers(plan) == [[100, 200]]
 }
 
+test "the boat that's loaded furthest is used first, or on a tie the last claimed" {
+  // Each boat has position 1, and is loaded as far as this.
+  lengths = [each(1..=2), each(1..=2), each(1..=2)]
+  boats = List.filled_by(3, i => claimed("{i}", 9, "a".repeat(lengths[i]), base: 10 * i))
+  chosen = lengths.find_last_where(length => length == lengths.max()) else panic("there's no boat")
+  expect make(situation("aa", claimed: boats), []).next_lifts == [10 * chosen + 1]
+}
+
 test "the vessel digs for a section only as deep as its deck allows" {
   boats = [claimed("x", 9, "bba")]
   roomy = make(situation("abb", deck_space: 3, claimed: boats), [])
