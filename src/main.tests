@@ -708,6 +708,17 @@ test "the forecast says how long an overdue boat can be waited for, until it com
   })
 }
 
+test "every overdue boat is left out, and not just the first" with scenarios {
+  with_server(() => {
+    team = plain_team("08:00", 4, 4)
+    _ = (team.sail(team.cal, "09:00", [1, 2]), team.sail(team.cam, "10:00", [3, 4]))
+    wait(until("09:30"))
+    expect stop(team.forecast(), "first_stop_without_overdue") == "12:20 plain no_stock"
+    wait(until("10:30"))
+    expect stop(team.forecast(), "first_stop_without_overdue") == "12:00 plain no_stock"
+  })
+}
+
 test "no trip covers for an overdue boat until it's given a new time" with scenarios {
   with_server(() => {
     (team, missing) = with_cam_overdue(6)

@@ -15,7 +15,9 @@ slowest = {}
 
 
 def start():
-    server = subprocess.Popen([os.environ["PROGRAM"]], env={**os.environ, "FOUNDER_KEY": KEY}, stdout=subprocess.PIPE)
+    # README.md says to allow this much for the two projects below.
+    settings = {**os.environ, "FOUNDER_KEY": KEY, "STET_MEMORY": "256M"}
+    server = subprocess.Popen([os.environ["PROGRAM"]], env=settings, stdout=subprocess.PIPE)
     assert server.stdout.readline(), "the server didn't start"
     return server
 
@@ -46,6 +48,13 @@ def join(name):
 
 def in_hours(hours):
     return (datetime.datetime.now(datetime.timezone.utc) + datetime.timedelta(hours=hours)).isoformat()
+
+
+def forecast_with_overdue(token, project, trip):
+    """Has a boat miss its time, which adds a third rehearsal to the forecast."""
+    call(token, "POST /projects/{p}/trips/{t}/delay", {"arrives": in_hours(2 / 3_600)}, 204, p=project, t=trip)
+    time.sleep(2.1)
+    return call(token, "GET /projects/{p}/forecast", p=project)
 
 
 server = start()
@@ -85,6 +94,8 @@ try:
         assert claimed["stacks"] == board[i]["stacks"]
     stop = call(sue, "GET /projects/{p}/forecast", p=project)["first_stop"]
     assert (stop["position"], stop["cause"]) == (24_001, "no_trip")
+    stop = forecast_with_overdue(sue, project, trips[39])["first_stop_without_overdue"]
+    assert (stop["position"], stop["cause"]) == (23_401, "no_trip")
 
     call(val, "POST /projects/{p}/trips/{t}/arrive", {}, 204, p=project, t=trips[0])
     for number, action in [(0, "lift"), (0, "lay"), (1, "lift"), (1, "reject"), (2, "lift"), (2, "return")]:
@@ -119,6 +130,7 @@ try:
         call(sue, "POST /projects/{p}/trips/{t}/delay", {"arrives": in_hours(2_200)}, 204, p=project, t=each["id"])
     call(captains[39], "POST /projects/{p}/trips/{t}/claim", {"arrives": in_hours(51)}, p=project, t=trip)
     call(sue, "GET /projects/{p}/forecast", p=project)
+    assert forecast_with_overdue(sue, project, trip)["overdue_trips"] == [trip]
     call(captains[39], "POST /projects/{p}/trips/{t}/release", {}, 204, p=project, t=trip)
 
     server.terminate()
