@@ -29,8 +29,6 @@ data Sent { request: Request }
 pub Founder is verbs.Caller<Text> {
   checks = ["founder key"]
   fn admit(take by: SignedIn<Text>, given: Sent, edit _tx: verbs.NoDatabase) -> Founder {
-    claim if succeeds { FounderKey.matches returned true }
-
     // A header that's sent twice can't be read, and is as wrong as any other.
     sent = given.request.header_bytes("founder-key") catch _ { none }
     if not (sent is some(key) and settings.Given<FounderKey>.get().matches(key)) {
