@@ -57,4 +57,3 @@
 - Projects know nothing of each other. The superintendent sees to it that a boat isn't working for two at once.
 - A name can't look like an email address, with an @ after its first character. An older account that has such a name can't be added to a crew, but can be demoted or dismissed from one that it founded.
 - Any other account can be appointed by its name, and needn't consent. Nobody can change their own place, or that of a captain who has a claimed trip.
-- Limits: 20 projects created by a member. In a project, 50 types, a line of 100,000, 200,000 sections (5,000 in a request), 200 crew, 40 trips at once, a deck of 1,000 and a day for each section. On a boat, 40 stacks of 15. Times are within ten years of now.

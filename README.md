@@ -96,6 +96,25 @@ A refusal is `{"error": CODE, "message": …}`. A write that's repeated with the
 something of a project where the caller has since lost the job. Lists of projects, sections and
 replacements take `?limit=`, and `?from=` with the `next` of the page before.
 
+## Limits
+- **Crew.** An appointment needs no consent, and nobody can leave by themselves. So any
+  superintendent can put their project in your list.
+- **Projects** are never removed, and an account can create 20 in its life.
+- **Projects know nothing of each other,** so a captain can hold a full load in each. The
+  superintendent has to see to it that a boat isn't working for two at once.
+- **The plan isn't always the best possible.** It goes a position at a time and never looks back, so
+  it can foretell a stop that other lifts or loads would avoid. If the first of two boats takes a
+  light section, a heavy one may then fit on neither.
+- **A claimed load isn't restacked.** After a delay or a rejection, a section may lie beneath one
+  that's now needed later. Release the trip and claim it again for a new load.
+- **Only the superintendent posts trips,** so a captain can't offer one.
+- **A stack limit is a number of stacks and a height,** of at most 40 and 15. There's no way to say
+  that one type can't lie on another, and all sections of a type weigh the same.
+- **A boat lies alongside until it's empty or sent back.** The plan sets no limit on that wait.
+- **Sizes.** A project has at most 50 types, a line of 100,000, 200,000 sections (5,000 in a request),
+  200 crew, 40 trips at once, a deck of 1,000 and a day for each section. Times are within ten years
+  of now.
+
 ## How sure it is
 The proofs take the server library's word for its store and its sign-in. Those about stored data
 start from an empty store, and cover every route, including any that's added later.
@@ -117,14 +136,14 @@ start from an empty store, and cover every route, including any that's added lat
   lay meets one need if any of its type is open. That it's the oldest is only tested.
 - **The line** is laid in its order, and the deck is never over its space.
 - **Callers.** What's inside a project's rows is read only for a signed-in caller who is in its
-  crew, or by the rules that check a change. That leaves out keys and counts, such as which sections
+  crew, or by the rules that check a change. That leaves out rows' keys and counts, such as which sections
   are in port. Sections, trips and the crew are changed only by someone whose job the table above
   says that is. Each `GET` in that table succeeds only for the roles listed there, and so does
   appointing someone, or posting or claiming a trip, even as a repeat. That a new `GET` is refused
   to outsiders, the vessel and captains is only tested, until it has a claim of its own.
-- **The key.** No route creates a project unless the same request has presented something with the
-  key's SHA-256 hash, so none does if there's no key. Reading the key from its setting and its header
-  is only tested.
+- **The key.** No route creates a project until that request has passed the check of the key. That
+  accepts only what has the key's SHA-256 hash, and nothing if there's no key. That the check is given
+  the real setting and the request's header is only tested.
 
 **Checked on every change,** which isn't saved if it fails
 - The count of laid sections agrees with the sections themselves, and the quotas on projects, crew,
@@ -139,7 +158,8 @@ start from an empty store, and cover every route, including any that's added lat
   stuck. For `first_stop`, it draws a line, a deck and some trips, and claims those as posted. For
   `first_stop_without_overdue`, one or two boats then never come, though the advice counts on them.
 - That loads which are in time and in the line's order aren't jammed by boats that were loaded for
-  less of it. In other cases, the advice isn't always the best that there is (NOTES.md).
+  less of it. In other cases, the advice isn't always the best that there is. That a tie between
+  two boats goes to the last claimed.
 - That whoever can sign up can be appointed and dismissed, and that another project can't change the
   reply to a repeat.
 - That someone with neither the key nor a job stores nothing but their account and sign-ins, on any
