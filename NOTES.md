@@ -1,33 +1,33 @@
 # Notes
 
 ## Open questions about the spec
-- **Should there be a limit on accounts?** Anyone may sign up, and accounts are never removed. One
-  address can make 600 an hour, each of up to 8 KB with its 20 sign-ins. At that rate it would fill a
-  256 MB server in under two days, and more addresses would be quicker. A cap on accounts would stop
-  that, but would let a stranger keep real crew from signing up.
-- **Did a stranger create a project before there was a key?** It carries on like any other, so they
-  can still add 200,000 sections to it, and nothing removes it.
-- **Should `first_stop_without_overdue` allow for the boat turning up?** Here it doesn't, and rule 8 is
-  taken to end when the boat arrives. The plan isn't the best possible, so taking a section from that
-  boat can leave another's load buried, and the work can then stop sooner than if it had never come.
+- **Should a spare give way to a section that the line needs?** Here it doesn't, as in the ticket's
+  case 7. So when the vessel lays a spare, even as the plan expected, its replacement can push a later
+  section off an open trip, and `first_stop` then moves earlier. Rule 6 is taken to be about the loads
+  that the board showed with the forecast. Claiming a trip fixes its load, and so removes the risk.
 
 ## Rules that must always hold
 1. No boat is given more weight, more stacks or a higher stack than it can take.
-2. No section lies beneath one that is planned to come off later.
+2. No section lies beneath one that is planned to come off later. A spare is planned to come off after
+   its position's own section, and before any for a later position.
 3. Each numbered section is in exactly one place, and a laid or rejected one stays there. The board
    never offers one twice.
 4. Rejecting a section creates exactly one replacement need, for its type, however often it's reported.
    A need is met only once.
 5. The line is laid in its fixed order, from a deck that never holds more than it has room for.
 6. If the boats keep their times and the vessel lifts as advised, the work doesn't stop before the
-   superintendent was told it would.
+   superintendent was told it would. The advice is `next.lift` and then `next.lift_spares`.
 7. Only a project's crew can see it, and each of them can do only their own job.
 8. While a boat is overdue, the work doesn't stop before `first_stop_without_overdue` says, even if
    that boat never comes, so long as the other claimed boats keep their times and the vessel lifts as
-   advised.
+   advised. This ends when the overdue boat arrives, since taking a section from it can leave another
+   boat's load buried.
 9. No project is created without the key, so someone who has neither the key nor a job can store
    nothing but their own account and sign-ins.
 10. The key never appears in a reply, the log or the stored data.
+11. No claim adds a spare that takes its type past its count, counting those on deck and on claimed
+    boats. Nor would all the board's offers together.
+12. A project that has never had a count above 0 is planned as if there were no such thing as a spare.
 
 ## Other rules
 - The superintendent posts each trip, with an arrival time and the size of boat to plan for until a captain claims it.
@@ -39,9 +39,16 @@
 - A claim is refused if there's nothing for that boat to bring at that time, as when earlier trips cover the line.
 - Sections in an unclaimed load are still in port. The lowest numbers of a type are shipped first.
 - Unclaimed trips are filled in order of arrival, then of posting. Nothing is loaded beyond a position that nothing can supply.
-- If a claimed boat will be late, an earlier unclaimed trip carries spares for its positions. The late boat's sections are used further on, and the vessel may have to return some to reach the rest.
+- If a claimed boat will be late, an earlier unclaimed trip carries other sections for its positions. The late boat's sections are used further on, and the vessel may have to return some to reach the rest.
 - If several claimed boats could supply a position, the vessel is advised to use the one that's loaded furthest along the line, or on a tie the last claimed.
 - The forecast supposes that the vessel makes the lifts it advises, only as it needs them, and returns nothing. The advice goes by claimed boats alone, even if they're still at sea.
+- A type's missing spares are its count, less its spares on deck, on claimed boats however late, and offered for earlier positions. One that the plan expects to use isn't missing until it has gone.
+- Right after a position's own section goes on an unclaimed trip, its type's missing spares go on that trip too, with the same position. As many go as the port has, the boat can take and the deck would then hold beside that section. The rest wait for the next such position.
+- In finding that room on deck, the spares that would be lifted from claimed boats for the same lay come first.
+- A claim fixes which sections are spares. Each stays one until it's laid, rejected, returned or released, even if the count is lowered or the line takes no more of its type.
+- `next.lift_spares` takes, again and again, the lowest-numbered spare that's on top of a stack, is labeled for that position or an earlier one, and is on a claimed boat that's due by then, while the deck has room for it beside the section to be laid. If the vessel has to wait for that section, "then" is the end of the wait. It's empty if the section can't be had.
+- The plan uses a spare only when the work would otherwise stop or wait, so after borrowing a section that was loaded for a later position. It takes one from the deck first, and else digs for one as it would borrow. The forecast supposes that the vessel does the same, though it may lay, reject or return a spare like any section.
+- A list of spares with several faults is refused for its first wrong or repeated type, before its total.
 - To reach a section, the deck needs room for it and for all that lie on top of it.
 - The next section is needed one `seconds_per_section` after the last was laid, or at `starts` for the first, and never before now.
 - An unclaimed trip whose time has passed is `lapsed`. It has no load and isn't counted on, but can still be claimed for a new time.
@@ -53,6 +60,7 @@
 - A released or returned section counts as in port at once, so report it when it's back there.
 - Only a section on deck can be rejected. Its need is met by the next section of its type to be laid, oldest need first, and stays open if the line takes no more of that type. Of needs from the same millisecond, the lowest section number is met first.
 - A new project without the right key gets 403 whatever its body says. HTTP drops the spaces at either end of a header, so a `FOUNDER_KEY` that has any there can't be sent.
+- Anyone may sign up, and accounts have no cap. A project from before there was a key carries on like any other.
 - A project is never removed, its line and types can't be changed, and a section can't be removed or renumbered.
 - Projects know nothing of each other. The superintendent sees to it that a boat isn't working for two at once.
 - A name can't look like an email address, with an @ after its first character. An older account that has such a name can't be added to a crew, but can be demoted or dismissed from one that it founded.
