@@ -8,7 +8,9 @@ import server/saved_state { Tx }
 import server/verbs
 import ./founder_key { FounderKey }
 import ./load { Boat }
-import ./state { database, CrewMember, Place, Project, Role, Sailing, Section, State, Trip }
+import ./state {
+  database, CrewMember, Place, Project, Role, Sailing, Section, SpareCount, State, Trip,
+}
 
 pub type Action = see_board | see_pipe | manage | sail | change_sailing | handle_pipe
 
@@ -132,6 +134,8 @@ pub fn Viewer.laid(self, state: State) -> Size { state.laid(@reader) }
 pub fn Viewer.last_laid_at(self, state: State) -> Moment? {
   state.progress_of(@reader)?.last_laid_at
 }
+
+pub fn Viewer.spares_wanted(self, state: State) -> List<SpareCount> { state.spares_wanted(@reader) }
 
 pub fn Viewer.section(self, state: State, number: Int) -> Section {
   @read(error.found(state.sections.get((@project_id(), number))))

@@ -39,6 +39,7 @@ data TypeView {
   on_boats: Int,
   in_port: Int,
   open_replacements: Int,
+  spares_wanted: Int,
 }
 
 TypeView is Json { kind as "type" }
@@ -121,5 +122,6 @@ fn type_view(state: State, viewer: Viewer, ahead: Outlook, kind: Kind) -> TypeVi
     on_boats: state.sections.count_by(it => it.place, (project, "boat", kind)),
     in_port: ahead.situation.port[kind].size,
     open_replacements: state.replacements.all_by(it => it.open).under((project, kind)).count(),
+    spares_wanted: viewer.spares_wanted(state)[kind],
   }
 }

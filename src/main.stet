@@ -17,6 +17,7 @@ import ./forecast
 import ./founder_key
 import ./projects
 import ./replacements
+import ./spares
 import ./state { database }
 import ./stock
 import ./trips
@@ -39,6 +40,7 @@ fn add_routes(edit router: http.Router<Text>) {
   projects.add_routes(edit router)
   crew.add_routes(edit router)
   stock.add_routes(edit router)
+  spares.add_routes(edit router)
   trips.add_routes(edit router)
   vessel.add_routes(edit router)
   replacements.add_routes(edit router)

@@ -594,7 +594,8 @@ test "the forecast follows stock, trips, claims and delays" with scenarios {
     expect stop(late) == "12:00 plain late_boat" and late.text_at("first_stop.until") == at("13:30")
     expect first.ends_with(late.text_at("first_stop.trip"))
     expect late.json_at("types.0")
-      == `{"type":"plain","to_lay":4,"on_deck":[],"on_boats":2,"in_port":2,"open_replacements":0}`
+      == `{"type":"plain","to_lay":4,"on_deck":[],"on_boats":2,"in_port":2,"open_replacements":0,`
+        + `"spares_wanted":0}`
 
     // Cam's boat comes first and covers for the late one.
     expect stacks(team.cam.post("{second}/claim", arriving("11:00"))) == [[3], [4]]
@@ -763,6 +764,80 @@ test "a rejection brings the stop forward, and the pace runs from the last lay" 
   })
 }
 
+fn boat_of(stack_count: Int, height: Int, kg: Int = 100_000) -> Text {
+  "\{\"max_weight_kg\": {kg}, \"stacks\": {stack_count}, \"stack_height\": {height}}"
+}
+
+// Sets the clock to 06:00, and then a line of these types that are laid ten minutes apart from
+// noon. The port has plain from 1, and anodes 101 and 102. Both captains have this boat.
+fn spares_team(types: Str, deck_space: Int, boat: Str, plain: Size = 8) -> Team {
+  move_clock(until("06:00"))
+  runs = types.words().map(kind => "\{\"type\": \"{kind}\", \"count\": 1}").join(", ")
+  team = new_team(project: """
+    \{"name": "Spares", "deck_space": {deck_space}, "seconds_per_section": 600,
+     "types": [\{"name": "plain", "weight_kg": 9000}, \{"name": "anode", "weight_kg": 11000}],
+     "starts": "{at("12:00")}", "line": [{runs}]}
+    """)
+  for name in ["cal", "cam"] {
+    expect team.sue.put("{team.path}/crew/{name}", captain_of(boat)).status() == 200
+  }
+
+  expect team.stock("plain", List.filled_by(plain, i => 1 + i)) == 204
+  expect team.stock("anode", [101, 102]) == 204
+  team
+}
+
+fn spares_of(counts: [(Str, Int)]) -> Text {
+  listed = counts.map(((kind, count)) => "\{\"type\": \"{kind}\", \"count\": {count}}")
+  "\{\"spares\": [{listed.join(", ")}]}"
+}
+
+// Returns "done", or the code of a 400.
+fn Team.set_spares(self, counts: [(Str, Int)]) -> Text {
+  reply = @sue.put("{@path}/spares", spares_of(counts))
+  if reply.status() == 204 { return "done" }
+  expect reply.status() == 400
+  reply.text_at("error")
+}
+
+// A field of the forecast's two types, as JSON.
+fn Team.by_type(self, field: Str) -> Text {
+  forecast = @forecast()
+  "{forecast.json_at("types.0.{field}")} {forecast.json_at("types.1.{field}")}"
+}
+
+test "the superintendent sets the spares, and each list replaces the last" with scenarios {
+  with_server(() => {
+    team = spares_team("plain anode", 3, boat_of(1, 3))
+    expect team.by_type("spares_wanted") == "0 0"
+    expect team.set_spares([("plain", 1), ("anode", 1)]) == "done"
+
+    most = Int.max_value()
+    expect team.set_spares([("plain", 2), ("anode", 1)]) == "too_many_spares"
+    expect team.set_spares([("plain", most), ("anode", most)]) == "too_many_spares"
+    expect team.set_spares([("plain", 0), ("bend", 1)]) == "unknown_type"
+    expect team.set_spares([("", 3)]) == "unknown_type"
+    expect team.set_spares([("plain", 0), ("plain", 0)]) == "duplicate_type"
+    for body in [
+      spares_of([("plain", -1)]),
+      `{"spares": [{"type": "plain", "count": 0.5}]}`,
+      "\{}",
+    ] {
+      expect team.sue.put("{team.path}/spares", body).status() == 400
+    }
+
+    for (person, status) in [(team.val, 403), (team.cal, 403), (sign_up("eve"), 404)] {
+      expect person.put("{team.path}/spares", spares_of([])).status() == status
+    }
+
+    kill()
+    start([])
+    expect team.by_type("spares_wanted") == "1 1"
+    expect team.set_spares([("anode", 2)]) == "done" and team.by_type("spares_wanted") == "0 2"
+    expect team.set_spares([]) == "done" and team.by_type("spares_wanted") == "0 0"
+  })
+}
+
 // The reads that all of the crew may make, and those that the vessel may make as well.
 const board_reads = "/projects/:project /projects/:project/trips /projects/:project/trips/:trip"
 
@@ -780,6 +855,7 @@ fn set_up_customer(name: Str) -> Customer {
   expect team.report("lift", 1) == "done" and team.report("lay", 1) == "done"
   expect team.report("lift", 2) == "done" and team.report("reject", 2) == "done"
   expect team.report("lift", 11) == "done"
+  expect team.set_spares([("anode", 1)]) == "done"
   spare = sign_up("{name}spare")
   expect sue.put("{path}/crew/{name}spare", `{"role": "superintendent"}`).status() == 200
 
@@ -794,6 +870,8 @@ fn set_up_customer(name: Str) -> Customer {
       (cal, "POST DELETE /projects/:project/trips /projects/:project/trips/:trip"),
       (cal, "GET POST /projects/:project/sections/* /projects/:project/replacements"),
       (cal, "GET /projects/:project/forecast"),
+      (val, "PUT /projects/:project/spares"),
+      (cal, "PUT /projects/:project/spares"),
       // So that these two are refused a new read until it's listed.
       (val, "GET /projects/:project/* except {board_reads} {pipe_reads}"),
       (cal, "GET /projects/:project/* except {board_reads}"),
@@ -844,6 +922,7 @@ test "whoever has neither the key nor a job stores nothing but their account and
       north_line,
       captain_of(tall_boat),
       `{"type": "plain", "numbers": [50]}`,
+      spares_of([("plain", 1)]),
       trip_at("10:00"),
       arriving("10:00"),
       `{"name": "eve2", "password": "a long password"}`,

@@ -25,6 +25,17 @@ pub fn Project.kind_named(self, name: Str) -> Kind? {
   Kind.of(try @types.find_where(each => each.name == name))
 }
 
+// How many spares of each of a project's types its superintendent wants on deck.
+pub type SpareCount = Int where it >= 0
+pub data SpareCounts { by_kind: List<SpareCount> }
+
+// Whether a deck that had them all would still have room for the section that's to be laid.
+pub fn SpareCounts.leave_room_on(self, deck_space: DeckSpace) -> Bool {
+  claim result == (@by_kind.sum() < deck_space)
+
+  @by_kind.sum(count => i128(count)) < deck_space
+}
+
 pub type Role = superintendent | vessel | captain(Boat)
 pub data CrewMember { name: Text, role: Role }
 
@@ -138,6 +149,8 @@ pub type State {
   // By project and the rejected section's number, so a section can't have two.
   pub replacements: store.Table<SectionKey, Private<Replacement>, store.InMemory, ReplacementIndexes> =
     store.Table(),
+  // A project has a row here once its spares have been set.
+  pub spare_counts: store.Table<Text, Private<SpareCounts>> = store.Table(),
   // How many projects each member has created.
   pub created: store.Table<Text, Int> = store.Table(),
 }
@@ -188,7 +201,7 @@ pub State is saved_state.Stored {
 
   fn rules(before: State, after: State, edit tx: Tx) {
     // A new table won't compile until it's listed here.
-    State { projects, crew, sections, trips, progress, replacements, created } = after
+    State { projects, crew, sections, trips, progress, replacements, spare_counts, created } = after
 
     kept_line =
       tx.keeps_rule("a project's line is fixed", projects.all_old_rows(before.projects, _ => false))
@@ -205,6 +218,19 @@ pub State is saved_state.Stored {
       by_superintendent,
     )
     proved require kept_crew
+
+    counts_are_allowed = spare_counts.all_changes(before.spare_counts, (project, _, new_row) => {
+      reader = private_rows.read_as(project)
+      before.role_of(reader, tx.user_id) == :superintendent
+        and new_row?.read(reader) is some(counts)
+        and counts.leave_room_on(after.project(reader).deck_space)
+    })
+
+    kept_counts = tx.keeps_rule(
+      "only a superintendent sets the spares, and they leave room on deck",
+      counts_are_allowed,
+    )
+    proved require kept_counts
 
     moves_are_possible = sections.all_changes(before.sections, ((project, _), old_row, new_row) => {
       reader = private_rows.read_as(project)
@@ -408,6 +434,12 @@ pub fn State.progress_of(self, reader: Reader) -> Progress? {
 }
 
 pub fn State.laid(self, reader: Reader) -> Size { @progress_of(reader)?.laid else 0 }
+
+// By type.
+pub fn State.spares_wanted(self, reader: Reader) -> List<SpareCount> {
+  @spare_counts.get(reader.owner)?.read(reader)?.by_kind
+    else List.filled(@project(reader).types.size, SpareCount(0))
+}
 
 fn State.sailing(self, reader: Reader, trip: Str) -> Sailing? {
   stored = try @trips.get((reader.owner, trip))

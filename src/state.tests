@@ -68,6 +68,18 @@ test "projects and crews have quotas" {
     .contains("full")
 }
 
+fn put_counts(edit state: State, by_kind: List<SpareCount>) {
+  state.spare_counts.put("p", Private("p", SpareCounts { by_kind }))
+}
+
+test "only a superintendent sets the spares, and they leave room on deck" {
+  expect broken_by("sue", state => put_counts(edit state, [0, 1])) == ""
+  expect broken_by("sue", state => put_counts(edit state, [1, 1])).contains("sets the spares")
+  for name in ["val", "cal", "bo"] {
+    expect broken_by(name, state => put_counts(edit state, [0, 1])).contains("sets the spares")
+  }
+}
+
 fn put_section(edit state: State, number: Int, place: Place, kind: Kind = 0) {
   state.sections.put(("p", number), Private("p", Section { kind, place }))
 }
