@@ -9,8 +9,15 @@ pub type StackHeight = Int where 1 <= it <= 15
 pub data Boat is Json { max_weight_kg: Kilograms, stacks: StackCount, stack_height: StackHeight }
 
 // A section on a boat. `position` is the place in the line that it was loaded for, counting from 1,
-// so sections are planned to come off in the order of their positions.
-pub data Cargo { number: Number, kind: Kind, weight_kg: Kilograms, position: Int }
+// so sections are planned to come off in the order of their positions. A spare shares its position
+// with the section that's to be laid there, and comes off after it.
+pub data Cargo {
+  number: Number,
+  kind: Kind,
+  weight_kg: Kilograms,
+  position: Int,
+  is_spare: Bool = false,
+}
 
 // Each stack is listed from the top down. `last_position` is the latest that was ever loaded.
 pub type Load {
@@ -27,7 +34,10 @@ pub type Load {
   // No section lies beneath one that's planned to come off later.
   claim every stack in @stacks {
     every below in 0..stack.size {
-      every above in 0..below { stack[above].position < stack[below].position }
+      every above in 0..below {
+        stack[above].position < stack[below].position
+          or (stack[above].position == stack[below].position and stack[below].is_spare)
+      }
     }
   }
   claim every stack in @stacks {
@@ -85,10 +95,10 @@ pub proof fn listed_means_carried(load: Load, number: Int) {
   }
 }
 
-// Adds a section that's needed later than all the others, and returns false if it doesn't fit. It
+// Adds a section that's to come off after all the others, and returns false if it doesn't fit. It
 // goes beneath the lowest stack, which leaves the least to dig through if the plan changes.
 pub fn Load.add(edit self, cargo: Cargo) -> Bool {
-  require cargo.position > @last_position
+  require cargo.position > @last_position or (cargo.position == @last_position and cargo.is_spare)
   claim result
     == (old @weight_kg + cargo.weight_kg <= @boat.max_weight_kg
       and (old @stacks).any(stack => stack.size < @boat.stack_height))
@@ -146,12 +156,13 @@ pub data Slot { stack: Size, depth: Size }
 
 // Finds the section of this type that has the fewest on top of it, and of those the first planned.
 // It only looks through the top `reach` layers, at sections loaded for positions up to `due_by`.
-pub fn Load.nearest(self, kind: Kind, reach: Int, due_by: Int) -> Slot? {
+// It finds only spares or only the others, as `is_spare` says.
+pub fn Load.nearest(self, kind: Kind, is_spare: Bool, reach: Int, due_by: Int) -> Slot? {
   var best: Slot? = none, best_rank = (Int.max_value(), Int.max_value())
   for stack, pile in @stacks {
     for depth, cargo in pile {
       if depth >= reach or cargo.position > due_by { break }
-      if cargo.kind != kind { continue }
+      if cargo.kind != kind or cargo.is_spare != is_spare { continue }
       if (Int(depth), cargo.position) < best_rank {
         best = Slot { stack, depth }
         best_rank = (depth, cargo.position)

@@ -24,3 +24,14 @@ test "a boat is loaded up to its weight exactly, and no further" {
   expect load.add(cargo(4, weight_kg: 10))
   expect not load.add(cargo(5, weight_kg: 1))
 }
+
+test "a spare shares its position, and lies beneath that position's own section" {
+  var load = Load(Boat { max_weight_kg: 100, stacks: 1, stack_height: 4 })
+  expect load.add(cargo(1)) and load.add(Cargo { ..cargo(1), number: 9, is_spare: true })
+  expect load.add(cargo(2))
+  expect load.stacks[0].map(each => each.number) == [1, 9, 2]
+  expect load.nearest(0, is_spare: true, reach: 3, due_by: 1) == Slot { stack: 0, depth: 1 }
+
+  _ = load.lift(0)
+  expect load.nearest(0, is_spare: false, reach: 3, due_by: 2) == Slot { stack: 0, depth: 1 }
+}

@@ -6,6 +6,11 @@
 // 2. A claimed boat, if the section's turn has come.
 // 3. The port, by the earliest unclaimed trip that has room for it.
 // 4. A claimed boat, by borrowing a section that was loaded for a later position.
+// 5. The spares on deck.
+// 6. The spares on a claimed boat.
+//
+// The first four leave spares alone, except to lift any that are in the way. Before each lay, the
+// spares whose turn has come are lifted to the deck, as far as it has room.
 //
 // A boat counts only once it has arrived, and a section on it only if the deck has room for that
 // section and all that lie on top of it. If none has one, the work stops until another boat comes.
@@ -19,7 +24,8 @@ pub data Voyage { trip: Text, arrives: Moment, load: Load }
 pub data Situation {
   weights: List<Kilograms>,  // by type
   port: List<List<Number>>,  // by type, in the order that they're shipped
-  deck: List<Kind>,
+  deck: List<Kind>,          // apart from spares
+  spares_on_deck: List<Kind>,
   deck_space: Int,
   to_lay: List<Kind>,
   next_position: Int,
@@ -49,14 +55,37 @@ pub data Plan {
   first_stop: Stop?,
   // The sections to lift from a claimed boat, top first, to get the one that's needed next.
   next_lifts: List<Number>,
+  // The spares to lift after those, and before the lay.
+  next_spare_lifts: List<Number>,
 }
+
+// The lists count sections by type.
+type Deck { spares: List<Int>, others: List<Int>, free_space: Int }
+
+fn Deck.put(edit self, kind: Kind, is_spare: Bool) {
+  edit counts = if is_spare { @spares } else { @others }
+  counts[kind] += 1
+  @free_space -= 1
+}
+
+// Returns false if there's no such section.
+fn Deck.use_up(edit self, kind: Kind, is_spare: Bool) -> Bool {
+  edit counts = if is_spare { @spares } else { @others }
+  if counts[kind] == 0 { return false }
+  counts[kind] -= 1
+  @free_space += 1
+  true
+}
+
+// A section that's being laid has been used up already, but needs its room until the lay.
+fn Deck.has_room_for_spare(self) -> Bool { @free_space > 1 }
 
 type Rehearsal {
   claimed: List<Voyage>,  // in the order that they're tried
   unclaimed: List<Voyage>,
-  on_deck: List<Int>,  // by type
-  free_space: Int,
-  shipped: List<Size>,  // how many of each type have left the port
+  deck: Deck,
+  were_spares_claimed: Bool,  // If not, there's no need to search the boats for them.
+  shipped: List<Size>,        // how many of each type have left the port
   time: Moment,
 }
 
@@ -130,7 +159,7 @@ pub fn make(situation: Situation, offers: [Offer]) -> Plan {
   }
 
   var rehearsal = Rehearsal(situation, offers)
-  var first_stop: Stop? = none, next_lifts = List<Number>()
+  var first_stop: Stop? = none, next_lifts = List<Number>(), next_spare_lifts = List<Number>()
   for done, kind in situation.to_lay {
     invariant if situation.has_distinct_stock() { rehearsal.has_no_repeats(situation) }
 
@@ -151,11 +180,16 @@ pub fn make(situation: Situation, offers: [Offer]) -> Plan {
       }
     }
 
-    if done == 0 { next_lifts = supply.lifts }
+    spare_lifts = rehearsal.lift_spares(position)
+    if done == 0 {
+      next_lifts = supply.lifts
+      next_spare_lifts = spare_lifts
+    }
+
     rehearsal.time += situation.pace
   }
 
-  Plan { unclaimed: rehearsal.unclaimed, first_stop, next_lifts }
+  Plan { unclaimed: rehearsal.unclaimed, first_stop, next_lifts, next_spare_lifts }
 }
 
 fn Rehearsal.new(situation: Situation, offers: [Offer]) -> Rehearsal {
@@ -163,8 +197,10 @@ fn Rehearsal.new(situation: Situation, offers: [Offer]) -> Rehearsal {
   claim situation.calls_for_all(result.unclaimed)
   claim every number: Int { times_loaded(result.unclaimed, number) == 0 }
 
-  var on_deck = List.filled(situation.weights.size, 0)
-  for kind in situation.deck { on_deck[kind] += 1 }
+  zeros = List.filled(situation.weights.size, 0)
+  var deck = Deck { spares: zeros, others: zeros, free_space: situation.deck_space }
+  for kind in situation.deck { deck.put(kind, is_spare: false) }
+  for kind in situation.spares_on_deck { deck.put(kind, is_spare: true) }
 
   // When two boats have a section for a position, the one that isn't used is left on top of the
   // rest of its load. So use the boat that's loaded furthest along the line, or on a tie the last
@@ -178,8 +214,10 @@ fn Rehearsal.new(situation: Situation, offers: [Offer]) -> Rehearsal {
       arrives: offer.arrives,
       load: Load(offer.boat),
     }),
-    on_deck,
-    free_space: situation.deck_space - situation.deck.size,
+    deck,
+    were_spares_claimed: situation.claimed.any(
+      voyage => voyage.load.stacks.any(stack => stack.any(cargo => cargo.is_spare))
+    ),
     shipped: List.filled(situation.weights.size, Size(0)),
     time: situation.next_needed,
   }
@@ -213,29 +251,30 @@ fn Rehearsal.supply(edit self, situation: Situation, kind: Kind, position: Int) 
   proved require situation.takes(kind, position)
   claim @follows(old self, situation)
 
-  if @on_deck[kind] > 0 {
-    @on_deck[kind] -= 1
-    @free_space += 1
-    return Supply {}
-  }
-
-  @dig(kind, due_by: position)
+  @take_from_deck(kind, is_spare: false)
+    else @dig(kind, is_spare: false, due_by: position)
     else @ship(situation, kind, position)
-    else @dig(kind, due_by: Int.max_value())
+    else @dig(kind, is_spare: false, due_by: Int.max_value())
+    else @take_from_deck(kind, is_spare: true)
+    else @dig(kind, is_spare: true, due_by: Int.max_value())
+}
+
+fn Rehearsal.take_from_deck(edit self, kind: Kind, is_spare: Bool) -> Supply? {
+  if @deck.use_up(kind, is_spare) { Supply {} } else { none }
 }
 
 // Takes a section from a claimed boat, and leaves those that lay on top of it on the deck.
-fn Rehearsal.dig(edit self, kind: Kind, due_by: Int) -> Supply? {
+fn Rehearsal.dig(edit self, kind: Kind, is_spare: Bool, due_by: Int) -> Supply? {
   claim identical(@unclaimed, old @unclaimed) and identical(@shipped, old @shipped)
 
   for edit voyage in @claimed {
     if voyage.arrives > @time { continue }
-    slot = voyage.load.nearest(kind, reach: @free_space, due_by: due_by) else continue
+    slot =
+      voyage.load.nearest(kind, is_spare, reach: @deck.free_space, due_by: due_by) else continue
     var lifts = List<Number>()
     for _ in 0..slot.depth {
       in_the_way = voyage.load.lift(slot.stack)
-      @on_deck[in_the_way.kind] += 1
-      @free_space -= 1
+      @deck.put(in_the_way.kind, in_the_way.is_spare)
       lifts.push(in_the_way.number)
     }
 
@@ -246,12 +285,45 @@ fn Rehearsal.dig(edit self, kind: Kind, due_by: Int) -> Supply? {
   none
 }
 
+// Lifts to the deck the claimed boats' spares for this position and earlier ones, while it has
+// room.
+fn Rehearsal.lift_spares(edit self, position: Int) -> List<Number> {
+  claim identical(@unclaimed, old @unclaimed) and identical(@shipped, old @shipped)
+
+  var lifts = List<Number>()
+  while @were_spares_claimed and @deck.has_room_for_spare() {
+    (boat, stack) = @lowest_spare_on_top(due_by: position) else break
+    spare = @claimed[boat].load.lift(stack)
+    @deck.put(spare.kind, is_spare: true)
+    lifts.push(spare.number)
+  }
+
+  lifts
+}
+
+// The claimed boat and the stack whose top is the lowest-numbered spare that's here and due.
+fn Rehearsal.lowest_spare_on_top(self, due_by: Int) -> (Size, Size)? {
+  var best: (Size, Size)? = none, lowest = Int.max_value()
+  for boat, voyage in @claimed {
+    if voyage.arrives > @time { continue }
+    for stack, pile in voyage.load.stacks {
+      top = pile.first() else continue
+      if top.is_spare and top.position <= due_by and top.number < lowest {
+        best = (boat, stack)
+        lowest = top.number
+      }
+    }
+  }
+
+  best
+}
+
 // Adds a section from the port to an unclaimed load.
 fn Rehearsal.ship(edit self, situation: Situation, kind: Kind, position: Int) -> Supply? {
   proved require situation.takes(kind, position)
   claim @follows(old self, situation)
 
-  if @free_space == 0 { return none }
+  if @deck.free_space == 0 { return none }
   number = try situation.port[kind].get(@shipped[kind])
   cargo = Cargo { number, kind, weight_kg: situation.weights[kind], position }
   for edit voyage in @unclaimed {
@@ -269,5 +341,5 @@ fn Rehearsal.dead_end(self, situation: Situation, kind: Kind) -> Cause {
   is_afloat = @claimed.any(voyage => voyage.load.cargo().any(cargo => cargo.kind == kind))
   is_in_port = @shipped[kind] < situation.port[kind].size
   if not is_afloat and not is_in_port { return :no_stock }
-  if @free_space == 0 { :deck_full } else if is_afloat { :buried } else { :no_trip }
+  if @deck.free_space == 0 { :deck_full } else if is_afloat { :buried } else { :no_trip }
 }

@@ -1,9 +1,14 @@
 // In these tests a line is written as letters. Type a weighs 10 kg and b 15 kg, and their sections
-// in port are numbered from 100 and 200. One is laid each hour from hour 10.
+// in port are numbered from 100 and 200. One is laid each hour from hour 10. On deck or on a boat,
+// a capital letter is a spare.
 
 fn hour(n: Int) -> Moment { Moment.epoch() + 1h * n }
 
-fn kinds(letters: Str) -> List<Kind> { letters.bytes.map(letter => Kind(Int(letter) - 97)) }
+fn kinds(letters: [u8]) -> List<Kind> {
+  letters.map(letter => Kind(Int(letter.lower_ascii()) - 97))
+}
+
+fn is_capital(letter: u8) -> Bool { letter is 'A'..='Z' }
 
 fn situation(
   letters: Str,
@@ -16,7 +21,8 @@ fn situation(
   Situation {
     weights: [10, 15],
     port: [List.filled_by(a, i => Number(100 + i)), List.filled_by(b, i => Number(200 + i))],
-    deck: kinds(deck),
+    deck: kinds(deck.bytes.filter(letter => not is_capital(letter))),
+    spares_on_deck: kinds(deck.bytes.filter(is_capital)),
     deck_space,
     to_lay: kinds(letters),
     next_position: 1,
@@ -39,12 +45,15 @@ fn offer(
   }
 }
 
-// A claimed boat with one stack. Its sections' positions run from `first` on, and their numbers
-// are those plus `base`.
+// A claimed boat with one stack. Its sections' positions run from `first` on, with each spare
+// sharing the one above it. Their numbers run from `first` plus `base`.
 fn claimed(trip: Str, arrives: Int, letters: Str, first: Int = 1, base: Int = 0) -> Voyage {
   var stacked = Load(Boat { max_weight_kg: 1_000, stacks: 1, stack_height: 15 })
+  var position = first - 1
   for i, kind in kinds(letters) {
-    expect stacked.add(Cargo { number: base + first + i, kind, weight_kg: 10, position: first + i })
+    is_spare = is_capital(letters[i])
+    if i == 0 or not is_spare { position += 1 }
+    expect stacked.add(Cargo { number: base + first + i, kind, weight_kg: 10, position, is_spare })
   }
 
   Voyage { trip, arrives: hour(arrives), load: stacked }
@@ -116,6 +125,54 @@ test "a stop that no boat ends has its cause, and nothing beyond it is loaded" {
 test "a finished line needs nothing" {
   plan = make(situation(""), [offer("x", 9)])
   expect plan.first_stop is none and numbers(plan) == [[]]
+}
+
+fn advice(given: Situation) -> (List<Number>, List<Number>) {
+  plan = make(given, [])
+  (plan.next_lifts, plan.next_spare_lifts)
+}
+
+test "spares are lifted lowest first, while there's room beside the section to be laid" {
+  boats = [claimed("x", 9, "aAA", base: 20), claimed("y", 10, "BB", base: 10)]
+  expect advice(situation("a", deck_space: 9, claimed: boats)) == ([21], [11, 12, 22, 23])
+  expect advice(situation("a", deck_space: 4, claimed: boats)) == ([21], [11, 12, 22])
+  expect advice(situation("a", deck: "bB", deck_space: 4, claimed: boats)) == ([21], [11])
+  expect advice(situation("a", deck: "a", deck_space: 2, claimed: boats)) == ([], [11])
+}
+
+test "a spare is left if it's covered, for a later position or not yet here" {
+  for other in [claimed("y", 9, "bB"), claimed("y", 9, "B", first: 2), claimed("y", 11, "B")] {
+    expect advice(situation("a", deck: "a", claimed: [other])) == ([], [])
+  }
+}
+
+test "spares are lifted after a wait for the section, but not if it can't be had" {
+  expect advice(situation("a", claimed: [claimed("x", 12, "aA")])) == ([1], [2])
+  expect advice(situation("a", claimed: [claimed("x", 9, "B")])) == ([], [])
+}
+
+test "a spare is used only instead of stopping or waiting, and one on deck goes first" {
+  (later, spare) = (claimed("x", 9, "a", first: 5), claimed("y", 9, "A", first: 7))
+  expect advice(situation("a", deck: "A", claimed: [later, spare])) == ([5], [])
+  expect advice(situation("a", deck: "A", claimed: [spare])) == ([], [])
+  expect advice(situation("a", claimed: [spare, claimed("z", 11, "a")])) == ([7], [])
+  expect numbers(make(situation("a", deck: "A"), [offer("x", 10)])) == [[100]]
+
+  late_offer = make(situation("aa", deck: "A"), [offer("x", 11)])
+  expect late_offer.first_stop is none and late_offer.unclaimed[0].load.last_position == 2
+}
+
+test "a spare that's lifted out of the way is still kept until last" {
+  given = situation("abb", a: 0, deck_space: 3, claimed: [claimed("x", 9, "Ba")])
+  expect advice(given) == ([1, 2], [])
+  expect numbers(make(given, [offer("y", 9)])) == [[200, 201]]
+  expect make(given, []).first_stop?.position == 3
+}
+
+test "spares take up the room that digging would need" {
+  other = claimed("y", 9, "bba", first: 3)
+  stop_beside = make(situation("aa", deck_space: 3, claimed: [claimed("x", 9, "aB"), other]), [])
+  expect stop_beside.first_stop == Stop { at: hour(11), position: 2, kind: 0, cause: :buried }
 }
 
 // Small generated worlds, in which ties, shortages and jammed decks are common.
