@@ -7,9 +7,10 @@ import server/private_rows { Private, Reader }
 import server/saved_state { Tx }
 import server/verbs
 import ./founder_key { FounderKey }
+import ./line { SpareCount }
 import ./load { Boat }
 import ./state {
-  database, CrewMember, Place, Project, Role, Sailing, Section, SpareCount, State, Trip,
+  database, CrewMember, Place, Project, Role, Sailing, Section, State, Trip,
 }
 
 pub type Action = see_board | see_pipe | manage | sail | change_sailing | handle_pipe

@@ -13,6 +13,9 @@ pub data SectionType { name: Name, weight_kg: Kilograms }
 // The number that's painted on a section. It's small enough for any JSON reader to keep exact.
 pub type Number = Int where 0 <= it <= 999_999_999_999_999
 
+// How many spares of a type to keep on deck.
+pub type SpareCount = Int where it >= 0
+
 // A stretch of the line that is all of one type.
 pub type RunLength = Int where 1 <= it <= max_sections
 pub data Run { kind: Kind, count: RunLength }

@@ -74,6 +74,11 @@ pub fn Load.cargo(self) -> List<Cargo> {
   @stacks.flat_map(stack => stack)
 }
 
+// The type of each of its spares.
+pub fn Load.spare_kinds(self) -> List<Kind> {
+  @stacks.flat_map(stack => stack.filter(cargo => cargo.is_spare).map(cargo => cargo.kind))
+}
+
 pub fn Load.is_empty(self) -> Bool {
   claim if result {
     every number: Int { @times_listed(number) == 0 }

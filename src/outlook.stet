@@ -35,6 +35,7 @@ pub fn of(state: State, viewer: Viewer, now: Moment) -> Outlook {
     port: List.filled_by(project.types.size, kind => numbers_in(state, viewer, :port, Kind(kind))),
     deck: on_deck.map(row => viewer.read(row).kind),
     spares_on_deck: [],
+    spares_wanted: List.filled(project.types.size, line.SpareCount(0)),
     deck_space: project.deck_space,
     to_lay: line.remaining(project.line, laid),
     next_position: laid + 1,

@@ -10,12 +10,13 @@
 // 6. The spares on a claimed boat.
 //
 // The first four leave spares alone, except to lift any that are in the way. Before each lay, the
-// spares whose turn has come are lifted to the deck, as far as it has room.
+// spares whose turn has come are lifted to the deck, as far as it has room. If the position's
+// section came from the port, its type's missing spares then follow it, on the same trip.
 //
 // A boat counts only once it has arrived, and a section on it only if the deck has room for that
 // section and all that lie on top of it. If none has one, the work stops until another boat comes.
 // If no boat helps, the rehearsal ends, since nothing beyond that position can be laid.
-import ./line { Kilograms, Kind, Number }
+import ./line { Kilograms, Kind, Number, SpareCount }
 import ./load { Boat, Cargo, Load }
 
 // A trip with its load. The load of an unclaimed trip starts empty.
@@ -26,6 +27,7 @@ pub data Situation {
   port: List<List<Number>>,  // by type, in the order that they're shipped
   deck: List<Kind>,          // apart from spares
   spares_on_deck: List<Kind>,
+  spares_wanted: List<SpareCount>,  // by type
   deck_space: Int,
   to_lay: List<Kind>,
   next_position: Int,
@@ -85,12 +87,14 @@ type Rehearsal {
   unclaimed: List<Voyage>,
   deck: Deck,
   were_spares_claimed: Bool,  // If not, there's no need to search the boats for them.
+  missing_spares: List<Int>,  // by type. A spare that the plan uses up doesn't become missing.
   shipped: List<Size>,        // how many of each type have left the port
   time: Moment,
 }
 
-// A section that's ready to be laid. If it came from a claimed boat, it's the last of `lifts`.
-data Supply { trip: Text = "", lifts: List<Number> = [] }
+// A section that's ready to be laid. If it came from a claimed boat, it's the last of `lifts`. If
+// it came from the port, `offer` says which of the unclaimed trips took it.
+data Supply { trip: Text = "", lifts: List<Number> = [], offer: Size? = none }
 
 // Whether this is a section in port, listed with its type's weight, and labeled with a position
 // that is still to be laid and takes its type.
@@ -181,6 +185,7 @@ pub fn make(situation: Situation, offers: [Offer]) -> Plan {
     }
 
     spare_lifts = rehearsal.lift_spares(position)
+    if supply.offer is some(offer) { rehearsal.ship_spares(situation, kind, position, offer) }
     if done == 0 {
       next_lifts = supply.lifts
       next_spare_lifts = spare_lifts
@@ -207,6 +212,7 @@ fn Rehearsal.new(situation: Situation, offers: [Offer]) -> Rehearsal {
   // claimed.
   claimed = situation.claimed.sorted_by(voyage => voyage.load.last_position).reversed()
 
+  afloat = situation.claimed.flat_map(voyage => voyage.load.spare_kinds())
   Rehearsal {
     claimed,
     unclaimed: offers.map(offer => Voyage {
@@ -215,9 +221,11 @@ fn Rehearsal.new(situation: Situation, offers: [Offer]) -> Rehearsal {
       load: Load(offer.boat),
     }),
     deck,
-    were_spares_claimed: situation.claimed.any(
-      voyage => voyage.load.stacks.any(stack => stack.any(cargo => cargo.is_spare))
-    ),
+    were_spares_claimed: not afloat.is_empty(),
+    missing_spares: List.filled_by(situation.weights.size, kind => {
+      held = deck.spares[kind] + afloat.count(each => each == kind)
+      max(situation.spares_wanted[kind] - held, 0)
+    }),
     shipped: List.filled(situation.weights.size, Size(0)),
     time: situation.next_needed,
   }
@@ -324,16 +332,41 @@ fn Rehearsal.ship(edit self, situation: Situation, kind: Kind, position: Int) ->
   claim @follows(old self, situation)
 
   if @deck.free_space == 0 { return none }
-  number = try situation.port[kind].get(@shipped[kind])
-  cargo = Cargo { number, kind, weight_kg: situation.weights[kind], position }
-  for edit voyage in @unclaimed {
+  cargo = try @next_in_port(situation, kind, position, is_spare: false)
+  for offer, edit voyage in @unclaimed {
     if voyage.arrives <= @time and voyage.load.add(cargo) {
       @shipped[kind] += 1
-      return Supply { trip: voyage.trip }
+      return Supply { trip: voyage.trip, offer }
     }
   }
 
   none
+}
+
+// Adds a type's missing spares to the unclaimed load that has just taken this position's section.
+// They're on top of it by now and the deck has room for them, so they'll be lifted before the lay.
+fn Rehearsal.ship_spares(edit self, situation: Situation, kind: Kind, position: Int, offer: Size) {
+  proved require situation.takes(kind, position)
+  claim @follows(old self, situation)
+
+  while @missing_spares[kind] > 0 and @deck.has_room_for_spare() {
+    spare = @next_in_port(situation, kind, position, is_spare: true) else return
+    if not @unclaimed[offer].load.add(spare) { return }
+    @shipped[kind] += 1
+    @missing_spares[kind] -= 1
+    @deck.put(kind, is_spare: true)
+  }
+}
+
+fn Rehearsal.next_in_port(
+  self,
+  situation: Situation,
+  kind: Kind,
+  position: Int,
+  is_spare: Bool,
+) -> Cargo? {
+  number = try situation.port[kind].get(@shipped[kind])
+  Cargo { number, kind, weight_kg: situation.weights[kind], position, is_spare }
 }
 
 // Says why a section of this type can't be had, even when every boat has arrived.

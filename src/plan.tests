@@ -17,12 +17,14 @@ fn situation(
   deck: Str = "",
   deck_space: Int = 2,
   claimed: List<Voyage> = [],
+  wanted: Str = "",  // the spares to keep
 ) -> Situation {
   Situation {
     weights: [10, 15],
     port: [List.filled_by(a, i => Number(100 + i)), List.filled_by(b, i => Number(200 + i))],
     deck: kinds(deck.bytes.filter(letter => not is_capital(letter))),
     spares_on_deck: kinds(deck.bytes.filter(is_capital)),
+    spares_wanted: [wanted.count("A"), wanted.count("B")],
     deck_space,
     to_lay: kinds(letters),
     next_position: 1,
@@ -175,13 +177,48 @@ test "spares take up the room that digging would need" {
   expect stop_beside.first_stop == Stop { at: hour(11), position: 2, kind: 0, cause: :buried }
 }
 
+// Each unclaimed load's spares, as their numbers and positions.
+fn spares(plan: Plan) -> List<Text> {
+  plan.unclaimed.map(voyage => {
+    listed = voyage.load.cargo().filter(cargo => cargo.is_spare)
+    listed.map(cargo => "{cargo.number}@{cargo.position}").join(" ")
+  })
+}
+
+test "missing spares follow their type's next section, as far as the port, boat and deck allow" {
+  (given, roomy) = (situation("baa", deck_space: 3, wanted: "AA"), offer("x", 9, height: 9))
+  expect numbers(make(given, [roomy])) == [[200, 100, 101, 102, 103]]
+  expect spares(make(given, [roomy])) == ["101@2 102@2"]
+  expect spares(make(given, [offer("x", 9), offer("y", 9)])) == ["101@2", "103@3"]
+  expect spares(make(situation("baa", a: 2, deck_space: 3, wanted: "AA"), [roomy])) == ["101@2"]
+
+  crowded = situation("aba", deck: "b", deck_space: 3, wanted: "AA")
+  expect spares(make(crowded, [roomy])) == ["101@1 103@3"]
+}
+
+test "a spare isn't missing while it's on a late boat, or on deck and about to be used" {
+  late = situation("aa", deck_space: 3, claimed: [claimed("x", 20, "aA")], wanted: "AA")
+  expect spares(make(late, [offer("y", 9, height: 9)])) == ["101@1"]
+
+  used = make(situation("aa", deck: "A", wanted: "A"), [offer("y", 11)])
+  expect used.first_stop is none and numbers(used) == [[100]]
+}
+
+test "a claimed boat's spares get the room on deck before more are offered" {
+  given = situation("aa", claimed: [claimed("x", 9, "B")], wanted: "A")
+  expect numbers(make(given, [offer("y", 9)])) == [[100, 101]]
+  expect spares(make(given, [offer("y", 9)])) == [""]
+}
+
 // Small generated worlds, in which ties, shortages and jammed decks are common.
 type Letter = a | b
 type Letters = List<Letter> where it.size <= 12
+type Piece = a | b | spare_a | spare_b
+type Pieces = List<Piece> where it.size <= 12
 type Hour = Int where 8 <= it <= 20
 type Few = Int where 1 <= it <= 4
 type Stock = Int where 0 <= it <= 8
-data DrawnClaim { arrives: Hour, cargo: Letters, first: Few }
+data DrawnClaim { arrives: Hour, cargo: Pieces, first: Few }
 data DrawnOffer { arrives: Hour, stacks: Few, height: Few, tens_of_kg: Few }
 type DrawnClaims = List<DrawnClaim> where it.size <= 3
 type DrawnOffers = List<DrawnOffer> where it.size <= 4
@@ -190,20 +227,29 @@ data World {
   line: Letters,
   a: Stock,
   b: Stock,
-  deck: Letters,
+  deck: Pieces,
   deck_space: Few,
   claims: DrawnClaims,
   offers: DrawnOffers,
+  has_spares: Bool,
+  wanted: Letters,
 }
 
 fn spell(letters: [Letter]) -> Text { letters.map(letter => letter.name).join("") }
 
+fn World.spell(self, pieces: [Piece]) -> Text {
+  letters = pieces.map(piece => ["a", "b", "A", "B"][Int(piece)]).join("")
+  if @has_spares { letters } else { letters.lower_ascii() }
+}
+
 fn World.situation(self) -> Situation {
   boats = List.filled_by(@claims.size, i => {
-    claimed("claimed {i}", @claims[i].arrives, spell(@claims[i].cargo), @claims[i].first, 20 * i)
+    claimed("claimed {i}", @claims[i].arrives, @spell(@claims[i].cargo), @claims[i].first, 20 * i)
   })
 
-  situation(spell(@line), @a, @b, spell(@deck.first_items(@deck_space)), @deck_space, boats)
+  deck = @spell(@deck.first_items(@deck_space))
+  wanted = spell(@wanted.first_items(if @has_spares { @deck_space - 1 } else { 0 })).upper_ascii()
+  situation(spell(@line), @a, @b, deck, @deck_space, boats, wanted)
 }
 
 fn World.sorted_offers(self) -> List<Offer> {
@@ -220,12 +266,26 @@ test "planned cargo comes from the port, once each, and is what its position nee
   var seen_numbers = Set<Int>(), seen_positions = Set<Int>()
   for voyage in make(given, world.sorted_offers()).unclaimed {
     for cargo in voyage.load.cargo() {
-      expect not seen_numbers.has(cargo.number) and not seen_positions.has(cargo.position)
+      expect not seen_numbers.has(cargo.number)
+      expect cargo.is_spare or not seen_positions.has(cargo.position)
       expect given.port[cargo.kind].has(cargo.number)
       expect cargo.kind == given.to_lay[cargo.position - 1]
       expect cargo.weight_kg == given.weights[cargo.kind]
       seen_numbers.add(cargo.number)
-      seen_positions.add(cargo.position)
+      if not cargo.is_spare { seen_positions.add(cargo.position) }
+    }
+  }
+}
+
+test "each spare goes with its position's own section, and none is past its count" (world: World) {
+  given = world.situation()
+  var held = given.spares_on_deck + given.claimed.flat_map(voyage => voyage.load.spare_kinds())
+  for voyage in make(given, world.sorted_offers()).unclaimed {
+    listed = voyage.load.cargo()
+    for spare in listed.filter(cargo => cargo.is_spare) {
+      expect listed.any(own => own.position == spare.position and not own.is_spare)
+      held.push(spare.kind)
+      expect held.count(kind => kind == spare.kind) <= given.spares_wanted[spare.kind]
     }
   }
 }
@@ -246,12 +306,14 @@ test "claiming a trip as it's offered changes no other load, and not the stop" (
   }
 }
 
+fn Situation.all_on_deck(self) -> List<Kind> { @deck + @spares_on_deck }
+
 // The first position for which too few sections of its type have arrived. It ignores stacking.
 fn first_shortfall(given: Situation, voyages: [Voyage]) -> Int? {
   for done, kind in given.to_lay {
     arrived = voyages.filter(voyage => voyage.arrives <= hour(10 + done))
     cargo = arrived.flat_map(voyage => voyage.load.cargo())
-    have = given.deck.count(each => each == kind) + cargo.count(each => each.kind == kind)
+    have = given.all_on_deck().count(each => each == kind) + cargo.count(each => each.kind == kind)
     if have < given.to_lay[..done + 1].count(each => each == kind) { return done + 1 }
   }
 
@@ -322,11 +384,12 @@ test "loads that are stacked as the line needs aren't jammed by others for the s
 
 // What the vessel does when it's given advice: it takes this section off the top of a stack.
 fn Situation.lift(edit self, number: Number) {
-  expect @deck.size < @deck_space
+  expect @all_on_deck().size < @deck_space
   for edit voyage in @claimed {
     stack = voyage.load.stacks.find_where(each => each.first()?.number == number) else continue
     expect voyage.arrives <= @next_needed
-    @deck.push(voyage.load.lift(stack).kind)
+    cargo = voyage.load.lift(stack)
+    if cargo.is_spare { @spares_on_deck.push(cargo.kind) } else { @deck.push(cargo.kind) }
     return
   }
 
@@ -336,17 +399,23 @@ fn Situation.lift(edit self, number: Number) {
 fn Situation.can_reach(self, kind: Kind) -> Bool {
   here =
     @claimed.filter(voyage => voyage.arrives <= @next_needed).flat_map(voyage => voyage.load.stacks)
-  @deck.has(kind)
+  @all_on_deck().has(kind)
     or here.any(
-      stack => stack.first_items(@deck_space - @deck.size).any(cargo => cargo.kind == kind)
+      stack => stack.first_items(@deck_space - @all_on_deck().size).any(cargo => cargo.kind == kind)
     )
 }
 
 fn Situation.lay(edit self, kind: Kind) {
-  _ = @deck.remove(@deck.find(kind) else panic("it wasn't lifted"))
+  edit pile = if @deck.has(kind) { @deck } else { @spares_on_deck }
+  _ = pile.remove(pile.find(kind) else panic("it wasn't lifted"))
   _ = @to_lay.remove(0)
   @next_position += 1
   @next_needed += @pace
+}
+
+fn Situation.advised_lifts(self) -> List<Number> {
+  (lifts, spare_lifts) = advice(self)
+  lifts + spare_lifts
 }
 
 fn Situation.expect_stopped_at(self, foretold: Stop?) {
@@ -356,6 +425,7 @@ fn Situation.expect_stopped_at(self, foretold: Stop?) {
 
 test "with every offer claimed and fresh advice for each section, the work stops as foretold" (
   world: World,
+  asks_again: Bool,
 ) {
   var now = world.situation()
   foretold = make(now, world.sorted_offers())
@@ -367,7 +437,12 @@ test "with every offer claimed and fresh advice for each section, the work stops
   }
 
   while now.to_lay.first() is some(kind) and now.can_reach(kind) {
-    for number in make(now, []).next_lifts { now.lift(number) }
+    // Asking again after any lift gives the rest of the same advice.
+    var lifts = now.advised_lifts()
+    while not lifts.is_empty() {
+      now.lift(lifts.remove(0))
+      if asks_again { expect now.advised_lifts() == lifts }
+    }
 
     now.lay(kind)
   }
@@ -381,7 +456,7 @@ fn Situation.advice_at(edit self, time: Moment, overdue: [Text]) -> List<Number>
     if overdue.has(voyage.trip) { voyage.arrives = time + 1ms }
   }
 
-  make(self, []).next_lifts
+  @advised_lifts()
 }
 
 fn Situation.is_on(self, trips: [Text], number: Number) -> Bool {
@@ -409,7 +484,8 @@ test "advice that counts on boats which never come doesn't bring the stop forwar
     // Ahead of time, the vessel may be told to use an overdue boat, and has to ask again.
     if asks_early[now.next_position - 1] {
       for number in now.advice_at(now.next_needed - 30m, overdue) {
-        if not now.is_on(overdue, number) { now.lift(number) }
+        if now.is_on(overdue, number) { break }
+        now.lift(number)
       }
     }
 

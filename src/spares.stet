@@ -5,9 +5,9 @@ import server/http { Request, Response, SignedIn }
 import server/private_rows { Private }
 import server/verbs { Verbs }
 import ./access
-import ./line { Kind }
+import ./line { Kind, SpareCount }
 import ./projects
-import ./state { database, Project, SpareCount, SpareCounts }
+import ./state { database, Project, SpareCounts }
 
 pub fn add_routes(edit router: http.Router<Text>) {
   router.write("PUT /projects/:project/spares", set)

@@ -5,7 +5,7 @@ import server/private_rows { Private, Reader }
 import server/saved_state { Tx }
 import server/store
 import ./access { Founder }
-import ./line { Kind, Name, Run, SectionType }
+import ./line { Kind, Name, Run, SectionType, SpareCount }
 import ./load { Boat, Cargo, Load }
 
 pub type DeckSpace = Int where 1 <= it <= 1_000
@@ -26,7 +26,6 @@ pub fn Project.kind_named(self, name: Str) -> Kind? {
 }
 
 // How many spares of each of a project's types its superintendent wants on deck.
-pub type SpareCount = Int where it >= 0
 pub data SpareCounts { by_kind: List<SpareCount> }
 
 // Whether a deck that had them all would still have room for the section that's to be laid.
