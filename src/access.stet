@@ -9,9 +9,7 @@ import server/verbs
 import ./founder_key { FounderKey }
 import ./line { SpareCount }
 import ./load { Boat }
-import ./state {
-  database, CrewMember, Place, Project, Role, Sailing, Section, State, Trip,
-}
+import ./state { database, CrewMember, Place, Project, Role, Sailing, Section, State, Trip }
 
 pub type Action = see_board | see_pipe | manage | sail | change_sailing | handle_pipe
 
@@ -176,11 +174,18 @@ pub fn Viewer.check_is_not(self, member: Str) {
   }
 }
 
-pub fn Viewer.move_section(self, edit state: State, number: Int, place: Place) {
+// The section is no longer a spare, unless the caller says that it is.
+pub fn Viewer.move_section(
+  self,
+  edit state: State,
+  number: Int,
+  place: Place,
+  is_spare: Bool = false,
+) {
   claim if succeeds { state.has_moved(old state, (@project_id(), number), place) }
   claim state.sections.differs_only_at((old state).sections, (@project_id(), number))
 
-  section = Section { ..@section(state, number), place }
+  section = Section { ..@section(state, number), place, is_spare }
   state.sections.put((@project_id(), number), Private(@project_id(), section))
 }
 

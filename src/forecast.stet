@@ -29,7 +29,14 @@ data StopView {
 
 StopView is Json { kind as "type" }
 
-data NextView { position: Int, kind: Text, needed_at: Moment, lift: List<Int> }
+data NextView {
+  position: Int,
+  kind: Text,
+  needed_at: Moment,
+  lift: List<Int>,
+  lift_spares: List<Int>,
+}
+
 NextView is Json { kind as "type" }
 
 data TypeView {
@@ -40,6 +47,8 @@ data TypeView {
   in_port: Int,
   open_replacements: Int,
   spares_wanted: Int,
+  spares_on_deck: List<Int>,
+  spares_on_boats: Int,
 }
 
 TypeView is Json { kind as "type" }
@@ -78,6 +87,7 @@ fn show(caller: SignedIn<Text>, request: Request, project: Str) -> Forecast {
       kind: ahead.project.types[kind].name,
       needed_at: ahead.situation.next_needed,
       lift: as_claimed.next_lifts.map(number => Int(number)),
+      lift_spares: as_claimed.next_spare_lifts.map(number => Int(number)),
     })
 
     Forecast {
@@ -115,6 +125,7 @@ fn stop_view(ahead: Outlook, stop: Stop, overdue_trips: [Text]) -> StopView {
 
 fn type_view(state: State, viewer: Viewer, ahead: Outlook, kind: Kind) -> TypeView {
   project = viewer.project_id()
+  spares_on_deck = state.sections.all_with_key(it => it.spare, (project, "deck", kind))
   TypeView {
     kind: ahead.project.types[kind].name,
     to_lay: ahead.situation.to_lay.count(each => each == kind),
@@ -122,6 +133,8 @@ fn type_view(state: State, viewer: Viewer, ahead: Outlook, kind: Kind) -> TypeVi
     on_boats: state.sections.count_by(it => it.place, (project, "boat", kind)),
     in_port: ahead.situation.port[kind].size,
     open_replacements: state.replacements.all_by(it => it.open).under((project, kind)).count(),
-    spares_wanted: viewer.spares_wanted(state)[kind],
+    spares_wanted: ahead.situation.spares_wanted[kind],
+    spares_on_deck: spares_on_deck.keys().map(((_, number)) => number),
+    spares_on_boats: state.sections.count_by(it => it.spare, (project, "boat", kind)),
   }
 }

@@ -595,12 +595,12 @@ test "the forecast follows stock, trips, claims and delays" with scenarios {
     expect first.ends_with(late.text_at("first_stop.trip"))
     expect late.json_at("types.0")
       == `{"type":"plain","to_lay":4,"on_deck":[],"on_boats":2,"in_port":2,"open_replacements":0,`
-        + `"spares_wanted":0}`
+        + `"spares_wanted":0,"spares_on_deck":[],"spares_on_boats":0}`
 
     // Cam's boat comes first and covers for the late one.
     expect stacks(team.cam.post("{second}/claim", arriving("11:00"))) == [[3], [4]]
 
-    // That leaves the late boat's anode under two spare sections, and the deck only takes two.
+    // That leaves the late boat's anode under two plain sections, and the deck only takes two.
     expect stop(team.forecast()) == "14:00 anode buried"
     expect team.val.post("{first}/arrive", "").status() == 204
     expect team.report("lift", 1) == "done" and team.report("return", 1) == "done"
@@ -835,6 +835,91 @@ test "the superintendent sets the spares, and each list replaces the last" with 
     expect team.by_type("spares_wanted") == "1 1"
     expect team.set_spares([("anode", 2)]) == "done" and team.by_type("spares_wanted") == "0 2"
     expect team.set_spares([]) == "done" and team.by_type("spares_wanted") == "0 0"
+  })
+}
+
+// Whether a section is marked as a spare. One that isn't has no such field.
+fn is_marked(section: json.Node) -> Bool {
+  mark = section.at("spare").opt_bool()
+  expect mark != false
+  mark is not none
+}
+
+// A trip's stacks from the top down, such as "[1@1 3@2] [2*@1]". That's each section's number, a
+// star if it's a spare, and its position.
+fn labeled(trip: Reply) -> Text {
+  shown = json.parse(trip.body)
+  var piles = List<Text>()
+  for stack in shown.at("stacks").items() {
+    var labels = List<Text>()
+    for cargo in stack.items() {
+      star = if is_marked(cargo) { "*" } else { "" }
+      labels.push("{cargo.at("number").int()}{star}@{cargo.at("position").int()}")
+    }
+
+    piles.push("[{labels.join(" ")}]")
+  }
+
+  piles.join(" ")
+}
+
+fn Team.load_of(self, trip: Str) -> Text { labeled(@sue.get(trip)) }
+
+// The sections that are spares in the project's list. Each one's own route has to agree.
+fn Team.spares(self) -> List<Int> {
+  listed = json.parse(@sue.get("{@path}/sections").body)
+  var numbers = List<Int>()
+  for section in listed.at("sections").items() {
+    if is_marked(section) { numbers.push(section.at("number").int()) }
+  }
+
+  for number in numbers {
+    expect @val.get("{@path}/sections/{number}").json_at("spare") == "true"
+  }
+
+  numbers
+}
+
+// `next.lift` and then `next.lift_spares`.
+fn Team.advice(self) -> Text {
+  forecast = @forecast()
+  "{forecast.json_at("next.lift")} {forecast.json_at("next.lift_spares")}"
+}
+
+fn Team.lift(self, numbers: [Int]) {
+  for number in numbers { expect @report("lift", number) == "done" }
+}
+
+fn Team.arrive(self, trip: Str) { expect @val.post("{trip}/arrive", "").status() == 204 }
+
+test "spares are loaded and lifted, and keep the work going after a rejection" with scenarios {
+  with_server(() => {
+    team = spares_team("plain plain anode plain", 3, boat_of(2, 3))
+    expect team.set_spares([("plain", 1), ("anode", 1)]) == "done"
+    (trip, offered) = (team.post_trip("09:00", boat_of(2, 3)), "[1@1 3@2 102*@3] [2*@1 101@3 4@4]")
+    expect team.load_of(trip) == offered and team.cal.get(trip).int_at("weight_kg") == 58_000
+    expect team.spares() == [] and team.by_type("spares_on_boats") == "0 0"
+
+    expect labeled(team.cal.post("{trip}/claim", arriving("09:00"))) == offered
+    expect team.spares() == [2, 102] and team.by_type("spares_on_boats") == "1 1"
+    expect team.by_type("on_boats") == "4 2" and team.advice() == "[1] [2]"
+
+    team.arrive(trip)
+    wait(until("11:00"))
+    team.lift([1, 2])
+    expect team.report("reject", 1) == "done"
+    kill()
+    start([])
+    expect team.by_type("on_deck") == "[2] []" and team.by_type("spares_on_deck") == "[2] []"
+    expect team.advice() == "[3] []" and team.all_stops() == ["null", "null", "null"]
+
+    team.lift_and("reject", 3)
+    expect team.advice() == "[101,4] []" and team.needs() == ["1 plain open", "3 plain open"]
+    expect stop(team.forecast()) == "12:30 plain no_trip"
+    expect team.forecast().int_at("first_stop.position") == 4
+
+    // A spare is rejected like any section.
+    expect team.report("reject", 2) == "done" and team.spares() == [102] and team.needs().size == 3
   })
 }
 

@@ -29,13 +29,17 @@ pub fn of(state: State, viewer: Viewer, now: Moment) -> Outlook {
   laid = viewer.laid(state)
   pace = 1s * project.seconds_per_section
   ready = viewer.last_laid_at(state).map(last => last + pace) else project.starts
-  on_deck = state.sections.all_by(it => it.place).under((viewer.project_id(), "deck")).values()
+  on_deck = state.sections
+    .all_by(it => it.place)
+    .under((viewer.project_id(), "deck"))
+    .values()
+    .map(row => viewer.read(row))
   situation = Situation {
     weights: project.types.map(each => each.weight_kg),
     port: List.filled_by(project.types.size, kind => numbers_in(state, viewer, :port, Kind(kind))),
-    deck: on_deck.map(row => viewer.read(row).kind),
-    spares_on_deck: [],
-    spares_wanted: List.filled(project.types.size, line.SpareCount(0)),
+    deck: on_deck.filter(each => not each.is_spare).map(each => each.kind),
+    spares_on_deck: on_deck.filter(each => each.is_spare).map(each => each.kind),
+    spares_wanted: viewer.spares_wanted(state),
     deck_space: project.deck_space,
     to_lay: line.remaining(project.line, laid),
     next_position: laid + 1,
@@ -78,9 +82,7 @@ pub fn Outlook.load_for(self, wanted: Offer) -> Load {
 // Lowest first.
 pub fn numbers_in(state: State, viewer: Viewer, place: Place, kind: Kind) -> List<Number> {
   require place is :port | :deck
-  claim every number in result {
-    state.section_at(viewer.project_id(), number) == Section { kind, place }
-  }
+  claim every number in result { state.is_at(viewer.project_id(), number, kind, place) }
 
   claim every later in 0..result.size {
     every i in 0..later { result[i] < result[later] }

@@ -56,7 +56,7 @@ pub fn lift(edit state: State, viewer: Viewer, id: Str, stack: Size) {
 
   trip = viewer.trip(state, id)
   var sailing = trip.sailing else panic("nobody claimed the trip")
-  number = sailing.load.lift(stack).number
+  Cargo { number, is_spare, .. } = sailing.load.lift(stack)
   spec left = sailing.load
   prove if state.has_one_place_each() { state.agrees_on(viewer.project_id(), id, number) }
   prove if state.has_one_place_each() {
@@ -64,7 +64,7 @@ pub fn lift(edit state: State, viewer: Viewer, id: Str, stack: Size) {
   }
 
   spec lifted = state.section_at(viewer.project_id(), number)?.kind else 0
-  viewer.move_section(edit state, number, :deck)
+  viewer.move_section(edit state, number, :deck, is_spare)
   proof one_more_on_deck(old state, state, viewer.project_id(), lifted, line.max_types)
   if sailing.load.is_empty() {
     state.trips.remove((viewer.project_id(), id))
@@ -148,7 +148,7 @@ fn move_cargo(edit state: State, viewer: Viewer, moved: Load, place: Place) {
       }
     }
 
-    viewer.move_section(edit state, cargo.number, place)
+    viewer.move_section(edit state, cargo.number, place, cargo.is_spare and place is :boat(_))
   }
 }
 

@@ -64,11 +64,12 @@ table is_possible_move(from: Place, to: Place) -> Bool {
 }
 
 pub type SectionKey = (Text, Int)  // project and number
-pub data Section { kind: Kind, place: Place }
+pub data Section { kind: Kind, place: Place, is_spare: Bool = false }
 
 pub data SectionIndexes {
   place: store.Index<(Text, Text, Int)>,  // project, place and type
   trip: store.Index<(Text, Text)>,        // project and trip
+  spare: store.Index<(Text, Text, Int)>,  // as `place`, but of the spares alone
 }
 
 pub SectionIndexes is store.Indexes<SectionKey, Private<Section>> {
@@ -76,6 +77,7 @@ pub SectionIndexes is store.Indexes<SectionKey, Private<Section>> {
     section = row.read_for_index(@place)
     @place.add((key.0, section.place.name(), section.kind))
     if section.place is :boat(trip) { @trip.add((key.0, trip)) }
+    if section.is_spare { @spare.add((key.0, section.place.name(), section.kind)) }
   }
 }
 
@@ -183,6 +185,12 @@ pub fn State.count_in(self, project: Str, place: Place) -> Int {
   count
 }
 
+// Counts a type's spares on deck and on claimed boats.
+fn State.spares_held(self, project: Str, kind: Kind) -> Int {
+  @sections.count_by(it => it.spare, (project, "deck", kind))
+    + @sections.count_by(it => it.spare, (project, "boat", kind))
+}
+
 // The key of the need that has waited longest for a section of this type.
 pub fn State.oldest_open_need(self, project: Str, kind: Kind) -> SectionKey? {
   claim if result is some(oldest) { oldest.0 == project and @has_open_need(oldest, kind) }
@@ -270,7 +278,7 @@ pub State is saved_state.Stored {
 
     is_in_order = sections.all_changes(before.sections, ((project, _), _, new_row) => {
       reader = private_rows.read_as(project)
-      some(Section { kind, place: :laid(position) }) = new_row?.read(reader) else return true
+      some(Section { kind, place: :laid(position), .. }) = new_row?.read(reader) else return true
       position == before.laid(reader) + 1
         and position == after.laid(reader)
         and line.kind_at(after.project(reader).line, position) == kind
@@ -293,6 +301,30 @@ pub State is saved_state.Stored {
 
     tx.guard_rule("the deck holds no more than it has room for", deck_has_room)
 
+    spares_stay_so = sections.all_changes(before.sections, ((project, _), old_row, new_row) => {
+      reader = private_rows.read_as(project)
+      now = new_row?.read(reader) else return true
+      was = old_row?.read(reader) else return not now.is_spare
+      match now.place {
+        :boat(_) | :deck => was.place is :port or now.is_spare == was.is_spare
+        :port | :laid(_) | :rejected => not now.is_spare
+      }
+    })
+
+    tx.guard_rule(
+      "a spare is one from its claim until it's laid, rejected or back in port",
+      spares_stay_so,
+    )
+
+    spares_are_wanted = sections.all_changes(before.sections, ((project, _), old_row, new_row) => {
+      reader = private_rows.read_as(project)
+      some(Section { kind, is_spare: true, .. }) = new_row?.read(reader) else return true
+      old_row?.read(reader)?.is_spare == true
+        or after.spares_held(project, kind) <= after.spares_wanted(reader)[kind]
+    })
+
+    tx.guard_rule("no new spare takes its type past its count", spares_are_wanted)
+
     each_has_a_need = sections.all_changes(before.sections, (key, old_row, new_row) => {
       reader = private_rows.read_as(key.0)
       not is_rejected(new_row, reader)
@@ -303,7 +335,8 @@ pub State is saved_state.Stored {
     no_other_needs = replacements.all_changes(before.replacements, (key, old_row, new_row) => {
       reader = private_rows.read_as(key.0)
       if old_row is not none { return new_row is not none }
-      some(Section { kind, place: :rejected }) = sections.get(key)?.read(reader) else return false
+      some(Section { kind, place: :rejected, .. }) =
+        sections.get(key)?.read(reader) else return false
       not is_rejected(before.sections.get(key), reader)
         and new_row?.read(reader) == Replacement { kind, rejected_at: tx.now }
     })
@@ -413,7 +446,7 @@ fn is_rejected(row: Private<Section>?, reader: Reader) -> Bool {
 
 // A section's type, if it has been laid.
 fn laid_kind(row: Private<Section>?, reader: Reader) -> Kind? {
-  some(Section { kind, place: :laid(_) }) = row?.read(reader) else return none
+  some(Section { kind, place: :laid(_), .. }) = row?.read(reader) else return none
   kind
 }
 
@@ -470,7 +503,9 @@ fn State.load_is_true(self, reader: Reader, trip: Str) -> Bool {
   captain = @crew.get((reader.owner, sailing.captain))
   types = @project(reader).types
   captain?.read(reader)?.role == :captain(sailing.load.boat) and sailing.load.cargo().all(cargo => {
-    section = @sections.get((reader.owner, cargo.number))
-    section?.read(reader)?.kind == cargo.kind and types[cargo.kind].weight_kg == cargo.weight_kg
+    section = @sections.get((reader.owner, cargo.number))?.read(reader) else return false
+    section.kind == cargo.kind
+      and section.is_spare == cargo.is_spare
+      and types[cargo.kind].weight_kg == cargo.weight_kg
   })
 }

@@ -80,8 +80,14 @@ test "only a superintendent sets the spares, and they leave room on deck" {
   }
 }
 
-fn put_section(edit state: State, number: Int, place: Place, kind: Kind = 0) {
-  state.sections.put(("p", number), Private("p", Section { kind, place }))
+fn put_section(
+  edit state: State,
+  number: Int,
+  place: Place,
+  kind: Kind = 0,
+  is_spare: Bool = false,
+) {
+  state.sections.put(("p", number), Private("p", Section { kind, place, is_spare }))
 }
 
 test "a section is never lost, and only moves as pipe can" {
@@ -99,10 +105,12 @@ fn put_sailing(
   numbers: [line.Number],
   built_for: Boat = boat,
   weight_kg: line.Kilograms = 10,
+  spares: List<line.Number> = [],
 ) {
   var stacked = Load(built_for)
   for i, number in numbers {
-    expect stacked.add(load.Cargo { number, kind: 0, weight_kg, position: i + 1 })
+    is_spare = spares.has(number)
+    expect stacked.add(load.Cargo { number, kind: 0, weight_kg, position: i + 1, is_spare })
   }
 
   sailing = Sailing { captain: "cal", turn: "1", arrives: Moment.epoch(), load: stacked }
@@ -158,6 +166,48 @@ test "the deck holds no more than it has room for" {
     put_section(edit state, 2, :deck)
     state.trips.remove(("p", "t"))
   }).contains("has room for")
+}
+
+// Has cal add section 1 to the load, as a spare.
+fn put_claimed_spare(edit state: State, spares: List<line.Number> = [1]) {
+  put_section(edit state, 1, :boat("t"), is_spare: true)
+  put_sailing(edit state, [2, 1], spares: spares)
+}
+
+fn with_one_spare_wanted() -> State {
+  var state = example()
+  put_counts(edit state, [1, 0])
+  state
+}
+
+test "no new spare takes its type past its count" {
+  expect broken_by("cal", state => put_claimed_spare(edit state)).contains("past its count")
+  expect broken_in(with_one_spare_wanted(), "cal", state => put_claimed_spare(edit state)) == ""
+
+  var on_deck = with_one_spare_wanted(), afloat = with_one_spare_wanted()
+  put_section(edit on_deck, 3, :deck, is_spare: true)
+  expect broken_in(on_deck, "cal", state => put_claimed_spare(edit state))
+    .contains("past its count")
+  put_section(edit afloat, 2, :boat("t"), is_spare: true)
+  expect broken_in(afloat, "cal", state => put_claimed_spare(edit state, [1, 2]))
+    .contains("past its count")
+}
+
+test "a spare is one from its claim until it's laid, rejected or back in port" {
+  wanted = with_one_spare_wanted()
+  expect broken_in(wanted, "cal", state => put_claimed_spare(edit state, [])).contains("built")
+  expect broken_in(wanted, "sue", state => put_section(edit state, 9, :port, is_spare: true))
+    .contains("from its claim")
+  expect broken_in(wanted, "val", state => put_section(edit state, 3, :deck, is_spare: true))
+    .contains("from its claim")
+
+  var kept = example()
+  put_section(edit kept, 3, :deck, is_spare: true)
+  expect broken_in(kept, "val", state => put_section(edit state, 3, :port)) == ""
+  expect broken_in(kept, "val", state => put_section(edit state, 3, :deck))
+    .contains("from its claim")
+  expect broken_in(kept, "val", state => put_section(edit state, 3, :port, is_spare: true))
+    .contains("from its claim")
 }
 
 fn put_need(

@@ -12,6 +12,10 @@ pub spec fn State.section_at(self, project: Text, number: Int) -> Section? {
   inside(@sections.row((project, number)))
 }
 
+pub spec fn State.is_at(self, project: Text, number: Int, kind: Kind, place: Place) -> Bool {
+  @section_at(project, number) is some(section) and section.kind == kind and section.place == place
+}
+
 pub spec fn State.sailing_at(self, project: Text, trip: Text) -> Sailing? {
   inside(@trips.row((project, trip)))?.sailing
 }
@@ -38,7 +42,7 @@ pub spec fn State.count_of(self, project: Text, place: Place, kind: Int) -> Int 
 // Whether cargo is a section in port, listed with its real type and weight, for a position that
 // needs it.
 pub spec fn State.may_ship(self, project: Text, cargo: Cargo) -> Bool {
-  @section_at(project, cargo.number) == Section { kind: cargo.kind, place: :port }
+  @is_at(project, cargo.number, cargo.kind, :port)
     and inside(@projects.row(project))?.types.get(cargo.kind)?.weight_kg == cargo.weight_kg
     and @is_needed_at(project, cargo.number, cargo.position)
 }
@@ -117,12 +121,12 @@ pub spec fn State.uses_up_nothing_since(self, before: State) -> Bool {
   }
 }
 
-// Whether a section is now in this place, and is otherwise as it was `before`.
+// Whether a section is now in this place, and has the owner and type that it had `before`.
 pub spec fn State.has_moved(self, before: State, key: SectionKey, place: Place) -> Bool {
   before.sections.row(key)?.owner == key.0
     and @sections.row(key)?.owner == key.0
     and before.section_at(key.0, key.1) is some(was)
-    and @section_at(key.0, key.1) == Section { ..was, place }
+    and @is_at(key.0, key.1, was.kind, place)
 }
 
 // Whether the only sections to have changed since `before` are this project's, by this move.

@@ -51,6 +51,7 @@ pub data SectionView {
   place: Text,
   trip: Text? = none,
   position: Int? = none,
+  spare: Bool?,  // true or left out
 }
 
 pub SectionView is Json { kind as "type" }
@@ -60,6 +61,7 @@ pub fn view(project: Project, number: Int, section: Section) -> SectionView {
     number,
     kind: project.types[section.kind].name,
     place: section.place.name(),
+    spare: if section.is_spare { true } else { none },
   }
 
   match section.place {

@@ -24,7 +24,8 @@ pub fn add_routes(edit router: http.Router<Text>) {
   router.write("POST /projects/:project/trips/:trip/release", release)
 }
 
-data CargoView { number: Int, kind: Text, position: Int }
+// `spare` is true or left out.
+data CargoView { number: Int, kind: Text, position: Int, spare: Bool? }
 CargoView is Json { kind as "type" }
 
 // Each stack is listed from the top down.
@@ -96,7 +97,12 @@ fn view(
 }
 
 fn cargo_view(project: Project, cargo: Cargo) -> CargoView {
-  CargoView { number: cargo.number, kind: project.types[cargo.kind].name, position: cargo.position }
+  CargoView {
+    number: cargo.number,
+    kind: project.types[cargo.kind].name,
+    position: cargo.position,
+    spare: if cargo.is_spare { true } else { none },
+  }
 }
 
 data Board is Json { trips: List<TripView> }
