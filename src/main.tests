@@ -923,6 +923,153 @@ test "spares are loaded and lifted, and keep the work going after a rejection" w
   })
 }
 
+// Has a captain claim a trip for the time that was posted, and returns the load.
+fn take_on(captain: TestClient, trip: Str) -> Text {
+  labeled(captain.post("{trip}/claim", arriving(captain.get(trip).text_at("arrives")[11..16])))
+}
+
+// One plain spare is wanted, on a deck of 2. Cal has arrived with it, in a stack of three.
+fn with_a_spare_alongside(types: Str = "plain plain plain plain") -> Team {
+  team = spares_team(types, 2, boat_of(1, 3))
+  expect team.set_spares([("plain", 1)]) == "done"
+  trip = team.post_trip("09:00", boat_of(1, 3))
+  expect take_on(team.cal, trip) == "[1@1 2*@1 3@2]"
+  team.arrive(trip)
+  team
+}
+
+fn Team.lay_at(self, time: Str, number: Int) {
+  wait(until(time) + 1s)  // A long wait can end a moment early.
+  expect @report("lay", number) == "done"
+}
+
+test "a spare isn't replaced until it has really gone" with scenarios {
+  with_server(() => {
+    team = with_a_spare_alongside()
+    open = team.post_trip("12:15", boat_of(1, 3))
+    expect team.load_of(open) == "[4@3 5@4]"
+    team.lift([1, 2])
+    expect team.report("reject", 1) == "done"
+    expect team.load_of(open) == "[4@3 5@4]" and stop(team.forecast()) == "none"
+
+    team.lift([3])
+    team.lay_at("12:00", 3)
+    team.lay_at("12:10", 2)
+    expect team.spares() == [] and team.load_of(open) == "[4@3 5*@3 6@4]"
+  })
+}
+
+// NOTES.md asks the owner about this.
+test "laying a spare can push a section off an open trip, but not off a claimed one"
+    with scenarios {
+  is_claimed = each(false, true)
+  with_server(() => {
+    team = with_a_spare_alongside("plain plain plain anode")
+    expect team.sue.put("{team.path}/crew/cam", captain_of(boat_of(1, 2))).status() == 200
+    next = team.post_trip("12:15", boat_of(1, 2))
+    team.lift([1, 2])
+    expect team.report("reject", 1) == "done"
+    expect team.load_of(next) == "[4@3 101@4]" and stop(team.forecast()) == "none"
+    if is_claimed { expect take_on(team.cam, next) == "[4@3 101@4]" }
+
+    team.lift([3])
+    team.lay_at("12:00", 3)
+    team.lay_at("12:10", 2)
+    expect (team.load_of(next), stop(team.forecast()))
+      == if is_claimed { ("[4@3 101@4]", "none") } else { ("[4@3 5*@3]", "12:30 anode no_trip") }
+  })
+}
+
+test "the stop without an overdue boat counts on the other boats' spares" with scenarios {
+  with_server(() => {
+    team = with_a_spare_alongside()
+    expect take_on(team.cam, team.post_trip("10:00", boat_of(1, 3))) == "[4@3 5@4]"
+    wait(until("10:30"))
+    stuck = "\{\"at\":\"{at("12:30")}\",\"position\":4,\"type\":\"plain\",\"cause\":\"no_trip\"}"
+    expect team.all_stops() == ["null", "null", stuck]
+  })
+}
+
+test "a claim fixes its spares until it's released, though the count is lowered" with scenarios {
+  with_server(() => {
+    team = spares_team("plain plain plain plain", 3, boat_of(1, 4))
+    expect team.set_spares([("plain", 2)]) == "done"
+    first = team.post_trip("09:00", boat_of(1, 4, kg: 20_000))
+    (second, full) = (team.post_trip("10:00", boat_of(1, 4)), "[3@2 4*@2 5@3 6@4]")
+    expect team.load_of(first) == "[1@1 2*@1]" and team.load_of(second) == full
+    expect take_on(team.cam, second) == full and team.load_of(first) == "[1@1 2*@1]"
+
+    expect team.set_spares([]) == "done"
+    expect team.load_of(second) == full and team.load_of(first) == "[1@1]" and team.spares() == [4]
+    expect team.cam.post("{second}/release", "").status() == 204 and team.spares() == []
+    expect team.load_of(first) == "[1@1 2@2]" and team.load_of(second) == "[3@3 4@4]"
+  })
+}
+
+test "a spare takes room on its boat, and on deck until it's returned" with scenarios {
+  with_server(() => {
+    team = spares_team("plain anode", 2, boat_of(1, 2))
+    first = team.post_trip("09:00", boat_of(1, 2))
+    expect team.load_of(first) == "[1@1 101@2]" and stop(team.forecast()) == "none"
+    expect team.set_spares([("plain", 1)]) == "done"
+    expect team.load_of(first) == "[1@1 2*@1]" and stop(team.forecast()) == "12:10 anode no_trip"
+    expect team.forecast().int_at("first_stop.position") == 2
+    expect take_on(team.cal, first) == "[1@1 2*@1]"
+
+    expect team.set_spares([("anode", 1)]) == "done"
+    second = team.post_trip("12:05", boat_of(1, 2))
+    expect team.load_of(second) == "[101@2]"
+    team.arrive(first)
+    team.lift([1, 2])
+    team.lay_at("12:00", 1)
+    expect team.spares() == [2] and team.report("return", 2) == "done"
+    expect team.spares() == [] and team.load_of(second) == "[101@2 102*@2]"
+  })
+}
+
+test "with nothing else to lay, the vessel is advised to dig for a spare" with scenarios {
+  with_server(() => {
+    team = spares_team("plain plain plain", 3, boat_of(2, 2), plain: 3)
+    expect team.set_spares([("plain", 2)]) == "done"
+    trip = team.post_trip("09:00", boat_of(2, 2))
+    expect stop(team.forecast()) == "none" and take_on(team.cal, trip) == "[1@1 3*@1] [2*@1]"
+    expect team.advice() == "[1] [2,3]" and stop(team.forecast()) == "none"
+
+    team.arrive(trip)
+    wait(until("11:00"))
+    team.lift_and("reject", 1)
+    expect team.advice() == "[3] [2]"
+    expect team.forecast().json_at("first_stop") == third_position_stop("no_stock")
+
+    team.lift([3, 2])
+    expect team.by_type("spares_on_deck") == "[2,3] []" and team.advice() == "[] []"
+  })
+}
+
+test "claims and a new count at the same time don't bring more spares than were wanted"
+    with scenarios {
+  with_server(() => {
+    team = spares_team("plain plain plain plain plain", 3, boat_of(1, 3))
+    expect team.set_spares([("plain", 1)]) == "done"
+
+    // Each captain asks to be first, and so to be the one who brings the spares.
+    (first, second) = (team.post_trip("09:00"), team.post_trip("10:00"))
+    calls = [
+      (team.cal, "POST", "{first}/claim", arriving("08:00")),
+      (team.cam, "POST", "{second}/claim", arriving("07:00")),
+      (team.sue, "PUT", "{team.path}/spares", spares_of([("plain", 2)])),
+    ]
+
+    statuses = simulate(only: [], () => tasks.map_index(3, i => {
+      (client, method, path, body) = calls[i]
+      client.call(method, path, body).status()
+    }))
+
+    expect statuses == [200, 200, 204] and 1 <= team.spares().size <= 2
+    expect "{team.load_of(first)}{team.load_of(second)}".count("*") == team.spares().size
+  })
+}
+
 // The reads that all of the crew may make, and those that the vessel may make as well.
 const board_reads = "/projects/:project /projects/:project/trips /projects/:project/trips/:trip"
 
