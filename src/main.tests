@@ -1200,6 +1200,7 @@ type Action =
   | lay(Pick)
   | reject(Pick)
   | send_back(Pick)
+  | want_spares(plain: Pick, anodes: Pick)
   | pass_an_hour
   | crash
 
@@ -1217,6 +1218,8 @@ data Model {
   laid: List<Int> = [],
   rejected: List<Int> = [],  // oldest first
   replaced_by: Map<Int, Int> = Map(),
+  wanted: Map<Text, Int> = Map.of_pairs([("plain", 0), ("anode", 0)]),
+  spares: Map<Int, Int> = Map(),  // Each one's number, and the position that it's labeled for.
 }
 
 fn type_of(number: Int) -> Text {
@@ -1247,16 +1250,47 @@ fn Model.sail(edit self, captain: Captain, hours: Int) {
   expect not @boats.has(captain.name)
   expect reply.json_at("boat")
     == (if captain is :cal { tall_boat } else { light_boat }).replace(" ", "")
-  @load(captain.name, ModelBoat { path, arrives, stacks: stacks(reply) })
+  @load(captain.name, path, arrives, reply)
 }
 
-fn Model.load(edit self, captain: Str, take boat: ModelBoat) {
-  for number in boat.stacks.flat_map(stack => stack) {
-    expect @port.has(number)
-    @port.retain(each => each != number)
+fn Model.load(edit self, captain: Str, path: Str, arrives: Moment, reply: Reply) {
+  claimed = json.parse(reply.body)
+  for stack in claimed.at("stacks").items() {
+    for cargo in stack.items() {
+      number = cargo.at("number").int()
+      expect @port.has(number)
+      @port.retain(each => each != number)
+      if is_marked(cargo) {
+        @spares[number] = cargo.at("position").int()
+        expect @is_within_count(@spares.keys(), type_of(number))
+      }
+    }
   }
 
-  @boats[captain] = boat
+  @boats[captain] = ModelBoat { path, arrives, stacks: stacks(reply) }
+}
+
+fn Model.is_within_count(self, spares: [Int], kind: Str) -> Bool {
+  @wanted.get(kind) is some(most) and spares.count(number => type_of(number) == kind) <= most
+}
+
+fn Model.want_spares(edit self, plain: Int, anodes: Int) {
+  counts: List<(Str, Int)> = [("plain", plain), ("anode", anodes)]
+  fits = plain + anodes < @deck_space
+  expect @team.set_spares(counts) == if fits { "done" } else { "too_many_spares" }
+  if fits {
+    for (kind, count) in counts { @wanted[kind] = count }
+  }
+}
+
+fn Model.afloat(self) -> List<Int> {
+  @boats.values().flat_map(boat => boat.stacks.flat_map(stack => stack))
+}
+
+// A spare is one only until it's laid, rejected, returned or released.
+fn Model.forget_gone_spares(edit self) {
+  kept = @deck + @afloat()
+  @spares.retain((number, _) => kept.has(number))
 }
 
 fn Model.arrive(edit self, captain: Str) {
@@ -1287,6 +1321,7 @@ fn Model.lay(edit self, number: Int) -> Bool {
   if fits {
     @deck.retain(each => each != number)
     @laid.push(number)
+    @forget_gone_spares()
     waiting =
       @rejected.filter(each => type_of(each) == type_of(number) and not @replaced_by.has(each))
     if waiting.first() is some(oldest) { @replaced_by[oldest] = number }
@@ -1324,16 +1359,19 @@ fn Model.act(edit self, action: Action) {
       expect @team.report("return", @deck[pick % 2]) == "done"
       @port.push(@deck.remove(pick % 2))
     }
+    :want_spares(plain, anodes) => @want_spares(plain, anodes)
     :pass_an_hour => wait(1h)
     :crash => {
       kill()
       start([])
     }
   }
+
+  @forget_gone_spares()
 }
 
 fn Model.expect_same_places(self) {
-  afloat = @boats.values().flat_map(boat => boat.stacks.flat_map(stack => stack))
+  afloat = @afloat()
   listed = @team.sue.get("{@team.path}/sections")
   count = @port.size + afloat.size + @deck.size + @laid.size + @rejected.size
   expect listed.int_at("sections.size") == count
@@ -1356,12 +1394,23 @@ fn Model.expect_same_places(self) {
   })
 
   for _, boat in @boats { expect stacks(@team.sue.get(boat.path)) == boat.stacks }
+
+  (spares, forecast) = (@spares.keys().sorted(), @team.forecast())
+  expect @team.spares() == spares
+  for i, kind in ["plain", "anode"] {
+    of_type = spares.filter(number => type_of(number) == kind)
+    expect forecast.int_at("types.{i}.spares_wanted") == @wanted.get(kind)
+    expect forecast.int_at("types.{i}.spares_on_boats") == of_type.count(each => afloat.has(each))
+    expect forecast.json_at("types.{i}.spares_on_deck")
+      == json.encode(of_type.filter(each => @deck.has(each)))
+  }
 }
 
 // Checks every load on the board, claimed or not, as a captain would see it.
 fn Model.expect_safe_loads(self) {
   board = @team.cal.get("{@team.path}/trips")
-  var seen = List<Int>()
+  var seen = List<Int>(), spares = @spares.keys()
+  listed = json.parse(board.body)
   for i in 0..board.int_at("trips.size") {
     trip = "trips.{i}"
     var weight = 0
@@ -1377,6 +1426,14 @@ fn Model.expect_safe_loads(self) {
         expect not seen.has(number)
         expect @port.has(number) == (board.text_at("{trip}.status") == "open")
         seen.push(number)
+        is_spare = is_marked(listed.at("trips").item(i).at("stacks").item(stack).item(depth))
+        if is_spare and @port.has(number) {
+          spares.push(number)
+          expect @is_within_count(spares, type_of(number))
+        } else {
+          expect is_spare == @spares.has(number)
+        }
+
         weight += if type_of(number) == "anode" { 15 } else { 10 }
       }
     }
@@ -1415,6 +1472,41 @@ fn Model.cause_of_stop(self, kind: Str) -> Text {
   if is_afloat { "buried" } else { "no_trip" }
 }
 
+// The lowest-numbered spare on top of a stack that's here, if it's for the next position or an
+// earlier one, and the deck has room.
+fn Model.spare_to_lift(self) -> Int? {
+  if @deck.size == @deck_space { return none }
+  here = @boats.values().filter(boat => boat.is_here).flat_map(boat => boat.stacks)
+  tops = here.filter_map(stack => stack.first())
+  tops.filter(top => @spares.get(top) is some(position) and position <= @laid.size + 1).min()
+}
+
+// Makes the lifts that the vessel is told to, and returns the section that it's then to lay.
+fn Model.follow_advice(edit self, kind: Str) -> Int {
+  reachable = @boats.values()
+    .filter(boat => boat.is_here)
+    .flat_map(
+      boat => boat.stacks.flat_map(stack => copy stack.first_items(@deck_space - @deck.size))
+    )
+  needs_spare = (@deck + reachable).all(number => type_of(number) != kind or @spares.has(number))
+
+  advice = @team.forecast()
+  if needs_spare and has_type(@deck, kind) { expect advice.json_at("next.lift") == "[]" }
+  for i in 0..advice.int_at("next.lift.size") { expect @lift(advice.int_at("next.lift.{i}")) }
+
+  next = copy @deck.first_where(
+    number => type_of(number) == kind and @spares.has(number) == needs_spare
+  ) else panic("it wasn't lifted")
+  var lifted = List<Int>()
+  while @spare_to_lift() is some(spare) {
+    expect @lift(spare)
+    lifted.push(spare)
+  }
+
+  expect advice.json_at("next.lift_spares") == json.encode(lifted)
+  next
+}
+
 // Lets the boats keep their times and the vessel make the lifts that it's told to, until it's
 // stuck. That has to be where, when and why this field of an earlier forecast said.
 fn Model.expect_true_forecast(edit self, foretold: Reply, field: Str) {
@@ -1438,20 +1530,21 @@ fn Model.expect_true_forecast(edit self, foretold: Reply, field: Str) {
       return
     }
 
-    advice = @team.forecast()
-    for i in 0..advice.int_at("next.lift.size") { expect @lift(advice.int_at("next.lift.{i}")) }
-
-    expect @lay(@deck.first_where(number => type_of(number) == kind) else panic("it wasn't lifted"))
+    next = @follow_advice(kind)
+    expect @lay(next)
   }
 
   expect foretold.json_at(field) == "null"
 }
 
-test "the pipe is where a model says, and the work stops when it was foretold" (actions: Actions)
-    with scenarios {
+test "the pipe is where a model says, and the work stops when it was foretold" (
+  actions: Actions,
+  keeps_a_spare: Bool,
+) with scenarios {
   set_time_limit(120s)
   with_server(() => {
     var model = Model { team: stocked_team() }
+    if keeps_a_spare { model.want_spares(1, 0) }
 
     // With a boat alongside and another at sea, most of the actions have something to act on.
     opening: List<Action> = [:sail(:cal, 0), :sail(:cam, 3), :arrive(:cal), :lift(:cal, 0)]
@@ -1475,6 +1568,7 @@ type Hours = Int where 0 <= it <= 8
 type Height = Int where 1 <= it <= 4
 data DrawnTrip { hours: Hours, stacks: Few, height: Height, tens_of_kg: Stock }
 type DrawnTrips = List<DrawnTrip> where 1 <= it.size <= 4
+type DrawnSpares = List<PipeType> where it.size <= 2
 type History = List<Action> where it.size <= 8
 
 data Job {
@@ -1485,6 +1579,7 @@ data Job {
   history: History,
   trips: DrawnTrips,
   is_claimed_last_first: Bool,
+  spares: DrawnSpares = [],  // as many of these as the deck allows
 }
 
 fn Job.set_up(self) -> Model {
@@ -1500,6 +1595,11 @@ fn Job.set_up(self) -> Model {
     port: plain + anodes,
     line: @line.map(kind => Text(kind.name)),
     deck_space: @deck_space,
+  }
+
+  spares = @spares.first_items(@deck_space - 1)
+  if not spares.is_empty() {
+    model.want_spares(spares.count(kind => kind is :plain), spares.count(kind => kind is :anode))
   }
 
   for action in @history { model.act(action) }
@@ -1534,7 +1634,7 @@ fn Model.claim_as_posted(edit self, is_last_first: Bool) {
       expect reply.text_at("error") == "nothing_to_carry"
     } else {
       expect reply.json_at("stacks") == trip.json_at("stacks")
-      @load(name, ModelBoat { path, arrives, stacks: stacks(reply) })
+      @load(name, path, arrives, reply)
     }
   }
 }
@@ -1615,6 +1715,33 @@ test "each kind of stop comes as it was foretold" with scenarios {
   ]
 
   (job, expected) = jobs[each(0..7)]
+  with_server(() => { expect job.act_out() == expected })
+}
+
+// A few drawn jobs needn't use a spare, or change a count after a claim.
+test "with spares, each stop comes as it was foretold" with scenarios {
+  usual = Job {
+    line: [:plain, :anode, :plain, :plain, :anode, :plain],
+    deck_space: 3,
+    plain: 4,
+    anodes: 2,
+    history: [],
+    trips: [drawn_trip(1, stacks: 2), drawn_trip(2)],
+    is_claimed_last_first: each(false, true),
+    spares: [:plain, :anode],
+  }
+
+  first_is_lost: List<Action> = [:sail(:cal, 0), :arrive(:cal), :lift(:cal, 0), :reject(0)]
+  count_changes: List<Action> = [:sail(:cal, 0), :delay(:cal, 1), :want_spares(0, 2)]
+  jobs: List<(Job, Text)> = [
+    (usual, "none"),
+    (Job { ..usual, history: first_is_lost }, "17:00 plain no_stock"),
+    (Job { ..usual, plain: 9, anodes: 9, history: first_is_lost }, "none"),
+    (Job { ..usual, trips: [drawn_trip(1), drawn_trip(7)] }, "15:00 plain late_boat"),
+    (Job { ..usual, plain: 9, anodes: 9, history: count_changes }, "none"),
+  ]
+
+  (job, expected) = jobs[each(0..5)]
   with_server(() => { expect job.act_out() == expected })
 }
 
