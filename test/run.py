@@ -108,6 +108,29 @@ try:
     assert call(sue, "GET /projects/{p}/forecast", p=project)["laid"] == 1
     assert [need["rejected"] for need in call(sue, "GET /projects/{p}/replacements", p=project)["replacements"]] == [1]
 
+    # The boats are loaded afresh, with as many spares as the deck allows.
+    for trip in trips:
+        call(sue, "POST /projects/{p}/trips/{t}/release", {}, 204, p=project, t=trip)
+    spares = [{"type": name, "count": 20} for name in TYPES]
+    call(sue, "PUT /projects/{p}/spares", {"spares": spares}, 400, p=project)
+    spares[0]["count"] = 19
+    call(sue, "PUT /projects/{p}/spares", {"spares": spares}, 204, p=project)
+    trip = call(sue, "POST /projects/{p}/trips", {"arrives": in_hours(1), "boat": boat}, 201, p=project)["id"]
+    call(captains[39], "POST /projects/{p}/trips/{t}/claim", {"arrives": in_hours(1)}, p=project, t=trip)
+    call(val, "POST /projects/{p}/trips/{t}/arrive", {}, 204, p=project, t=trip)
+
+    # The other 23,001 sections reach position 23,002. Then the spares are laid, until type 0 has none.
+    stop = call(sue, "GET /projects/{p}/forecast", p=project)["first_stop"]
+    assert (stop["position"], stop["type"], stop["cause"]) == (24_001, TYPES[0], "no_trip")
+    for captain, offer in zip(captains, call(sue, "GET /projects/{p}/trips", p=project)["trips"][1:]):
+        arrival = {"arrives": offer["arrives"]}
+        claimed = call(captain, "POST /projects/{p}/trips/{t}/claim", arrival, p=project, t=offer["id"])
+        assert claimed["stacks"] == offer["stacks"]
+    forecast = forecast_with_overdue(sue, project, trips[39])
+    assert forecast["first_stop_if_nobody_claims"] == stop
+    assert [each["spares_on_boats"] for each in forecast["types"]] == [each["count"] for each in spares]
+    assert len(forecast["next"]["lift_spares"]) == 20
+
     # A slow case for the planner. Ten boats come so late that the line has gone past their type, so
     # it searches all of their cargo for each section after that.
     project = call(sue, "POST /projects", {
@@ -132,6 +155,13 @@ try:
     call(sue, "GET /projects/{p}/forecast", p=project)
     assert forecast_with_overdue(sue, project, trip)["overdue_trips"] == [trip]
     call(captains[39], "POST /projects/{p}/trips/{t}/release", {}, 204, p=project, t=trip)
+
+    # Once a spare is afloat, it also looks at the top of every stack before each lay.
+    call(sue, "PUT /projects/{p}/spares", {"spares": [{"type": "b", "count": 1}]}, 204, p=project)
+    call(captains[39], "POST /projects/{p}/trips/{t}/claim", {"arrives": in_hours(49)}, p=project, t=trip)
+    for captain, offer in zip(captains[20:39], call(sue, "GET /projects/{p}/trips", p=project)["trips"][11:30]):
+        call(captain, "POST /projects/{p}/trips/{t}/claim", {"arrives": offer["arrives"]}, p=project, t=offer["id"])
+    assert forecast_with_overdue(sue, project, trip)["types"][1]["spares_on_boats"] == 1
 
     server.terminate()
     assert server.wait(30) == 0, "the server didn't stop cleanly"
