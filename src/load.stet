@@ -58,6 +58,13 @@ pub spec fn Load.times_listed(self, number: Int) -> Int {
   @stacks.sum(stack => stack.count(cargo => cargo.number == number))
 }
 
+// How many of the load's sections are spares of this type.
+pub spec fn Load.spares_of(self, kind: Int) -> Int {
+  claim result >= 0
+
+  @stacks.sum(stack => stack.count(cargo => cargo.is_spare and cargo.kind == kind))
+}
+
 pub fn Load.new(boat: Boat) -> Load {
   claim result.boat == boat and result.stacks.all(stack => stack.is_empty())
   claim every number: Int { result.times_listed(number) == 0 }
@@ -76,6 +83,8 @@ pub fn Load.cargo(self) -> List<Cargo> {
 
 // The type of each of its spares.
 pub fn Load.spare_kinds(self) -> List<Kind> {
+  claim every kind: Int { result.count(each => each == kind) == @spares_of(kind) }
+
   @stacks.flat_map(stack => stack.filter(cargo => cargo.is_spare).map(cargo => cargo.kind))
 }
 
@@ -124,6 +133,11 @@ pub fn Load.add(edit self, cargo: Cargo) -> Bool {
   claim every number: Int {
     @times_listed(number) - (old self).times_listed(number)
       == if result and number == cargo.number { 1 } else { 0 }
+  }
+
+  claim every kind: Int {
+    @spares_of(kind) - (old self).spares_of(kind)
+      == if result and cargo.is_spare and cargo.kind == kind { 1 } else { 0 }
   }
 
   lowest = @stacks.find_min_by(stack => stack.size) else panic("a boat has no stacks")

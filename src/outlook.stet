@@ -70,6 +70,7 @@ pub fn Outlook.load_for(self, wanted: Offer) -> Load {
     every number: Int { result.times_listed(number) <= 1 }
   }
 
+  claim every kind: Int { @situation.allows_spares(kind, result.spares_of(kind)) }
   claim result.boat == wanted.boat
 
   others = @offers.filter(offer => offer.trip != wanted.trip)

@@ -134,6 +134,18 @@ pub spec fn times_loaded(voyages: [Voyage], number: Int) -> Int {
   voyages.sum(voyage => voyage.load.times_listed(number))
 }
 
+pub spec fn spares_loaded(voyages: [Voyage], kind: Int) -> Int {
+  voyages.sum(voyage => voyage.load.spares_of(kind))
+}
+
+// Whether this many more spares of a type would leave it within its count, with those on deck and
+// on claimed boats. It may be past that already, if the count was lowered, so adding none is
+// allowed.
+pub spec fn Situation.allows_spares(self, kind: Int, more: Int) -> Bool {
+  held = @spares_on_deck.count(each => each == kind) + spares_loaded(@claimed, kind)
+  more == 0 or held + more <= (@spares_wanted.get(kind) else 0)
+}
+
 spec fn are_for(voyages: [Voyage], offers: [Offer]) -> Bool {
   voyages.size == offers.size and every i, offer in offers {
     voyages[i].trip == offer.trip and voyages[i].load.boat == offer.boat
@@ -150,6 +162,15 @@ spec fn Rehearsal.has_no_repeats(self, situation: Situation) -> Bool {
     }
 }
 
+// Whether the counts allow the spares that have been offered, and also those that are still
+// missing.
+spec fn Rehearsal.keeps_to_counts(self, situation: Situation) -> Bool {
+  every kind: Int {
+    missing = @missing_spares.get(kind) else 0
+    missing >= 0 and situation.allows_spares(kind, spares_loaded(@unclaimed, kind) + missing)
+  }
+}
+
 // The offers are filled in the order given, so pass the earliest first.
 pub fn make(situation: Situation, offers: [Offer]) -> Plan {
   claim result.unclaimed.size == offers.size
@@ -162,10 +183,16 @@ pub fn make(situation: Situation, offers: [Offer]) -> Plan {
     every number: Int { times_loaded(result.unclaimed, number) <= 1 }
   }
 
+  // All the offers together take no type past its count of spares.
+  claim every kind: Int {
+    situation.allows_spares(kind, spares_loaded(result.unclaimed, kind))
+  }
+
   var rehearsal = Rehearsal(situation, offers)
   var first_stop: Stop? = none, next_lifts = List<Number>(), next_spare_lifts = List<Number>()
   for done, kind in situation.to_lay {
     invariant if situation.has_distinct_stock() { rehearsal.has_no_repeats(situation) }
+    invariant rehearsal.keeps_to_counts(situation)
 
     position = situation.next_position + done
     needed = rehearsal.time
@@ -201,6 +228,7 @@ fn Rehearsal.new(situation: Situation, offers: [Offer]) -> Rehearsal {
   claim are_for(result.unclaimed, offers)
   claim situation.calls_for_all(result.unclaimed)
   claim every number: Int { times_loaded(result.unclaimed, number) == 0 }
+  claim result.keeps_to_counts(situation)
 
   zeros = List.filled(situation.weights.size, 0)
   var deck = Deck { spares: zeros, others: zeros, free_space: situation.deck_space }
@@ -222,13 +250,24 @@ fn Rehearsal.new(situation: Situation, offers: [Offer]) -> Rehearsal {
     }),
     deck,
     were_spares_claimed: not afloat.is_empty(),
-    missing_spares: List.filled_by(situation.weights.size, kind => {
-      held = deck.spares[kind] + afloat.count(each => each == kind)
-      max(situation.spares_wanted[kind] - held, 0)
-    }),
+    missing_spares: situation.missing_spares(afloat),
     shipped: List.filled(situation.weights.size, Size(0)),
     time: situation.next_needed,
   }
+}
+
+// By type. `afloat` has the type of each spare on a claimed boat.
+fn Situation.missing_spares(self, afloat: [Kind]) -> List<Int> {
+  proved require every kind: Int {
+    afloat.count(each => each == kind) == spares_loaded(@claimed, kind)
+  }
+
+  claim every kind, missing in result { missing >= 0 and @allows_spares(kind, missing) }
+
+  List.filled_by(@spares_wanted.size, kind => {
+    held = @spares_on_deck.count(each => each == kind) + afloat.count(each => each == kind)
+    max(@spares_wanted[kind] - held, 0)
+  })
 }
 
 // Whether all that `make` claims of the unclaimed loads still holds, if it did before.
@@ -241,6 +280,7 @@ spec fn Rehearsal.follows(self, before: Rehearsal, situation: Situation) -> Bool
     and (not situation.has_distinct_stock()
       or not before.has_no_repeats(situation)
       or @has_no_repeats(situation))
+    and (not before.keeps_to_counts(situation) or @keeps_to_counts(situation))
 }
 
 // Uses up a section of this type, first moving the time on to later arrivals if it has to.

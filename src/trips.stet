@@ -48,6 +48,7 @@ spec fn TripView.shows(self, load: Load) -> Bool {
       stack.size == load.stacks[i].size and every depth, cargo in stack {
         cargo.number == load.stacks[i][depth].number
           and cargo.position == load.stacks[i][depth].position
+          and (cargo.spare == true) == load.stacks[i][depth].is_spare
       }
     }
 }
