@@ -41,7 +41,7 @@
 - Unclaimed trips are filled in order of arrival, then of posting. Nothing is loaded beyond a position that nothing can supply.
 - If a claimed boat will be late, an earlier unclaimed trip carries other sections for its positions. The late boat's sections are used further on, and the vessel may have to return some to reach the rest.
 - If several claimed boats could supply a position, the vessel is advised to use the one that's loaded furthest along the line, or on a tie the last claimed.
-- The forecast supposes that the vessel makes the lifts it advises, only as it needs them, and returns nothing. The advice goes by claimed boats alone, even if they're still at sea.
+- The forecast supposes that the vessel makes the lifts it advises, in their order and one position at a time, and returns nothing. The advice goes by claimed boats alone, even if they're still at sea.
 - A type's missing spares are its count, less its spares on deck, on claimed boats however late, and offered for earlier positions. One that the plan expects to use isn't missing until it has gone.
 - Right after a position's own section goes on an unclaimed trip, its type's missing spares go on that trip too, with the same position. As many go as the port has, the boat can take and the deck would then hold beside that section. The rest wait for the next such position.
 - In finding that room on deck, the spares that would be lifted from claimed boats for the same lay come first.
@@ -53,14 +53,14 @@
 - The next section is needed one `seconds_per_section` after the last was laid, or at `starts` for the first, and never before now.
 - An unclaimed trip whose time has passed is `lapsed`. It has no load and isn't counted on, but can still be claimed for a new time.
 - A claimed boat whose time has passed is `overdue`. The loads, the advice, `first_stop` and `first_stop_if_nobody_claims` expect it at any moment, so no trip covers for it until it's given a new time or released.
-- Until the next section is needed, the advice may name one on an overdue boat. From that moment it names a boat that's due by then, if one can supply it, so the vessel should ask again.
+- Until the next section is needed, the advice may name one on an overdue boat. From that moment it names a boat that's due by then, if one can supply it, so the vessel should ask again. It should lift no spares until it has made the lifts in `next.lift`, since they could take the room that it will need to dig.
 - `first_stop_without_overdue` is what `first_stop_if_nobody_claims` would be if no overdue boat ever came. Their sections count as neither on a boat nor in port, also in choosing the cause. It's null if no boat is overdue, or if the line would be finished without them.
 - A delay may give any future time, even an earlier one.
 - A trip leaves the board when its last section is lifted, or when it's released after arriving. One released before that is open again, for its posted time and boat.
 - A released or returned section counts as in port at once, so report it when it's back there.
 - Only a section on deck can be rejected. Its need is met by the next section of its type to be laid, oldest need first, and stays open if the line takes no more of that type. Of needs from the same millisecond, the lowest section number is met first.
 - A new project without the right key gets 403 whatever its body says. HTTP drops the spaces at either end of a header, so a `FOUNDER_KEY` that has any there can't be sent.
-- Anyone may sign up, and accounts have no cap. A project from before there was a key carries on like any other.
+- A project from before there was a key carries on like any other.
 - A project is never removed, its line and types can't be changed, and a section can't be removed or renumbered.
 - Projects know nothing of each other. The superintendent sees to it that a boat isn't working for two at once.
 - A name can't look like an email address, with an @ after its first character. An older account that has such a name can't be added to a crew, but can be demoted or dismissed from one that it founded.

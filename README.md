@@ -4,7 +4,8 @@ An HTTP service that gives contracted supply boats loads of pipe in the order th
 will use them. A superintendent sets out the line, stocks the port and posts trips. A captain claims
 one and gets a load stacked for their boat and arrival time. As the vessel lays or rejects sections
 and captains report delays, the unclaimed loads adjust, and a forecast says when and for which type
-the work would first stop. NOTES.md has the finer rules.
+the work would first stop. Spares can be kept on deck, so that a rejection needn't stop it. NOTES.md
+has the finer rules.
 
 ## Running it
 Build it with `stet build`, and run `tmp/main`. It listens on `HOST` and `PORT` (127.0.0.1:8080) and
@@ -54,6 +55,10 @@ section, and twice that if every section is rejected. A project is never removed
 finished ones too. An account takes up to 8 KB with its sign-ins, and a write with an
 `Idempotency-Key` keeps about 500 bytes and its reply for a day.
 
+Anyone who can reach the server can sign up, and accounts have no cap and are never removed. So
+**sign-ups can slowly fill a server that's open to strangers.** One address can make 600 accounts an
+hour, which could fill 256 MB in under two days, and more addresses would be quicker.
+
 The log warns when half of the limit is used. At three quarters, memory has run out for every
 project. Writes that add data, such as a vessel's lay or rejection, get 507 and aren't saved. Large
 requests, such as a long line's forecast, may get 503 or 500, and soon nobody can sign in. Nothing
@@ -71,6 +76,7 @@ Creating one takes the server's key in a `Founder-Key` header, even for a repeat
 | All crew | `GET /trips`, `GET /trips/ID` | Shows the board. Each stack is listed from the top down |
 | Superintendent | `GET /crew`, `PUT` or `DELETE /crew/NAME` | Appoints a `superintendent`, `vessel` or `captain` |
 | Superintendent | `POST /sections` | Adds numbered sections to the port's stock |
+| Superintendent | `PUT /spares` | Says how many spares of each type to keep on deck |
 | Superintendent | `POST /trips`, `DELETE /trips/ID` | Posts a trip, or cancels an unclaimed one |
 | Captain | `POST /trips/ID/claim` | Claims a trip, and returns its load |
 | Its captain, superintendent | `POST /trips/ID/delay` | Gives a new arrival time |
@@ -91,6 +97,16 @@ Those two, the loads and the advice all count on a boat that has missed its time
 `first_stop_if_nobody_claims` would be if no overdue boat ever came, and is null if none is overdue.
 To have a trip cover for such a boat, give it a new time or release it.
 
+`PUT /spares` takes `{"spares": [{"type": "plain", "count": 2}]}`, at any time, and replaces the
+whole list. A type that's left out has a count of 0, as in a new project. The counts have to total
+less than `deck_space`. A bad list gets 400 `too_many_spares`, `unknown_type` or `duplicate_type`.
+Unclaimed loads then bring the spares that are missing. Each has `"spare": true` in its load, and
+once claimed also under `/sections`. Before each lay, the vessel lifts the forecast's `next.lift` and
+then its `next.lift_spares`, and it lays a spare only if it has no other section of that type on deck.
+All three stops count on spares, and allow for their room. Each of the forecast's `types` has
+`spares_wanted`, the numbers in `spares_on_deck` and the count `spares_on_boats`. Its `on_deck` and
+`on_boats` include those.
+
 A refusal is `{"error": CODE, "message": …}`. A write that's repeated with the same
 `Idempotency-Key` header within a day takes effect once. It gets its first reply, unless that shows
 something of a project where the caller has since lost the job. Lists of projects, sections and
@@ -107,6 +123,9 @@ replacements take `?limit=`, and `?from=` with the `next` of the page before.
   light section, a heavy one may then fit on neither.
 - **A claimed load isn't restacked.** After a delay or a rejection, a section may lie beneath one
   that's now needed later. Release the trip and claim it again for a new load.
+- **Spares take room,** on boats and on deck, and don't give way to sections for later positions. So
+  setting a count can bring a stop forward. So can laying a spare, since its replacement may push a
+  section off an open trip. `first_stop` goes by the open loads as they are now.
 - **Only the superintendent posts trips,** so a captain can't offer one.
 - **A stack limit is a number of stacks and a height,** of at most 40 and 15. There's no way to say
   that one type can't lie on another, and all sections of a type weigh the same.
@@ -125,9 +144,14 @@ start from an empty store, and cover every route, including any that's added lat
   captain's contracted boat, and a captain has one load at a time in a project. That an unclaimed
   load is built for the boat that was posted is only tested.
 - **Stacking.** No section in a load lies beneath one that's labeled for a later position in the
-  line. When a section is offered or claimed, its label is a position that is still to be laid and
-  takes its type. A claimed load keeps its labels, so after a delay or a rejection the vessel may
-  need its sections in another order. That the forecast then says so is only tested.
+  line, and only a spare lies beneath one for the same position. When a section is offered or
+  claimed, its label is a position that is still to be laid and takes its type. A claimed load keeps
+  its labels, so after a delay or a rejection the vessel may need its sections in another order. That
+  the forecast then says so is only tested.
+- **Spares.** The planner adds no spare that takes its type past its count, in a claim's load or in
+  all the board's offers together, counting those on deck and on claimed boats. That it's given the
+  real counts, deck and boats is only tested, and so is that it adds spares at all. Only a
+  superintendent sets the counts, and they total less than the deck's space.
 - **One place.** A section is never lost, moves only as pipe can, and stays put once laid or
   rejected. One that's on a boat is listed once in that boat's load, and a claimed load lists no
   others. The board offers only sections that are in port, and offers none twice.
@@ -148,18 +172,23 @@ start from an empty store, and cover every route, including any that's added lat
 **Checked on every change,** which isn't saved if it fails
 - The count of laid sections agrees with the sections themselves, and the quotas on projects, crew,
   sections and trips are kept.
+- No claim adds a spare that takes its type past its count, going by the stored sections. A section
+  becomes a spare only as it's claimed, and stays one until it's laid, rejected or back in port.
 - Most of the proved rules about stored data are checked too, in `State.rules`.
 
 **Only tested**
 - That valid requests are accepted, that a report acts on the section or trip that it names, and
-  what the replies say, apart from the numbers, positions, weight and boat of a load on the board.
+  what the replies say, apart from the numbers, positions, spares, weight and boat of a load on the
+  board.
 - Which sections go on which boat, how unclaimed loads adjust, and the forecast. They're compared
   with a plain count of the pipe, and all three stops with a model that acts out the work until it's
   stuck. For `first_stop`, it draws a line, a deck and some trips, and claims those as posted. For
   `first_stop_without_overdue`, one or two boats then never come, though the advice counts on them.
+- Which spares are loaded, lifted and used. The model keeps spares too, works out `next.lift_spares`
+  for itself, and lays a spare only when it can reach nothing else.
 - That loads which are in time and in the line's order aren't jammed by boats that were loaded for
-  less of it. In other cases, the advice isn't always the best that there is. That a tie between
-  two boats goes to the last claimed.
+  less of it, if there are no spares. In other cases, the advice isn't always the best that there
+  is. That a tie between two boats goes to the last claimed.
 - That whoever can sign up can be appointed and dismissed, and that another project can't change the
   reply to a repeat.
 - That someone with neither the key nor a job stores nothing but their account and sign-ins, on any
