@@ -187,8 +187,8 @@ start from an empty store, and cover every route, including any that's added lat
 - Which spares are loaded, lifted and used. The model keeps spares too, works out `next.lift_spares`
   for itself, and lays a spare only when it can reach nothing else.
 - That loads which are in time and in the line's order aren't jammed by boats that were loaded for
-  less of it, if there are no spares. In other cases, the advice isn't always the best that there
-  is. That a tie between two boats goes to the last claimed.
+  less of it, so long as the deck has room for every spare and one more section. In other cases, the
+  advice isn't always the best that there is. That a tie between two boats goes to the last claimed.
 - That whoever can sign up can be appointed and dismissed, and that another project can't change the
   reply to a repeat.
 - That someone with neither the key nor a job stores nothing but their account and sign-ins, on any

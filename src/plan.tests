@@ -349,16 +349,21 @@ data Cover {
   deck: Letters,
   deck_space: Few,
   others: [OtherBoat; 2],
+  spares_after: [Bool; 5],  // whether each of the first five positions has a spare
 }
 
 // Each boat also has one of the last two positions, so both go further than the others.
-fn Cover.loads_in_order(self) -> List<Voyage> {
+fn Cover.loads_in_order(self, has_spares: Bool) -> List<Voyage> {
   boat = Boat { max_weight_kg: 1_000, stacks: @stacks, stack_height: 15 }
   var boats =
     List.filled_by(2, i => Voyage { trip: "in order {i}", arrives: hour(9), load: Load(boat) })
   for i, kind in kinds(spell(@line)) {
     carrier = if i < 8 { @carriers[i] - 1 } else { i - 8 }
-    expect boats[carrier].load.add(Cargo { number: 50 + i, kind, weight_kg: 10, position: i + 1 })
+    own = Cargo { number: 50 + i, kind, weight_kg: 10, position: i + 1 }
+    expect boats[carrier].load.add(own)
+    if has_spares and @spares_after.get(i) == true {
+      expect boats[carrier].load.add(Cargo { ..own, number: 70 + i, is_spare: true })
+    }
   }
 
   boats
@@ -367,17 +372,22 @@ fn Cover.loads_in_order(self) -> List<Voyage> {
 test "loads that are stacked as the line needs aren't jammed by others for the same positions" (
   cover: Cover,
 ) {
+  // With spares, each of the other boats has one on top, and the deck has room for them all as
+  // well.
+  has_spares = each(false, true)
   others = List.filled_by(2, i => {
     OtherBoat { arrives, cargo, first } = cover.others[i]
-    claimed("other {i}", arrives, spell(cargo), first, base: 20 * i)
+    letters = (if has_spares { ["A", "B"][i] } else { "" }) + spell(cargo)
+    claimed("other {i}", arrives, letters, first, base: 20 * i)
   })
 
   claimed_first = each(0..=2)
+  boats = others[..claimed_first] + cover.loads_in_order(has_spares) + others[claimed_first..]
   given = situation(
     spell(cover.line),
     deck: spell(cover.deck.first_items(cover.deck_space - 1)),
-    deck_space: cover.deck_space,
-    claimed: others[..claimed_first] + cover.loads_in_order() + others[claimed_first..],
+    deck_space: cover.deck_space + boats.sum(voyage => voyage.load.spare_kinds().size),
+    claimed: boats,
   )
   expect make(given, []).first_stop is none
 }
