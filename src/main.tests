@@ -959,7 +959,7 @@ test "a spare isn't replaced until it has really gone" with scenarios {
   })
 }
 
-// NOTES.md asks the owner about this.
+// The owner has said that a spare doesn't give way.
 test "laying a spare can push a section off an open trip, but not off a claimed one"
     with scenarios {
   is_claimed = each(false, true)
