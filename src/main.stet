@@ -13,6 +13,7 @@ import server/saved_state
 import ./access
 import ./accounts
 import ./crew
+import ./figures
 import ./forecast
 import ./founder_key
 import ./projects
@@ -38,6 +39,7 @@ claim before state.State.add_project inside http.run_route {
 fn add_routes(edit router: http.Router<Text>) {
   accounts.add_routes(edit router)
   projects.add_routes(edit router)
+  figures.add_routes(edit router)
   crew.add_routes(edit router)
   stock.add_routes(edit router)
   spares.add_routes(edit router)

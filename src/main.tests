@@ -1070,6 +1070,97 @@ test "claims and a new count at the same time don't bring more spares than were 
   })
 }
 
+// Returns "done", or the refusal's status and code.
+fn Team.change(self, figures: Str) -> Text {
+  reply = @sue.patch(@path, figures)
+  if reply.status() == 204 { "done" } else { "{reply.status()} {reply.text_at("error")}" }
+}
+
+fn pace_of(seconds: Int) -> Text { json.object().put("seconds_per_section", seconds).finish() }
+
+fn start_at(time: Str) -> Text { json.object().put("starts", at(time)).finish() }
+
+fn four_plain(deck_space: Int = 2, boat: Str = boat_of(1, 3)) -> Team {
+  spares_team("plain plain plain plain", deck_space, boat)
+}
+
+test "a faster pace makes a boat late, and a later start makes up for it" with scenarios {
+  with_server(() => {
+    team = four_plain()
+    trips = ["09:00", "12:25"].map(time => team.post_trip(time, boat_of(1, 3)))
+    loads: List<Text> = ["[1@1 2@2 3@3]", "[4@4]"]
+    expect trips.map(trip => team.load_of(trip)) == loads and stop(team.forecast()) == "none"
+
+    expect team.change(pace_of(300)) == "done"
+    late = team.forecast()
+    expect trips.map(trip => team.load_of(trip)) == loads and stop(late) == "12:15 plain late_boat"
+    expect late.int_at("first_stop.position") == 4
+    expect late.text_at("first_stop.until") == at("12:25")
+    expect stop(late, "first_stop_if_nobody_claims") == "12:00 plain no_trip"
+
+    expect team.change(start_at("12:10")) == "done" and stop(team.forecast()) == "none"
+    expect stop(team.forecast(), "first_stop_if_nobody_claims") == "12:10 plain no_trip"
+  })
+}
+
+test "a later start leaves a claimed load alone, and no trip has to cover for it" with scenarios {
+  with_server(() => {
+    team = four_plain(boat: boat_of(1, 2))
+    late = team.post_trip("09:00", boat_of(1, 2))
+    expect take_on(team.cal, late) == "[1@1 2@2]"
+    expect team.cal.post("{late}/delay", arriving("13:00")).status() == 204
+    open = team.post_trip("11:00", boat_of(1, 2))
+    expect team.load_of(open) == "[3@1 4@2]" and stop(team.forecast()) == "12:20 plain late_boat"
+    expect team.forecast().int_at("first_stop.position") == 3
+
+    claimed = team.cal.get(late).body
+    expect team.change(start_at("14:00")) == "done" and team.cal.get(late).body == claimed
+    expect team.load_of(open) == "[3@3 4@4]" and stop(team.forecast()) == "none"
+    expect take_on(team.cam, open) == "[3@3 4@4]"
+  })
+}
+
+fn Team.needed_at(self) -> Text { @forecast().text_at("next.needed_at")[11..16] }
+
+test "once a section is laid, a new pace runs from then, and a new start is only shown"
+    with scenarios {
+  with_server(() => {
+    team = four_plain()
+    trip = team.post_trip("09:00", boat_of(1, 3))
+    expect take_on(team.cal, trip) == "[1@1 2@2 3@3]"
+    team.arrive(trip)
+    team.lift([1])
+    team.lay_at("12:00", 1)
+    wait(2m)
+    expect team.needed_at() == "12:10"
+    expect team.change(pace_of(900)) == "done" and team.needed_at() == "12:15"
+    expect team.change(start_at("15:00")) == "done" and team.needed_at() == "12:15"
+    expect team.sue.get(team.path).text_at("starts") == at("15:00")
+    expect team.change(pace_of(60)) == "done" and team.needed_at() == "12:02"
+  })
+}
+
+test "the stop without an overdue boat goes by the new pace and start" with scenarios {
+  with_server(() => {
+    (team, _) = with_cam_overdue(6)
+    for (figures, time) in [(pace_of(900), "12:30"), (start_at("13:00"), "13:30")] {
+      expect team.change(figures) == "done"
+      expect stop(team.forecast(), "first_stop_without_overdue") == "{time} plain no_trip"
+    }
+  })
+}
+
+test "a start that's left out isn't checked again, though it's over ten years old by now"
+    with scenarios {
+  with_server(() => {
+    team = four_plain()
+    long_ago = json.object().put("starts", "{Clock.now() - 24h * 3_653 + 1m}").finish()
+    expect team.change(long_ago) == "done" and team.needed_at() == "{Clock.now()}"[11..16]
+    wait(2m)
+    expect team.change(long_ago) == "400 far_off" and team.change(pace_of(900)) == "done"
+  })
+}
+
 // The reads that all of the crew may make, and those that the vessel may make as well.
 const board_reads = "/projects/:project /projects/:project/trips /projects/:project/trips/:trip"
 
@@ -1088,6 +1179,7 @@ fn set_up_customer(name: Str) -> Customer {
   expect team.report("lift", 2) == "done" and team.report("reject", 2) == "done"
   expect team.report("lift", 11) == "done"
   expect team.set_spares([("anode", 1)]) == "done"
+  expect team.change(pace_of(1_800)) == "done"
   spare = sign_up("{name}spare")
   expect sue.put("{path}/crew/{name}spare", `{"role": "superintendent"}`).status() == 200
 
@@ -1104,6 +1196,8 @@ fn set_up_customer(name: Str) -> Customer {
       (cal, "GET /projects/:project/forecast"),
       (val, "PUT /projects/:project/spares"),
       (cal, "PUT /projects/:project/spares"),
+      (val, "PATCH /projects/:project"),
+      (cal, "PATCH /projects/:project"),
       // So that these two are refused a new read until it's listed.
       (val, "GET /projects/:project/* except {board_reads} {pipe_reads}"),
       (cal, "GET /projects/:project/* except {board_reads}"),
@@ -1155,6 +1249,7 @@ test "whoever has neither the key nor a job stores nothing but their account and
       captain_of(tall_boat),
       `{"type": "plain", "numbers": [50]}`,
       spares_of([("plain", 1)]),
+      pace_of(900),
       trip_at("10:00"),
       arriving("10:00"),
       `{"name": "eve2", "password": "a long password"}`,

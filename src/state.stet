@@ -163,6 +163,13 @@ pub fn State.add_project(edit self, _founder: Founder, id: Str, project: Project
   @projects.insert(id, Private(id, project))
 }
 
+// `State.rules` says what may differ.
+pub fn State.replace_project(edit self, id: Str, project: Project) {
+  proved require @projects.row(id) is not none
+
+  @projects.put(id, Private(id, project))
+}
+
 pub fn State.is_sailing(self, project: Str, member: Str) -> Bool {
   claim if not result {
     every trip: Text { @sailing_at(project, trip)?.captain != member }
@@ -210,9 +217,35 @@ pub State is saved_state.Stored {
     // A new table won't compile until it's listed here.
     State { projects, crew, sections, trips, progress, replacements, spare_counts, created } = after
 
+    only_figures_change = projects.all_changes(before.projects, (project, old_row, new_row) => {
+      reader = private_rows.read_as(project)
+      if old_row is none { return true }
+      old_row?.read(reader) is some(was)
+        and new_row?.read(reader) is some(now)
+        and now.name == was.name
+        and now.types == was.types
+        and now.line == was.line
+    })
+
     kept_line =
-      tx.keeps_rule("a project's line is fixed", projects.all_old_rows(before.projects, _ => false))
+      tx.keeps_rule("a project's line is fixed, as are its name and types", only_figures_change)
     proved require kept_line
+
+    figures_are_theirs = projects.all_changes(before.projects, (project, old_row, _) => {
+      old_row is none
+        or before.role_of(private_rows.read_as(project), tx.user_id) == :superintendent
+    })
+
+    kept_figures =
+      tx.keeps_rule("only a superintendent changes a project's figures", figures_are_theirs)
+    proved require kept_figures
+
+    kept_loads = tx.keeps_rule(
+      "new figures leave every trip and its claimed load alone",
+      projects.all_old_rows(before.projects, _ => false)
+        or trips.all_old_rows(before.trips, _ => false),
+    )
+    proved require kept_loads
 
     by_superintendent = crew.all_changes(before.crew, ((project, member), _, _) => {
       if not before.projects.has(project) { return member == tx.user_id }

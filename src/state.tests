@@ -48,8 +48,39 @@ fn broken_in(before: State, user_id: Str, make_edit: fn(edit State)) -> Text {
   if tx.broken_rule is some(rule) { "{rule.text()}" } else { "" }
 }
 
-test "a project's line is fixed" {
+fn edit_project(edit state: State, change: fn(edit Project)) {
+  var project = state.project(private_rows.read_as("p"))
+  change(edit project)
+  state.replace_project("p", project)
+}
+
+fn broken_by_editing(user_id: Str, change: fn(edit Project)) -> Text {
+  broken_by(user_id, state => edit_project(edit state, change))
+}
+
+test "a project's line is fixed, as are its name and types" {
   expect broken_by("sue", state => state.projects.remove("p")).contains("line is fixed")
+  expect broken_by_editing("sue", it => it.line[0].count = 3).contains("line is fixed")
+  expect broken_by_editing("sue", it => it.types[1].weight_kg = 1).contains("line is fixed")
+  expect broken_by_editing("sue", it => it.name = "South").contains("line is fixed")
+}
+
+test "only a superintendent changes a project's figures" {
+  for name in people {
+    for broken in [
+      broken_by_editing(name, it => it.seconds_per_section = 90),
+      broken_by_editing(name, it => it.starts += 1h),
+    ] {
+      expect if name == "sue" { broken == "" } else { broken.contains("project's figures") }
+    }
+  }
+}
+
+test "new figures leave every trip and its claimed load alone" {
+  expect broken_by("sue", state => {
+    edit_project(edit state, it => it.starts += 1h)
+    put_release(edit state)
+  }).contains("load alone")
 }
 
 test "only a superintendent changes the crew, and never their own place" {
