@@ -1080,8 +1080,95 @@ fn pace_of(seconds: Int) -> Text { json.object().put("seconds_per_section", seco
 
 fn start_at(time: Str) -> Text { json.object().put("starts", at(time)).finish() }
 
+fn deck_of(space: Int) -> Text { json.object().put("deck_space", space).finish() }
+
 fn four_plain(deck_space: Int = 2, boat: Str = boat_of(1, 3)) -> Team {
   spares_team("plain plain plain plain", deck_space, boat)
+}
+
+// A project's pace, start and deck space, such as "600 12:00 2".
+fn figures_of(project: Reply) -> Text {
+  starts = project.text_at("starts")[11..16]
+  "{project.int_at("seconds_per_section")} {starts} {project.int_at("deck_space")}"
+}
+
+fn Team.figures(self) -> Text { figures_of(@sue.get(@path)) }
+
+test "the superintendent changes just the figures that are sent, and they outlast a restart"
+    with scenarios {
+  with_server(() => {
+    team = four_plain()
+    other = "/projects/{create_project(team.sue).text_at("id")}"
+    (created, other_created) = (team.sue.get(team.path), team.sue.get(other))
+    expect team.change(pace_of(900)) == "done" and team.figures() == "900 12:00 2"
+    expect team.change(`{}`) == "done" and team.figures() == "900 12:00 2"
+    expect team.change(
+      `{"seconds_per_section": 1200, "starts": "2027-03-01T13:00:00Z", "deck_space": 5}`
+    ) == "done"
+
+    kill()
+    start([])
+    for shown in [team.val.get(team.path), team.cal.get(team.path)] {
+      expect figures_of(shown) == "1200 13:00 5"
+      for field in ["name", "types", "line"] {
+        expect shown.json_at(field) == created.json_at(field)
+      }
+    }
+
+    expect team.needed_at() == "13:00" and team.sue.get(other).body == other_created.body
+    for (pace, deck) in [(1, 1_000), (86_400, 1)] {
+      expect team.change(pace_of(pace)) == "done" and team.change(deck_of(deck)) == "done"
+      expect team.figures() == "{pace} 13:00 {deck}"
+    }
+  })
+}
+
+test "a change of figures that's refused changes nothing" with scenarios {
+  with_server(() => {
+    team = four_plain()
+    created = team.sue.get(team.path)
+
+    // A bad value gets just the reply that it would in a new project.
+    for (field, good, bad_values) in [
+      ("deck_space", "2", "0 1001 1.5 null"),
+      ("seconds_per_section", "3600", `0 86401 "600" null`),
+      (
+        "starts",
+        `"2027-03-01T12:00:00Z"`,
+        `"2038-03-01T12:00:00Z" "2016-03-01T12:00:00Z" "noon" null`,
+      ),
+    ] {
+      for bad in bad_values.words() {
+        member = "\"{field}\": {bad}"
+        refusal = team.sue.patch(team.path, "\{{member}}")
+        as_new = create_project(team.sue, north_line.replace("\"{field}\": {good}", member))
+        expect refusal.status() == 400 and refusal.body == as_new.body
+      }
+    }
+
+    expect team.change(`{"deck_space": 3, "starts": "2038-03-01T12:00:00Z"}`) == "400 far_off"
+    for field in ["id", "name", "types", "line"] {
+      body = "\{\"deck_space\": 3, \"{field}\": {created.json_at(field)}}"
+      expect team.sue.patch(team.path, body).status() == 400
+    }
+
+    for body in [`{"seconds_per_section": 300, "deck_space": 0}`, "[]", "null", ""] {
+      expect team.sue.patch(team.path, body).status() == 400
+    }
+
+    eve = sign_up("eve")
+    for (person, status) in [
+      (team.val, 403),
+      (team.cal, 403),
+      (eve, 404),
+      (with_key(eve), 404),
+      (anonymous(), 401),
+    ] {
+      for body in [pace_of(300), `{}`] { expect person.patch(team.path, body).status() == status }
+    }
+
+    expect team.sue.get(team.path).body == created.body
+  })
 }
 
 test "a faster pace makes a boat late, and a later start makes up for it" with scenarios {
@@ -1158,6 +1245,75 @@ test "a start that's left out isn't checked again, though it's over ten years ol
     expect team.change(long_ago) == "done" and team.needed_at() == "{Clock.now()}"[11..16]
     wait(2m)
     expect team.change(long_ago) == "400 far_off" and team.change(pace_of(900)) == "done"
+  })
+}
+
+test "a larger deck lets the vessel dig for a buried section" with scenarios {
+  with_server(() => {
+    team = spares_team("plain anode plain", 1, boat_of(1, 3))
+    trip = team.post_trip("09:00", boat_of(1, 3))
+    expect take_on(team.cal, trip) == "[1@1 101@2 2@3]"
+    team.arrive(trip)
+    wait(until("11:00"))
+    team.lift_and("reject", 1)
+    expect stop(team.forecast()) == "12:00 plain buried"
+    expect team.forecast().int_at("first_stop.position") == 1
+
+    expect team.change(deck_of(2)) == "done" and team.advice() == "[101,2] []"
+    expect team.forecast().json_at("first_stop") == third_position_stop("no_trip")
+    team.lift([101, 2])
+  })
+}
+
+test "a smaller deck leaves a claimed load alone, and takes fewer lifts" with scenarios {
+  with_server(() => {
+    team = four_plain(deck_space: 3)
+    trip = team.post_trip("09:00", boat_of(1, 3))
+    expect take_on(team.cal, trip) == "[1@1 2@2 3@3]"
+    claimed = team.cal.get(trip).body
+    expect team.change(deck_of(1)) == "done" and team.cal.get(trip).body == claimed
+    team.arrive(trip)
+    expect team.report("lift", 1) == "done" and team.report("lift", 2) == "deck_full"
+  })
+}
+
+test "a deck shrinks to what's on it, and no further" with scenarios {
+  with_server(() => {
+    team = four_plain(deck_space: 3)
+    _ = team.bring_load()
+    team.lift([1, 2])
+    expect team.change(`{"seconds_per_section": 300, "deck_space": 1}`) == "409 deck_full"
+    expect team.figures() == "600 12:00 3"
+    expect team.change(deck_of(2)) == "done" and team.report("lift", 3) == "deck_full"
+    expect team.report("return", 2) == "done" and team.change(deck_of(1)) == "done"
+  })
+}
+
+test "a deck stays larger than its spares' total, and a larger one allows more" with scenarios {
+  with_server(() => {
+    team = four_plain()
+    counts: List<(Str, Int)> = [("plain", 1), ("anode", 1)]
+    expect team.set_spares(counts) == "too_many_spares"
+    expect team.change(deck_of(4)) == "done" and team.set_spares(counts) == "done"
+
+    expect team.change(`{"seconds_per_section": 300, "deck_space": 2}`) == "409 too_many_spares"
+    expect team.figures() == "600 12:00 4" and team.by_type("spares_wanted") == "1 1"
+    expect team.change(deck_of(3)) == "done"
+    expect team.set_spares([]) == "done" and team.change(deck_of(1)) == "done"
+  })
+}
+
+test "a spare counts against a smaller deck once it's there, but not while it's on a boat"
+    with scenarios {
+  with_server(() => {
+    team = with_a_spare_alongside()
+    expect team.advice() == "[1] [2]" and team.set_spares([]) == "done"
+    expect team.change(deck_of(1)) == "done" and team.advice() == "[1] []" and team.spares() == [2]
+
+    expect team.change(deck_of(2)) == "done" and team.set_spares([("plain", 1)]) == "done"
+    team.lift([1, 2])
+    expect team.change(deck_of(1)) == "409 deck_full"
+    expect team.set_spares([]) == "done" and team.change(deck_of(1)) == "409 deck_full"
   })
 }
 

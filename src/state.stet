@@ -266,9 +266,17 @@ pub State is saved_state.Stored {
         and counts.leave_room_on(after.project(reader).deck_space)
     })
 
+    new_deck_takes_spares = projects.all_changes(before.projects, (project, old_row, new_row) => {
+      reader = private_rows.read_as(project)
+      if old_row is none { return true }
+      now = new_row?.read(reader) else return true
+      counts = spare_counts.get(project)?.read(reader) else return true
+      counts.leave_room_on(now.deck_space)
+    })
+
     kept_counts = tx.keeps_rule(
       "only a superintendent sets the spares, and they leave room on deck",
-      counts_are_allowed,
+      counts_are_allowed and new_deck_takes_spares,
     )
     proved require kept_counts
 
@@ -332,7 +340,16 @@ pub State is saved_state.Stored {
         or after.count_in(project, :deck) <= after.project(reader).deck_space
     })
 
-    tx.guard_rule("the deck holds no more than it has room for", deck_has_room)
+    new_deck_has_room = projects.all_changes(before.projects, (project, old_row, new_row) => {
+      if old_row is none { return true }
+      now = new_row?.read(private_rows.read_as(project)) else return true
+      after.count_in(project, :deck) <= now.deck_space
+    })
+
+    tx.guard_rule(
+      "the deck holds no more than it has room for",
+      deck_has_room and new_deck_has_room,
+    )
 
     spares_stay_so = sections.all_changes(before.sections, ((project, _), old_row, new_row) => {
       reader = private_rows.read_as(project)
@@ -469,6 +486,7 @@ pub State is saved_state.Stored {
       proved require after.loaded_as_needed(before)
       proved require is_in_order
       proved require if before.has_one_place_each() { deck_has_room }
+      proved require new_deck_has_room
     }
   }
 }

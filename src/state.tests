@@ -70,6 +70,7 @@ test "only a superintendent changes a project's figures" {
     for broken in [
       broken_by_editing(name, it => it.seconds_per_section = 90),
       broken_by_editing(name, it => it.starts += 1h),
+      broken_by_editing(name, it => it.deck_space = 3),
     ] {
       expect if name == "sue" { broken == "" } else { broken.contains("project's figures") }
     }
@@ -109,6 +110,15 @@ test "only a superintendent sets the spares, and they leave room on deck" {
   for name in ["val", "cal", "bo"] {
     expect broken_by(name, state => put_counts(edit state, [0, 1])).contains("sets the spares")
   }
+}
+
+test "a deck doesn't shrink to its spares' total" {
+  var roomy = example()
+  edit_project(edit roomy, it => it.deck_space = 4)
+  put_counts(edit roomy, [1, 1])
+  expect broken_in(roomy, "sue", state => edit_project(edit state, it => it.deck_space = 3)) == ""
+  expect broken_in(roomy, "sue", state => edit_project(edit state, it => it.deck_space = 2))
+    .contains("leave room")
 }
 
 fn put_section(
@@ -197,6 +207,8 @@ test "the deck holds no more than it has room for" {
     put_section(edit state, 2, :deck)
     state.trips.remove(("p", "t"))
   }).contains("has room for")
+
+  expect broken_by_editing("sue", it => it.deck_space = 1).contains("has room for")
 }
 
 // Has cal add section 1 to the load, as a spare.
