@@ -1317,6 +1317,61 @@ test "a spare counts against a smaller deck once it's there, but not while it's 
   })
 }
 
+// Makes these calls at the same time, and returns their statuses.
+fn at_once(calls: [(TestClient, Str, Text, Text)]) -> List<Int> {
+  simulate(only: [], () => tasks.map_index(calls.size, i => {
+    (client, method, path, body) = calls[i]
+    client.call(method, path, body).status()
+  }))
+}
+
+test "of a smaller deck and a lift or more spares at the same time, just one is taken"
+    with scenarios {
+  with_server(() => {
+    team = four_plain()
+    _ = team.bring_load()
+    team.lift([1])
+    (rival, refused) = [
+      ((team.val, "POST", "{team.path}/sections/2/lift", Text("")), 409),
+      ((team.sue, "PUT", "{team.path}/spares", spares_of([("plain", 1)])), 400),
+    ][each(0..2)]
+
+    statuses = at_once([(team.sue, "PATCH", team.path, deck_of(1)), rival])
+    expect (statuses, team.figures(), team.by_type("on_deck"), team.by_type("spares_wanted"))
+      == if statuses[0] == 204 {
+        ([204, refused], "600 12:00 1", "[1] []", "0 0")
+      } else if refused == 409 {
+        ([409, 204], "600 12:00 2", "[1,2] []", "0 0")
+      } else {
+        ([409, 204], "600 12:00 2", "[1] []", "1 0")
+      }
+  })
+}
+
+test "changes to different figures at the same time are all kept" with scenarios {
+  with_server(() => {
+    team = four_plain()
+    bodies = [pace_of(900), start_at("13:00"), deck_of(5)]
+    expect at_once(bodies.map(body => (team.sue, "PATCH", team.path, body))) == [204, 204, 204]
+    expect team.figures() == "900 13:00 5"
+  })
+}
+
+test "whatever fails, new figures are saved whole or not at all, and a repeat undoes no later ones"
+    with scenarios {
+  with_server(() => {
+    team = four_plain()
+    keyed = team.sue.with_header("idempotency-key", "once")
+    body = `{"seconds_per_section": 900, "deck_space": 5}`
+    reply = simulate(() => keyed.patch(team.path, body))
+    expect team.figures() == "900 12:00 5"
+      or (reply.end is not :status(204) and team.figures() == "600 12:00 2")
+
+    expect keyed.patch(team.path, body).status() == 204 and team.change(deck_of(3)) == "done"
+    expect keyed.patch(team.path, body).status() == 204 and team.figures() == "900 12:00 3"
+  })
+}
+
 // The reads that all of the crew may make, and those that the vessel may make as well.
 const board_reads = "/projects/:project /projects/:project/trips /projects/:project/trips/:trip"
 
