@@ -662,9 +662,11 @@ fn plain_team(from: Str, length: Int, in_port: Size) -> Team {
   team
 }
 
-fn until(time_of_day: Str) -> Duration {
-  (time.parse(at(time_of_day)) else panic("that's no time")) - Clock.now()
+fn moment_at(time_of_day: Str) -> Moment {
+  time.parse(at(time_of_day)) else panic("that's no time")
 }
+
+fn until(time_of_day: Str) -> Duration { moment_at(time_of_day) - Clock.now() }
 
 // Posts a trip, which this captain claims for that time and gets this stack. Returns its path.
 fn Team.sail(self, captain: TestClient, time: Str, stack: List<Int>) -> Text {
@@ -1507,6 +1509,7 @@ type Action =
   | reject(Pick)
   | send_back(Pick)
   | want_spares(plain: Pick, anodes: Pick)
+  | change(pace_hours: Few?, start_hours: Hours?, deck_space: Few?)
   | pass_an_hour
   | crash
 
@@ -1519,6 +1522,9 @@ data Model {
   port: List<Int> = [1, 2, 3, 4, 5, 6, 11, 12, 13],
   line: List<Text> = ["plain", "plain", "anode", "plain", "plain", "anode"],
   deck_space: Int = 2,
+  pace: Duration = 1h,
+  starts: Moment,
+  last_laid_at: Moment? = none,
   boats: Map<Text, ModelBoat> = Map(),  // by captain's name
   deck: List<Int> = [],
   laid: List<Int> = [],
@@ -1589,6 +1595,50 @@ fn Model.want_spares(edit self, plain: Int, anodes: Int) {
   }
 }
 
+// The new start is on the hour, from an hour ago on.
+fn Model.change(edit self, pace_hours: Few?, start_hours: Hours?, deck_space: Few?) {
+  var body = json.object(), pace = @pace, starts = @starts
+  if pace_hours is some(hours) {
+    pace = 1h * hours
+    body = body.put("seconds_per_section", pace.seconds())
+  }
+
+  if start_hours is some(hours) {
+    starts = in_hours(hours) - 90m
+    body = body.put("starts", "{starts}")
+  }
+
+  if deck_space is some(sent) { body = body.put("deck_space", sent) }
+
+  (outcome, space) = (@team.change(body.finish()), deck_space else @deck_space)
+  if space < @deck.size {
+    expect outcome == "409 deck_full"
+  } else if space <= @wanted.values().sum() {
+    expect outcome == "409 too_many_spares"
+  } else {
+    expect outcome == "done"
+    @pace = pace
+    @starts = starts
+    @deck_space = space
+  }
+}
+
+fn Model.expect_same_figures(self) {
+  shown = @team.val.get(@team.path)
+  expect shown.int_at("seconds_per_section") == @pace.seconds()
+  expect time.parse(shown.text_at("starts")) == @starts
+  expect shown.int_at("deck_space") == @deck_space
+}
+
+// When the forecast says that the next section is needed. The model reads the clock after each
+// reply, so its times are a moment later than the server's.
+fn Model.needed_at(self) -> Moment {
+  said = time.parse(@team.forecast().text_at("next.needed_at")) else panic("that's no time")
+  ready = @last_laid_at.map(last => last + @pace) else @starts
+  expect said <= max(ready, Clock.now()) < said + 1s
+  said
+}
+
 fn Model.afloat(self) -> List<Int> {
   @boats.values().flat_map(boat => boat.stacks.flat_map(stack => stack))
 }
@@ -1627,6 +1677,7 @@ fn Model.lay(edit self, number: Int) -> Bool {
   if fits {
     @deck.retain(each => each != number)
     @laid.push(number)
+    @last_laid_at = Clock.now()
     @forget_gone_spares()
     waiting =
       @rejected.filter(each => type_of(each) == type_of(number) and not @replaced_by.has(each))
@@ -1666,6 +1717,7 @@ fn Model.act(edit self, action: Action) {
       @port.push(@deck.remove(pick % 2))
     }
     :want_spares(plain, anodes) => @want_spares(plain, anodes)
+    :change(pace_hours, start_hours, deck_space) => @change(pace_hours, start_hours, deck_space)
     :pass_an_hour => wait(1h)
     :crash => {
       kill()
@@ -1817,7 +1869,7 @@ fn Model.follow_advice(edit self, kind: Str) -> Int {
 // stuck. That has to be where, when and why this field of an earlier forecast said.
 fn Model.expect_true_forecast(edit self, foretold: Reply, field: Str) {
   while copy @line.get(@laid.size) is some(kind) {
-    needed = time.parse(@team.forecast().text_at("next.needed_at")) else panic("that's no time")
+    needed = @needed_at()
     wait(max(needed - Clock.now(), 0s) + 1s)  // A long wait can end a moment early.
     expect Clock.now() >= needed
     @receive_due_boats()
@@ -1849,13 +1901,14 @@ test "the pipe is where a model says, and the work stops when it was foretold" (
 ) with scenarios {
   set_time_limit(120s)
   with_server(() => {
-    var model = Model { team: stocked_team() }
+    var model = Model { team: stocked_team(), starts: moment_at("12:00") }
     if keeps_a_spare { model.want_spares(1, 0) }
 
     // With a boat alongside and another at sea, most of the actions have something to act on.
     opening: List<Action> = [:sail(:cal, 0), :sail(:cam, 3), :arrive(:cal), :lift(:cal, 0)]
     for action in opening + actions {
       model.act(action)
+      model.expect_same_figures()
       model.expect_same_places()
       model.expect_safe_loads()
     }
@@ -1901,6 +1954,7 @@ fn Job.set_up(self) -> Model {
     port: plain + anodes,
     line: @line.map(kind => Text(kind.name)),
     deck_space: @deck_space,
+    starts: moment_at("12:00"),
   }
 
   spares = @spares.first_items(@deck_space - 1)
@@ -2049,6 +2103,34 @@ test "with spares, each stop comes as it was foretold" with scenarios {
 
   (job, expected) = jobs[each(0..5)]
   with_server(() => { expect job.act_out() == expected })
+}
+
+// A few drawn jobs needn't change a figure after a claim or a lay.
+test "with new figures, each stop comes as it was foretold" with scenarios {
+  usual = Job {
+    line: [:plain, :anode, :plain, :plain, :anode, :plain],
+    deck_space: 3,
+    plain: 9,
+    anodes: 9,
+    history: [],
+    trips: [drawn_trip(7)],
+    is_claimed_last_first: false,
+  }
+
+  claimed: List<Action> = [:sail(:cal, 0), :arrive(:cal), :lift(:cal, 0)]
+  histories: List<(List<Action>, Text)> = [
+    ([], "15:00 plain late_boat"),
+    ([:change(2, none, none)], "none"),
+    ([:change(none, 0, none)], "12:00 plain late_boat"),
+    ([:change(none, 6, 1)], "none"),
+    ([:lay(0), :change(2, 8, none)], "15:00 plain late_boat"),
+    ([:reject(0), :change(none, none, 1)], "12:00 plain late_boat"),
+  ]
+
+  (history, expected) = histories[each(0..6)]
+  with_server(() => {
+    expect Job { ..usual, history: claimed + history }.act_out() == expected
+  })
 }
 
 test "a late boat that makes up time doesn't jam the load that covers for it" with scenarios {
