@@ -101,12 +101,21 @@ try:
     for number, action in [(0, "lift"), (0, "lay"), (1, "lift"), (1, "reject"), (2, "lift"), (2, "return")]:
         call(val, "POST /projects/{p}/sections/{n}/" + action, {}, 204, p=project, n=number)
 
+    # A change of figures saves the project's whole row, with its line.
+    for pace in range(86_301, 86_401):
+        figures = {"seconds_per_section": pace, "starts": in_hours(87_600), "deck_space": pace % 1_000}
+        call(sue, "PATCH /projects/{p}", figures, 204, p=project)
+
     # What was acknowledged is really on the disk.
     server.kill()
     server.wait()
     server = start()
     assert call(sue, "GET /projects/{p}/forecast", p=project)["laid"] == 1
     assert [need["rejected"] for need in call(sue, "GET /projects/{p}/replacements", p=project)["replacements"]] == [1]
+
+    shown = call(sue, "GET /projects/{p}", p=project)
+    assert (shown["seconds_per_section"], shown["deck_space"], len(shown["line"])) == (86_400, 400, SECTIONS)
+    call(sue, "PATCH /projects/{p}", {"seconds_per_section": 600, "deck_space": 1_000}, 204, p=project)
 
     # The boats are loaded afresh, with as many spares as the deck allows.
     for trip in trips:
@@ -115,6 +124,7 @@ try:
     call(sue, "PUT /projects/{p}/spares", {"spares": spares}, 400, p=project)
     spares[0]["count"] = 19
     call(sue, "PUT /projects/{p}/spares", {"spares": spares}, 204, p=project)
+    call(sue, "PATCH /projects/{p}", {"deck_space": 999}, 409, p=project)
     trip = call(sue, "POST /projects/{p}/trips", {"arrives": in_hours(1), "boat": boat}, 201, p=project)["id"]
     call(captains[39], "POST /projects/{p}/trips/{t}/claim", {"arrives": in_hours(1)}, p=project, t=trip)
     call(val, "POST /projects/{p}/trips/{t}/arrive", {}, 204, p=project, t=trip)
