@@ -72,8 +72,9 @@ Creating one takes the server's key in a `Founder-Key` header, even for a repeat
 
 | Who | Route | Does |
 |-|-|-|
-| All crew | `GET` | Shows the types and the line |
+| All crew | `GET` | Shows the types, the line, the pace, the start and the deck space |
 | All crew | `GET /trips`, `GET /trips/ID` | Shows the board. Each stack is listed from the top down |
+| Superintendent | `PATCH` | Changes the pace, the start or the deck space |
 | Superintendent | `GET /crew`, `PUT` or `DELETE /crew/NAME` | Appoints a `superintendent`, `vessel` or `captain` |
 | Superintendent | `POST /sections` | Adds numbered sections to the port's stock |
 | Superintendent | `PUT /spares` | Says how many spares of each type to keep on deck |
@@ -96,6 +97,14 @@ Those two, the loads and the advice all count on a boat that has missed its time
 `overdue_trips`. `first_stop_without_overdue` says how long it can be waited for. It's what
 `first_stop_if_nobody_claims` would be if no overdue boat ever came, and is null if none is overdue.
 To have a trip cover for such a boat, give it a new time or release it.
+
+`PATCH /projects/ID` takes any of `seconds_per_section`, `starts` and `deck_space`, before or during
+the work, and returns 204. Each has the same form and range as in a new project, one that's left out
+stays as it is, and any other field gets 400. A deck that's too small for the sections now on it gets
+409 `deck_full`, so lay or return some first. One that isn't larger than the counts of spares together
+gets 409 `too_many_spares`, so lower those first. A refusal changes nothing. The unclaimed loads, the
+forecast and the vessel's reports go by the new figures at once, and claimed loads stay as they are.
+Once a section has been laid, `starts` has no effect on the plan.
 
 `PUT /spares` takes `{"spares": [{"type": "plain", "count": 2}]}`, at any time, and replaces the
 whole list. A type that's left out has a count of 0, as in a new project. The counts have to total
@@ -122,7 +131,10 @@ replacements take `?limit=`, and `?from=` with the `next` of the page before.
   it can foretell a stop that other lifts or loads would avoid. If the first of two boats takes a
   light section, a heavy one may then fit on neither.
 - **A claimed load isn't restacked.** After a delay or a rejection, a section may lie beneath one
-  that's now needed later. Release the trip and claim it again for a new load.
+  that's now needed later, and a smaller deck may lack the room to dig for it. Release the trip and
+  claim it again for a new load.
+- **A forecast is for the figures of its time.** A new pace, start or deck can bring the stop forward,
+  so read it again after a change.
 - **Spares take room,** on boats and on deck, and don't give way to sections for later positions. So
   setting a count can bring a stop forward. So can laying a spare, since its replacement may push a
   section off an open trip. `first_stop` goes by the open loads as they are now.
@@ -151,14 +163,19 @@ start from an empty store, and cover every route, including any that's added lat
 - **Spares.** The planner adds no spare that takes its type past its count, in a claim's load or in
   all the board's offers together, counting those on deck and on claimed boats. That it's given the
   real counts, deck and boats is only tested, and so is that it adds spares at all. Only a
-  superintendent sets the counts, and they total less than the deck's space.
+  superintendent sets the counts, and they total less than the deck's space, whichever of the two
+  is changed.
 - **One place.** A section is never lost, moves only as pipe can, and stays put once laid or
   rejected. One that's on a boat is listed once in that boat's load, and a claimed load lists no
   others. The board offers only sections that are in port, and offers none twice.
 - **Needs.** Rejecting a section creates one open need, for its type. Nothing else creates a need,
   and nothing removes one. A need changes only once, when a section of its type is laid, and each
   lay meets one need if any of its type is open. That it's the oldest is only tested.
-- **The line** is laid in its order, and the deck is never over its space.
+- **The line** is laid in its order, and the deck is never over its space, by a lift or by being made
+  smaller.
+- **Figures.** Only a project's superintendent changes its pace, start or deck space, and that changes
+  no trip or claimed load. Its name, types and line never change. That the figures saved are the ones
+  that were sent, and that the plan goes by them, is only tested.
 - **Callers.** What's inside a project's rows is read only for a signed-in caller who is in its
   crew, or by the rules that check a change. That leaves out rows' keys and counts, such as which sections
   are in port. Sections, trips and the crew are changed only by someone whose job the table above
@@ -184,6 +201,7 @@ start from an empty store, and cover every route, including any that's added lat
   with a plain count of the pipe, and all three stops with a model that acts out the work until it's
   stuck. For `first_stop`, it draws a line, a deck and some trips, and claims those as posted. For
   `first_stop_without_overdue`, one or two boats then never come, though the advice counts on them.
+  The pace, the start and the deck may be changed at any point before the forecast is read.
 - Which spares are loaded, lifted and used. The model keeps spares too, works out `next.lift_spares`
   for itself, and lays a spare only when it can reach nothing else.
 - That loads which are in time and in the line's order aren't jammed by boats that were loaded for
@@ -195,4 +213,4 @@ start from an empty store, and cover every route, including any that's added lat
   route. That a repeat needs the key, and that the key is in no reply, log or stored data.
 - That nobody outside a crew can tell from a refusal, a count or a list that a project exists, or
   that one of its trips was claimed.
-- Simultaneous claims and reports, crashes and disk faults, and the largest project.
+- Simultaneous claims, reports and changes of figures, crashes and disk faults, and the largest project.
