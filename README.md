@@ -132,7 +132,7 @@ replacements take `?limit=`, and `?from=` with the `next` of the page before.
   light section, a heavy one may then fit on neither.
 - **A claimed load isn't restacked.** After a delay or a rejection, a section may lie beneath one
   that's now needed later, and a smaller deck may lack the room to dig for it. Release the trip and
-  claim it again for a new load.
+  claim it again for a new load. If the boat has arrived, releasing ends its trip, so post another.
 - **A forecast is for the figures of its time.** A new pace, start or deck can bring the stop forward,
   so read it again after a change.
 - **Spares take room,** on boats and on deck, and don't give way to sections for later positions. So
@@ -147,41 +147,41 @@ replacements take `?limit=`, and `?from=` with the `next` of the page before.
   of now.
 
 ## How sure it is
-The proofs take the server library's word for its store and its sign-in. Those about stored data
-start from an empty store, and cover every route, including any that's added later.
+The proofs say what can never happen, and not that a good request is accepted. They cover the loads
+that are planned and stored, but not the replies that show them, or the forecast. They take the server
+library's word for its store and its sign-in. Those about stored data start from an empty store, and
+cover every route, including any that's added later.
 
 **Proved**
-- **Limits.** No load, claimed or not, has more weight, more stacks or a higher stack than the boat
-  it was built for can take, going by its sections' real weights. For a claimed load that's its
-  captain's contracted boat, and a captain has one load at a time in a project. That an unclaimed
-  load is built for the boat that was posted is only tested.
-- **Stacking.** No section in a load lies beneath one that's labeled for a later position in the
-  line, and only a spare lies beneath one for the same position. When a section is offered or
-  claimed, its label is a position that is still to be laid and takes its type. A claimed load keeps
-  its labels, so after a delay or a rejection the vessel may need its sections in another order. That
-  the forecast then says so is only tested.
-- **Spares.** The planner adds no spare that takes its type past its count, in a claim's load or in
-  all the board's offers together, counting those on deck and on claimed boats. That it's given the
-  real counts, deck and boats is only tested, and so is that it adds spares at all. Only a
-  superintendent sets the counts, and they total less than the deck's space, whichever of the two
-  is changed.
-- **One place.** A section is never lost, moves only as pipe can, and stays put once laid or
-  rejected. One that's on a boat is listed once in that boat's load, and a claimed load lists no
-  others. The board offers only sections that are in port, and offers none twice.
+- **Limits.** No load, claimed or not, is too heavy for its boat, or has too many stacks or too high a
+  stack. That goes by the project's weight for each type. A claimed load's boat is its captain's
+  contracted one, and a captain has one load at a time in a project.
+- **Stacking.** Each section in a load is labeled with a position in the line. None lies beneath one
+  with a later position, and only a spare lies beneath one with the same position. When a section is
+  offered or claimed, its position takes its type and is still to be laid. A claimed load keeps its
+  labels, so after a delay or a rejection the vessel may need its sections in another order.
+- **Spares.** The planner adds no spare that takes its type past its count, in one load or in all the
+  board's offers together. That includes the spares that it's told are on deck and on claimed boats.
+  Only a superintendent sets the counts, and they always total less than the deck's space.
+- **One place.** A section is never lost. It goes from port to a boat to the deck, or from either of
+  those back to port. It's laid or rejected only from the deck, and then stays so. A claimed load lists
+  just the sections on its boat, once each. Unclaimed loads have only sections that are in port, and
+  none twice.
 - **Needs.** Rejecting a section creates one open need, for its type. Nothing else creates a need,
-  and nothing removes one. A need changes only once, when a section of its type is laid, and each
-  lay meets one need if any of its type is open. That it's the oldest is only tested.
-- **The line** is laid in its order, and the deck is never over its space, by a lift or by being made
-  smaller.
+  and nothing removes one. Each lay meets one open need of its type, if there is one, and a need is
+  met only once. That it's the oldest is only tested.
+- **The line.** A section is laid only at the next position, and only if that takes its type. "Next"
+  goes by a stored count of laid sections. That no position is skipped rests on that count, which is
+  checked on every change but isn't proved.
+- **The deck** never holds more than its space, even when it's made smaller.
 - **Figures.** Only a project's superintendent changes its pace, start or deck space, and that changes
-  no trip or claimed load. Its name, types and line never change. That the figures saved are the ones
-  that were sent, and that the plan goes by them, is only tested.
-- **Callers.** What's inside a project's rows is read only for a signed-in caller who is in its
-  crew, or by the rules that check a change. That leaves out rows' keys and counts, such as which sections
-  are in port. Sections, trips and the crew are changed only by someone whose job the table above
-  says that is. Each `GET` in that table succeeds only for the roles listed there, and so does
-  appointing someone, or posting or claiming a trip, even as a repeat. That a new `GET` is refused
-  to outsiders, the vessel and captains is only tested, until it has a claim of its own.
+  no claimed load or arrival time. A project's name, types and line never change.
+- **Who can change what.** Sections, trips and the crew are changed only by those whom the table of
+  routes lists for that job.
+- **Who can see what.** Each `GET` in that table succeeds only for the roles listed there. So does
+  appointing someone, or posting or claiming a trip, even as a repeat. No route can open a project's
+  stored records for anyone outside its crew. That leaves out their keys and counts, such as which
+  sections are in port, so keeping those private is only tested.
 - **The key.** No route creates a project until that request has passed the check of the key. That
   accepts only what has the key's SHA-256 hash, and nothing if there's no key. That the check is given
   the real setting and the request's header is only tested.
@@ -194,14 +194,17 @@ start from an empty store, and cover every route, including any that's added lat
 - Most of the proved rules about stored data are checked too, in `State.rules`.
 
 **Only tested**
-- That valid requests are accepted, that a report acts on the section or trip that it names, and
-  what the replies say, apart from the numbers, positions, spares, weight and boat of a load on the
-  board.
+- That valid requests are accepted, that a report acts on the section or trip that it names, and that
+  the figures saved are the ones that were sent.
+- What the replies say, including the loads on the board and in the reply to a claim.
+- That the planner is given the real pace, start, deck and spares, and each open trip's posted boat.
 - Which sections go on which boat, how unclaimed loads adjust, and the forecast. They're compared
   with a plain count of the pipe, and all three stops with a model that acts out the work until it's
   stuck. For `first_stop`, it draws a line, a deck and some trips, and claims those as posted. For
   `first_stop_without_overdue`, one or two boats then never come, though the advice counts on them.
-  The pace, the start and the deck may be changed at any point before the forecast is read.
+  The pace, the start and the deck may be changed at any point before the forecast is read. The work
+  can stop sooner than foretold if the vessel lifts before the open trips are claimed, or falls behind
+  its pace. REVIEWS.md has a case of each.
 - Which spares are loaded, lifted and used. The model keeps spares too, works out `next.lift_spares`
   for itself, and lays a spare only when it can reach nothing else.
 - That loads which are in time and in the line's order aren't jammed by boats that were loaded for
@@ -213,4 +216,5 @@ start from an empty store, and cover every route, including any that's added lat
   route. That a repeat needs the key, and that the key is in no reply, log or stored data.
 - That nobody outside a crew can tell from a refusal, a count or a list that a project exists, or
   that one of its trips was claimed.
+- That a `GET` which is added later is refused to outsiders, the vessel and captains.
 - Simultaneous claims, reports and changes of figures, crashes and disk faults, and the largest project.
