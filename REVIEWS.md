@@ -60,3 +60,49 @@ Each of these was seen, and could hurt a user. The first two haven't been put to
   The vessel's reports all went through during ten more bursts on the board, which got no 503.
 - **The proofs.** In a scratch copy, they all still passed with the board's stacks sent upside down, a claim's reply
   left empty, and a return that skipped positions in the line. The last is what a check on every change is there for.
+
+## 2027-01-09, of 7ef4726
+No new bug was found. The code is as it was for the review above, so that one's bug is still open. This one looked
+at whole jobs, mistaken reports, accounts, crew who misbehave and older data. The notation is as above.
+
+### For the owner to decide
+Each of these was seen, and could hurt a user. None is in the review above.
+- **A mistaken report can't be taken back.** The line is 4 plain. A boat claimed for 14:00 has [3@3, 4@4], and
+  `first_stop` is at 12:20, `late_boat`. The vessel reports that boat's arrival by mistake. All three stops become
+  null, it can't become overdue, and an open trip for 12:00 gets no load. A delay gets 409 `alongside`, even from the
+  superintendent. Releasing it ends the trip, and puts pipe that's at sea on that open trip. Likewise, a section that
+  was reported laid by mistake, or fails its test afterwards, can't be rejected or returned.
+- **A captain can keep from being dismissed.** Their trip has to be released first, and that puts it back on the
+  board. A captain whose script kept claiming it, for a date eight years off, had it again before each of 20
+  dismissals sent 0.2 seconds after the release. Each got 409 `has_trip`, and `first_stop` said `late_boat`.
+- **A captain can stop the reports of another project's vessel.** With `STET_MEMORY=192M`, one claimed and released a
+  load of 20 sections 68,000 times in two minutes, each claim with a new `Idempotency-Key`. In another project, a vessel
+  that had used 1,000 keys that day then got 507 for a lay and a rejection, and dismissing the captain didn't help.
+  A report with no key was saved, as were those of a vessel that had used no keys. That's how the library holds off
+  callers, but README.md warns only of sign-ups. With larger loads, the captain's own repeats got 409 `already_done`
+  in place of the first reply, once about half of memory was used.
+- **A boat that comes early can jam the vessel,** as a late vessel can. In that case above, let 103 be laid at 12:00,
+  and the boat for 12:15 come just after. The advice turns from 2 to 1, and a null `first_stop` to 12:20, `buried`.
+- **One wrong lift can empty the board.** The line is plain, anode, plain, plain, with a deck of 1. A boat alongside
+  has [1@1] and [101@2], and an open trip has [2@3, 3@4]. The vessel lifts 101 first. The forecast rightly says
+  `deck_full`, but that trip's load is now empty, and its claim gets 409 `nothing_to_carry`. That's NOTES.md's rule
+  that nothing is loaded beyond a position that nothing can supply.
+- **A release takes effect on the captain's word alone.** Another captain can claim the same sections at once, wherever
+  they really are. If the boat is alongside, the vessel's report of a lift from it gets 409 `not_on_boat`.
+- **A password can't be changed or reset,** so a project whose only superintendent loses theirs can't be managed again.
+  README.md doesn't say so, nor that a token ends after 30 days even in daily use (seen on a simulated clock), or
+  after 20 more logins to that account.
+
+### What else was tried
+- **Whole jobs on the built server.** In 8,800 jobs, captains claimed as their trips drew near, while the vessel
+  lifted as advised among delays and rejections. Only a delay, a rejection or laying a spare ever moved `first_stop` to
+  an earlier position, so the bug above didn't arise. Claiming 2,800 trips in random order changed no offered load or stop.
+- **Older builds.** Without spares, 52,000 requests got the same replies as from d5201b1, leaving clock times aside
+  (rule 12). Data from that build and from 53a6be4 opened after a kill with the same loads, needs and repeats. One
+  `next.lift` differed from 53a6be4's, which chose between boats by an older rule. Both refuse newer data, and leave it whole.
+- **The longest line, to its end.** All 100,000 positions were laid and the other 100,000 sections rejected, in about
+  52 MB. Each need was met once. The slowest plan that I could build, with 20 full boats of useless pipe, took 0.2 seconds.
+- **Accounts and lists.** Odd and look-alike names, logging out across a kill, wrong passwords, reused keys, made-up
+  cursors and other projects' cursors, and the limits on trips and crew. Keys on sign-ins let a stranger store no more.
+- **The disk.** When it took no more, writes got 507 and nothing was lost. Nor was anything lost in five stops by
+  SIGTERM under six writers. The example in README.md runs as it's written.
