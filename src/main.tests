@@ -1374,6 +1374,104 @@ test "whatever fails, new figures are saved whole or not at all, and a repeat un
   })
 }
 
+// Sets the clock to 06:00, and then a line of these types that are laid ten minutes apart from
+// noon. They all weigh the same, and the port has plain 1 to 8, anodes 101 to 108 and valves 201 to
+// 208.
+fn three_type_team(types: Str = "plain plain plain plain", deck_space: Int = 2) -> Team {
+  move_clock(until("06:00"))
+  kinds: List<Text> = ["plain", "anode", "valve"]
+  weights = kinds.map(kind => "\{\"name\": \"{kind}\", \"weight_kg\": 9000}").join(", ")
+  runs = types.words().map(kind => "\{\"type\": \"{kind}\", \"count\": 1}").join(", ")
+  team = new_team(project: """
+    \{"name": "Three", "deck_space": {deck_space}, "seconds_per_section": 600,
+     "types": [{weights}], "starts": "{at("12:00")}", "line": [{runs}]}
+    """)
+  for i, kind in kinds {
+    expect team.stock(kind, List.filled_by(8, n => 100 * i + n + 1)) == 204
+  }
+
+  team
+}
+
+// Contracts a captain for the boat that was posted, has them claim the trip, and returns the load.
+fn Team.take_as_posted(self, captain: Captain, trip: Str) -> Text {
+  contract = captain_of(@sue.get(trip).json_at("boat"))
+  expect @sue.put("{@path}/crew/{captain.name}", contract).status() == 200
+  take_on(if captain is :cal { @cal } else { @cam }, trip)
+}
+
+// A stop as its position and then what `stop` gives.
+fn Team.stop_in(self, field: Str = "first_stop") -> Text {
+  forecast = @forecast()
+  "{forecast.int_at("{field}.position")} {stop(forecast, field)}"
+}
+
+test "the vessel isn't advised to dig for a section that an open trip is to bring" with scenarios {
+  with_server(() => {
+    team = three_type_team("plain anode plain valve valve anode")
+    expect team.set_spares([("plain", 1)]) == "done"
+    (open, canceled) =
+      (team.post_trip("09:00", boat_of(1, 1)), team.post_trip("10:00", boat_of(1, 1)))
+    early = team.post_trip("11:00", boat_of(2, 3))
+    expect team.take_as_posted(:cal, early) == "[2@3 201@4 102@6] [3*@3 202@5]"
+    expect team.sue.delete(canceled).status() == 204
+    team.arrive(early)
+    team.lift_and("reject", 2)
+    expect team.load_of(open) == "[1@1]" and team.stop_in() == "6 12:50 anode no_trip"
+    expect team.advice() == "[] []"
+
+    expect team.take_as_posted(:cam, open) == "[1@1]" and team.advice() == "[1] []"
+    team.arrive(open)
+    for i, number in [1, 102, 3, 201, 202] {
+      forecast = team.forecast()
+      team.lift(json.decode<List<Int>>(forecast.json_at("next.lift")))
+      team.lift(json.decode<List<Int>>(forecast.json_at("next.lift_spares")))
+      team.lay_at("12:{i}0", number)
+    }
+
+    expect team.stop_in() == "6 12:50 anode no_trip"
+  })
+}
+
+test "advice waits while an open trip has the next section, and returns when that lapses or goes"
+    with scenarios {
+  with_server(() => {
+    team = three_type_team("plain anode plain")
+    (open, early) = (team.post_trip("09:00", boat_of(1, 2)), team.post_trip("10:00", boat_of(1, 1)))
+    expect team.take_as_posted(:cal, early) == "[2@3]"
+    team.arrive(early)
+    expect team.set_spares([("anode", 1)]) == "done"
+    expect team.load_of(open) == "[1@1 101@2]" and stop(team.forecast()) == "none"
+    expect team.stop_in("first_stop_if_nobody_claims") == "2 12:10 anode no_trip"
+    expect team.advice() == "[] []"
+
+    if each(false, true) {
+      expect team.sue.delete(open).status() == 204
+    } else {
+      wait(until("09:00") + 1s)
+      expect team.sue.get(open).text_at("status") == "lapsed"
+    }
+
+    expect team.advice() == "[2] []"
+  })
+}
+
+test "spares aren't lifted either, while an open trip has the next section" with scenarios {
+  with_server(() => {
+    team = three_type_team(deck_space: 3)
+    expect team.set_spares([("plain", 2)]) == "done"
+    first = team.post_trip("09:00", boat_of(3, 1))
+    expect team.take_as_posted(:cal, first) == "[1@1] [2*@1] [3*@1]"
+    team.arrive(first)
+    open = team.post_trip("10:00", boat_of(1, 4))
+    expect team.load_of(open) == "[4@2 5@3 6@4]" and team.advice() == "[1] [2,3]"
+
+    team.lift_and("reject", 1)
+    expect team.load_of(open) == "[4@1 5@2 6@3 7@4]" and team.advice() == "[] []"
+    expect team.take_as_posted(:cam, open) == "[4@1 5@2 6@3 7@4]" and team.advice() == "[4] [2,3]"
+  })
+}
+
 // The reads that all of the crew may make, and those that the vessel may make as well.
 const board_reads = "/projects/:project /projects/:project/trips /projects/:project/trips/:trip"
 
