@@ -2114,6 +2114,55 @@ test "once the open trips are claimed as posted, the work stops when it was fore
   with_server(() => { _ = job.act_out() })
 }
 
+// The open trips as the board shows them.
+fn Team.open_trips(self) -> List<Text> {
+  board = @sue.get("{@path}/trips")
+  trips = List.filled_by(board.int_at("trips.size"), i => board.json_at("trips.{i}"))
+  trips.filter(trip => trip.contains(`"status":"open"`))
+}
+
+// Makes the advised lifts in their order, as far as their boats are here. None may change an open
+// trip's load or the first stop.
+fn Model.expect_harmless_advice(edit self) {
+  (advice, offered) = (@team.forecast(), @team.open_trips())
+  for field in ["next.lift", "next.lift_spares"] {
+    for number in json.decode<List<Int>>(advice.json_at(field)) {
+      if not @lift(number) { return }
+      expect @team.open_trips() == offered and stop(@team.forecast()) == stop(advice)
+    }
+  }
+}
+
+test "while trips are open, lifting as advised changes neither their loads nor the first stop" (
+  line: [PipeType; 10],
+  deck_space: Few,
+  spares: DrawnSpares,
+  height: Height,
+  later: History,
+) with scenarios {
+  set_time_limit(120s)
+  with_server(() => {
+    var model = Job {
+      line: line.map(kind => kind),
+      deck_space,
+      plain: 9,
+      anodes: 9,
+      history: [],
+      trips: [drawn_trip(2, height: height), drawn_trip(5)],
+      is_claimed_last_first: false,
+      spares,
+    }.set_up()
+
+    // Cal is loaded to come before the first open trip or after it, and is here at once either way.
+    model.sail(:cal, each(1, 3))
+    opening: List<Action> = [:arrive(:cal), :reject(0)]
+    for action in opening + later {
+      model.act(action)
+      model.expect_harmless_advice()
+    }
+  })
+}
+
 // Lets a claimed boat miss its time and never come. Returns false if none is at sea.
 fn Model.lose_a_boat(edit self, pick: Pick) -> Bool {
   at_sea = @boats.keys().filter(captain => @boats.get(captain)?.is_here == false)
