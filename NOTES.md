@@ -32,6 +32,8 @@
 13. The counts of spares total less than the deck's space, so there's room for the section to be laid.
 14. Only a superintendent of a project changes its pace, start or deck space. That changes no claimed
     load, and a project's name, line and types never change.
+15. Lifting as advised, in the order given, changes no open trip's load and never brings `first_stop`
+    forward.
 
 ## Other rules
 - The superintendent posts each trip, with an arrival time and the size of boat to plan for until a captain claims it.
@@ -45,13 +47,13 @@
 - Unclaimed trips are filled in order of arrival, then of posting. Nothing is loaded beyond a position that nothing can supply.
 - If a claimed boat will be late, an earlier unclaimed trip carries other sections for its positions. The late boat's sections are used further on, and the vessel may have to return some to reach the rest.
 - If several claimed boats could supply a position, the vessel is advised to use the one that's loaded furthest along the line, or on a tie the last claimed.
-- The forecast supposes that the vessel makes the lifts it advises, in their order and one position at a time, and returns nothing. The advice goes by claimed boats alone, even if they're still at sea.
+- The forecast supposes that the vessel makes the lifts it advises, in their order and one position at a time, and returns nothing. The advice names only sections on claimed boats, even if those are still at sea.
 - A type's missing spares are its count, less its spares on deck, on claimed boats however late, and offered for earlier positions. One that the plan expects to use isn't missing until it has gone.
 - Right after a position's own section goes on an unclaimed trip, its type's missing spares go on that trip too, with the same position. As many go as the port has, the boat can take and the deck would then hold beside that section. The rest wait for the next such position.
 - In finding that room on deck, the spares that would be lifted from claimed boats for the same lay come first.
 - A spare doesn't give way to a section that the line needs. So once one is laid, even as the plan expected, its replacement can push a later section off an open trip, and bring `first_stop` forward.
 - A claim fixes which sections are spares. Each stays one until it's laid, rejected, returned or released, even if the count is lowered or the line takes no more of its type.
-- `next.lift_spares` takes, again and again, the lowest-numbered spare that's on top of a stack, is labeled for that position or an earlier one, and is on a claimed boat that's due by then, while the deck has room for it beside the section to be laid. If the vessel has to wait for that section, "then" is the end of the wait. It's empty if the section can't be had.
+- `next.lift_spares` takes, again and again, the lowest-numbered spare that's on top of a stack, is labeled for that position or an earlier one, and is on a claimed boat that's due by then, while the deck has room for it beside the section to be laid. If the vessel has to wait for that section, "then" is the end of the wait. It's empty if the section can't be had, or is in an open trip's load.
 - The plan uses a spare only when the work would otherwise stop or wait, so after borrowing a section that was loaded for a later position. It takes one from the deck first, and else digs for one as it would borrow. The forecast supposes that the vessel does the same, though it may lay, reject or return a spare like any section.
 - A list of spares with several faults is refused for its first wrong or repeated type, before its total.
 - To reach a section, the deck needs room for it and for all that lie on top of it.

@@ -93,8 +93,11 @@ The forecast's `first_stop` supposes that every open trip is claimed as it's pos
 `first_stop_if_nobody_claims` that none is. Each is null if the line would be finished. Its `cause`
 is `late_boat`, `buried`, `deck_full`, `no_trip` or `no_stock`.
 
-Those two, the loads and the advice all count on a boat that has missed its time, and is listed in
-`overdue_trips`. `first_stop_without_overdue` says how long it can be waited for. It's what
+The advice is `next.lift` and then `next.lift_spares`. Both are empty while an open trip's load has
+the section for the next position, so ask again once that trip is claimed, is canceled or lapses.
+
+Those two stops, the loads and the advice all count on a boat that has missed its time, and is listed
+in `overdue_trips`. `first_stop_without_overdue` says how long it can be waited for. It's what
 `first_stop_if_nobody_claims` would be if no overdue boat ever came, and is null if none is overdue.
 To have a trip cover for such a boat, give it a new time or release it.
 
@@ -203,8 +206,8 @@ cover every route, including any that's added later.
   stuck. For `first_stop`, it draws a line, a deck and some trips, and claims those as posted. For
   `first_stop_without_overdue`, one or two boats then never come, though the advice counts on them.
   The pace, the start and the deck may be changed at any point before the forecast is read. The work
-  can stop sooner than foretold if the vessel lifts before the open trips are claimed, or falls behind
-  its pace. REVIEWS.md has a case of each.
+  can stop sooner than foretold if a boat comes early, or the vessel falls behind its pace.
+- That lifting as advised, in the order given, changes no open trip's load and not `first_stop`.
 - Which spares are loaded, lifted and used. The model keeps spares too, works out `next.lift_spares`
   for itself, and lays a spare only when it can reach nothing else.
 - That loads which are in time and in the line's order aren't jammed by boats that were loaded for

@@ -82,12 +82,14 @@ fn show(caller: SignedIn<Text>, request: Request, project: Str) -> Forecast {
       plan.make(ahead.situation.without(overdue_trips), []).first_stop
     }
 
+    // The advice comes from the same plan as the board's loads and `first_stop`, so that following
+    // it keeps to them.
     next = ahead.situation.to_lay.first().map(kind => NextView {
       position: ahead.situation.next_position,
       kind: ahead.project.types[kind].name,
       needed_at: ahead.situation.next_needed,
-      lift: as_claimed.next_lifts.map(number => Int(number)),
-      lift_spares: as_claimed.next_spare_lifts.map(number => Int(number)),
+      lift: as_posted.next_lifts.map(number => Int(number)),
+      lift_spares: as_posted.next_spare_lifts.map(number => Int(number)),
     })
 
     Forecast {

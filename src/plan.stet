@@ -55,7 +55,8 @@ pub data Stop { at: Moment, position: Int, kind: Kind, cause: Cause }
 pub data Plan {
   unclaimed: List<Voyage>,  // in the order of the offers
   first_stop: Stop?,
-  // The sections to lift from a claimed boat, top first, to get the one that's needed next.
+  // The sections to lift from a claimed boat, top first, to get the one that's needed next. If an
+  // unclaimed trip is to bring that one, there's nothing to lift yet, and no spares either.
   next_lifts: List<Number>,
   // The spares to lift after those, and before the lay.
   next_spare_lifts: List<Number>,
@@ -213,7 +214,7 @@ pub fn make(situation: Situation, offers: [Offer]) -> Plan {
 
     spare_lifts = rehearsal.lift_spares(position)
     if supply.offer is some(offer) { rehearsal.ship_spares(situation, kind, position, offer) }
-    if done == 0 {
+    if done == 0 and supply.offer is none {
       next_lifts = supply.lifts
       next_spare_lifts = spare_lifts
     }

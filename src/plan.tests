@@ -460,6 +460,35 @@ test "with every offer claimed and fresh advice for each section, the work stops
   now.expect_stopped_at(foretold.first_stop)
 }
 
+fn Situation.is_at_sea(self, number: Number) -> Bool {
+  @is_on(@claimed.filter(voyage => voyage.arrives > @next_needed).map(each => each.trip), number)
+}
+
+test "no advised lift changes an offer's load or the stop" (world: World) {
+  var now = world.situation()
+  offers = world.sorted_offers()
+  before = make(now, offers)
+  for number in before.next_lifts + before.next_spare_lifts {
+    if now.is_at_sea(number) { break }
+    now.lift(number)
+    after = make(now, offers)
+    expect after.unclaimed == before.unclaimed and after.first_stop == before.first_stop
+  }
+}
+
+test "there's no advice while an offer has the next section, and offers change it in no other way" (
+  world: World,
+) {
+  given = world.situation()
+  plan = make(given, world.sorted_offers())
+  offered = plan.unclaimed.flat_map(voyage => voyage.load.cargo())
+  if offered.any(cargo => cargo.position == given.next_position) {
+    expect plan.next_lifts.is_empty() and plan.next_spare_lifts.is_empty()
+  } else {
+    expect (plan.next_lifts, plan.next_spare_lifts) == advice(given)
+  }
+}
+
 // The advice at this time, which expects the overdue boats at any moment.
 fn Situation.advice_at(edit self, time: Moment, overdue: [Text]) -> List<Number> {
   for edit voyage in @claimed {
