@@ -1072,11 +1072,12 @@ test "claims and a new count at the same time don't bring more spares than were 
   })
 }
 
-// Returns "done", or the refusal's status and code.
-fn Team.change(self, figures: Str) -> Text {
-  reply = @sue.patch(@path, figures)
+// Returns "done" for a 204, or else the refusal's status and code.
+fn outcome_of(reply: Reply) -> Text {
   if reply.status() == 204 { "done" } else { "{reply.status()} {reply.text_at("error")}" }
 }
+
+fn Team.change(self, figures: Str) -> Text { outcome_of(@sue.patch(@path, figures)) }
 
 fn pace_of(seconds: Int) -> Text { json.object().put("seconds_per_section", seconds).finish() }
 
@@ -1469,6 +1470,68 @@ test "spares aren't lifted either, while an open trip has the next section" with
     team.lift_and("reject", 1)
     expect team.load_of(open) == "[4@1 5@2 6@3 7@4]" and team.advice() == "[] []"
     expect team.take_as_posted(:cam, open) == "[4@1 5@2 6@3 7@4]" and team.advice() == "[4] [2,3]"
+  })
+}
+
+fn delay(client: TestClient, trip: Str, time: Str) -> Text {
+  outcome_of(client.post("{trip}/delay", arriving(time)))
+}
+
+fn Team.status_of(self, trip: Str) -> Text { @sue.get(trip).text_at("status") }
+
+test "a superintendent's delay takes back a mistaken arrival" with scenarios {
+  with_server(() => {
+    team = three_type_team()
+    expect team.take_as_posted(:cam, team.post_trip("09:00", boat_of(1, 2))) == "[1@1 2@2]"
+    trip = team.post_trip("14:00", boat_of(1, 2))
+    expect team.take_as_posted(:cal, trip) == "[3@3 4@4]"
+    (at_sea, foretold) = (team.sue.get(trip), team.forecast())
+    team.arrive(trip)
+    expect stop(team.forecast()) == "none"
+
+    for (person, time, outcome) in [
+      (team.cal, "14:00", "409 alongside"),
+      (team.cal, "05:00", "409 alongside"),
+      (team.cam, "14:00", "403 not_allowed"),
+      (team.val, "14:00", "403 not_allowed"),
+      (team.sue, "05:00", "400 in_the_past"),
+    ] {
+      expect delay(person, trip, time) == outcome and team.status_of(trip) == "alongside"
+    }
+
+    far_off = team.sue.post("{trip}/delay", `{"arrives": "2038-03-01T12:00:00Z"}`)
+    expect outcome_of(far_off) == "400 far_off" and team.status_of(trip) == "alongside"
+
+    expect delay(team.sue, trip, "14:00") == "done"
+    kill()
+    start([])
+    expect team.sue.get(trip).body == at_sea.body and team.forecast().body == foretold.body
+    expect team.status_of(trip) == "claimed" and team.report("lift", 3) == "not_alongside"
+    expect team.stop_in() == "3 12:20 plain late_boat"
+    expect team.forecast().text_at("first_stop.until") == at("14:00")
+    expect team.load_of(team.post_trip("11:00", boat_of(1, 2))) == "[5@3 6@4]"
+
+    expect delay(team.cal, trip, "07:00") == "done"
+    wait(until("07:30"))
+    expect team.status_of(trip) == "overdue"
+    team.arrive(trip)
+  })
+}
+
+test "a boat can be put back at sea after some of its load has been lifted" with scenarios {
+  with_server(() => {
+    team = three_type_team()
+    trip = team.post_trip("09:00", boat_of(1, 2))
+    expect team.take_as_posted(:cal, trip) == "[1@1 2@2]"
+    team.arrive(trip)
+    team.lift([1])
+    expect delay(team.sue, trip, "13:00") == "done"
+    expect team.place_of(1) == "deck" and team.status_of(trip) == "claimed"
+    expect team.load_of(trip) == "[2@2]" and team.stop_in() == "2 12:10 plain late_boat"
+
+    expect outcome_of(team.sue.post("{trip}/release", "")) == "done"
+    expect team.status_of(trip) == "open" and team.sue.get(trip).text_at("arrives") == at("09:00")
+    expect team.load_of(trip) == "[2@2 3@3]"
   })
 }
 
