@@ -1816,6 +1816,17 @@ fn Model.arrive(edit self, captain: Str) {
   boat.is_here = true
 }
 
+// Its captain can delay a boat only while it's at sea. A superintendent's delay puts it there.
+fn Model.delay(edit self, captain: Captain, hours: Int) {
+  (client, arrives) = (@captain(captain), in_hours(2 * hours))
+  edit boat = @boats.get(captain.name) else return
+  by_captain = client.post("{boat.path}/delay", "\{\"arrives\": \"{arrives + 1h}\"}")
+  expect outcome_of(by_captain) == if boat.is_here { "409 alongside" } else { "done" }
+  expect @team.sue.post("{boat.path}/delay", "\{\"arrives\": \"{arrives}\"}").status() == 204
+  boat.arrives = arrives
+  boat.is_here = false
+}
+
 // Returns whether the section could be lifted. So does `lay`.
 fn Model.lift(edit self, number: Int) -> Bool {
   outcome = @team.report("lift", number)
@@ -1852,12 +1863,7 @@ fn Model.act(edit self, action: Action) {
   match action {
     :sail(captain, hours) => @sail(captain, hours)
     :post(hours) => _ = @post(hours)
-    :delay(captain, hours) => if edit @boats.get(captain.name) is some(boat) {
-      arrives = in_hours(2 * hours)
-      reply = @team.sue.post("{boat.path}/delay", "\{\"arrives\": \"{arrives}\"}")
-      expect reply.status() == if boat.is_here { 409 } else { 204 }
-      boat.arrives = arrives
-    }
+    :delay(captain, hours) => @delay(captain, hours)
     :release(captain) => if @boats.swap_remove(captain.name) is some(boat) {
       expect @captain(captain).post("{boat.path}/release", "").status() == 204
       @port += boat.stacks.flat_map(stack => stack)
@@ -1912,7 +1918,10 @@ fn Model.expect_same_places(self) {
     "{number} {type_of(number)} {met_by}"
   })
 
-  for _, boat in @boats { expect stacks(@team.sue.get(boat.path)) == boat.stacks }
+  for _, boat in @boats {
+    shown = @team.sue.get(boat.path)
+    expect stacks(shown) == boat.stacks and (shown.text_at("status") == "alongside") == boat.is_here
+  }
 
   (spares, forecast) = (@spares.keys().sorted(), @team.forecast())
   expect @team.spares() == spares

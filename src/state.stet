@@ -445,7 +445,11 @@ pub State is saved_state.Stored {
         // A trip also ends when the vessel lifts its last section.
         (some(was), none) => commands or (role == :vessel and was.is_alongside and new_row is none)
         (some(was), some(now)) => now.captain == was.captain
-          and if was.is_alongside or now.is_alongside { role == :vessel } else { commands }
+          and match (was.is_alongside, now.is_alongside) {
+            (_, true) => role == :vessel
+            (true, false) => role == :superintendent
+            (false, false) => commands
+          }
       }
     })
 

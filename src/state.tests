@@ -389,6 +389,8 @@ test "each of the crew does only their own job" {
   var alongside = example()
   put_section(edit alongside, 3, :port)
   edit_sailing(edit alongside, it => it.is_alongside = true)
+  expect allowed_in(alongside, state => edit_sailing(edit state, it => it.is_alongside = false))
+    == ["sue"]
   for (place, allowed) in [(Place.deck, "val"), (:port, "sue cal")] {
     expect allowed_in(alongside, state => {
       put_section(edit state, 2, place)
