@@ -34,6 +34,7 @@
     load, and a project's name, line and types never change.
 15. Lifting as advised, in the order given, changes no open trip's load and never brings `first_stop`
     forward.
+16. Only the vessel says that a boat is alongside, and only a superintendent puts it back at sea.
 
 ## Other rules
 - The superintendent posts each trip, with an arrival time and the size of boat to plan for until a captain claims it.
@@ -41,7 +42,7 @@
 - A boat lies alongside the vessel until it's empty or sent back, so one that comes early is still given a load.
 - The plan needn't be the best possible. It goes a position at a time and never looks back.
 - A claim moves the load's sections from port to boat at once, and fixes the load. Only lifting or releasing changes it.
-- A claimed load isn't restacked. It can be released and claimed again.
+- A claimed load isn't restacked. While its boat is at sea, it can be released and claimed again.
 - A claim is refused if there's nothing for that boat to bring at that time, as when earlier trips cover the line.
 - Sections in an unclaimed load are still in port. The lowest numbers of a type are shipped first.
 - Unclaimed trips are filled in order of arrival, then of posting. Nothing is loaded beyond a position that nothing can supply.
@@ -65,7 +66,8 @@
 - Until the next section is needed, the advice may name one on an overdue boat. From that moment it names a boat that's due by then, if one can supply it, so the vessel should ask again. It should lift no spares until it has made the lifts in `next.lift`, since they could take the room that it will need to dig.
 - `first_stop_without_overdue` is what `first_stop_if_nobody_claims` would be if no overdue boat ever came. Their sections count as neither on a boat nor in port, also in choosing the cause. It's null if no boat is overdue, or if the line would be finished without them.
 - A delay may give any future time, even an earlier one.
-- A trip leaves the board when its last section is lifted, or when it's released after arriving. One released before that is open again, for its posted time and boat.
+- A boat that's put back at sea keeps its place in the order that boats are tried, which goes by its claim and the furthest position that it was ever loaded for.
+- A trip leaves the board when its last section is lifted, or when it's released while alongside. One released at sea is open again, for its posted time and boat.
 - A released or returned section counts as in port at once, so report it when it's back there.
 - Only a section on deck can be rejected. Its need is met by the next section of its type to be laid, oldest need first, and stays open if the line takes no more of that type. Of needs from the same millisecond, the lowest section number is met first.
 - A new project without the right key gets 403 whatever its body says. HTTP drops the spaces at either end of a header, so a `FOUNDER_KEY` that has any there can't be sent.

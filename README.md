@@ -80,7 +80,7 @@ Creating one takes the server's key in a `Founder-Key` header, even for a repeat
 | Superintendent | `PUT /spares` | Says how many spares of each type to keep on deck |
 | Superintendent | `POST /trips`, `DELETE /trips/ID` | Posts a trip, or cancels an unclaimed one |
 | Captain | `POST /trips/ID/claim` | Claims a trip, and returns its load |
-| Its captain, superintendent | `POST /trips/ID/delay` | Gives a new arrival time |
+| Its captain, superintendent | `POST /trips/ID/delay` | Gives a new arrival time. A superintendent's also takes back an arrival |
 | Its captain, superintendent | `POST /trips/ID/release` | Puts what's on the boat back in port |
 | Vessel | `POST /trips/ID/arrive` | Says that the boat is alongside |
 | Vessel | `POST /sections/N/lift` | Moves a section from the top of a stack to the deck |
@@ -100,6 +100,10 @@ Those two stops, the loads and the advice all count on a boat that has missed it
 in `overdue_trips`. `first_stop_without_overdue` says how long it can be waited for. It's what
 `first_stop_if_nobody_claims` would be if no overdue boat ever came, and is null if none is overdue.
 To have a trip cover for such a boat, give it a new time or release it.
+
+If the vessel reports the wrong boat alongside, a superintendent's delay puts it back at sea. It's then
+a claimed boat like any other, due at the new time with what's still on it. Whatever was lifted stays
+where it is. Its captain's delay gets 409 `alongside`.
 
 `PATCH /projects/ID` takes any of `seconds_per_section`, `starts` and `deck_space`, before or during
 the work, and returns 204. Each has the same form and range as in a new project, one that's left out
@@ -135,7 +139,7 @@ replacements take `?limit=`, and `?from=` with the `next` of the page before.
   light section, a heavy one may then fit on neither.
 - **A claimed load isn't restacked.** After a delay or a rejection, a section may lie beneath one
   that's now needed later, and a smaller deck may lack the room to dig for it. Release the trip and
-  claim it again for a new load. If the boat has arrived, releasing ends its trip, so post another.
+  claim it again for a new load. If the boat is alongside, releasing ends its trip, so post another.
 - **A forecast is for the figures of its time.** A new pace, start or deck can bring the stop forward,
   so read it again after a change.
 - **Spares take room,** on boats and on deck, and don't give way to sections for later positions. So
@@ -180,7 +184,8 @@ cover every route, including any that's added later.
 - **Figures.** Only a project's superintendent changes its pace, start or deck space, and that changes
   no claimed load or arrival time. A project's name, types and line never change.
 - **Who can change what.** Sections, trips and the crew are changed only by those whom the table of
-  routes lists for that job.
+  routes lists for that job. Only the vessel says that a boat is alongside, and only a superintendent
+  puts it back at sea with its load.
 - **Who can see what.** Each `GET` in that table succeeds only for the roles listed there. So does
   appointing someone, or posting or claiming a trip, even as a repeat. No route can open a project's
   stored records for anyone outside its crew. That leaves out their keys and counts, such as which

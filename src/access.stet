@@ -163,6 +163,9 @@ pub fn Viewer.check_commands(self, sailing: Sailing) {
   }
 }
 
+// Whether the viewer may take back the vessel's report that a boat is alongside.
+pub fn Viewer.may_put_back_at_sea(self) -> Bool { @role is :superintendent }
+
 pub fn Viewer.crew_member(self, state: State, member: Str) -> CrewMember {
   @read(error.found(state.crew.get((@project_id(), member))))
 }

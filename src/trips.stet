@@ -270,7 +270,7 @@ fn claim_trip(
   })
 }
 
-// The load is already stacked, so only its time changes.
+// The load is already stacked, so it stays as it is. A boat that was alongside is at sea again.
 fn delay(
   caller: SignedIn<Text>,
   request: Request,
@@ -283,11 +283,11 @@ fn delay(
     found = viewer.trip(state, trip)
     sailing = sailing_of(found)
     viewer.check_commands(sailing)
-    check_at_sea(sailing)
+    if not viewer.may_put_back_at_sea() { check_at_sea(sailing) }
     check_arrival(arrival.arrives, tx.now)
     viewer.save_trip(edit state, trip, Trip {
       ..found,
-      sailing: Sailing { ..sailing, arrives: arrival.arrives },
+      sailing: Sailing { ..sailing, arrives: arrival.arrives, is_alongside: false },
     })
 
     http.empty(204)
