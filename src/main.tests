@@ -1535,6 +1535,56 @@ test "a boat can be put back at sea after some of its load has been lifted" with
   })
 }
 
+fn Team.remove(self, number: Int) -> Text { outcome_of(@sue.delete("{@path}/sections/{number}")) }
+
+// Every reply that could show or count a section.
+fn Team.pipe_replies(self) -> List<Text> {
+  ["sections", "trips", "forecast", "replacements"].map(route => @sue.get("{@path}/{route}").body)
+}
+
+test "a section that's removed from port is as if it had never been entered" with scenarios {
+  with_server(() => {
+    team = three_type_team()
+    other = Team { ..team, path: "/projects/{create_project(team.sue).text_at("id")}" }
+    trip = team.post_trip("09:00", boat_of(1, 4))
+    (before, mistyped) = (team.pipe_replies(), "{team.path}/sections/0")
+    expect team.stock("plain", [0]) == 204 and other.stock("plain", [0]) == 204
+    expect team.load_of(trip) == "[0@1 1@2 2@3 3@4]"
+
+    for (person, status) in [(team.val, 403), (team.cal, 403), (sign_up("eve"), 404)] {
+      expect person.delete(mistyped).status() == status and team.place_of(0) == "port"
+    }
+
+    expect team.remove(0) == "done"
+    kill()
+    start([])
+    expect team.pipe_replies() == before and team.load_of(trip) == "[1@1 2@2 3@3 4@4]"
+    expect team.by_type("in_port") == "8 8" and team.needs() == []
+    expect team.sue.get(mistyped).status() == 404 and team.remove(0) == "404 not_found"
+    expect other.place_of(0) == "port"
+    expect team.stock("anode", [0]) == 204 and team.sue.get(mistyped).text_at("type") == "anode"
+  })
+}
+
+test "only a section that's in port is removed, and that leaves the needs alone" with scenarios {
+  with_server(() => {
+    team = three_type_team()
+    trip = team.post_trip("09:00", boat_of(1, 4))
+    expect team.take_as_posted(:cal, trip) == "[1@1 2@2 3@3 4@4]"
+    team.arrive(trip)
+    team.lift_and("lay", 1)
+    team.lift_and("reject", 2)
+    team.lift([3])
+    before = team.pipe_replies()
+    for number in 1..=4 { expect team.remove(number) == "409 not_in_port" }
+    expect team.pipe_replies() == before
+
+    expect team.report("return", 3) == "done" and team.remove(3) == "done"
+    expect team.cal.post("{trip}/release", "").status() == 204 and team.remove(4) == "done"
+    expect team.needs() == ["2 plain open"] and team.by_type("in_port") == "4 8"
+  })
+}
+
 // The reads that all of the crew may make, and those that the vessel may make as well.
 const board_reads = "/projects/:project /projects/:project/trips /projects/:project/trips/:trip"
 
