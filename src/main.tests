@@ -1719,6 +1719,7 @@ type Action =
   | lay(Pick)
   | reject(Pick)
   | send_back(Pick)
+  | remove(PipeType, Pick)
   | want_spares(plain: Pick, anodes: Pick)
   | change(pace_hours: Few?, start_hours: Hours?, deck_space: Few?)
   | pass_an_hour
@@ -1909,6 +1910,13 @@ fn Model.lay(edit self, number: Int) -> Bool {
   fits
 }
 
+fn Model.remove(edit self, number: Int) {
+  has_left_port = (@afloat() + @deck + @laid + @rejected).has(number)
+  refusal = if has_left_port { "409 not_in_port" } else { "404 not_found" }
+  expect @team.remove(number) == if @port.has(number) { "done" } else { refusal }
+  @port.retain(each => each != number)
+}
+
 fn Model.act(edit self, action: Action) {
   match action {
     :sail(captain, hours) => @sail(captain, hours)
@@ -1933,6 +1941,7 @@ fn Model.act(edit self, action: Action) {
       expect @team.report("return", @deck[pick % 2]) == "done"
       @port.push(@deck.remove(pick % 2))
     }
+    :remove(kind, pick) => @remove(pick + if kind is :plain { 1 } else { 11 })
     :want_spares(plain, anodes) => @want_spares(plain, anodes)
     :change(pace_hours, start_hours, deck_space) => @change(pace_hours, start_hours, deck_space)
     :pass_an_hour => wait(1h)

@@ -282,10 +282,14 @@ pub State is saved_state.Stored {
 
     moves_are_possible = sections.all_changes(before.sections, ((project, _), old_row, new_row) => {
       reader = private_rows.read_as(project)
+      if new_row is none { return old_row?.read(reader)?.place == :port }
       is_possible_change(old_row?.read(reader), new_row?.read(reader))
     })
 
-    tx.guard_rule("a section is never lost, and only moves as pipe can", moves_are_possible)
+    tx.guard_rule(
+      "a section is removed only from port, and only moves as pipe can",
+      moves_are_possible,
+    )
 
     // A claimed load lists its sections, and each of those names its trip, so a change to either
     // table could make the two disagree.
@@ -425,7 +429,7 @@ pub State is saved_state.Stored {
       reader = private_rows.read_as(project)
       role = before.role_of(reader, tx.user_id)
       match (old_row?.read(reader)?.place, new_row?.read(reader)?.place) {
-        (none, _) => role == :superintendent
+        (none, _) | (_, none) => role == :superintendent
         (some(:port), some(:boat(trip))) => after.sailing(reader, trip)?.captain == tx.user_id
         (some(:boat(trip)), some(:port)) => before.commands(reader, tx.user_id, trip)
         else => role == :vessel

@@ -131,11 +131,18 @@ fn put_section(
   state.sections.put(("p", number), Private("p", Section { kind, place, is_spare }))
 }
 
-test "a section is never lost, and only moves as pipe can" {
+test "a section is removed only from port, and only moves as pipe can" {
   expect broken_by("sue", state => put_section(edit state, 9, :port)) == ""
-  expect broken_by("sue", state => state.sections.remove(("p", 1))).contains("never lost")
+  expect broken_by("sue", state => state.sections.remove(("p", 1))) == ""
   expect broken_by("sue", state => put_section(edit state, 1, :port, kind: 1))
-    .contains("never lost")
+    .contains("moves as pipe can")
+
+  var one_laid = example()
+  put_laid(edit one_laid, 3, 1)
+  for number in 2..=5 {
+    expect broken_in(one_laid, "sue", state => state.sections.remove(("p", number)))
+      .contains("only from port")
+  }
 }
 
 const boat = Boat { max_weight_kg: 100, stacks: 1, stack_height: 3 }
@@ -365,6 +372,7 @@ fn put_release(edit state: State) {
 test "each of the crew does only their own job" {
   at_sea = example()
   expect allowed_in(at_sea, state => put_section(edit state, 9, :port)) == ["sue"]
+  expect allowed_in(at_sea, state => state.sections.remove(("p", 1))) == ["sue"]
   expect allowed_in(at_sea, state => put_open_trip(edit state, "u")) == ["sue"]
   expect allowed_in(at_sea, state => edit_sailing(edit state, it => it.arrives += 1h))
     == ["sue", "cal"]
