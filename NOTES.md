@@ -1,6 +1,10 @@
 # Notes
 
 ## Open questions about the spec
+- **Should the repeat of a claim still show a section that has since been removed?** No reply is meant
+  to show one, but a write that's repeated under its `Idempotency-Key` is meant to get its first reply.
+  For now it does. So if a load is claimed and released, and one of its sections is removed, repeating
+  that claim within a day shows the load as it was. It changes nothing.
 - **Should a deck be allowed to shrink below what's on it, or to its spares' total?** The ticket on
   changing the figures takes any deck from 1 to 1,000, but those would break rules 5 and 13. So they're
   refused with 409, until the vessel has cleared enough of the deck or the counts have been lowered.
@@ -10,8 +14,8 @@
 1. No boat is given more weight, more stacks or a higher stack than it can take.
 2. No section lies beneath one that is planned to come off later. A spare is planned to come off after
    its position's own section, and before any for a later position.
-3. Each numbered section is in exactly one place, and a laid or rejected one stays there. The board
-   never offers one twice.
+3. A section leaves the records only when a superintendent removes it from port. Every other is in
+   exactly one place, and a laid or rejected one stays there. The board never offers one twice.
 4. Rejecting a section creates exactly one replacement need, for its type, however often it's reported.
    A need is met only once.
 5. The line is laid in its fixed order, from a deck that never holds more than it has room for.
@@ -72,7 +76,7 @@
 - Only a section on deck can be rejected. Its need is met by the next section of its type to be laid, oldest need first, and stays open if the line takes no more of that type. Of needs from the same millisecond, the lowest section number is met first.
 - A new project without the right key gets 403 whatever its body says. HTTP drops the spaces at either end of a header, so a `FOUNDER_KEY` that has any there can't be sent.
 - A project from before there was a key carries on like any other.
-- A project is never removed, and a section can't be removed or renumbered.
+- A project is never removed. A section can't be renumbered or given another type, except by removing it and entering it again.
 - Projects know nothing of each other. The superintendent sees to it that a boat isn't working for two at once.
 - A name can't look like an email address, with an @ after its first character. An older account that has such a name can't be added to a crew, but can be demoted or dismissed from one that it founded.
 - Any other account can be appointed by its name, and needn't consent. Nobody can change their own place, or that of a captain who has a claimed trip.

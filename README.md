@@ -77,6 +77,7 @@ Creating one takes the server's key in a `Founder-Key` header, even for a repeat
 | Superintendent | `PATCH` | Changes the pace, the start or the deck space |
 | Superintendent | `GET /crew`, `PUT` or `DELETE /crew/NAME` | Appoints a `superintendent`, `vessel` or `captain` |
 | Superintendent | `POST /sections` | Adds numbered sections to the port's stock |
+| Superintendent | `DELETE /sections/N` | Removes a section that's in port |
 | Superintendent | `PUT /spares` | Says how many spares of each type to keep on deck |
 | Superintendent | `POST /trips`, `DELETE /trips/ID` | Posts a trip, or cancels an unclaimed one |
 | Captain | `POST /trips/ID/claim` | Claims a trip, and returns its load |
@@ -104,6 +105,10 @@ To have a trip cover for such a boat, give it a new time or release it.
 If the vessel reports the wrong boat alongside, a superintendent's delay puts it back at sea. It's then
 a claimed boat like any other, due at the new time with what's still on it. Whatever was lifted stays
 where it is. Its captain's delay gets 409 `alongside`.
+
+`DELETE /sections/N` is for a section that was entered by mistake. It has to be in port, even if an open
+trip offers it, or the removal gets 409 `not_in_port`. It's then as if it had never been entered, and
+its number is free for any type. Removing one neither creates nor meets a replacement need.
 
 `PATCH /projects/ID` takes any of `seconds_per_section`, `starts` and `deck_space`, before or during
 the work, and returns 204. Each has the same form and range as in a new project, one that's left out
@@ -170,10 +175,10 @@ cover every route, including any that's added later.
 - **Spares.** The planner adds no spare that takes its type past its count, in one load or in all the
   board's offers together. That includes the spares that it's told are on deck and on claimed boats.
   Only a superintendent sets the counts, and they always total less than the deck's space.
-- **One place.** A section is never lost. It goes from port to a boat to the deck, or from either of
-  those back to port. It's laid or rejected only from the deck, and then stays so. A claimed load lists
-  just the sections on its boat, once each. Unclaimed loads have only sections that are in port, and
-  none twice.
+- **One place.** A section leaves the records only when a superintendent removes it from port. It goes
+  from port to a boat to the deck, or from either of those back to port. It's laid or rejected only
+  from the deck, and then stays so. A claimed load lists just the sections on its boat, once each.
+  Unclaimed loads have only sections that are in port, and none twice.
 - **Needs.** Rejecting a section creates one open need, for its type. Nothing else creates a need,
   and nothing removes one. Each lay meets one open need of its type, if there is one, and a need is
   met only once. That it's the oldest is only tested.

@@ -1585,6 +1585,58 @@ test "only a section that's in port is removed, and that leaves the needs alone"
   })
 }
 
+test "a section that's claimed and removed at the same time is either in the load or gone"
+    with scenarios {
+  with_server(() => {
+    team = four_plain()
+    trip = team.post_trip("09:00", boat_of(1, 3))
+    statuses = at_once([
+      (team.cal, "POST", "{trip}/claim", arriving("09:00")),
+      (team.sue, "DELETE", "{team.path}/sections/2", ""),
+    ])
+
+    expect (statuses, team.load_of(trip), team.sue.get("{team.path}/sections/2").status())
+      == if statuses[1] == 204 {
+        ([200, 204], "[1@1 3@2 4@3]", 404)
+      } else {
+        ([200, 409], "[1@1 2@2 3@3]", 200)
+      }
+  })
+}
+
+test "a list of sections goes on past those that were removed since its last page" with scenarios {
+  with_server(() => {
+    team = three_type_team()
+    from = team.sue.get("{team.path}/sections?limit=2").text_at("next").percent_encode()
+    expect team.remove(2) == "done" and team.remove(3) == "done"
+    expect team.sue.get("{team.path}/sections?from={from}").int_at("sections.0.number") == 4
+  })
+}
+
+test "after a removal, a repeat gets its first reply and changes nothing" with scenarios {
+  with_server(() => {
+    team = four_plain()
+    (trip, mistyped) = (team.post_trip("09:00", boat_of(1, 3)), "{team.path}/sections/0")
+    calls = [
+      (team.sue, "POST", "{team.path}/sections", Text(`{"type": "plain", "numbers": [0]}`)),
+      (team.cal, "POST", "{trip}/claim", arriving("09:00")),
+      (team.cal, "POST", "{trip}/release", ""),
+      (team.sue, "DELETE", mistyped, ""),
+    ].map(((client, method, path, body)) => {
+      (client.with_header("idempotency-key", path), method, path, body)
+    })
+
+    replies = calls.map(((client, method, path, body)) => client.call(method, path, body))
+    expect labeled(replies[1]) == "[0@1 1@2 2@3]" and team.stock("anode", [0]) == 204
+    before = team.pipe_replies()
+    for i, (client, method, path, body) in calls {
+      repeat = client.call(method, path, body)
+      expect repeat.status() == replies[i].status() and repeat.body == replies[i].body
+      expect team.pipe_replies() == before
+    }
+  })
+}
+
 // The reads that all of the crew may make, and those that the vessel may make as well.
 const board_reads = "/projects/:project /projects/:project/trips /projects/:project/trips/:trip"
 
@@ -1602,6 +1654,7 @@ fn set_up_customer(name: Str) -> Customer {
   expect team.report("lift", 1) == "done" and team.report("lay", 1) == "done"
   expect team.report("lift", 2) == "done" and team.report("reject", 2) == "done"
   expect team.report("lift", 11) == "done"
+  expect team.remove(6) == "done"
   expect team.set_spares([("anode", 1)]) == "done"
   expect team.change(pace_of(1_800)) == "done"
   spare = sign_up("{name}spare")
@@ -1616,7 +1669,8 @@ fn set_up_customer(name: Str) -> Customer {
       (cal, "GET PUT DELETE /projects/:project/crew/*"),
       (val, "POST /projects/:project/sections /projects/:project/trips"),
       (cal, "POST DELETE /projects/:project/trips /projects/:project/trips/:trip"),
-      (cal, "GET POST /projects/:project/sections/* /projects/:project/replacements"),
+      (cal, "GET POST DELETE /projects/:project/sections/* /projects/:project/replacements"),
+      (val, "DELETE /projects/:project/sections/:number"),
       (cal, "GET /projects/:project/forecast"),
       (val, "PUT /projects/:project/spares"),
       (cal, "PUT /projects/:project/spares"),

@@ -1,4 +1,4 @@
-// The routes for bringing numbered sections into port, and finding where each one is.
+// The routes for entering numbered sections in port or removing them, and finding where each is.
 import error
 import json { Json }
 import server/http { Request, Response, SignedIn }
@@ -16,6 +16,7 @@ pub fn add_routes(edit router: http.Router<Text>) {
 
   router.read("GET /projects/:project/sections", list)
   router.read("GET /projects/:project/sections/:number", show)
+  router.write("DELETE /projects/:project/sections/:number", remove)
 }
 
 type Numbers = List<Number> where 1 <= it.size <= 5_000
@@ -43,6 +44,19 @@ fn add_to_port(edit state: State, project: Str, kind: Kind, numbers: [Number]) {
 
     state.sections.insert((project, number), Private(project, Section { kind, place: :port }))
   }
+}
+
+// Only its own row names a section that's in port, since unclaimed loads aren't stored.
+fn remove(caller: SignedIn<Text>, request: Request, project: Str, number: Int) -> Response {
+  database.write(request, caller, (state, tx) => {
+    viewer = access.writer_for(state, tx, project, :manage)
+    if viewer.section(state, number).place is not :port {
+      fail error.conflict("that section isn't in port", code: "not_in_port")
+    }
+
+    state.sections.remove((project, number))
+    http.empty(204)
+  })
 }
 
 pub data SectionView {
