@@ -1637,6 +1637,56 @@ test "after a removal, a repeat gets its first reply and changes nothing" with s
   })
 }
 
+// The path that releases someone's trip and dismisses them.
+fn Team.dismissal(self, name: Str) -> Text { "{@path}/crew/{name}?release=true" }
+
+test "a captain's trip is released as they're dismissed, if the superintendent asks for that"
+    with scenarios {
+  with_server(() => {
+    team = three_type_team()
+    other = Team { ..team, path: "/projects/{create_project(team.sue).text_at("id")}" }
+    expect team.sue.put("{other.path}/crew/cal", captain_of(tall_boat)).status() == 200
+    expect other.stock("plain", [1, 2]) == 204
+    (trip, elsewhere) = (team.post_trip("09:00", boat_of(1, 2)), other.post_trip("09:00"))
+    expect team.take_as_posted(:cal, trip) == "[1@1 2@2]"
+      and delay(team.cal, trip, "23:00") == "done"
+    other_load = team.cal.post("{elsewhere}/claim", arriving("09:00"))
+
+    claimed = team.sue.get(trip)
+    for query in [
+      "", "?release=false", "?release=", "?release=1", "?release", "?force=true&x=%zz",
+    ] {
+      expect outcome_of(team.sue.delete("{team.path}/crew/cal{query}")) == "409 has_trip"
+    }
+
+    for (person, name, outcome) in [
+      (team.val, "cal", "403 not_allowed"),
+      (team.cal, "cal", "403 not_allowed"),
+      (sign_up("eve"), "cal", "404 not_found"),
+      (team.sue, "sue", "409 own_place"),
+      (team.sue, "eve", "404 not_found"),
+    ] {
+      expect outcome_of(person.delete(team.dismissal(name))) == outcome
+      expect team.cal.get(trip).body == claimed.body
+    }
+
+    expect outcome_of(team.sue.delete(team.dismissal("cal"))) == "done"
+    expect team.status_of(trip) == "open" and team.sue.get(trip).text_at("arrives") == at("09:00")
+    expect team.load_of(trip) == "[1@1 2@2]" and team.place_of(1) == "port"
+    expect team.cal.post("{trip}/claim", arriving("09:00")).status() == 404
+    expect team.cal.get(elsewhere).body == other_load.body and other.place_of(1) == "boat"
+
+    expect team.take_as_posted(:cam, trip) == "[1@1 2@2]"
+    team.arrive(trip)
+    team.lift([1])
+    expect outcome_of(team.sue.delete(team.dismissal("val"))) == "done"
+    expect team.val.get(team.path).status() == 404 and team.status_of(trip) == "alongside"
+    expect outcome_of(team.sue.delete(team.dismissal("cam"))) == "done"
+    expect team.sue.get(trip).status() == 404 and team.cam.get(team.path).status() == 404
+    expect team.place_of(1) == "deck" and team.place_of(2) == "port"
+  })
+}
+
 // The reads that all of the crew may make, and those that the vessel may make as well.
 const board_reads = "/projects/:project /projects/:project/trips /projects/:project/trips/:trip"
 
