@@ -1687,6 +1687,41 @@ test "a captain's trip is released as they're dismissed, if the superintendent a
   })
 }
 
+table Move | route: Str {
+  claims   | "claim"
+  delays   | "delay"
+  releases | "release"
+}
+
+test "whatever a captain does at the same time, they end up dismissed and with no pipe" (
+  earlier: [Move; 2],
+  meanwhile: [Move; 3],
+) with scenarios {
+  with_server(() => {
+    team = four_plain()
+    trip = team.post_trip("09:00", boat_of(1, 3))
+    for move in earlier { _ = team.cal.post("{trip}/{move.route}", arriving("23:00")) }
+
+    moves = meanwhile.map(move => (team.cal, "POST", "{trip}/{move.route}", arriving("23:00")))
+    statuses = at_once(moves + [(team.sue, "DELETE", team.dismissal("cal"), "")])
+    expect statuses.last() == 204 and statuses.all(status => status is 200 | 204 | 404 | 409)
+    expect team.cal.get(team.path).status() == 404
+    expect team.status_of(trip) == "open" and team.by_type("on_boats") == "0 0"
+  })
+}
+
+test "whatever fails, a captain is both released and dismissed, or neither" with scenarios {
+  with_server(() => {
+    team = four_plain()
+    trip = team.post_trip("09:00", boat_of(1, 3))
+    expect take_on(team.cal, trip) == "[1@1 2@2 3@3]"
+    reply = simulate(() => team.sue.delete(team.dismissal("cal")))
+    after = (team.cal.get(team.path).status(), team.status_of(trip), team.by_type("on_boats"))
+    expect after == (404, "open", "0 0")
+      or (reply.end is not :status(204) and after == (200, "claimed", "3 0"))
+  })
+}
+
 // The reads that all of the crew may make, and those that the vessel may make as well.
 const board_reads = "/projects/:project /projects/:project/trips /projects/:project/trips/:trip"
 
@@ -1818,6 +1853,7 @@ type Action =
   | post(hours: Pick)
   | delay(Captain, hours: Pick)
   | release(Captain)
+  | dismiss(Captain)
   | arrive(Captain)
   | lift(Captain, stack: Pick)
   | lay(Pick)
@@ -1982,6 +2018,19 @@ fn Model.delay(edit self, captain: Captain, hours: Int) {
   boat.is_here = false
 }
 
+// The captain is then taken on again, so that later actions can use them.
+fn Model.dismiss(edit self, captain: Captain) {
+  expect outcome_of(@team.sue.delete(@team.dismissal(captain.name))) == "done"
+  expect @captain(captain).get(@team.path).status() == 404
+  if @boats.swap_remove(captain.name) is some(boat) {
+    expect @team.sue.get(boat.path).status() == if boat.is_here { 404 } else { 200 }
+    @port += boat.stacks.flat_map(stack => stack)
+  }
+
+  contract = captain_of(if captain is :cal { tall_boat } else { light_boat })
+  expect @team.sue.put("{@team.path}/crew/{captain.name}", contract).status() == 200
+}
+
 // Returns whether the section could be lifted. So does `lay`.
 fn Model.lift(edit self, number: Int) -> Bool {
   outcome = @team.report("lift", number)
@@ -2030,6 +2079,7 @@ fn Model.act(edit self, action: Action) {
       expect @captain(captain).post("{boat.path}/release", "").status() == 204
       @port += boat.stacks.flat_map(stack => stack)
     }
+    :dismiss(captain) => @dismiss(captain)
     :arrive(captain) => @arrive(captain.name)
     :lift(captain, stack) => if @boats.get(captain.name) is some(boat) {
       if boat.stacks[stack % boat.stacks.size].first() is some(top) { _ = @lift(top) }
