@@ -39,6 +39,8 @@
 15. Lifting as advised, in the order given, changes no open trip's load and never brings `first_stop`
     forward.
 16. Only the vessel says that a boat is alongside, and only a superintendent puts it back at sea.
+17. A dismissal with `release=true` both releases the captain's trip and dismisses them, or does
+    neither, and no claim of theirs gets in between.
 
 ## Other rules
 - The superintendent posts each trip, with an arrival time and the size of boat to plan for until a captain claims it.
@@ -79,4 +81,4 @@
 - A project is never removed. A section can't be renumbered or given another type, except by removing it and entering it again.
 - Projects know nothing of each other. The superintendent sees to it that a boat isn't working for two at once.
 - A name can't look like an email address, with an @ after its first character. An older account that has such a name can't be added to a crew, but can be demoted or dismissed from one that it founded.
-- Any other account can be appointed by its name, and needn't consent. Nobody can change their own place, or that of a captain who has a claimed trip.
+- Any other account can be appointed by its name, and needn't consent. Nobody can change their own place, or that of a captain who has a claimed trip, except to dismiss that captain with `release=true`. Any other value of `release` is ignored.

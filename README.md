@@ -110,6 +110,10 @@ where it is. Its captain's delay gets 409 `alongside`.
 trip offers it, or the removal gets 409 `not_in_port`. It's then as if it had never been entered, and
 its number is free for any type. Removing one neither creates nor meets a replacement need.
 
+Dismissing a captain who has a claimed trip gets 409 `has_trip`. `DELETE /crew/NAME?release=true`
+releases that trip and dismisses them in one step, so that they can't claim it again in between. For
+someone with no trip, it's an ordinary dismissal.
+
 `PATCH /projects/ID` takes any of `seconds_per_section`, `starts` and `deck_space`, before or during
 the work, and returns 204. Each has the same form and range as in a new project, one that's left out
 stays as it is, and any other field gets 400. A deck that's too small for the sections now on it gets
@@ -224,7 +228,8 @@ cover every route, including any that's added later.
   less of it, so long as the deck has room for every spare and one more section. In other cases, the
   advice isn't always the best that there is. That a tie between two boats goes to the last claimed.
 - That whoever can sign up can be appointed and dismissed, and that another project can't change the
-  reply to a repeat.
+  reply to a repeat. That a dismissal with `release=true` does both or neither, whatever the captain
+  does at the same time.
 - That someone with neither the key nor a job stores nothing but their account and sign-ins, on any
   route. That a repeat needs the key, and that the key is in no reply, log or stored data.
 - That nobody outside a crew can tell from a refusal, a count or a list that a project exists, or

@@ -8,6 +8,7 @@ import server/saved_state { Tx }
 import server/verbs { Verbs }
 import ./access
 import ./load { Boat }
+import ./sailings
 import ./state { database, CrewMember, Role, State }
 
 pub fn add_routes(edit router: http.Router<Text>) {
@@ -84,11 +85,24 @@ fn appoint(
   })
 }
 
-fn dismiss(caller: SignedIn<Text>, request: Request, project: Str, name: Str) -> Response {
+// Only `release=true` counts. Any other value is ignored, like the rest of the query.
+data Dismissal is http.Query { release: List<Text> = [] }
+
+fn dismiss(
+  caller: SignedIn<Text>,
+  request: Request,
+  project: Str,
+  name: Str,
+  dismissal: Dismissal,
+) -> Response {
   database.write(request, caller, (state, tx) => {
     viewer = access.writer_for(state, tx, project, :manage)
     account = account_named(state, tx, project, name)
     viewer.check_is_not(account.id)
+    if dismissal.release.has("true") and state.trip_claimed_by(project, account.id) is some(trip) {
+      sailings.release(edit state, viewer, trip)
+    }
+
     check_ashore(state, project, account.id)
     _ = viewer.crew_member(state, account.id)
     state.crew.remove((project, account.id))

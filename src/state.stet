@@ -178,6 +178,10 @@ pub fn State.is_sailing(self, project: Str, member: Str) -> Bool {
   @trips.count_by(it => it.captain, (project, member)) > 0
 }
 
+pub fn State.trip_claimed_by(self, project: Str, member: Str) -> Text? {
+  @trips.all_with_key(it => it.captain, (project, member)).keys().first().map(key => key.1)
+}
+
 // Counts the sections in a kind of place, such as on any boat.
 pub fn State.count_in(self, project: Str, place: Place) -> Int {
   claim result == range_list(0, line.max_types).sum(kind => @count_of(project, place, kind))
