@@ -5,10 +5,6 @@
   to show one, but a write that's repeated under its `Idempotency-Key` is meant to get its first reply.
   For now it does. So if a load is claimed and released, and one of its sections is removed, repeating
   that claim within a day shows the load as it was. It changes nothing.
-- **Should a deck be allowed to shrink below what's on it, or to its spares' total?** The ticket on
-  changing the figures takes any deck from 1 to 1,000, but those would break rules 5 and 13. So they're
-  refused with 409, until the vessel has cleared enough of the deck or the counts have been lowered.
-  Until then, the plan goes by the old deck.
 
 ## Rules that must always hold
 1. No boat is given more weight, more stacks or a higher stack than it can take.
@@ -19,9 +15,10 @@
 4. Rejecting a section creates exactly one replacement need, for its type, however often it's reported.
    A need is met only once.
 5. The line is laid in its fixed order, from a deck that never holds more than it has room for.
-6. If the boats keep their times and the vessel lifts as advised, the work doesn't stop before the
-   superintendent was told it would. The advice is `next.lift` and then `next.lift_spares`. This is
-   for the loads that the board showed with that forecast, and the pace, start and deck of that time.
+6. If the boats keep their times, coming neither early nor late, and the vessel keeps its pace and
+   lifts as advised, the work doesn't stop before the superintendent was told it would. The advice is
+   `next.lift` and then `next.lift_spares`. This is for the loads that the board showed with that
+   forecast, and the pace, start and deck of that time.
 7. Only a project's crew can see it, and each of them can do only their own job.
 8. While a boat is overdue, the work doesn't stop before `first_stop_without_overdue` says, even if
    that boat never comes, so long as the other claimed boats keep their times and the vessel lifts as

@@ -146,6 +146,10 @@ replacements take `?limit=`, and `?from=` with the `next` of the page before.
 - **The plan isn't always the best possible.** It goes a position at a time and never looks back, so
   it can foretell a stop that other lifts or loads would avoid. If the first of two boats takes a
   light section, a heavy one may then fit on neither.
+- **A boat that comes early, or a vessel that runs late, can be advised into a jam.** Either can turn
+  the advice to another boat, and leave a section that's needed later `buried`, though `first_stop` was
+  null. That's likeliest on a small deck. Read the forecast again after an arrival or a slip in pace.
+  The way out is to lift what's in the way, and return it.
 - **A claimed load isn't restacked.** After a delay or a rejection, a section may lie beneath one
   that's now needed later, and a smaller deck may lack the room to dig for it. Release the trip and
   claim it again for a new load. If the boat is alongside, releasing ends its trip, so post another.

@@ -1722,6 +1722,34 @@ test "whatever fails, a captain is both released and dismissed, or neither" with
   })
 }
 
+// The owner has said to keep the order in which boats are tried, so README.md gives this as a
+// limit.
+test "an early boat or a late lay can lead to a jam, which returning what's in the way clears"
+    with scenarios {
+  is_boat_early = each(false, true)
+  with_server(() => {
+    team = three_type_team("anode plain valve anode", deck_space: 1)
+    second = team.post_trip("12:15", boat_of(2, 2))
+    expect team.take_as_posted(:cal, second) == "[101@1 201@3] [1@2 102@4]"
+    first = team.post_trip("11:00", boat_of(1, 3))
+    expect team.take_as_posted(:cam, first) == "[103@1 2@2 202@3]"
+      and stop(team.forecast()) == "none"
+
+    team.arrive(first)
+    team.lift([103])
+    team.lay_at(if is_boat_early { "12:00" } else { "12:06" }, 103)
+    if is_boat_early { team.arrive(second) }
+    jam = if is_boat_early { "3 12:20 valve buried" } else { "3 12:26 valve buried" }
+    expect team.advice() == "[1] []" and team.stop_in() == jam
+
+    if not is_boat_early { team.arrive(second) }
+    team.lift_and("lay", 1)
+    expect team.advice() == "[] []"
+    team.lift_and("return", 2)
+    expect team.advice() == "[202] []" and stop(team.forecast()) == "none"
+  })
+}
+
 // The reads that all of the crew may make, and those that the vessel may make as well.
 const board_reads = "/projects/:project /projects/:project/trips /projects/:project/trips/:trip"
 
