@@ -1818,7 +1818,10 @@ test "nobody outside its crew can tell that a project exists, or what happens in
       outsiders: outsiders,
       () => team.cal.post("{trip}/claim", arriving("10:00")),
     )
-    for outsider in outsiders { _ = outsider.post("{trip}/delay", arriving("11:00")) }
+    for outsider in outsiders {
+      _ = outsider.post("{trip}/delay", arriving("11:00"))
+      _ = outsider.delete(team.dismissal("cal"))
+    }
   })
 }
 

@@ -101,6 +101,14 @@ try:
     for number, action in [(0, "lift"), (0, "lay"), (1, "lift"), (1, "reject"), (2, "lift"), (2, "return")]:
         call(val, "POST /projects/{p}/sections/{n}/" + action, {}, 204, p=project, n=number)
 
+    # A full boat is put back at sea, and a full project takes a section in place of one that's removed.
+    call(sue, "POST /projects/{p}/trips/{t}/delay", {"arrives": in_hours(1)}, 204, p=project, t=trips[0])
+    call(val, "POST /projects/{p}/sections/{n}/lift", {}, 409, p=project, n=3)
+    call(val, "POST /projects/{p}/trips/{t}/arrive", {}, 204, p=project, t=trips[0])
+    call(sue, "DELETE /projects/{p}/sections/{n}", None, 409, p=project, n=3)
+    call(sue, "DELETE /projects/{p}/sections/{n}", None, 204, p=project, n=2 * SECTIONS - 1)
+    call(sue, "POST /projects/{p}/sections", {"type": TYPES[0], "numbers": [2 * SECTIONS]}, 204, p=project)
+
     # A change of figures saves the project's whole row, with its line.
     for pace in range(86_301, 86_401):
         figures = {"seconds_per_section": pace, "starts": in_hours(87_600), "deck_space": pace % 1_000}
@@ -140,6 +148,11 @@ try:
     assert forecast["first_stop_if_nobody_claims"] == stop
     assert [each["spares_on_boats"] for each in forecast["types"]] == [each["count"] for each in spares]
     assert len(forecast["next"]["lift_spares"]) == 20
+
+    # Each of the 40 captains is dismissed with a full load.
+    for i in range(40):
+        call(sue, "DELETE /projects/{p}/crew/{n}?release=true", None, 204, p=project, n=f"captain{i}")
+    assert {each["on_boats"] for each in call(sue, "GET /projects/{p}/forecast", p=project)["types"]} == {0}
 
     # A slow case for the planner. Ten boats come so late that the line has gone past their type, so
     # it searches all of their cargo for each section after that.
