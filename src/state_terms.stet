@@ -145,11 +145,12 @@ pub spec fn State.only_moved_since(
   }
 }
 
-// Whether the only sections to have changed since `before` are new ones, in port.
-pub spec fn State.only_stocked_since(self, before: State) -> Bool {
+// Whether the only sections to have changed since `before` are new ones, in this project's port.
+pub spec fn State.only_stocked_since(self, before: State, project: Text) -> Bool {
   every key: SectionKey {
     @sections.row(key) == before.sections.row(key)
-      or (before.sections.row(key) is none
+      or (key.0 == project
+        and before.sections.row(key) is none
         and @sections.row(key)?.owner == key.0
         and @section_at(key.0, key.1)?.place == :port)
   }

@@ -35,7 +35,7 @@ fn receive(caller: SignedIn<Text>, request: Request, project: Str, delivery: Del
 
 fn add_to_port(edit state: State, project: Str, kind: Kind, numbers: [Number]) {
   claim state.uses_up_nothing_since(old state)
-  claim state.only_stocked_since(old state)
+  claim state.only_stocked_since(old state, project)
 
   for number in numbers {
     if state.sections.has((project, number)) {
