@@ -78,4 +78,4 @@
 - A project is never removed. A section can't be renumbered or given another type, except by removing it and entering it again.
 - Projects know nothing of each other. The superintendent sees to it that a boat isn't working for two at once.
 - A name can't look like an email address, with an @ after its first character. An older account that has such a name can't be added to a crew, but can be demoted or dismissed from one that it founded.
-- Any other account can be appointed by its name, and needn't consent. Nobody can change their own place, or that of a captain who has a claimed trip, except to dismiss that captain with `release=true`. Any other value of `release` is ignored.
+- Any other account can be appointed by its name, and needn't consent. Nobody can change their own place, or that of a captain who has a claimed trip, except to dismiss that captain with `release=true`. Any other value of `release` is ignored, though one whose percent escapes can't be decoded gets 400.
