@@ -1,11 +1,5 @@
 # Notes
 
-## Open questions about the spec
-- **Should the repeat of a claim still show a section that has since been removed?** No reply is meant
-  to show one, but a write that's repeated under its `Idempotency-Key` is meant to get its first reply.
-  For now it does. So if a load is claimed and released, and one of its sections is removed, repeating
-  that claim within a day shows the load as it was. It changes nothing.
-
 ## Rules that must always hold
 1. No boat is given more weight, more stacks or a higher stack than it can take.
 2. No section lies beneath one that is planned to come off later. A spare is planned to come off after
@@ -79,3 +73,4 @@
 - Projects know nothing of each other. The superintendent sees to it that a boat isn't working for two at once.
 - A name can't look like an email address, with an @ after its first character. An older account that has such a name can't be added to a crew, but can be demoted or dismissed from one that it founded.
 - Any other account can be appointed by its name, and needn't consent. Nobody can change their own place, or that of a captain who has a claimed trip, except to dismiss that captain with `release=true`. Any other value of `release` is ignored, though one whose percent escapes can't be decoded gets 400.
+- A repeat under an `Idempotency-Key` gets its first reply, even one that shows a section since removed.
