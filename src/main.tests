@@ -178,9 +178,9 @@ test "a founder whose name is an address can be demoted and dismissed" with scen
   })
 }
 
-fn Team.stock(self, kind: Str, numbers: [Int]) -> Int {
-  @sue.post("{@path}/sections", json.object().put("type", kind).put("numbers", numbers).finish())
-    .status()
+fn Team.stock(self, kind: Str, numbers: [Int]) -> Text {
+  delivery = json.object().put("type", kind).put("numbers", numbers).finish()
+  outcome_of(@sue.post("{@path}/sections", delivery))
 }
 
 fn Team.place_of(self, number: Int) -> Text {
@@ -191,10 +191,10 @@ test "a number is given to one section, and a delivery that repeats one adds not
     with scenarios {
   with_server(() => {
     team = new_team()
-    expect team.stock("plain", [1, 2]) == 204
-    expect team.stock("anode", [3, 2]) == 409
-    expect team.stock("anode", [4, 4]) == 409
-    expect team.stock("tee", [5]) == 400
+    expect team.stock("plain", [1, 2]) == "done"
+    expect team.stock("anode", [3, 2]) == "409 number_taken"
+    expect team.stock("anode", [4, 4]) == "409 number_taken"
+    expect team.stock("tee", [5]) == "400 unknown_type"
     expect team.place_of(2) == "port"
 
     first = team.val.get("{team.path}/sections?limit=1")
@@ -207,7 +207,8 @@ test "a number is given to one section, and a delivery that repeats one adds not
 // A team with plain sections 1 to 6 and anodes 11 to 13 in port.
 fn stocked_team(prefix: Str = "") -> Team {
   team = new_team(prefix)
-  expect team.stock("plain", [1, 2, 3, 4, 5, 6]) == 204 and team.stock("anode", [11, 12, 13]) == 204
+  expect team.stock("plain", [1, 2, 3, 4, 5, 6]) == "done"
+    and team.stock("anode", [11, 12, 13]) == "done"
   team
 }
 
@@ -252,10 +253,6 @@ test "unclaimed loads follow the line, and move up when a trip is canceled or la
   })
 }
 
-fn is_not_allowed(reply: Reply) -> Bool {
-  reply.status() == 403 and reply.text_at("error") == "not_allowed"
-}
-
 test "a project isn't created without the key, or without signing in" with scenarios {
   with_server(() => {
     (eve, since) = (sign_up("eve"), checkpoint())
@@ -265,7 +262,7 @@ test "a project isn't created without the key, or without signing in" with scena
       // The key is checked before the body is read.
       for body in [north_line, "not JSON"] {
         refusal = sender.post("/projects", body)
-        expect is_not_allowed(refusal) and not refusal.contains(the_key[..19])
+        expect outcome_of(refusal) == "403 not_allowed" and not refusal.contains(the_key[..19])
       }
     }
 
@@ -282,7 +279,7 @@ test "a repeat needs the key too, and it's good for nothing else and kept nowher
     keyed = sue.with_header("Idempotency-Key", "once")
     (first, repeat) = (create_project(keyed), create_project(keyed))
     expect first.status() == 201 and repeat.text_at("id") == first.text_at("id")
-    expect is_not_allowed(keyed.post("/projects", north_line))
+    expect outcome_of(keyed.post("/projects", north_line)) == "403 not_allowed"
 
     path = "/projects/{first.text_at("id")}"
     expect sue.put("{path}/crew/val", `{"role": "vessel"}`).status() == 200
@@ -304,7 +301,7 @@ test "with an empty key, projects carry on but nobody creates one" with scenario
     expect stacks(team.cal.post("{team.post_trip("10:00")}/claim", arriving("10:00")))
       == [[1, 2, 11]]
     for sender in [with_key(team.sue), with_key(team.sue, ""), team.sue] {
-      expect is_not_allowed(sender.post("/projects", north_line))
+      expect outcome_of(sender.post("/projects", north_line)) == "403 not_allowed"
     }
   })
 }
@@ -395,10 +392,9 @@ test "captains who claim two trips at once get different sections" with scenario
   })
 }
 
-// Has the vessel report on a section. Returns "done", or the code of the refusal.
+// Has the vessel report on a section.
 fn Team.report(self, action: Str, number: Int) -> Text {
-  reply = @val.post("{@path}/sections/{number}/{action}", "")
-  if reply.status() == 204 { "done" } else { reply.text_at("error") }
+  outcome_of(@val.post("{@path}/sections/{number}/{action}", ""))
 }
 
 // Posts a trip that Cal claims and brings alongside, and returns its path.
@@ -415,24 +411,24 @@ test "pipe goes from the top of a stack to the deck, and is laid in the line's o
     team = stocked_team()
     trip = team.post_trip("10:00")
     expect team.val.post("{trip}/arrive", "").text_at("error") == "unclaimed"
-    expect team.report("lift", 1) == "not_on_boat"
+    expect team.report("lift", 1) == "409 not_on_boat"
     expect stacks(team.cal.post("{trip}/claim", arriving("10:00"))) == [[1, 2, 11]]
-    expect team.report("lift", 1) == "not_alongside"
+    expect team.report("lift", 1) == "409 not_alongside"
     expect team.val.post("{trip}/arrive", "").status() == 204
     expect team.cal.post("{trip}/delay", arriving("11:00")).text_at("error") == "alongside"
 
     for (action, number, outcome) in [
-      ("lay", 1, "not_on_deck"),
-      ("lift", 2, "buried"),
+      ("lay", 1, "409 not_on_deck"),
+      ("lift", 2, "409 buried"),
       ("lift", 1, "done"),
       ("lift", 2, "done"),
-      ("lift", 11, "deck_full"),
+      ("lift", 11, "409 deck_full"),
       ("lay", 2, "done"),
-      ("lay", 2, "not_on_deck"),
+      ("lay", 2, "409 not_on_deck"),
       ("lift", 11, "done"),
-      ("lay", 11, "wrong_type"),
+      ("lay", 11, "409 wrong_type"),
       ("lay", 1, "done"),
-      ("return", 1, "not_on_deck"),
+      ("return", 1, "409 not_on_deck"),
       ("return", 11, "done"),
     ] {
       expect team.report(action, number) == outcome
@@ -484,12 +480,12 @@ test "a rejection leaves one need, which the next trip carries and the next lay 
     _ = team.bring_load()
     next = team.post_trip("11:00")
     expect stacks(team.cal.get(next)) == [[3, 4, 12]]
-    expect team.report("reject", 1) == "not_on_deck"
+    expect team.report("reject", 1) == "409 not_on_deck"
     expect team.report("lift", 1) == "done"
 
     outcomes = simulate(only: [], () => tasks.map_index(3, _ => team.report("reject", 1)))
-    expect outcomes.sorted() == ["done", "not_on_deck", "not_on_deck"]
-    expect team.place_of(1) == "rejected" and team.report("lay", 1) == "not_on_deck"
+    expect outcomes.sorted() == ["409 not_on_deck", "409 not_on_deck", "done"]
+    expect team.place_of(1) == "rejected" and team.report("lay", 1) == "409 not_on_deck"
 
     needs = team.sue.get("{team.path}/replacements")
     expect needs.int_at("replacements.size") == 1 and needs.int_at("replacements.0.rejected") == 1
@@ -559,7 +555,7 @@ test "a section that's reported laid and rejected at once ends up as just one of
     expect team.report("lift", 1) == "done"
     outcomes =
       simulate(only: [], () => tasks.map_index(2, i => team.report(["lay", "reject"][i], 1)))
-    expect outcomes.sorted() == ["done", "not_on_deck"]
+    expect outcomes.sorted() == ["409 not_on_deck", "done"]
 
     needs = team.sue.get("{team.path}/replacements").int_at("replacements.size")
     expect (team.place_of(1), needs)
@@ -580,11 +576,11 @@ test "the forecast follows stock, trips, claims and delays" with scenarios {
   with_server(() => {
     team = new_team()
     expect stop(team.forecast()) == "12:00 plain no_stock"
-    expect team.stock("plain", [1, 2, 3, 4]) == 204
+    expect team.stock("plain", [1, 2, 3, 4]) == "done"
     expect stop(team.forecast()) == "12:00 plain no_trip"
     (first, second) = (team.post_trip("10:00"), team.post_trip("15:00"))
     expect stop(team.forecast()) == "14:00 anode no_stock"
-    expect team.stock("anode", [11, 12]) == 204
+    expect team.stock("anode", [11, 12]) == "done"
     expect stop(team.forecast()) == "none"
 
     expect team.cal.post("{first}/claim", arriving("10:00")).status() == 200
@@ -611,7 +607,7 @@ test "the forecast follows stock, trips, claims and delays" with scenarios {
 test "a deck that's full of other types stops the work until one is sent back" with scenarios {
   with_server(() => {
     team = new_team(project: north_line.replace(`"deck_space": 2`, `"deck_space": 1`))
-    expect team.stock("plain", [1, 2, 3, 4]) == 204 and team.stock("anode", [11, 12]) == 204
+    expect team.stock("plain", [1, 2, 3, 4]) == "done" and team.stock("anode", [11, 12]) == "done"
     _ = team.bring_load()
     _ = team.post_trip("11:00")
     team.lift_and("reject", 1)
@@ -658,7 +654,7 @@ fn plain_team(from: Str, length: Int, in_port: Size) -> Team {
     expect team.sue.put("{team.path}/crew/{name}", captain_of(small_boat)).status() == 200
   }
 
-  expect team.stock("plain", List.filled_by(in_port, i => 1 + i)) == 204
+  expect team.stock("plain", List.filled_by(in_port, i => 1 + i)) == "done"
   team
 }
 
@@ -784,8 +780,8 @@ fn spares_team(types: Str, deck_space: Int, boat: Str, plain: Size = 8) -> Team 
     expect team.sue.put("{team.path}/crew/{name}", captain_of(boat)).status() == 200
   }
 
-  expect team.stock("plain", List.filled_by(plain, i => 1 + i)) == 204
-  expect team.stock("anode", [101, 102]) == 204
+  expect team.stock("plain", List.filled_by(plain, i => 1 + i)) == "done"
+  expect team.stock("anode", [101, 102]) == "done"
   team
 }
 
@@ -794,12 +790,8 @@ fn spares_of(counts: [(Str, Int)]) -> Text {
   "\{\"spares\": [{listed.join(", ")}]}"
 }
 
-// Returns "done", or the code of a 400.
 fn Team.set_spares(self, counts: [(Str, Int)]) -> Text {
-  reply = @sue.put("{@path}/spares", spares_of(counts))
-  if reply.status() == 204 { return "done" }
-  expect reply.status() == 400
-  reply.text_at("error")
+  outcome_of(@sue.put("{@path}/spares", spares_of(counts)))
 }
 
 // A field of the forecast's two types, as JSON.
@@ -815,11 +807,11 @@ test "the superintendent sets the spares, and each list replaces the last" with 
     expect team.set_spares([("plain", 1), ("anode", 1)]) == "done"
 
     most = Int.max_value()
-    expect team.set_spares([("plain", 2), ("anode", 1)]) == "too_many_spares"
-    expect team.set_spares([("plain", most), ("anode", most)]) == "too_many_spares"
-    expect team.set_spares([("plain", 0), ("bend", 1)]) == "unknown_type"
-    expect team.set_spares([("", 3)]) == "unknown_type"
-    expect team.set_spares([("plain", 0), ("plain", 0)]) == "duplicate_type"
+    expect team.set_spares([("plain", 2), ("anode", 1)]) == "400 too_many_spares"
+    expect team.set_spares([("plain", most), ("anode", most)]) == "400 too_many_spares"
+    expect team.set_spares([("plain", 0), ("bend", 1)]) == "400 unknown_type"
+    expect team.set_spares([("", 3)]) == "400 unknown_type"
+    expect team.set_spares([("plain", 0), ("plain", 0)]) == "400 duplicate_type"
     for body in [
       spares_of([("plain", -1)]),
       `{"spares": [{"type": "plain", "count": 0.5}]}`,
@@ -1276,7 +1268,7 @@ test "a smaller deck leaves a claimed load alone, and takes fewer lifts" with sc
     claimed = team.cal.get(trip).body
     expect team.change(deck_of(1)) == "done" and team.cal.get(trip).body == claimed
     team.arrive(trip)
-    expect team.report("lift", 1) == "done" and team.report("lift", 2) == "deck_full"
+    expect team.report("lift", 1) == "done" and team.report("lift", 2) == "409 deck_full"
   })
 }
 
@@ -1287,7 +1279,7 @@ test "a deck shrinks to what's on it, and no further" with scenarios {
     team.lift([1, 2])
     expect team.change(`{"seconds_per_section": 300, "deck_space": 1}`) == "409 deck_full"
     expect team.figures() == "600 12:00 3"
-    expect team.change(deck_of(2)) == "done" and team.report("lift", 3) == "deck_full"
+    expect team.change(deck_of(2)) == "done" and team.report("lift", 3) == "409 deck_full"
     expect team.report("return", 2) == "done" and team.change(deck_of(1)) == "done"
   })
 }
@@ -1296,7 +1288,7 @@ test "a deck stays larger than its spares' total, and a larger one allows more" 
   with_server(() => {
     team = four_plain()
     counts: List<(Str, Int)> = [("plain", 1), ("anode", 1)]
-    expect team.set_spares(counts) == "too_many_spares"
+    expect team.set_spares(counts) == "400 too_many_spares"
     expect team.change(deck_of(4)) == "done" and team.set_spares(counts) == "done"
 
     expect team.change(`{"seconds_per_section": 300, "deck_space": 2}`) == "409 too_many_spares"
@@ -1388,7 +1380,7 @@ fn three_type_team(types: Str = "plain plain plain plain", deck_space: Int = 2) 
      "types": [{weights}], "starts": "{at("12:00")}", "line": [{runs}]}
     """)
   for i, kind in kinds {
-    expect team.stock(kind, List.filled_by(8, n => 100 * i + n + 1)) == 204
+    expect team.stock(kind, List.filled_by(8, n => 100 * i + n + 1)) == "done"
   }
 
   team
@@ -1506,7 +1498,7 @@ test "a superintendent's delay takes back a mistaken arrival" with scenarios {
     kill()
     start([])
     expect team.sue.get(trip).body == at_sea.body and team.forecast().body == foretold.body
-    expect team.status_of(trip) == "claimed" and team.report("lift", 3) == "not_alongside"
+    expect team.status_of(trip) == "claimed" and team.report("lift", 3) == "409 not_alongside"
     expect team.stop_in() == "3 12:20 plain late_boat"
     expect team.forecast().text_at("first_stop.until") == at("14:00")
     expect team.load_of(team.post_trip("11:00", boat_of(1, 2))) == "[5@3 6@4]"
@@ -1548,7 +1540,7 @@ test "a section that's removed from port is as if it had never been entered" wit
     other = Team { ..team, path: "/projects/{create_project(team.sue).text_at("id")}" }
     trip = team.post_trip("09:00", boat_of(1, 4))
     (before, mistyped) = (team.pipe_replies(), "{team.path}/sections/0")
-    expect team.stock("plain", [0]) == 204 and other.stock("plain", [0]) == 204
+    expect team.stock("plain", [0]) == "done" and other.stock("plain", [0]) == "done"
     expect team.load_of(trip) == "[0@1 1@2 2@3 3@4]"
 
     for (person, status) in [(team.val, 403), (team.cal, 403), (sign_up("eve"), 404)] {
@@ -1562,7 +1554,7 @@ test "a section that's removed from port is as if it had never been entered" wit
     expect team.by_type("in_port") == "8 8" and team.needs() == []
     expect team.sue.get(mistyped).status() == 404 and team.remove(0) == "404 not_found"
     expect other.place_of(0) == "port"
-    expect team.stock("anode", [0]) == 204 and team.sue.get(mistyped).text_at("type") == "anode"
+    expect team.stock("anode", [0]) == "done" and team.sue.get(mistyped).text_at("type") == "anode"
   })
 }
 
@@ -1627,7 +1619,7 @@ test "after a removal, a repeat gets its first reply and changes nothing" with s
     })
 
     replies = calls.map(((client, method, path, body)) => client.call(method, path, body))
-    expect labeled(replies[1]) == "[0@1 1@2 2@3]" and team.stock("anode", [0]) == 204
+    expect labeled(replies[1]) == "[0@1 1@2 2@3]" and team.stock("anode", [0]) == "done"
     before = team.pipe_replies()
     for i, (client, method, path, body) in calls {
       repeat = client.call(method, path, body)
@@ -1646,7 +1638,7 @@ test "a captain's trip is released as they're dismissed, if the superintendent a
     team = three_type_team()
     other = Team { ..team, path: "/projects/{create_project(team.sue).text_at("id")}" }
     expect team.sue.put("{other.path}/crew/cal", captain_of(tall_boat)).status() == 200
-    expect other.stock("plain", [1, 2]) == 204
+    expect other.stock("plain", [1, 2]) == "done"
     (trip, elsewhere) = (team.post_trip("09:00", boat_of(1, 2)), other.post_trip("09:00"))
     expect team.take_as_posted(:cal, trip) == "[1@1 2@2]"
       and delay(team.cal, trip, "23:00") == "done"
@@ -1972,7 +1964,7 @@ fn Model.is_within_count(self, spares: [Int], kind: Str) -> Bool {
 fn Model.want_spares(edit self, plain: Int, anodes: Int) {
   counts: List<(Str, Int)> = [("plain", plain), ("anode", anodes)]
   fits = plain + anodes < @deck_space
-  expect @team.set_spares(counts) == if fits { "done" } else { "too_many_spares" }
+  expect @team.set_spares(counts) == if fits { "done" } else { "400 too_many_spares" }
   if fits {
     for (kind, count) in counts { @wanted[kind] = count }
   }
@@ -2118,7 +2110,7 @@ fn Model.act(edit self, action: Action) {
     :lay(pick) => if @deck.get(pick % 2) is some(number) { _ = @lay(number) }
     :reject(pick) => if pick % 2 < @deck.size {
       @rejected.push(@deck.remove(pick % 2))
-      for outcome in ["done", "not_on_deck"] {
+      for outcome in ["done", "409 not_on_deck"] {
         expect @team.report("reject", @rejected[@rejected.size - 1]) == outcome
       }
     }
@@ -2361,7 +2353,7 @@ fn Job.set_up(self) -> Model {
     north_line.cut_text(`"line"`).0.replace(`"deck_space": 2`, "\"deck_space\": {@deck_space}")
   team = new_team(project: "{heading} \"line\": [{runs}]}")
   (plain, anodes) = (List.filled_by(@plain, i => 1 + i), List.filled_by(@anodes, i => 11 + i))
-  expect team.stock("plain", plain) == 204 and team.stock("anode", anodes) == 204
+  expect team.stock("plain", plain) == "done" and team.stock("anode", anodes) == "done"
 
   var model = Model {
     team,
