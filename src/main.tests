@@ -81,8 +81,8 @@ fn new_team(prefix: Str = "", project: Str = north_line) -> Team {
   }
 
   expect sue.put("{team.path}/crew/{prefix}val", `{"role": "vessel"}`).status() == 200
-  expect sue.put("{team.path}/crew/{prefix}cal", captain_of(tall_boat)).status() == 200
-  expect sue.put("{team.path}/crew/{prefix}cam", captain_of(light_boat)).status() == 200
+  team.contract("{prefix}cal", tall_boat)
+  team.contract("{prefix}cam", light_boat)
   team
 }
 
@@ -372,11 +372,8 @@ test "of two captains who claim a trip at once, one gets it" with scenarios {
   with_server(() => {
     team = stocked_team()
     (trip, captains) = (team.post_trip("10:00"), [team.cal, team.cam])
-    statuses = simulate(only: [], () => {
-      tasks.map_index(2, i => captains[i].post("{trip}/claim", arriving("10:00")).status())
-    })
-
-    expect statuses.sorted() == [200, 409]
+    claims = captains.map(captain => (captain, "POST", "{trip}/claim", arriving("10:00")))
+    expect at_once(claims).sorted() == [200, 409]
   })
 }
 
@@ -397,11 +394,11 @@ fn Team.report(self, action: Str, number: Int) -> Text {
   outcome_of(@val.post("{@path}/sections/{number}/{action}", ""))
 }
 
-// Posts a trip that Cal claims and brings alongside, and returns its path.
-fn Team.bring_load(self) -> Text {
-  trip = @post_trip("10:00")
-  expect @cal.post("{trip}/claim", arriving("10:00")).status() == 200
-  expect @val.post("{trip}/arrive", "").status() == 204
+// Posts a trip for 10:00 that Cal takes on and brings alongside, and returns its path.
+fn Team.bring_load(self, boat: Str = tall_boat) -> Text {
+  trip = @post_trip("10:00", boat)
+  _ = @take_on(:cal, trip)
+  @arrive(trip)
   trip
 }
 
@@ -414,7 +411,7 @@ test "pipe goes from the top of a stack to the deck, and is laid in the line's o
     expect team.report("lift", 1) == "409 not_on_boat"
     expect stacks(team.cal.post("{trip}/claim", arriving("10:00"))) == [[1, 2, 11]]
     expect team.report("lift", 1) == "409 not_alongside"
-    expect team.val.post("{trip}/arrive", "").status() == 204
+    team.arrive(trip)
     expect team.cal.post("{trip}/delay", arriving("11:00")).text_at("error") == "alongside"
 
     for (action, number, outcome) in [
@@ -598,7 +595,7 @@ test "the forecast follows stock, trips, claims and delays" with scenarios {
 
     // That leaves the late boat's anode under two plain sections, and the deck only takes two.
     expect stop(team.forecast()) == "14:00 anode buried"
-    expect team.val.post("{first}/arrive", "").status() == 204
+    team.arrive(first)
     expect team.report("lift", 1) == "done" and team.report("return", 1) == "done"
     expect stop(team.forecast()) == "16:00 plain no_trip"
   })
@@ -634,7 +631,7 @@ test "a boat that misses its time isn't counted as having arrived" with scenario
     expect stop(overdue) == "13:00 plain late_boat" and not overdue.contains("until")
     expect trip.ends_with(overdue.text_at("overdue_trips.0"))
 
-    expect team.val.post("{trip}/arrive", "").status() == 204
+    team.arrive(trip)
     expect stop(team.forecast()) == "16:00 plain no_trip"
     expect team.forecast().json_at("next.lift") == "[1]"
   })
@@ -664,13 +661,6 @@ fn moment_at(time_of_day: Str) -> Moment {
 
 fn until(time_of_day: Str) -> Duration { moment_at(time_of_day) - Clock.now() }
 
-// Posts a trip, which this captain claims for that time and gets this stack. Returns its path.
-fn Team.sail(self, captain: TestClient, time: Str, stack: List<Int>) -> Text {
-  trip = @post_trip(time, small_boat)
-  expect stacks(captain.post("{trip}/claim", arriving(time))) == [stack]
-  trip
-}
-
 fn Team.all_stops(self) -> List<Text> {
   forecast = @forecast()
   ["first_stop", "first_stop_if_nobody_claims", "first_stop_without_overdue"].map(
@@ -682,13 +672,23 @@ fn third_position_stop(cause: Str, more: Str = "") -> Text {
   "\{\"at\":\"{at("12:20")}\",\"position\":3,\"type\":\"plain\",\"cause\":\"{cause}\"{more}}"
 }
 
+// Cal is due at 09:00 with the first half of a line of four, and Cam at 10:00 with the rest.
+// Returns their trips' paths.
+fn send_both_boats(team: Team) -> (Text, Text) {
+  first = team.post_trip("09:00", small_boat)
+  expect team.take_on(:cal, first) == "[1@1 2@2]"
+  second = team.post_trip("10:00", small_boat)
+  expect team.take_on(:cam, second) == "[3@3 4@4]"
+  (first, second)
+}
+
 // At 10:30, Cal has brought the first half of a line of four, and Cam is overdue with the rest.
 // Returns the team, and the path of Cam's trip.
 fn with_cam_overdue(in_port: Size) -> (Team, Text) {
   team = plain_team("08:00", 4, in_port)
-  (first, second) = (team.sail(team.cal, "09:00", [1, 2]), team.sail(team.cam, "10:00", [3, 4]))
+  (first, second) = send_both_boats(team)
   wait(until("09:00"))
-  expect team.val.post("{first}/arrive", "").status() == 204
+  team.arrive(first)
   wait(until("09:30"))
   expect team.all_stops() == ["null", "null", "null"]
   wait(until("10:30"))
@@ -702,7 +702,7 @@ test "the forecast says how long an overdue boat can be waited for, until it com
     (team, missing) = with_cam_overdue(in_port)
     expect team.all_stops() == ["null", "null", third_position_stop(cause)]
 
-    expect team.val.post("{missing}/arrive", "").status() == 204
+    team.arrive(missing)
     expect team.all_stops() == ["null", "null", "null"]
   })
 }
@@ -710,7 +710,7 @@ test "the forecast says how long an overdue boat can be waited for, until it com
 test "every overdue boat is left out, and not just the first" with scenarios {
   with_server(() => {
     team = plain_team("08:00", 4, 4)
-    _ = (team.sail(team.cal, "09:00", [1, 2]), team.sail(team.cam, "10:00", [3, 4]))
+    _ = send_both_boats(team)
     wait(until("09:30"))
     expect stop(team.forecast(), "first_stop_without_overdue") == "12:20 plain no_stock"
     wait(until("10:30"))
@@ -736,9 +736,10 @@ test "of two boats that are loaded equally far, the vessel is advised to use the
     with scenarios {
   with_server(() => {
     team = plain_team("06:00", 2, 4)
-    first = team.sail(team.cal, "11:00", [1, 2])
+    first = team.post_trip("11:00", small_boat)
+    expect team.take_on(:cal, first) == "[1@1 2@2]"
     expect team.cal.post("{first}/delay", arriving("14:00")).status() == 204
-    _ = team.sail(team.cam, "11:00", [3, 4])
+    expect team.take_on(:cam, team.post_trip("11:00", small_boat)) == "[3@1 4@2]"
 
     // It makes no difference which of them comes first.
     for new_time in ["10:00", "11:00", "11:30"] {
@@ -917,17 +918,12 @@ test "spares are loaded and lifted, and keep the work going after a rejection" w
   })
 }
 
-// Has a captain claim a trip for the time that was posted, and returns the load.
-fn take_on(captain: TestClient, trip: Str) -> Text {
-  labeled(captain.post("{trip}/claim", arriving(captain.get(trip).text_at("arrives")[11..16])))
-}
-
 // One plain spare is wanted, on a deck of 2. Cal has arrived with it, in a stack of three.
 fn with_a_spare_alongside(types: Str = "plain plain plain plain") -> Team {
   team = spares_team(types, 2, boat_of(1, 3))
   expect team.set_spares([("plain", 1)]) == "done"
   trip = team.post_trip("09:00", boat_of(1, 3))
-  expect take_on(team.cal, trip) == "[1@1 2*@1 3@2]"
+  expect team.take_on(:cal, trip) == "[1@1 2*@1 3@2]"
   team.arrive(trip)
   team
 }
@@ -959,12 +955,11 @@ test "laying a spare can push a section off an open trip, but not off a claimed 
   is_claimed = each(false, true)
   with_server(() => {
     team = with_a_spare_alongside("plain plain plain anode")
-    expect team.sue.put("{team.path}/crew/cam", captain_of(boat_of(1, 2))).status() == 200
     next = team.post_trip("12:15", boat_of(1, 2))
     team.lift([1, 2])
     expect team.report("reject", 1) == "done"
     expect team.load_of(next) == "[4@3 101@4]" and stop(team.forecast()) == "none"
-    if is_claimed { expect take_on(team.cam, next) == "[4@3 101@4]" }
+    if is_claimed { expect team.take_on(:cam, next) == "[4@3 101@4]" }
 
     team.lift([3])
     team.lay_at("12:00", 3)
@@ -977,7 +972,7 @@ test "laying a spare can push a section off an open trip, but not off a claimed 
 test "the stop without an overdue boat counts on the other boats' spares" with scenarios {
   with_server(() => {
     team = with_a_spare_alongside()
-    expect take_on(team.cam, team.post_trip("10:00", boat_of(1, 3))) == "[4@3 5@4]"
+    expect team.take_on(:cam, team.post_trip("10:00", boat_of(1, 3))) == "[4@3 5@4]"
     wait(until("10:30"))
     stuck = "\{\"at\":\"{at("12:30")}\",\"position\":4,\"type\":\"plain\",\"cause\":\"no_trip\"}"
     expect team.all_stops() == ["null", "null", stuck]
@@ -991,7 +986,7 @@ test "a claim fixes its spares until it's released, though the count is lowered"
     first = team.post_trip("09:00", boat_of(1, 4, kg: 20_000))
     (second, full) = (team.post_trip("10:00", boat_of(1, 4)), "[3@2 4*@2 5@3 6@4]")
     expect team.load_of(first) == "[1@1 2*@1]" and team.load_of(second) == full
-    expect take_on(team.cam, second) == full and team.load_of(first) == "[1@1 2*@1]"
+    expect team.take_on(:cam, second) == full and team.load_of(first) == "[1@1 2*@1]"
 
     expect team.set_spares([]) == "done"
     expect team.load_of(second) == full and team.load_of(first) == "[1@1]" and team.spares() == [4]
@@ -1008,7 +1003,7 @@ test "a spare takes room on its boat, and on deck until it's returned" with scen
     expect team.set_spares([("plain", 1)]) == "done"
     expect team.load_of(first) == "[1@1 2*@1]" and stop(team.forecast()) == "12:10 anode no_trip"
     expect team.forecast().int_at("first_stop.position") == 2
-    expect take_on(team.cal, first) == "[1@1 2*@1]"
+    expect team.take_on(:cal, first) == "[1@1 2*@1]"
 
     expect team.set_spares([("anode", 1)]) == "done"
     second = team.post_trip("12:05", boat_of(1, 2))
@@ -1026,7 +1021,7 @@ test "with nothing else to lay, the vessel is advised to dig for a spare" with s
     team = spares_team("plain plain plain", 3, boat_of(2, 2), plain: 3)
     expect team.set_spares([("plain", 2)]) == "done"
     trip = team.post_trip("09:00", boat_of(2, 2))
-    expect stop(team.forecast()) == "none" and take_on(team.cal, trip) == "[1@1 3*@1] [2*@1]"
+    expect stop(team.forecast()) == "none" and team.take_on(:cal, trip) == "[1@1 3*@1] [2*@1]"
     expect team.advice() == "[1] [2,3]" and stop(team.forecast()) == "none"
 
     team.arrive(trip)
@@ -1048,16 +1043,11 @@ test "claims and a new count at the same time don't bring more spares than were 
 
     // Each captain asks to be first, and so to be the one who brings the spares.
     (first, second) = (team.post_trip("09:00"), team.post_trip("10:00"))
-    calls = [
+    statuses = at_once([
       (team.cal, "POST", "{first}/claim", arriving("08:00")),
       (team.cam, "POST", "{second}/claim", arriving("07:00")),
       (team.sue, "PUT", "{team.path}/spares", spares_of([("plain", 2)])),
-    ]
-
-    statuses = simulate(only: [], () => tasks.map_index(3, i => {
-      (client, method, path, body) = calls[i]
-      client.call(method, path, body).status()
-    }))
+    ])
 
     expect statuses == [200, 200, 204] and 1 <= team.spares().size <= 2
     expect "{team.load_of(first)}{team.load_of(second)}".count("*") == team.spares().size
@@ -1189,7 +1179,7 @@ test "a later start leaves a claimed load alone, and no trip has to cover for it
   with_server(() => {
     team = four_plain(boat: boat_of(1, 2))
     late = team.post_trip("09:00", boat_of(1, 2))
-    expect take_on(team.cal, late) == "[1@1 2@2]"
+    expect team.take_on(:cal, late) == "[1@1 2@2]"
     expect team.cal.post("{late}/delay", arriving("13:00")).status() == 204
     open = team.post_trip("11:00", boat_of(1, 2))
     expect team.load_of(open) == "[3@1 4@2]" and stop(team.forecast()) == "12:20 plain late_boat"
@@ -1198,7 +1188,7 @@ test "a later start leaves a claimed load alone, and no trip has to cover for it
     claimed = team.cal.get(late).body
     expect team.change(start_at("14:00")) == "done" and team.cal.get(late).body == claimed
     expect team.load_of(open) == "[3@3 4@4]" and stop(team.forecast()) == "none"
-    expect take_on(team.cam, open) == "[3@3 4@4]"
+    expect team.take_on(:cam, open) == "[3@3 4@4]"
   })
 }
 
@@ -1209,7 +1199,7 @@ test "once a section is laid, a new pace runs from then, and a new start is only
   with_server(() => {
     team = four_plain()
     trip = team.post_trip("09:00", boat_of(1, 3))
-    expect take_on(team.cal, trip) == "[1@1 2@2 3@3]"
+    expect team.take_on(:cal, trip) == "[1@1 2@2 3@3]"
     team.arrive(trip)
     team.lift([1])
     team.lay_at("12:00", 1)
@@ -1247,7 +1237,7 @@ test "a larger deck lets the vessel dig for a buried section" with scenarios {
   with_server(() => {
     team = spares_team("plain anode plain", 1, boat_of(1, 3))
     trip = team.post_trip("09:00", boat_of(1, 3))
-    expect take_on(team.cal, trip) == "[1@1 101@2 2@3]"
+    expect team.take_on(:cal, trip) == "[1@1 101@2 2@3]"
     team.arrive(trip)
     wait(until("11:00"))
     team.lift_and("reject", 1)
@@ -1264,7 +1254,7 @@ test "a smaller deck leaves a claimed load alone, and takes fewer lifts" with sc
   with_server(() => {
     team = four_plain(deck_space: 3)
     trip = team.post_trip("09:00", boat_of(1, 3))
-    expect take_on(team.cal, trip) == "[1@1 2@2 3@3]"
+    expect team.take_on(:cal, trip) == "[1@1 2@2 3@3]"
     claimed = team.cal.get(trip).body
     expect team.change(deck_of(1)) == "done" and team.cal.get(trip).body == claimed
     team.arrive(trip)
@@ -1275,7 +1265,7 @@ test "a smaller deck leaves a claimed load alone, and takes fewer lifts" with sc
 test "a deck shrinks to what's on it, and no further" with scenarios {
   with_server(() => {
     team = four_plain(deck_space: 3)
-    _ = team.bring_load()
+    _ = team.bring_load(boat_of(1, 3))
     team.lift([1, 2])
     expect team.change(`{"seconds_per_section": 300, "deck_space": 1}`) == "409 deck_full"
     expect team.figures() == "600 12:00 3"
@@ -1324,7 +1314,7 @@ test "of a smaller deck and a lift or more spares at the same time, just one is 
     with scenarios {
   with_server(() => {
     team = four_plain()
-    _ = team.bring_load()
+    _ = team.bring_load(boat_of(1, 3))
     team.lift([1])
     (rival, refused) = [
       ((team.val, "POST", "{team.path}/sections/2/lift", Text("")), 409),
@@ -1386,11 +1376,20 @@ fn three_type_team(types: Str = "plain plain plain plain", deck_space: Int = 2) 
   team
 }
 
-// Contracts a captain for the boat that was posted, has them claim the trip, and returns the load.
-fn Team.take_as_posted(self, captain: Captain, trip: Str) -> Text {
-  contract = captain_of(@sue.get(trip).json_at("boat"))
-  expect @sue.put("{@path}/crew/{captain.name}", contract).status() == 200
-  take_on(if captain is :cal { @cal } else { @cam }, trip)
+fn Team.captain(self, captain: Captain) -> TestClient {
+  if captain is :cal { @cal } else { @cam }
+}
+
+// Makes this member a captain, with this boat.
+fn Team.contract(self, name: Str, boat: Str) {
+  expect @sue.put("{@path}/crew/{name}", captain_of(boat)).status() == 200
+}
+
+// Has a captain claim a trip with the boat and the time that were posted, and returns the load.
+fn Team.take_on(self, captain: Captain, trip: Str) -> Text {
+  posted = @sue.get(trip)
+  @contract(captain.name, posted.json_at("boat"))
+  labeled(@captain(captain).post("{trip}/claim", arriving(posted.text_at("arrives")[11..16])))
 }
 
 // A stop as its position and then what `stop` gives.
@@ -1406,14 +1405,14 @@ test "the vessel isn't advised to dig for a section that an open trip is to brin
     (open, canceled) =
       (team.post_trip("09:00", boat_of(1, 1)), team.post_trip("10:00", boat_of(1, 1)))
     early = team.post_trip("11:00", boat_of(2, 3))
-    expect team.take_as_posted(:cal, early) == "[2@3 201@4 102@6] [3*@3 202@5]"
+    expect team.take_on(:cal, early) == "[2@3 201@4 102@6] [3*@3 202@5]"
     expect team.sue.delete(canceled).status() == 204
     team.arrive(early)
     team.lift_and("reject", 2)
     expect team.load_of(open) == "[1@1]" and team.stop_in() == "6 12:50 anode no_trip"
     expect team.advice() == "[] []"
 
-    expect team.take_as_posted(:cam, open) == "[1@1]" and team.advice() == "[1] []"
+    expect team.take_on(:cam, open) == "[1@1]" and team.advice() == "[1] []"
     team.arrive(open)
     for i, number in [1, 102, 3, 201, 202] {
       forecast = team.forecast()
@@ -1431,7 +1430,7 @@ test "advice waits while an open trip has the next section, and returns when tha
   with_server(() => {
     team = three_type_team("plain anode plain")
     (open, early) = (team.post_trip("09:00", boat_of(1, 2)), team.post_trip("10:00", boat_of(1, 1)))
-    expect team.take_as_posted(:cal, early) == "[2@3]"
+    expect team.take_on(:cal, early) == "[2@3]"
     team.arrive(early)
     expect team.set_spares([("anode", 1)]) == "done"
     expect team.load_of(open) == "[1@1 101@2]" and stop(team.forecast()) == "none"
@@ -1454,14 +1453,14 @@ test "spares aren't lifted either, while an open trip has the next section" with
     team = three_type_team(deck_space: 3)
     expect team.set_spares([("plain", 2)]) == "done"
     first = team.post_trip("09:00", boat_of(3, 1))
-    expect team.take_as_posted(:cal, first) == "[1@1] [2*@1] [3*@1]"
+    expect team.take_on(:cal, first) == "[1@1] [2*@1] [3*@1]"
     team.arrive(first)
     open = team.post_trip("10:00", boat_of(1, 4))
     expect team.load_of(open) == "[4@2 5@3 6@4]" and team.advice() == "[1] [2,3]"
 
     team.lift_and("reject", 1)
     expect team.load_of(open) == "[4@1 5@2 6@3 7@4]" and team.advice() == "[] []"
-    expect team.take_as_posted(:cam, open) == "[4@1 5@2 6@3 7@4]" and team.advice() == "[4] [2,3]"
+    expect team.take_on(:cam, open) == "[4@1 5@2 6@3 7@4]" and team.advice() == "[4] [2,3]"
   })
 }
 
@@ -1474,9 +1473,9 @@ fn Team.status_of(self, trip: Str) -> Text { @sue.get(trip).text_at("status") }
 test "a superintendent's delay takes back a mistaken arrival" with scenarios {
   with_server(() => {
     team = three_type_team()
-    expect team.take_as_posted(:cam, team.post_trip("09:00", boat_of(1, 2))) == "[1@1 2@2]"
+    expect team.take_on(:cam, team.post_trip("09:00", boat_of(1, 2))) == "[1@1 2@2]"
     trip = team.post_trip("14:00", boat_of(1, 2))
-    expect team.take_as_posted(:cal, trip) == "[3@3 4@4]"
+    expect team.take_on(:cal, trip) == "[3@3 4@4]"
     (at_sea, foretold) = (team.sue.get(trip), team.forecast())
     team.arrive(trip)
     expect stop(team.forecast()) == "none"
@@ -1514,7 +1513,7 @@ test "a boat can be put back at sea after some of its load has been lifted" with
   with_server(() => {
     team = three_type_team()
     trip = team.post_trip("09:00", boat_of(1, 2))
-    expect team.take_as_posted(:cal, trip) == "[1@1 2@2]"
+    expect team.take_on(:cal, trip) == "[1@1 2@2]"
     team.arrive(trip)
     team.lift([1])
     expect delay(team.sue, trip, "13:00") == "done"
@@ -1562,7 +1561,7 @@ test "only a section that's in port is removed, and that leaves the needs alone"
   with_server(() => {
     team = three_type_team()
     trip = team.post_trip("09:00", boat_of(1, 4))
-    expect team.take_as_posted(:cal, trip) == "[1@1 2@2 3@3 4@4]"
+    expect team.take_on(:cal, trip) == "[1@1 2@2 3@3 4@4]"
     team.arrive(trip)
     team.lift_and("lay", 1)
     team.lift_and("reject", 2)
@@ -1637,11 +1636,10 @@ test "a captain's trip is released as they're dismissed, if the superintendent a
   with_server(() => {
     team = three_type_team()
     other = Team { ..team, path: "/projects/{create_project(team.sue).text_at("id")}" }
-    expect team.sue.put("{other.path}/crew/cal", captain_of(tall_boat)).status() == 200
+    other.contract("cal", tall_boat)
     expect other.stock("plain", [1, 2]) == "done"
     (trip, elsewhere) = (team.post_trip("09:00", boat_of(1, 2)), other.post_trip("09:00"))
-    expect team.take_as_posted(:cal, trip) == "[1@1 2@2]"
-      and delay(team.cal, trip, "23:00") == "done"
+    expect team.take_on(:cal, trip) == "[1@1 2@2]" and delay(team.cal, trip, "23:00") == "done"
     other_load = team.cal.post("{elsewhere}/claim", arriving("09:00"))
 
     claimed = team.sue.get(trip)
@@ -1668,7 +1666,7 @@ test "a captain's trip is released as they're dismissed, if the superintendent a
     expect team.cal.post("{trip}/claim", arriving("09:00")).status() == 404
     expect team.cal.get(elsewhere).body == other_load.body and other.place_of(1) == "boat"
 
-    expect team.take_as_posted(:cam, trip) == "[1@1 2@2]"
+    expect team.take_on(:cam, trip) == "[1@1 2@2]"
     team.arrive(trip)
     team.lift([1])
     expect outcome_of(team.sue.delete(team.dismissal("val"))) == "done"
@@ -1706,7 +1704,7 @@ test "whatever fails, a captain is both released and dismissed, or neither" with
   with_server(() => {
     team = four_plain()
     trip = team.post_trip("09:00", boat_of(1, 3))
-    expect take_on(team.cal, trip) == "[1@1 2@2 3@3]"
+    expect team.take_on(:cal, trip) == "[1@1 2@2 3@3]"
     reply = simulate(() => team.sue.delete(team.dismissal("cal")))
     after = (team.cal.get(team.path).status(), team.status_of(trip), team.by_type("on_boats"))
     expect after == (404, "open", "0 0")
@@ -1722,10 +1720,9 @@ test "an early boat or a late lay can lead to a jam, which returning what's in t
   with_server(() => {
     team = three_type_team("anode plain valve anode", deck_space: 1)
     second = team.post_trip("12:15", boat_of(2, 2))
-    expect team.take_as_posted(:cal, second) == "[101@1 201@3] [1@2 102@4]"
+    expect team.take_on(:cal, second) == "[101@1 201@3] [1@2 102@4]"
     first = team.post_trip("11:00", boat_of(1, 3))
-    expect team.take_as_posted(:cam, first) == "[103@1 2@2 202@3]"
-      and stop(team.forecast()) == "none"
+    expect team.take_on(:cam, first) == "[103@1 2@2 202@3]" and stop(team.forecast()) == "none"
 
     team.arrive(first)
     team.lift([103])
@@ -1916,10 +1913,6 @@ fn type_of(number: Int) -> Text {
 // Boats come at half past the hour and sections are needed on it, so milliseconds never decide.
 fn in_hours(hours: Int) -> Moment { Clock.now().round_down(1h) + 1h * hours + 30m }
 
-fn Model.captain(self, captain: Captain) -> TestClient {
-  if captain is :cal { @team.cal } else { @team.cam }
-}
-
 fn Model.post(self, hours: Int, boat: Str = tall_boat) -> Text {
   body = "\{\"arrives\": \"{in_hours(hours)}\", \"boat\": {boat}}"
   "{@team.path}/trips/{@team.sue.post("{@team.path}/trips", body).text_at("id")}"
@@ -1927,7 +1920,7 @@ fn Model.post(self, hours: Int, boat: Str = tall_boat) -> Text {
 
 fn Model.sail(edit self, captain: Captain, hours: Int) {
   (path, arrives) = (@post(hours), in_hours(hours))
-  reply = @captain(captain).post("{path}/claim", "\{\"arrives\": \"{arrives}\"}")
+  reply = @team.captain(captain).post("{path}/claim", "\{\"arrives\": \"{arrives}\"}")
   if reply.status() != 200 {
     expect reply.text_at("error")
       == if @boats.has(captain.name) { "has_trip" } else { "nothing_to_carry" }
@@ -2032,7 +2025,7 @@ fn Model.arrive(edit self, captain: Str) {
 
 // Its captain can delay a boat only while it's at sea. A superintendent's delay puts it there.
 fn Model.delay(edit self, captain: Captain, hours: Int) {
-  (client, arrives) = (@captain(captain), in_hours(2 * hours))
+  (client, arrives) = (@team.captain(captain), in_hours(2 * hours))
   edit boat = @boats.get(captain.name) else return
   by_captain = client.post("{boat.path}/delay", "\{\"arrives\": \"{arrives + 1h}\"}")
   expect outcome_of(by_captain) == if boat.is_here { "409 alongside" } else { "done" }
@@ -2044,14 +2037,13 @@ fn Model.delay(edit self, captain: Captain, hours: Int) {
 // The captain is then taken on again, so that later actions can use them.
 fn Model.dismiss(edit self, captain: Captain) {
   expect outcome_of(@team.sue.delete(@team.dismissal(captain.name))) == "done"
-  expect @captain(captain).get(@team.path).status() == 404
+  expect @team.captain(captain).get(@team.path).status() == 404
   if @boats.swap_remove(captain.name) is some(boat) {
     expect @team.sue.get(boat.path).status() == if boat.is_here { 404 } else { 200 }
     @port += boat.stacks.flat_map(stack => stack)
   }
 
-  contract = captain_of(if captain is :cal { tall_boat } else { light_boat })
-  expect @team.sue.put("{@team.path}/crew/{captain.name}", contract).status() == 200
+  @team.contract(captain.name, if captain is :cal { tall_boat } else { light_boat })
 }
 
 // Returns whether the section could be lifted. So does `lay`.
@@ -2099,7 +2091,7 @@ fn Model.act(edit self, action: Action) {
     :post(hours) => _ = @post(hours)
     :delay(captain, hours) => @delay(captain, hours)
     :release(captain) => if @boats.swap_remove(captain.name) is some(boat) {
-      expect @captain(captain).post("{boat.path}/release", "").status() == 204
+      expect @team.captain(captain).post("{boat.path}/release", "").status() == 204
       @port += boat.stacks.flat_map(stack => stack)
     }
     :dismiss(captain) => @dismiss(captain)
@@ -2391,8 +2383,7 @@ fn Model.claim_as_posted(edit self, is_last_first: Bool) {
   for i, trip in shown.filter(each => each.text_at("status") == "open") {
     (name, path) = ("extra{i}", "{@team.path}/trips/{trip.text_at("id")}")
     captain = sign_up(name)
-    expect @team.sue.put("{@team.path}/crew/{name}", captain_of(trip.json_at("boat"))).status()
-      == 200
+    @team.contract(name, trip.json_at("boat"))
 
     arrives = time.parse(trip.text_at("arrives")) else panic("that's no time")
     reply = captain.post("{path}/claim", "\{\"arrives\": \"{arrives}\"}")
