@@ -637,21 +637,44 @@ test "a boat that misses its time isn't counted as having arrived" with scenario
   })
 }
 
-const small_boat = `{"max_weight_kg": 40000, "stacks": 1, "stack_height": 2}`
+// A project that starts at noon. Each word of `types_in_line` is the type of one position.
+fn project_of(
+  weights: [(Str, Int)],
+  types_in_line: Str,
+  deck_space: Int,
+  seconds_per_section: Int,
+) -> Text {
+  types = weights.map(((name, kg)) => json.object().put("name", name).put("weight_kg", kg).finish())
+  runs = types_in_line.words().map(kind => json.object().put("type", kind).put("count", 1).finish())
+  json.object()
+    .put("name", "South")
+    .raw_list("types", types)
+    .raw_list("line", runs)
+    .put("deck_space", deck_space)
+    .put("seconds_per_section", seconds_per_section)
+    .put("starts", at("12:00"))
+    .finish()
+}
 
-// Sets the clock, and then a line of plain sections that are laid ten minutes apart from noon. Both
-// captains have the small boat.
-fn plain_team(from: Str, length: Int, in_port: Size) -> Team {
-  move_clock(until(from))
-  team = new_team(project: """
-    \{"name": "Plain", "deck_space": 2, "seconds_per_section": 600, "starts": "{at("12:00")}",
-     "types": [\{"name": "plain", "weight_kg": 9000}], "line": [\{"type": "plain", "count": {length}}]}
-    """)
-  for name in ["cal", "cam"] {
-    expect team.sue.put("{team.path}/crew/{name}", captain_of(small_boat)).status() == 200
-  }
+fn numbers_from(first: Int, count: Size) -> List<Int> { List.filled_by(count, i => first + i) }
 
-  expect team.stock("plain", List.filled_by(in_port, i => 1 + i)) == "done"
+// Sets the clock to 06:00, and then a line of these types that are laid ten minutes apart from
+// noon. The port has plain from 1, anodes 101 to 108 and valves 201 to 208. Plain and valves weigh
+// 9,000 kg, and both captains' boats take one stack of three.
+fn team_laying(
+  types_in_line: Str = "plain plain plain plain",
+  deck_space: Int = 2,
+  plain: Size = 8,
+  anode_kg: Int = 9_000,
+) -> Team {
+  move_clock(until("06:00"))
+  weights: List<(Str, Int)> = [("plain", 9_000), ("anode", anode_kg), ("valve", 9_000)]
+  team = new_team(project: project_of(weights, types_in_line, deck_space, seconds_per_section: 600))
+  for captain in Captain.all { team.contract(captain.name, boat_of(1, 3)) }
+
+  expect team.stock("plain", numbers_from(1, plain)) == "done"
+  expect team.stock("anode", numbers_from(101, 8)) == "done"
+  expect team.stock("valve", numbers_from(201, 8)) == "done"
   team
 }
 
@@ -675,9 +698,9 @@ fn third_position_stop(cause: Str, more: Str = "") -> Text {
 // Cal is due at 09:00 with the first half of a line of four, and Cam at 10:00 with the rest.
 // Returns their trips' paths.
 fn send_both_boats(team: Team) -> (Text, Text) {
-  first = team.post_trip("09:00", small_boat)
+  first = team.post_trip("09:00", boat_of(1, 2))
   expect team.take_on(:cal, first) == "[1@1 2@2]"
-  second = team.post_trip("10:00", small_boat)
+  second = team.post_trip("10:00", boat_of(1, 2))
   expect team.take_on(:cam, second) == "[3@3 4@4]"
   (first, second)
 }
@@ -685,7 +708,7 @@ fn send_both_boats(team: Team) -> (Text, Text) {
 // At 10:30, Cal has brought the first half of a line of four, and Cam is overdue with the rest.
 // Returns the team, and the path of Cam's trip.
 fn with_cam_overdue(in_port: Size) -> (Team, Text) {
-  team = plain_team("08:00", 4, in_port)
+  team = team_laying(plain: in_port)
   (first, second) = send_both_boats(team)
   wait(until("09:00"))
   team.arrive(first)
@@ -709,7 +732,7 @@ test "the forecast says how long an overdue boat can be waited for, until it com
 
 test "every overdue boat is left out, and not just the first" with scenarios {
   with_server(() => {
-    team = plain_team("08:00", 4, 4)
+    team = team_laying(plain: 4)
     _ = send_both_boats(team)
     wait(until("09:30"))
     expect stop(team.forecast(), "first_stop_without_overdue") == "12:20 plain no_stock"
@@ -721,7 +744,7 @@ test "every overdue boat is left out, and not just the first" with scenarios {
 test "no trip covers for an overdue boat until it's given a new time" with scenarios {
   with_server(() => {
     (team, missing) = with_cam_overdue(6)
-    cover = team.post_trip("11:00", small_boat)
+    cover = team.post_trip("11:00", boat_of(1, 2))
     expect stacks(team.sue.get(cover)) == [[]]
     expect team.all_stops() == ["null", "null", third_position_stop("no_trip")]
 
@@ -735,11 +758,11 @@ test "no trip covers for an overdue boat until it's given a new time" with scena
 test "of two boats that are loaded equally far, the vessel is advised to use the last claimed"
     with scenarios {
   with_server(() => {
-    team = plain_team("06:00", 2, 4)
-    first = team.post_trip("11:00", small_boat)
+    team = team_laying("plain plain", plain: 4)
+    first = team.post_trip("11:00", boat_of(1, 2))
     expect team.take_on(:cal, first) == "[1@1 2@2]"
     expect team.cal.post("{first}/delay", arriving("14:00")).status() == 204
-    expect team.take_on(:cam, team.post_trip("11:00", small_boat)) == "[3@1 4@2]"
+    expect team.take_on(:cam, team.post_trip("11:00", boat_of(1, 2))) == "[3@1 4@2]"
 
     // It makes no difference which of them comes first.
     for new_time in ["10:00", "11:00", "11:30"] {
@@ -767,25 +790,6 @@ fn boat_of(stack_count: Int, height: Int, kg: Int = 100_000) -> Text {
   "\{\"max_weight_kg\": {kg}, \"stacks\": {stack_count}, \"stack_height\": {height}}"
 }
 
-// Sets the clock to 06:00, and then a line of these types that are laid ten minutes apart from
-// noon. The port has plain from 1, and anodes 101 and 102. Both captains have this boat.
-fn spares_team(types: Str, deck_space: Int, boat: Str, plain: Size = 8) -> Team {
-  move_clock(until("06:00"))
-  runs = types.words().map(kind => "\{\"type\": \"{kind}\", \"count\": 1}").join(", ")
-  team = new_team(project: """
-    \{"name": "Spares", "deck_space": {deck_space}, "seconds_per_section": 600,
-     "types": [\{"name": "plain", "weight_kg": 9000}, \{"name": "anode", "weight_kg": 11000}],
-     "starts": "{at("12:00")}", "line": [{runs}]}
-    """)
-  for name in ["cal", "cam"] {
-    expect team.sue.put("{team.path}/crew/{name}", captain_of(boat)).status() == 200
-  }
-
-  expect team.stock("plain", List.filled_by(plain, i => 1 + i)) == "done"
-  expect team.stock("anode", [101, 102]) == "done"
-  team
-}
-
 fn spares_of(counts: [(Str, Int)]) -> Text {
   listed = counts.map(((kind, count)) => "\{\"type\": \"{kind}\", \"count\": {count}}")
   "\{\"spares\": [{listed.join(", ")}]}"
@@ -803,7 +807,7 @@ fn Team.by_type(self, field: Str) -> Text {
 
 test "the superintendent sets the spares, and each list replaces the last" with scenarios {
   with_server(() => {
-    team = spares_team("plain anode", 3, boat_of(1, 3))
+    team = team_laying("plain anode", deck_space: 3)
     expect team.by_type("spares_wanted") == "0 0"
     expect team.set_spares([("plain", 1), ("anode", 1)]) == "done"
 
@@ -889,13 +893,13 @@ fn Team.arrive(self, trip: Str) { expect @val.post("{trip}/arrive", "").status()
 
 test "spares are loaded and lifted, and keep the work going after a rejection" with scenarios {
   with_server(() => {
-    team = spares_team("plain plain anode plain", 3, boat_of(2, 3))
+    team = team_laying("plain plain anode plain", deck_space: 3, anode_kg: 11_000)
     expect team.set_spares([("plain", 1), ("anode", 1)]) == "done"
     (trip, offered) = (team.post_trip("09:00", boat_of(2, 3)), "[1@1 3@2 102*@3] [2*@1 101@3 4@4]")
     expect team.load_of(trip) == offered and team.cal.get(trip).int_at("weight_kg") == 58_000
     expect team.spares() == [] and team.by_type("spares_on_boats") == "0 0"
 
-    expect labeled(team.cal.post("{trip}/claim", arriving("09:00"))) == offered
+    expect team.take_on(:cal, trip) == offered
     expect team.spares() == [2, 102] and team.by_type("spares_on_boats") == "1 1"
     expect team.by_type("on_boats") == "4 2" and team.advice() == "[1] [2]"
 
@@ -920,7 +924,7 @@ test "spares are loaded and lifted, and keep the work going after a rejection" w
 
 // One plain spare is wanted, on a deck of 2. Cal has arrived with it, in a stack of three.
 fn with_a_spare_alongside(types: Str = "plain plain plain plain") -> Team {
-  team = spares_team(types, 2, boat_of(1, 3))
+  team = team_laying(types)
   expect team.set_spares([("plain", 1)]) == "done"
   trip = team.post_trip("09:00", boat_of(1, 3))
   expect team.take_on(:cal, trip) == "[1@1 2*@1 3@2]"
@@ -981,7 +985,7 @@ test "the stop without an overdue boat counts on the other boats' spares" with s
 
 test "a claim fixes its spares until it's released, though the count is lowered" with scenarios {
   with_server(() => {
-    team = spares_team("plain plain plain plain", 3, boat_of(1, 4))
+    team = team_laying(deck_space: 3)
     expect team.set_spares([("plain", 2)]) == "done"
     first = team.post_trip("09:00", boat_of(1, 4, kg: 20_000))
     (second, full) = (team.post_trip("10:00", boat_of(1, 4)), "[3@2 4*@2 5@3 6@4]")
@@ -997,7 +1001,7 @@ test "a claim fixes its spares until it's released, though the count is lowered"
 
 test "a spare takes room on its boat, and on deck until it's returned" with scenarios {
   with_server(() => {
-    team = spares_team("plain anode", 2, boat_of(1, 2))
+    team = team_laying("plain anode")
     first = team.post_trip("09:00", boat_of(1, 2))
     expect team.load_of(first) == "[1@1 101@2]" and stop(team.forecast()) == "none"
     expect team.set_spares([("plain", 1)]) == "done"
@@ -1018,7 +1022,7 @@ test "a spare takes room on its boat, and on deck until it's returned" with scen
 
 test "with nothing else to lay, the vessel is advised to dig for a spare" with scenarios {
   with_server(() => {
-    team = spares_team("plain plain plain", 3, boat_of(2, 2), plain: 3)
+    team = team_laying("plain plain plain", deck_space: 3, plain: 3)
     expect team.set_spares([("plain", 2)]) == "done"
     trip = team.post_trip("09:00", boat_of(2, 2))
     expect stop(team.forecast()) == "none" and team.take_on(:cal, trip) == "[1@1 3*@1] [2*@1]"
@@ -1038,7 +1042,7 @@ test "with nothing else to lay, the vessel is advised to dig for a spare" with s
 test "claims and a new count at the same time don't bring more spares than were wanted"
     with scenarios {
   with_server(() => {
-    team = spares_team("plain plain plain plain plain", 3, boat_of(1, 3))
+    team = team_laying("plain plain plain plain plain", deck_space: 3)
     expect team.set_spares([("plain", 1)]) == "done"
 
     // Each captain asks to be first, and so to be the one who brings the spares.
@@ -1067,10 +1071,6 @@ fn start_at(time: Str) -> Text { json.object().put("starts", at(time)).finish() 
 
 fn deck_of(space: Int) -> Text { json.object().put("deck_space", space).finish() }
 
-fn four_plain(deck_space: Int = 2, boat: Str = boat_of(1, 3)) -> Team {
-  spares_team("plain plain plain plain", deck_space, boat)
-}
-
 // A project's pace, start and deck space, such as "600 12:00 2".
 fn figures_of(project: Reply) -> Text {
   starts = project.text_at("starts")[11..16]
@@ -1082,7 +1082,7 @@ fn Team.figures(self) -> Text { figures_of(@sue.get(@path)) }
 test "the superintendent changes just the figures that are sent, and they outlast a restart"
     with scenarios {
   with_server(() => {
-    team = four_plain()
+    team = team_laying()
     other = "/projects/{create_project(team.sue).text_at("id")}"
     (created, other_created) = (team.sue.get(team.path), team.sue.get(other))
     expect team.change(pace_of(900)) == "done" and team.figures() == "900 12:00 2"
@@ -1110,7 +1110,7 @@ test "the superintendent changes just the figures that are sent, and they outlas
 
 test "a change of figures that's refused changes nothing" with scenarios {
   with_server(() => {
-    team = four_plain()
+    team = team_laying()
     created = team.sue.get(team.path)
 
     // A bad value gets just the reply that it would in a new project.
@@ -1158,7 +1158,7 @@ test "a change of figures that's refused changes nothing" with scenarios {
 
 test "a faster pace makes a boat late, and a later start makes up for it" with scenarios {
   with_server(() => {
-    team = four_plain()
+    team = team_laying()
     trips = ["09:00", "12:25"].map(time => team.post_trip(time, boat_of(1, 3)))
     loads: List<Text> = ["[1@1 2@2 3@3]", "[4@4]"]
     expect trips.map(trip => team.load_of(trip)) == loads and stop(team.forecast()) == "none"
@@ -1177,7 +1177,7 @@ test "a faster pace makes a boat late, and a later start makes up for it" with s
 
 test "a later start leaves a claimed load alone, and no trip has to cover for it" with scenarios {
   with_server(() => {
-    team = four_plain(boat: boat_of(1, 2))
+    team = team_laying()
     late = team.post_trip("09:00", boat_of(1, 2))
     expect team.take_on(:cal, late) == "[1@1 2@2]"
     expect team.cal.post("{late}/delay", arriving("13:00")).status() == 204
@@ -1197,7 +1197,7 @@ fn Team.needed_at(self) -> Text { @forecast().text_at("next.needed_at")[11..16] 
 test "once a section is laid, a new pace runs from then, and a new start is only shown"
     with scenarios {
   with_server(() => {
-    team = four_plain()
+    team = team_laying()
     trip = team.post_trip("09:00", boat_of(1, 3))
     expect team.take_on(:cal, trip) == "[1@1 2@2 3@3]"
     team.arrive(trip)
@@ -1225,7 +1225,7 @@ test "the stop without an overdue boat goes by the new pace and start" with scen
 test "a start that's left out isn't checked again, though it's over ten years old by now"
     with scenarios {
   with_server(() => {
-    team = four_plain()
+    team = team_laying()
     long_ago = json.object().put("starts", "{Clock.now() - 24h * 3_653 + 1m}").finish()
     expect team.change(long_ago) == "done" and team.needed_at() == "{Clock.now()}"[11..16]
     wait(2m)
@@ -1235,7 +1235,7 @@ test "a start that's left out isn't checked again, though it's over ten years ol
 
 test "a larger deck lets the vessel dig for a buried section" with scenarios {
   with_server(() => {
-    team = spares_team("plain anode plain", 1, boat_of(1, 3))
+    team = team_laying("plain anode plain", deck_space: 1)
     trip = team.post_trip("09:00", boat_of(1, 3))
     expect team.take_on(:cal, trip) == "[1@1 101@2 2@3]"
     team.arrive(trip)
@@ -1252,7 +1252,7 @@ test "a larger deck lets the vessel dig for a buried section" with scenarios {
 
 test "a smaller deck leaves a claimed load alone, and takes fewer lifts" with scenarios {
   with_server(() => {
-    team = four_plain(deck_space: 3)
+    team = team_laying(deck_space: 3)
     trip = team.post_trip("09:00", boat_of(1, 3))
     expect team.take_on(:cal, trip) == "[1@1 2@2 3@3]"
     claimed = team.cal.get(trip).body
@@ -1264,7 +1264,7 @@ test "a smaller deck leaves a claimed load alone, and takes fewer lifts" with sc
 
 test "a deck shrinks to what's on it, and no further" with scenarios {
   with_server(() => {
-    team = four_plain(deck_space: 3)
+    team = team_laying(deck_space: 3)
     _ = team.bring_load(boat_of(1, 3))
     team.lift([1, 2])
     expect team.change(`{"seconds_per_section": 300, "deck_space": 1}`) == "409 deck_full"
@@ -1276,7 +1276,7 @@ test "a deck shrinks to what's on it, and no further" with scenarios {
 
 test "a deck stays larger than its spares' total, and a larger one allows more" with scenarios {
   with_server(() => {
-    team = four_plain()
+    team = team_laying()
     counts: List<(Str, Int)> = [("plain", 1), ("anode", 1)]
     expect team.set_spares(counts) == "400 too_many_spares"
     expect team.change(deck_of(4)) == "done" and team.set_spares(counts) == "done"
@@ -1313,7 +1313,7 @@ fn at_once(calls: [(TestClient, Str, Text, Text)]) -> List<Int> {
 test "of a smaller deck and a lift or more spares at the same time, just one is taken"
     with scenarios {
   with_server(() => {
-    team = four_plain()
+    team = team_laying()
     _ = team.bring_load(boat_of(1, 3))
     team.lift([1])
     (rival, refused) = [
@@ -1335,7 +1335,7 @@ test "of a smaller deck and a lift or more spares at the same time, just one is 
 
 test "changes to different figures at the same time are all kept" with scenarios {
   with_server(() => {
-    team = four_plain()
+    team = team_laying()
     bodies = [pace_of(900), start_at("13:00"), deck_of(5)]
     expect at_once(bodies.map(body => (team.sue, "PATCH", team.path, body))) == [204, 204, 204]
     expect team.figures() == "900 13:00 5"
@@ -1345,7 +1345,7 @@ test "changes to different figures at the same time are all kept" with scenarios
 test "whatever fails, new figures are saved whole or not at all, and a repeat undoes no later ones"
     with scenarios {
   with_server(() => {
-    team = four_plain()
+    team = team_laying()
     keyed = team.sue.with_header("idempotency-key", "once")
     body = `{"seconds_per_section": 900, "deck_space": 5}`
     reply = simulate(() => keyed.patch(team.path, body))
@@ -1355,25 +1355,6 @@ test "whatever fails, new figures are saved whole or not at all, and a repeat un
     expect keyed.patch(team.path, body).status() == 204 and team.change(deck_of(3)) == "done"
     expect keyed.patch(team.path, body).status() == 204 and team.figures() == "900 12:00 3"
   })
-}
-
-// Sets the clock to 06:00, and then a line of these types that are laid ten minutes apart from
-// noon. They all weigh the same, and the port has plain 1 to 8, anodes 101 to 108 and valves 201 to
-// 208.
-fn three_type_team(types: Str = "plain plain plain plain", deck_space: Int = 2) -> Team {
-  move_clock(until("06:00"))
-  kinds: List<Text> = ["plain", "anode", "valve"]
-  weights = kinds.map(kind => "\{\"name\": \"{kind}\", \"weight_kg\": 9000}").join(", ")
-  runs = types.words().map(kind => "\{\"type\": \"{kind}\", \"count\": 1}").join(", ")
-  team = new_team(project: """
-    \{"name": "Three", "deck_space": {deck_space}, "seconds_per_section": 600,
-     "types": [{weights}], "starts": "{at("12:00")}", "line": [{runs}]}
-    """)
-  for i, kind in kinds {
-    expect team.stock(kind, List.filled_by(8, n => 100 * i + n + 1)) == "done"
-  }
-
-  team
 }
 
 fn Team.captain(self, captain: Captain) -> TestClient {
@@ -1400,7 +1381,7 @@ fn Team.stop_in(self, field: Str = "first_stop") -> Text {
 
 test "the vessel isn't advised to dig for a section that an open trip is to bring" with scenarios {
   with_server(() => {
-    team = three_type_team("plain anode plain valve valve anode")
+    team = team_laying("plain anode plain valve valve anode")
     expect team.set_spares([("plain", 1)]) == "done"
     (open, canceled) =
       (team.post_trip("09:00", boat_of(1, 1)), team.post_trip("10:00", boat_of(1, 1)))
@@ -1428,7 +1409,7 @@ test "the vessel isn't advised to dig for a section that an open trip is to brin
 test "advice waits while an open trip has the next section, and returns when that lapses or goes"
     with scenarios {
   with_server(() => {
-    team = three_type_team("plain anode plain")
+    team = team_laying("plain anode plain")
     (open, early) = (team.post_trip("09:00", boat_of(1, 2)), team.post_trip("10:00", boat_of(1, 1)))
     expect team.take_on(:cal, early) == "[2@3]"
     team.arrive(early)
@@ -1450,7 +1431,7 @@ test "advice waits while an open trip has the next section, and returns when tha
 
 test "spares aren't lifted either, while an open trip has the next section" with scenarios {
   with_server(() => {
-    team = three_type_team(deck_space: 3)
+    team = team_laying(deck_space: 3)
     expect team.set_spares([("plain", 2)]) == "done"
     first = team.post_trip("09:00", boat_of(3, 1))
     expect team.take_on(:cal, first) == "[1@1] [2*@1] [3*@1]"
@@ -1472,7 +1453,7 @@ fn Team.status_of(self, trip: Str) -> Text { @sue.get(trip).text_at("status") }
 
 test "a superintendent's delay takes back a mistaken arrival" with scenarios {
   with_server(() => {
-    team = three_type_team()
+    team = team_laying()
     expect team.take_on(:cam, team.post_trip("09:00", boat_of(1, 2))) == "[1@1 2@2]"
     trip = team.post_trip("14:00", boat_of(1, 2))
     expect team.take_on(:cal, trip) == "[3@3 4@4]"
@@ -1511,7 +1492,7 @@ test "a superintendent's delay takes back a mistaken arrival" with scenarios {
 
 test "a boat can be put back at sea after some of its load has been lifted" with scenarios {
   with_server(() => {
-    team = three_type_team()
+    team = team_laying()
     trip = team.post_trip("09:00", boat_of(1, 2))
     expect team.take_on(:cal, trip) == "[1@1 2@2]"
     team.arrive(trip)
@@ -1535,7 +1516,7 @@ fn Team.pipe_replies(self) -> List<Text> {
 
 test "a section that's removed from port is as if it had never been entered" with scenarios {
   with_server(() => {
-    team = three_type_team()
+    team = team_laying()
     other = Team { ..team, path: "/projects/{create_project(team.sue).text_at("id")}" }
     trip = team.post_trip("09:00", boat_of(1, 4))
     (before, mistyped) = (team.pipe_replies(), "{team.path}/sections/0")
@@ -1559,7 +1540,7 @@ test "a section that's removed from port is as if it had never been entered" wit
 
 test "only a section that's in port is removed, and that leaves the needs alone" with scenarios {
   with_server(() => {
-    team = three_type_team()
+    team = team_laying()
     trip = team.post_trip("09:00", boat_of(1, 4))
     expect team.take_on(:cal, trip) == "[1@1 2@2 3@3 4@4]"
     team.arrive(trip)
@@ -1579,7 +1560,7 @@ test "only a section that's in port is removed, and that leaves the needs alone"
 test "a section that's claimed and removed at the same time is either in the load or gone"
     with scenarios {
   with_server(() => {
-    team = four_plain()
+    team = team_laying()
     trip = team.post_trip("09:00", boat_of(1, 3))
     statuses = at_once([
       (team.cal, "POST", "{trip}/claim", arriving("09:00")),
@@ -1597,7 +1578,7 @@ test "a section that's claimed and removed at the same time is either in the loa
 
 test "a list of sections goes on past those that were removed since its last page" with scenarios {
   with_server(() => {
-    team = three_type_team()
+    team = team_laying()
     from = team.sue.get("{team.path}/sections?limit=2").text_at("next").percent_encode()
     expect team.remove(2) == "done" and team.remove(3) == "done"
     expect team.sue.get("{team.path}/sections?from={from}").int_at("sections.0.number") == 4
@@ -1606,7 +1587,7 @@ test "a list of sections goes on past those that were removed since its last pag
 
 test "after a removal, a repeat gets its first reply and changes nothing" with scenarios {
   with_server(() => {
-    team = four_plain()
+    team = team_laying()
     (trip, mistyped) = (team.post_trip("09:00", boat_of(1, 3)), "{team.path}/sections/0")
     calls = [
       (team.sue, "POST", "{team.path}/sections", Text(`{"type": "plain", "numbers": [0]}`)),
@@ -1634,7 +1615,7 @@ fn Team.dismissal(self, name: Str) -> Text { "{@path}/crew/{name}?release=true" 
 test "a captain's trip is released as they're dismissed, if the superintendent asks for that"
     with scenarios {
   with_server(() => {
-    team = three_type_team()
+    team = team_laying()
     other = Team { ..team, path: "/projects/{create_project(team.sue).text_at("id")}" }
     other.contract("cal", tall_boat)
     expect other.stock("plain", [1, 2]) == "done"
@@ -1688,7 +1669,7 @@ test "whatever a captain does at the same time, they end up dismissed and with n
   meanwhile: [Move; 3],
 ) with scenarios {
   with_server(() => {
-    team = four_plain()
+    team = team_laying()
     trip = team.post_trip("09:00", boat_of(1, 3))
     for move in earlier { _ = team.cal.post("{trip}/{move.route}", arriving("23:00")) }
 
@@ -1702,7 +1683,7 @@ test "whatever a captain does at the same time, they end up dismissed and with n
 
 test "whatever fails, a captain is both released and dismissed, or neither" with scenarios {
   with_server(() => {
-    team = four_plain()
+    team = team_laying()
     trip = team.post_trip("09:00", boat_of(1, 3))
     expect team.take_on(:cal, trip) == "[1@1 2@2 3@3]"
     reply = simulate(() => team.sue.delete(team.dismissal("cal")))
@@ -1718,7 +1699,7 @@ test "an early boat or a late lay can lead to a jam, which returning what's in t
     with scenarios {
   is_boat_early = each(false, true)
   with_server(() => {
-    team = three_type_team("anode plain valve anode", deck_space: 1)
+    team = team_laying("anode plain valve anode", deck_space: 1)
     second = team.post_trip("12:15", boat_of(2, 2))
     expect team.take_on(:cal, second) == "[101@1 201@3] [1@2 102@4]"
     first = team.post_trip("11:00", boat_of(1, 3))
@@ -2340,11 +2321,11 @@ data Job {
 }
 
 fn Job.set_up(self) -> Model {
-  runs = @line.map(kind => "\{\"type\": \"{kind.name}\", \"count\": 1}").join(", ")
-  heading =
-    north_line.cut_text(`"line"`).0.replace(`"deck_space": 2`, "\"deck_space\": {@deck_space}")
-  team = new_team(project: "{heading} \"line\": [{runs}]}")
-  (plain, anodes) = (List.filled_by(@plain, i => 1 + i), List.filled_by(@anodes, i => 11 + i))
+  weights: List<(Str, Int)> = [("plain", 10), ("anode", 15)]
+  types_in_line = @line.map(kind => kind.name).join(" ")
+  project = project_of(weights, types_in_line, @deck_space, seconds_per_section: 3_600)
+  team = new_team(project: project)
+  (plain, anodes) = (numbers_from(1, @plain), numbers_from(11, @anodes))
   expect team.stock("plain", plain) == "done" and team.stock("anode", anodes) == "done"
 
   var model = Model {
