@@ -1,5 +1,5 @@
 // These tests run the real server on a simulated network, disk and clock.
-import json
+import json { Json }
 import tasks
 import time
 import server/access_test { Customer }
@@ -562,29 +562,45 @@ test "a section that's reported laid and rejected at once ends up as just one of
 
 fn Team.forecast(self) -> Reply { @sue.get("{@path}/forecast") }
 
-// A stop as its time of day, type and cause, or "none".
+data ShownStop { at: Text, position: Int, kind: Text, cause: Text, trip: Text?, until: Text? }
+
+ShownStop is Json {
+  kind as "type"
+  null_is_none = false
+}
+
+// A stop as its position, time, type and cause, such as "3 12:20 plain late_boat until 14:00", or
+// "none". It may have no other field, except that a late boat's has to name the trip.
 fn stop(forecast: Reply, field: Str = "first_stop") -> Text {
   if forecast.json_at(field) == "null" { return "none" }
-  time = forecast.text_at("{field}.at")[11..16]
-  "{time} {forecast.text_at("{field}.type")} {forecast.text_at("{field}.cause")}"
+  shown = json.decode_strict<ShownStop>(forecast.json_at(field))
+  expect (shown.trip is not none) == (shown.cause == "late_boat")
+  relief = shown.until.map(time => " until {minute_of(time)}") else ""
+  "{shown.position} {minute_of(shown.at)} {shown.kind} {shown.cause}{relief}"
+}
+
+// A time such as "12:20". One that's past that minute, as when it follows from a lay, is "12:20+".
+fn minute_of(time: Str) -> Text {
+  minute = time[11..16]
+  if time == at(minute) { minute } else { "{minute}+" }
 }
 
 test "the forecast follows stock, trips, claims and delays" with scenarios {
   with_server(() => {
     team = new_team()
-    expect stop(team.forecast()) == "12:00 plain no_stock"
+    expect stop(team.forecast()) == "1 12:00 plain no_stock"
     expect team.stock("plain", [1, 2, 3, 4]) == "done"
-    expect stop(team.forecast()) == "12:00 plain no_trip"
+    expect stop(team.forecast()) == "1 12:00 plain no_trip"
     (first, second) = (team.post_trip("10:00"), team.post_trip("15:00"))
-    expect stop(team.forecast()) == "14:00 anode no_stock"
+    expect stop(team.forecast()) == "3 14:00 anode no_stock"
     expect team.stock("anode", [11, 12]) == "done"
     expect stop(team.forecast()) == "none"
 
     expect team.cal.post("{first}/claim", arriving("10:00")).status() == 200
-    expect stop(team.forecast(), "first_stop_if_nobody_claims") == "15:00 plain no_trip"
+    expect stop(team.forecast(), "first_stop_if_nobody_claims") == "4 15:00 plain no_trip"
     expect team.cal.post("{first}/delay", arriving("13:30")).status() == 204
     late = team.forecast()
-    expect stop(late) == "12:00 plain late_boat" and late.text_at("first_stop.until") == at("13:30")
+    expect stop(late) == "1 12:00 plain late_boat until 13:30"
     expect first.ends_with(late.text_at("first_stop.trip"))
     expect late.json_at("types.0")
       == `{"type":"plain","to_lay":4,"on_deck":[],"on_boats":2,"in_port":2,"open_replacements":0,`
@@ -594,10 +610,10 @@ test "the forecast follows stock, trips, claims and delays" with scenarios {
     expect stacks(team.cam.post("{second}/claim", arriving("11:00"))) == [[3], [4]]
 
     // That leaves the late boat's anode under two plain sections, and the deck only takes two.
-    expect stop(team.forecast()) == "14:00 anode buried"
+    expect stop(team.forecast()) == "3 14:00 anode buried"
     team.arrive(first)
     expect team.report("lift", 1) == "done" and team.report("return", 1) == "done"
-    expect stop(team.forecast()) == "16:00 plain no_trip"
+    expect stop(team.forecast()) == "5 16:00 plain no_trip"
   })
 }
 
@@ -617,7 +633,7 @@ test "a deck that's full of other types stops the work until one is sent back" w
 
     expect team.forecast().json_at("types.1.on_deck") == "[11]"
     expect team.report("return", 11) == "done"
-    expect stop(team.forecast()) == "15:00 plain no_trip"
+    expect stop(team.forecast()) == "4 15:00 plain no_trip"
   })
 }
 
@@ -628,11 +644,11 @@ test "a boat that misses its time isn't counted as having arrived" with scenario
     expect team.cal.post("{trip}/claim", arriving("10:00")).status() == 200
     wait(4h)
     overdue = team.forecast()
-    expect stop(overdue) == "13:00 plain late_boat" and not overdue.contains("until")
+    expect stop(overdue) == "1 13:00+ plain late_boat"
     expect trip.ends_with(overdue.text_at("overdue_trips.0"))
 
     team.arrive(trip)
-    expect stop(team.forecast()) == "16:00 plain no_trip"
+    expect stop(team.forecast()) == "4 16:00+ plain no_trip"
     expect team.forecast().json_at("next.lift") == "[1]"
   })
 }
@@ -687,12 +703,8 @@ fn until(time_of_day: Str) -> Duration { moment_at(time_of_day) - Clock.now() }
 fn Team.all_stops(self) -> List<Text> {
   forecast = @forecast()
   ["first_stop", "first_stop_if_nobody_claims", "first_stop_without_overdue"].map(
-    field => forecast.json_at(field)
+    field => stop(forecast, field)
   )
-}
-
-fn third_position_stop(cause: Str, more: Str = "") -> Text {
-  "\{\"at\":\"{at("12:20")}\",\"position\":3,\"type\":\"plain\",\"cause\":\"{cause}\"{more}}"
 }
 
 // Cal is due at 09:00 with the first half of a line of four, and Cam at 10:00 with the rest.
@@ -713,7 +725,7 @@ fn with_cam_overdue(in_port: Size) -> (Team, Text) {
   wait(until("09:00"))
   team.arrive(first)
   wait(until("09:30"))
-  expect team.all_stops() == ["null", "null", "null"]
+  expect team.all_stops() == ["none", "none", "none"]
   wait(until("10:30"))
   (team, second)
 }
@@ -723,10 +735,10 @@ test "the forecast says how long an overdue boat can be waited for, until it com
   (in_port, cause) = [(6, "no_trip"), (4, "no_stock")][each(0..2)]
   with_server(() => {
     (team, missing) = with_cam_overdue(in_port)
-    expect team.all_stops() == ["null", "null", third_position_stop(cause)]
+    expect team.all_stops() == ["none", "none", "3 12:20 plain {cause}"]
 
     team.arrive(missing)
-    expect team.all_stops() == ["null", "null", "null"]
+    expect team.all_stops() == ["none", "none", "none"]
   })
 }
 
@@ -735,9 +747,9 @@ test "every overdue boat is left out, and not just the first" with scenarios {
     team = team_laying(plain: 4)
     _ = send_both_boats(team)
     wait(until("09:30"))
-    expect stop(team.forecast(), "first_stop_without_overdue") == "12:20 plain no_stock"
+    expect stop(team.forecast(), "first_stop_without_overdue") == "3 12:20 plain no_stock"
     wait(until("10:30"))
-    expect stop(team.forecast(), "first_stop_without_overdue") == "12:00 plain no_stock"
+    expect stop(team.forecast(), "first_stop_without_overdue") == "1 12:00 plain no_stock"
   })
 }
 
@@ -746,12 +758,13 @@ test "no trip covers for an overdue boat until it's given a new time" with scena
     (team, missing) = with_cam_overdue(6)
     cover = team.post_trip("11:00", boat_of(1, 2))
     expect stacks(team.sue.get(cover)) == [[]]
-    expect team.all_stops() == ["null", "null", third_position_stop("no_trip")]
+    expect team.all_stops() == ["none", "none", "3 12:20 plain no_trip"]
 
     expect team.sue.post("{missing}/delay", arriving("14:00")).status() == 204
     expect stacks(team.sue.get(cover)) == [[5, 6]]
-    awaited = ",\"trip\":\"{team.sue.get(missing).text_at("id")}\",\"until\":\"{at("14:00")}\""
-    expect team.all_stops() == ["null", third_position_stop("late_boat", awaited), "null"]
+    expect team.all_stops() == ["none", "3 12:20 plain late_boat until 14:00", "none"]
+    expect team.forecast().text_at("first_stop_if_nobody_claims.trip")
+      == team.sue.get(missing).text_at("id")
   })
 }
 
@@ -776,13 +789,13 @@ test "a rejection brings the stop forward, and the pace runs from the last lay" 
   with_server(() => {
     team = stocked_team()
     _ = team.bring_load()
-    expect stop(team.forecast()) == "15:00 plain no_trip"
+    expect stop(team.forecast()) == "4 15:00 plain no_trip"
     expect team.report("lift", 1) == "done" and team.report("reject", 1) == "done"
-    expect stop(team.forecast()) == "13:00 plain no_trip"
+    expect stop(team.forecast()) == "2 13:00 plain no_trip"
     expect team.forecast().int_at("types.0.open_replacements") == 1
 
     expect team.report("lift", 2) == "done" and team.report("lay", 2) == "done"
-    expect stop(team.forecast()) == "10:00 plain no_trip"
+    expect stop(team.forecast()) == "2 10:00+ plain no_trip"
   })
 }
 
@@ -910,12 +923,11 @@ test "spares are loaded and lifted, and keep the work going after a rejection" w
     kill()
     start([])
     expect team.by_type("on_deck") == "[2] []" and team.by_type("spares_on_deck") == "[2] []"
-    expect team.advice() == "[3] []" and team.all_stops() == ["null", "null", "null"]
+    expect team.advice() == "[3] []" and team.all_stops() == ["none", "none", "none"]
 
     team.lift_and("reject", 3)
     expect team.advice() == "[101,4] []" and team.needs() == ["1 plain open", "3 plain open"]
-    expect stop(team.forecast()) == "12:30 plain no_trip"
-    expect team.forecast().int_at("first_stop.position") == 4
+    expect stop(team.forecast()) == "4 12:30 plain no_trip"
 
     // A spare is rejected like any section.
     expect team.report("reject", 2) == "done" and team.spares() == [102] and team.needs().size == 3
@@ -969,7 +981,7 @@ test "laying a spare can push a section off an open trip, but not off a claimed 
     team.lay_at("12:00", 3)
     team.lay_at("12:10", 2)
     expect (team.load_of(next), stop(team.forecast()))
-      == if is_claimed { ("[4@3 101@4]", "none") } else { ("[4@3 5*@3]", "12:30 anode no_trip") }
+      == if is_claimed { ("[4@3 101@4]", "none") } else { ("[4@3 5*@3]", "4 12:30+ anode no_trip") }
   })
 }
 
@@ -978,8 +990,7 @@ test "the stop without an overdue boat counts on the other boats' spares" with s
     team = with_a_spare_alongside()
     expect team.take_on(:cam, team.post_trip("10:00", boat_of(1, 3))) == "[4@3 5@4]"
     wait(until("10:30"))
-    stuck = "\{\"at\":\"{at("12:30")}\",\"position\":4,\"type\":\"plain\",\"cause\":\"no_trip\"}"
-    expect team.all_stops() == ["null", "null", stuck]
+    expect team.all_stops() == ["none", "none", "4 12:30 plain no_trip"]
   })
 }
 
@@ -1005,8 +1016,7 @@ test "a spare takes room on its boat, and on deck until it's returned" with scen
     first = team.post_trip("09:00", boat_of(1, 2))
     expect team.load_of(first) == "[1@1 101@2]" and stop(team.forecast()) == "none"
     expect team.set_spares([("plain", 1)]) == "done"
-    expect team.load_of(first) == "[1@1 2*@1]" and stop(team.forecast()) == "12:10 anode no_trip"
-    expect team.forecast().int_at("first_stop.position") == 2
+    expect team.load_of(first) == "[1@1 2*@1]" and stop(team.forecast()) == "2 12:10 anode no_trip"
     expect team.take_on(:cal, first) == "[1@1 2*@1]"
 
     expect team.set_spares([("anode", 1)]) == "done"
@@ -1032,7 +1042,7 @@ test "with nothing else to lay, the vessel is advised to dig for a spare" with s
     wait(until("11:00"))
     team.lift_and("reject", 1)
     expect team.advice() == "[3] [2]"
-    expect team.forecast().json_at("first_stop") == third_position_stop("no_stock")
+    expect stop(team.forecast()) == "3 12:20 plain no_stock"
 
     team.lift([3, 2])
     expect team.by_type("spares_on_deck") == "[2,3] []" and team.advice() == "[] []"
@@ -1165,13 +1175,12 @@ test "a faster pace makes a boat late, and a later start makes up for it" with s
 
     expect team.change(pace_of(300)) == "done"
     late = team.forecast()
-    expect trips.map(trip => team.load_of(trip)) == loads and stop(late) == "12:15 plain late_boat"
-    expect late.int_at("first_stop.position") == 4
-    expect late.text_at("first_stop.until") == at("12:25")
-    expect stop(late, "first_stop_if_nobody_claims") == "12:00 plain no_trip"
+    expect trips.map(trip => team.load_of(trip)) == loads
+      and stop(late) == "4 12:15 plain late_boat until 12:25"
+    expect stop(late, "first_stop_if_nobody_claims") == "1 12:00 plain no_trip"
 
     expect team.change(start_at("12:10")) == "done" and stop(team.forecast()) == "none"
-    expect stop(team.forecast(), "first_stop_if_nobody_claims") == "12:10 plain no_trip"
+    expect stop(team.forecast(), "first_stop_if_nobody_claims") == "1 12:10 plain no_trip"
   })
 }
 
@@ -1182,8 +1191,8 @@ test "a later start leaves a claimed load alone, and no trip has to cover for it
     expect team.take_on(:cal, late) == "[1@1 2@2]"
     expect team.cal.post("{late}/delay", arriving("13:00")).status() == 204
     open = team.post_trip("11:00", boat_of(1, 2))
-    expect team.load_of(open) == "[3@1 4@2]" and stop(team.forecast()) == "12:20 plain late_boat"
-    expect team.forecast().int_at("first_stop.position") == 3
+    expect team.load_of(open) == "[3@1 4@2]"
+      and stop(team.forecast()) == "3 12:20 plain late_boat until 13:00"
 
     claimed = team.cal.get(late).body
     expect team.change(start_at("14:00")) == "done" and team.cal.get(late).body == claimed
@@ -1217,7 +1226,7 @@ test "the stop without an overdue boat goes by the new pace and start" with scen
     (team, _) = with_cam_overdue(6)
     for (figures, time) in [(pace_of(900), "12:30"), (start_at("13:00"), "13:30")] {
       expect team.change(figures) == "done"
-      expect stop(team.forecast(), "first_stop_without_overdue") == "{time} plain no_trip"
+      expect stop(team.forecast(), "first_stop_without_overdue") == "3 {time} plain no_trip"
     }
   })
 }
@@ -1241,11 +1250,10 @@ test "a larger deck lets the vessel dig for a buried section" with scenarios {
     team.arrive(trip)
     wait(until("11:00"))
     team.lift_and("reject", 1)
-    expect stop(team.forecast()) == "12:00 plain buried"
-    expect team.forecast().int_at("first_stop.position") == 1
+    expect stop(team.forecast()) == "1 12:00 plain buried"
 
     expect team.change(deck_of(2)) == "done" and team.advice() == "[101,2] []"
-    expect team.forecast().json_at("first_stop") == third_position_stop("no_trip")
+    expect stop(team.forecast()) == "3 12:20 plain no_trip"
     team.lift([101, 2])
   })
 }
@@ -1373,12 +1381,6 @@ fn Team.take_on(self, captain: Captain, trip: Str) -> Text {
   labeled(@captain(captain).post("{trip}/claim", arriving(posted.text_at("arrives")[11..16])))
 }
 
-// A stop as its position and then what `stop` gives.
-fn Team.stop_in(self, field: Str = "first_stop") -> Text {
-  forecast = @forecast()
-  "{forecast.int_at("{field}.position")} {stop(forecast, field)}"
-}
-
 test "the vessel isn't advised to dig for a section that an open trip is to bring" with scenarios {
   with_server(() => {
     team = team_laying("plain anode plain valve valve anode")
@@ -1390,7 +1392,7 @@ test "the vessel isn't advised to dig for a section that an open trip is to brin
     expect team.sue.delete(canceled).status() == 204
     team.arrive(early)
     team.lift_and("reject", 2)
-    expect team.load_of(open) == "[1@1]" and team.stop_in() == "6 12:50 anode no_trip"
+    expect team.load_of(open) == "[1@1]" and stop(team.forecast()) == "6 12:50 anode no_trip"
     expect team.advice() == "[] []"
 
     expect team.take_on(:cam, open) == "[1@1]" and team.advice() == "[1] []"
@@ -1402,7 +1404,7 @@ test "the vessel isn't advised to dig for a section that an open trip is to brin
       team.lay_at("12:{i}0", number)
     }
 
-    expect team.stop_in() == "6 12:50 anode no_trip"
+    expect stop(team.forecast()) == "6 12:50+ anode no_trip"
   })
 }
 
@@ -1415,7 +1417,7 @@ test "advice waits while an open trip has the next section, and returns when tha
     team.arrive(early)
     expect team.set_spares([("anode", 1)]) == "done"
     expect team.load_of(open) == "[1@1 101@2]" and stop(team.forecast()) == "none"
-    expect team.stop_in("first_stop_if_nobody_claims") == "2 12:10 anode no_trip"
+    expect stop(team.forecast(), "first_stop_if_nobody_claims") == "2 12:10 anode no_trip"
     expect team.advice() == "[] []"
 
     if each(false, true) {
@@ -1479,8 +1481,7 @@ test "a superintendent's delay takes back a mistaken arrival" with scenarios {
     start([])
     expect team.sue.get(trip).body == at_sea.body and team.forecast().body == foretold.body
     expect team.status_of(trip) == "claimed" and team.report("lift", 3) == "409 not_alongside"
-    expect team.stop_in() == "3 12:20 plain late_boat"
-    expect team.forecast().text_at("first_stop.until") == at("14:00")
+    expect stop(team.forecast()) == "3 12:20 plain late_boat until 14:00"
     expect team.load_of(team.post_trip("11:00", boat_of(1, 2))) == "[5@3 6@4]"
 
     expect delay(team.cal, trip, "07:00") == "done"
@@ -1499,7 +1500,8 @@ test "a boat can be put back at sea after some of its load has been lifted" with
     team.lift([1])
     expect delay(team.sue, trip, "13:00") == "done"
     expect team.place_of(1) == "deck" and team.status_of(trip) == "claimed"
-    expect team.load_of(trip) == "[2@2]" and team.stop_in() == "2 12:10 plain late_boat"
+    expect team.load_of(trip) == "[2@2]"
+      and stop(team.forecast()) == "2 12:10 plain late_boat until 13:00"
 
     expect outcome_of(team.sue.post("{trip}/release", "")) == "done"
     expect team.status_of(trip) == "open" and team.sue.get(trip).text_at("arrives") == at("09:00")
@@ -1709,8 +1711,8 @@ test "an early boat or a late lay can lead to a jam, which returning what's in t
     team.lift([103])
     team.lay_at(if is_boat_early { "12:00" } else { "12:06" }, 103)
     if is_boat_early { team.arrive(second) }
-    jam = if is_boat_early { "3 12:20 valve buried" } else { "3 12:26 valve buried" }
-    expect team.advice() == "[1] []" and team.stop_in() == jam
+    jam = if is_boat_early { "3 12:20+ valve buried" } else { "3 12:26+ valve buried" }
+    expect team.advice() == "[1] []" and stop(team.forecast()) == jam
 
     if not is_boat_early { team.arrive(second) }
     team.lift_and("lay", 1)
@@ -2486,17 +2488,17 @@ test "each kind of stop comes as it was foretold" with scenarios {
   first_is_lost: List<Action> = [:sail(:cal, 0), :arrive(:cal), :lift(:cal, 0), :reject(0)]
   jobs: List<(Job, Text)> = [
     (usual, "none"),
-    (Job { ..usual, trips: [drawn_trip(1), drawn_trip(7)] }, "15:00 plain late_boat"),
-    (Job { ..usual, trips: [drawn_trip(1), drawn_trip(2)] }, "18:00 anode no_trip"),
-    (Job { ..usual, anodes: 2 }, "18:00 anode no_stock"),
-    (Job { ..usual, history: first_is_lost + [:lift(:cal, 0)] }, "12:00 plain deck_full"),
+    (Job { ..usual, trips: [drawn_trip(1), drawn_trip(7)] }, "4 15:00 plain late_boat until 16:30"),
+    (Job { ..usual, trips: [drawn_trip(1), drawn_trip(2)] }, "7 18:00 anode no_trip"),
+    (Job { ..usual, anodes: 2 }, "7 18:00 anode no_stock"),
+    (Job { ..usual, history: first_is_lost + [:lift(:cal, 0)] }, "1 12:00 plain deck_full"),
     (
       Job {
         ..usual,
         history: [:sail(:cal, 0), :delay(:cal, 3)],
         trips: [drawn_trip(1, height: 1)],
       },
-      "13:00 anode buried",
+      "2 13:00 anode buried",
     ),
     (Job { ..usual, deck_space: 3, history: first_is_lost }, "none"),
   ]
@@ -2522,9 +2524,9 @@ test "with spares, each stop comes as it was foretold" with scenarios {
   count_changes: List<Action> = [:sail(:cal, 0), :delay(:cal, 1), :want_spares(0, 2)]
   jobs: List<(Job, Text)> = [
     (usual, "none"),
-    (Job { ..usual, history: first_is_lost }, "17:00 plain no_stock"),
+    (Job { ..usual, history: first_is_lost }, "6 17:00 plain no_stock"),
     (Job { ..usual, plain: 9, anodes: 9, history: first_is_lost }, "none"),
-    (Job { ..usual, trips: [drawn_trip(1), drawn_trip(7)] }, "15:00 plain late_boat"),
+    (Job { ..usual, trips: [drawn_trip(1), drawn_trip(7)] }, "4 15:00 plain late_boat until 16:30"),
     (Job { ..usual, plain: 9, anodes: 9, history: count_changes }, "none"),
   ]
 
@@ -2546,12 +2548,12 @@ test "with new figures, each stop comes as it was foretold" with scenarios {
 
   claimed: List<Action> = [:sail(:cal, 0), :arrive(:cal), :lift(:cal, 0)]
   histories: List<(List<Action>, Text)> = [
-    ([], "15:00 plain late_boat"),
+    ([], "4 15:00 plain late_boat until 16:30"),
     ([:change(2, none, none)], "none"),
-    ([:change(none, 0, none)], "12:00 plain late_boat"),
+    ([:change(none, 0, none)], "4 12:00+ plain late_boat until 16:30"),
     ([:change(none, 6, 1)], "none"),
-    ([:lay(0), :change(2, 8, none)], "15:00 plain late_boat"),
-    ([:reject(0), :change(none, none, 1)], "12:00 plain late_boat"),
+    ([:lay(0), :change(2, 8, none)], "4 15:00+ plain late_boat until 16:30"),
+    ([:reject(0), :change(none, none, 1)], "1 12:00 plain late_boat until 16:30"),
   ]
 
   (history, expected) = histories[each(0..6)]
@@ -2604,7 +2606,7 @@ test "the advice turns from an overdue boat to one that's here when the pipe is 
     expect model.lose_a_boat(0)
     foretold = model.team.forecast()
     expect foretold.json_at("next.lift") == "[3]"
-    expect stop(foretold, "first_stop_without_overdue") == "15:00 plain late_boat"
+    expect stop(foretold, "first_stop_without_overdue") == "4 15:00 plain late_boat until 17:30"
     model.expect_true_forecast(foretold, "first_stop_without_overdue")
     expect model.laid == [1, 2, 11]
   })
