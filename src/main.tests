@@ -1,5 +1,5 @@
 // These tests run the real server on a simulated network, disk and clock.
-import json { Json }
+import json
 import tasks
 import time
 import server/access_test { Customer }
@@ -10,30 +10,14 @@ import server/scenarios {
   start, wait,
 }
 import server/two_worlds
-import ./load
-
-const the_key = "a-key-of-just-twenty"
-const with_a_key = "FOUNDER_KEY={the_key}"
-
-fn with_server(scenario: fn()) { scenarios.run(main, settings: [with_a_key], scenario) }
-
-fn sign_up(name: Str) -> TestClient {
-  as_user(name).with_login(anonymous().post("/join", "name={name}&password={name}+password", :form))
+import /src/load
+import ./scenes/helpers/bodies {
+  arriving, boat_of, captain_of, deck_of, light_boat, north_line, pace_of, project_of, spares_of,
+  start_at, tall_boat, trip_at,
 }
-
-// Scenes begin just after 09:00 on this day.
-fn at(time: Str) -> Text { "2027-03-01T{time}:00.000Z" }
-
-// The line is plain, plain, anode, plain, plain, anode. One is laid each hour from noon.
-const north_line = """
-  \{"name": "North", "deck_space": 2, "seconds_per_section": 3600, "starts": "2027-03-01T12:00:00Z",
-   "types": [\{"name": "plain", "weight_kg": 10}, \{"name": "anode", "weight_kg": 15}],
-   "line": [\{"type": "plain", "count": 2}, \{"type": "anode", "count": 1},
-            \{"type": "plain", "count": 2}, \{"type": "anode", "count": 1}]}
-  """
-
-fn with_key(client: TestClient, key: Str = the_key) -> TestClient {
-  client.with_header("Founder-Key", key)
+import ./scenes/helpers/replies { is_marked, labeled, outcome_of, stacks, stop }
+import ./scenes/helpers/scene {
+  at, at_once, moment_at, sign_up, the_key, until, with_a_key, with_key, with_server,
 }
 
 fn create_project(founder: TestClient, project: Str = north_line) -> Reply {
@@ -62,12 +46,6 @@ test "a project is refused unless its line makes sense" with scenarios {
 
 // A project with a superintendent, a vessel and two captains. `path` begins each of its routes.
 data Team { path: Text, sue: TestClient, val: TestClient, cal: TestClient, cam: TestClient }
-
-// Cal's boat takes one stack of three. Cam's has room for four, but only takes 25 kg.
-const tall_boat = `{"max_weight_kg": 100, "stacks": 1, "stack_height": 3}`
-const light_boat = `{"max_weight_kg": 25, "stacks": 2, "stack_height": 2}`
-
-fn captain_of(boat: Str) -> Text { "\{\"role\": \"captain\", \"boat\": {boat}}" }
 
 fn new_team(prefix: Str = "", project: Str = north_line) -> Team {
   sue = sign_up("{prefix}sue")
@@ -212,23 +190,9 @@ fn stocked_team(prefix: Str = "") -> Team {
   team
 }
 
-fn trip_at(time: Str, boat: Str = tall_boat) -> Text {
-  "\{\"arrives\": \"{at(time)}\", \"boat\": {boat}}"
-}
-
 // Posts a trip, by default for a boat like Cal's, and returns its path.
 fn Team.post_trip(self, time: Str, boat: Str = tall_boat) -> Text {
   "{@path}/trips/{@sue.post("{@path}/trips", trip_at(time, boat)).text_at("id")}"
-}
-
-// The numbers in each of a trip's stacks, from the top down.
-fn stacks(trip: Reply) -> List<List<Int>> {
-  List.filled_by(trip.int_at("stacks.size"), stack => {
-    List.filled_by(
-      trip.int_at("stacks.{stack}.size"),
-      depth => trip.int_at("stacks.{stack}.{depth}.number"),
-    )
-  })
 }
 
 test "unclaimed loads follow the line, and move up when a trip is canceled or lapses"
@@ -319,8 +283,6 @@ test "the server doesn't start with a key of under 20 characters" with scenarios
     expect with_key(sign_up("sue"), "é".repeat(20)).post("/projects", north_line).status() == 201
   })
 }
-
-fn arriving(time: Str) -> Text { json.object().put("arrives", at(time)).finish() }
 
 test "a claimed load suits the captain's boat, and the next trip takes what it left"
     with scenarios {
@@ -562,29 +524,6 @@ test "a section that's reported laid and rejected at once ends up as just one of
 
 fn Team.forecast(self) -> Reply { @sue.get("{@path}/forecast") }
 
-data ShownStop { at: Text, position: Int, kind: Text, cause: Text, trip: Text?, until: Text? }
-
-ShownStop is Json {
-  kind as "type"
-  null_is_none = false
-}
-
-// A stop as its position, time, type and cause, such as "3 12:20 plain late_boat until 14:00", or
-// "none". It may have no other field, except that a late boat's has to name the trip.
-fn stop(forecast: Reply, field: Str = "first_stop") -> Text {
-  if forecast.json_at(field) == "null" { return "none" }
-  shown = json.decode_strict<ShownStop>(forecast.json_at(field))
-  expect (shown.trip is not none) == (shown.cause == "late_boat")
-  relief = shown.until.map(time => " until {minute_of(time)}") else ""
-  "{shown.position} {minute_of(shown.at)} {shown.kind} {shown.cause}{relief}"
-}
-
-// A time such as "12:20". One that's past that minute, as when it follows from a lay, is "12:20+".
-fn minute_of(time: Str) -> Text {
-  minute = time[11..16]
-  if time == at(minute) { minute } else { "{minute}+" }
-}
-
 test "the forecast follows stock, trips, claims and delays" with scenarios {
   with_server(() => {
     team = new_team()
@@ -653,25 +592,6 @@ test "a boat that misses its time isn't counted as having arrived" with scenario
   })
 }
 
-// A project that starts at noon. Each word of `types_in_line` is the type of one position.
-fn project_of(
-  weights: [(Str, Int)],
-  types_in_line: Str,
-  deck_space: Int,
-  seconds_per_section: Int,
-) -> Text {
-  types = weights.map(((name, kg)) => json.object().put("name", name).put("weight_kg", kg).finish())
-  runs = types_in_line.words().map(kind => json.object().put("type", kind).put("count", 1).finish())
-  json.object()
-    .put("name", "South")
-    .raw_list("types", types)
-    .raw_list("line", runs)
-    .put("deck_space", deck_space)
-    .put("seconds_per_section", seconds_per_section)
-    .put("starts", at("12:00"))
-    .finish()
-}
-
 fn numbers_from(first: Int, count: Size) -> List<Int> { List.filled_by(count, i => first + i) }
 
 // Sets the clock to 06:00, and then a line of these types that are laid ten minutes apart from
@@ -693,12 +613,6 @@ fn team_laying(
   expect team.stock("valve", numbers_from(201, 8)) == "done"
   team
 }
-
-fn moment_at(time_of_day: Str) -> Moment {
-  time.parse(at(time_of_day)) else panic("that's no time")
-}
-
-fn until(time_of_day: Str) -> Duration { moment_at(time_of_day) - Clock.now() }
 
 fn Team.all_stops(self) -> List<Text> {
   forecast = @forecast()
@@ -799,15 +713,6 @@ test "a rejection brings the stop forward, and the pace runs from the last lay" 
   })
 }
 
-fn boat_of(stack_count: Int, height: Int, kg: Int = 100_000) -> Text {
-  "\{\"max_weight_kg\": {kg}, \"stacks\": {stack_count}, \"stack_height\": {height}}"
-}
-
-fn spares_of(counts: [(Str, Int)]) -> Text {
-  listed = counts.map(((kind, count)) => "\{\"type\": \"{kind}\", \"count\": {count}}")
-  "\{\"spares\": [{listed.join(", ")}]}"
-}
-
 fn Team.set_spares(self, counts: [(Str, Int)]) -> Text {
   outcome_of(@sue.put("{@path}/spares", spares_of(counts)))
 }
@@ -848,31 +753,6 @@ test "the superintendent sets the spares, and each list replaces the last" with 
     expect team.set_spares([("anode", 2)]) == "done" and team.by_type("spares_wanted") == "0 2"
     expect team.set_spares([]) == "done" and team.by_type("spares_wanted") == "0 0"
   })
-}
-
-// Whether a section is marked as a spare. One that isn't has no such field.
-fn is_marked(section: json.Node) -> Bool {
-  mark = section.at("spare").opt_bool()
-  expect mark != false
-  mark is not none
-}
-
-// A trip's stacks from the top down, such as "[1@1 3@2] [2*@1]". That's each section's number, a
-// star if it's a spare, and its position.
-fn labeled(trip: Reply) -> Text {
-  shown = json.parse(trip.body)
-  var piles = List<Text>()
-  for stack in shown.at("stacks").items() {
-    var labels = List<Text>()
-    for cargo in stack.items() {
-      star = if is_marked(cargo) { "*" } else { "" }
-      labels.push("{cargo.at("number").int()}{star}@{cargo.at("position").int()}")
-    }
-
-    piles.push("[{labels.join(" ")}]")
-  }
-
-  piles.join(" ")
 }
 
 fn Team.load_of(self, trip: Str) -> Text { labeled(@sue.get(trip)) }
@@ -1068,18 +948,7 @@ test "claims and a new count at the same time don't bring more spares than were 
   })
 }
 
-// Returns "done" for a 204, or else the refusal's status and code.
-fn outcome_of(reply: Reply) -> Text {
-  if reply.status() == 204 { "done" } else { "{reply.status()} {reply.text_at("error")}" }
-}
-
 fn Team.change(self, figures: Str) -> Text { outcome_of(@sue.patch(@path, figures)) }
-
-fn pace_of(seconds: Int) -> Text { json.object().put("seconds_per_section", seconds).finish() }
-
-fn start_at(time: Str) -> Text { json.object().put("starts", at(time)).finish() }
-
-fn deck_of(space: Int) -> Text { json.object().put("deck_space", space).finish() }
 
 // A project's pace, start and deck space, such as "600 12:00 2".
 fn figures_of(project: Reply) -> Text {
@@ -1308,14 +1177,6 @@ test "a spare counts against a smaller deck once it's there, but not while it's 
     expect team.change(deck_of(1)) == "409 deck_full"
     expect team.set_spares([]) == "done" and team.change(deck_of(1)) == "409 deck_full"
   })
-}
-
-// Makes these calls at the same time, and returns their statuses.
-fn at_once(calls: [(TestClient, Str, Text, Text)]) -> List<Int> {
-  simulate(only: [], () => tasks.map_index(calls.size, i => {
-    (client, method, path, body) = calls[i]
-    client.call(method, path, body).status()
-  }))
 }
 
 test "of a smaller deck and a lift or more spares at the same time, just one is taken"
