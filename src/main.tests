@@ -6,8 +6,7 @@ import server/access_test { Customer }
 import server/request_search
 import server/rules
 import server/scenarios {
-  Reply, TestClient, anonymous, as_user, checkpoint, count_writes_containing, kill, move_clock,
-  start, wait,
+  Reply, anonymous, as_user, checkpoint, count_writes_containing, kill, start, wait,
 }
 import server/two_worlds
 import /src/load
@@ -19,9 +18,8 @@ import ./scenes/helpers/replies { is_marked, labeled, outcome_of, stacks, stop }
 import ./scenes/helpers/scene {
   at, at_once, moment_at, sign_up, the_key, until, with_a_key, with_key, with_server,
 }
-
-fn create_project(founder: TestClient, project: Str = north_line) -> Reply {
-  with_key(founder).post("/projects", project)
+import ./scenes/helpers/team {
+  Captain, Team, create_project, delay, new_team, numbers_from, stocked_team, team_laying,
 }
 
 test "a project is refused unless its line makes sense" with scenarios {
@@ -42,26 +40,6 @@ test "a project is refused unless its line makes sense" with scenarios {
       expect reply.status() == 400 and reply.contains(code)
     }
   })
-}
-
-// A project with a superintendent, a vessel and two captains. `path` begins each of its routes.
-data Team { path: Text, sue: TestClient, val: TestClient, cal: TestClient, cam: TestClient }
-
-fn new_team(prefix: Str = "", project: Str = north_line) -> Team {
-  sue = sign_up("{prefix}sue")
-  id = create_project(sue, project.replace("North", "{prefix}North")).text_at("id")
-  team = Team {
-    path: "/projects/{id}",
-    sue,
-    val: sign_up("{prefix}val"),
-    cal: sign_up("{prefix}cal"),
-    cam: sign_up("{prefix}cam"),
-  }
-
-  expect sue.put("{team.path}/crew/{prefix}val", `{"role": "vessel"}`).status() == 200
-  team.contract("{prefix}cal", tall_boat)
-  team.contract("{prefix}cam", light_boat)
-  team
 }
 
 test "only the crew see a project, and only a superintendent changes the crew" with scenarios {
@@ -156,15 +134,6 @@ test "a founder whose name is an address can be demoted and dismissed" with scen
   })
 }
 
-fn Team.stock(self, kind: Str, numbers: [Int]) -> Text {
-  delivery = json.object().put("type", kind).put("numbers", numbers).finish()
-  outcome_of(@sue.post("{@path}/sections", delivery))
-}
-
-fn Team.place_of(self, number: Int) -> Text {
-  @sue.get("{@path}/sections/{number}").text_at("place")
-}
-
 test "a number is given to one section, and a delivery that repeats one adds nothing"
     with scenarios {
   with_server(() => {
@@ -180,19 +149,6 @@ test "a number is given to one section, and a delivery that repeats one adds not
     expect first.int_at("sections.0.number") == 1
     expect second.int_at("sections.size") == 1 and second.text_at("sections.0.type") == "plain"
   })
-}
-
-// A team with plain sections 1 to 6 and anodes 11 to 13 in port.
-fn stocked_team(prefix: Str = "") -> Team {
-  team = new_team(prefix)
-  expect team.stock("plain", [1, 2, 3, 4, 5, 6]) == "done"
-    and team.stock("anode", [11, 12, 13]) == "done"
-  team
-}
-
-// Posts a trip, by default for a boat like Cal's, and returns its path.
-fn Team.post_trip(self, time: Str, boat: Str = tall_boat) -> Text {
-  "{@path}/trips/{@sue.post("{@path}/trips", trip_at(time, boat)).text_at("id")}"
 }
 
 test "unclaimed loads follow the line, and move up when a trip is canceled or lapses"
@@ -351,19 +307,6 @@ test "captains who claim two trips at once get different sections" with scenario
   })
 }
 
-// Has the vessel report on a section.
-fn Team.report(self, action: Str, number: Int) -> Text {
-  outcome_of(@val.post("{@path}/sections/{number}/{action}", ""))
-}
-
-// Posts a trip for 10:00 that Cal takes on and brings alongside, and returns its path.
-fn Team.bring_load(self, boat: Str = tall_boat) -> Text {
-  trip = @post_trip("10:00", boat)
-  _ = @take_on(:cal, trip)
-  @arrive(trip)
-  trip
-}
-
 test "pipe goes from the top of a stack to the deck, and is laid in the line's order"
     with scenarios {
   with_server(() => {
@@ -457,22 +400,6 @@ test "a rejection leaves one need, which the next trip carries and the next lay 
   })
 }
 
-// Each need as its rejected section, its type and the section that met it, such as "2 plain 3".
-fn Team.needs(self) -> List<Text> {
-  listed = json.parse(@sue.get("{@path}/replacements").body)
-  var needs = List<Text>()
-  for need in listed.at("replacements").items() {
-    met_by = need.at("replaced_by").opt_int().map(number => "{number}") else "open"
-    needs.push("{need.at("rejected").int()} {need.at("type").text()} {met_by}")
-  }
-
-  needs
-}
-
-fn Team.lift_and(self, action: Str, number: Int) {
-  expect @report("lift", number) == "done" and @report(action, number) == "done"
-}
-
 test "a lay meets the oldest open need of its own type, and a need is met only once"
     with scenarios {
   with_server(() => {
@@ -521,8 +448,6 @@ test "a section that's reported laid and rejected at once ends up as just one of
       == if outcomes[0] == "done" { ("laid", 0) } else { ("rejected", 1) }
   })
 }
-
-fn Team.forecast(self) -> Reply { @sue.get("{@path}/forecast") }
 
 test "the forecast follows stock, trips, claims and delays" with scenarios {
   with_server(() => {
@@ -590,35 +515,6 @@ test "a boat that misses its time isn't counted as having arrived" with scenario
     expect stop(team.forecast()) == "4 16:00+ plain no_trip"
     expect team.forecast().json_at("next.lift") == "[1]"
   })
-}
-
-fn numbers_from(first: Int, count: Size) -> List<Int> { List.filled_by(count, i => first + i) }
-
-// Sets the clock to 06:00, and then a line of these types that are laid ten minutes apart from
-// noon. The port has plain from 1, anodes 101 to 108 and valves 201 to 208. Plain and valves weigh
-// 9,000 kg, and both captains' boats take one stack of three.
-fn team_laying(
-  types_in_line: Str = "plain plain plain plain",
-  deck_space: Int = 2,
-  plain: Size = 8,
-  anode_kg: Int = 9_000,
-) -> Team {
-  move_clock(until("06:00"))
-  weights: List<(Str, Int)> = [("plain", 9_000), ("anode", anode_kg), ("valve", 9_000)]
-  team = new_team(project: project_of(weights, types_in_line, deck_space, seconds_per_section: 600))
-  for captain in Captain.all { team.contract(captain.name, boat_of(1, 3)) }
-
-  expect team.stock("plain", numbers_from(1, plain)) == "done"
-  expect team.stock("anode", numbers_from(101, 8)) == "done"
-  expect team.stock("valve", numbers_from(201, 8)) == "done"
-  team
-}
-
-fn Team.all_stops(self) -> List<Text> {
-  forecast = @forecast()
-  ["first_stop", "first_stop_if_nobody_claims", "first_stop_without_overdue"].map(
-    field => stop(forecast, field)
-  )
 }
 
 // Cal is due at 09:00 with the first half of a line of four, and Cam at 10:00 with the rest.
@@ -713,16 +609,6 @@ test "a rejection brings the stop forward, and the pace runs from the last lay" 
   })
 }
 
-fn Team.set_spares(self, counts: [(Str, Int)]) -> Text {
-  outcome_of(@sue.put("{@path}/spares", spares_of(counts)))
-}
-
-// A field of the forecast's two types, as JSON.
-fn Team.by_type(self, field: Str) -> Text {
-  forecast = @forecast()
-  "{forecast.json_at("types.0.{field}")} {forecast.json_at("types.1.{field}")}"
-}
-
 test "the superintendent sets the spares, and each list replaces the last" with scenarios {
   with_server(() => {
     team = team_laying("plain anode", deck_space: 3)
@@ -754,35 +640,6 @@ test "the superintendent sets the spares, and each list replaces the last" with 
     expect team.set_spares([]) == "done" and team.by_type("spares_wanted") == "0 0"
   })
 }
-
-fn Team.load_of(self, trip: Str) -> Text { labeled(@sue.get(trip)) }
-
-// The sections that are spares in the project's list. Each one's own route has to agree.
-fn Team.spares(self) -> List<Int> {
-  listed = json.parse(@sue.get("{@path}/sections").body)
-  var numbers = List<Int>()
-  for section in listed.at("sections").items() {
-    if is_marked(section) { numbers.push(section.at("number").int()) }
-  }
-
-  for number in numbers {
-    expect @val.get("{@path}/sections/{number}").json_at("spare") == "true"
-  }
-
-  numbers
-}
-
-// `next.lift` and then `next.lift_spares`.
-fn Team.advice(self) -> Text {
-  forecast = @forecast()
-  "{forecast.json_at("next.lift")} {forecast.json_at("next.lift_spares")}"
-}
-
-fn Team.lift(self, numbers: [Int]) {
-  for number in numbers { expect @report("lift", number) == "done" }
-}
-
-fn Team.arrive(self, trip: Str) { expect @val.post("{trip}/arrive", "").status() == 204 }
 
 test "spares are loaded and lifted, and keep the work going after a rejection" with scenarios {
   with_server(() => {
@@ -822,11 +679,6 @@ fn with_a_spare_alongside(types: Str = "plain plain plain plain") -> Team {
   expect team.take_on(:cal, trip) == "[1@1 2*@1 3@2]"
   team.arrive(trip)
   team
-}
-
-fn Team.lay_at(self, time: Str, number: Int) {
-  wait(until(time) + 1s)  // A long wait can end a moment early.
-  expect @report("lay", number) == "done"
 }
 
 test "a spare isn't replaced until it has really gone" with scenarios {
@@ -947,8 +799,6 @@ test "claims and a new count at the same time don't bring more spares than were 
     expect "{team.load_of(first)}{team.load_of(second)}".count("*") == team.spares().size
   })
 }
-
-fn Team.change(self, figures: Str) -> Text { outcome_of(@sue.patch(@path, figures)) }
 
 // A project's pace, start and deck space, such as "600 12:00 2".
 fn figures_of(project: Reply) -> Text {
@@ -1226,22 +1076,6 @@ test "whatever fails, new figures are saved whole or not at all, and a repeat un
   })
 }
 
-fn Team.captain(self, captain: Captain) -> TestClient {
-  if captain is :cal { @cal } else { @cam }
-}
-
-// Makes this member a captain, with this boat.
-fn Team.contract(self, name: Str, boat: Str) {
-  expect @sue.put("{@path}/crew/{name}", captain_of(boat)).status() == 200
-}
-
-// Has a captain claim a trip with the boat and the time that were posted, and returns the load.
-fn Team.take_on(self, captain: Captain, trip: Str) -> Text {
-  posted = @sue.get(trip)
-  @contract(captain.name, posted.json_at("boat"))
-  labeled(@captain(captain).post("{trip}/claim", arriving(posted.text_at("arrives")[11..16])))
-}
-
 test "the vessel isn't advised to dig for a section that an open trip is to bring" with scenarios {
   with_server(() => {
     team = team_laying("plain anode plain valve valve anode")
@@ -1308,12 +1142,6 @@ test "spares aren't lifted either, while an open trip has the next section" with
   })
 }
 
-fn delay(client: TestClient, trip: Str, time: Str) -> Text {
-  outcome_of(client.post("{trip}/delay", arriving(time)))
-}
-
-fn Team.status_of(self, trip: Str) -> Text { @sue.get(trip).text_at("status") }
-
 test "a superintendent's delay takes back a mistaken arrival" with scenarios {
   with_server(() => {
     team = team_laying()
@@ -1368,13 +1196,6 @@ test "a boat can be put back at sea after some of its load has been lifted" with
     expect team.status_of(trip) == "open" and team.sue.get(trip).text_at("arrives") == at("09:00")
     expect team.load_of(trip) == "[2@2 3@3]"
   })
-}
-
-fn Team.remove(self, number: Int) -> Text { outcome_of(@sue.delete("{@path}/sections/{number}")) }
-
-// Every reply that could show or count a section.
-fn Team.pipe_replies(self) -> List<Text> {
-  ["sections", "trips", "forecast", "replacements"].map(route => @sue.get("{@path}/{route}").body)
 }
 
 test "a section that's removed from port is as if it had never been entered" with scenarios {
@@ -1471,9 +1292,6 @@ test "after a removal, a repeat gets its first reply and changes nothing" with s
     }
   })
 }
-
-// The path that releases someone's trip and dismisses them.
-fn Team.dismissal(self, name: Str) -> Text { "{@path}/crew/{name}?release=true" }
 
 test "a captain's trip is released as they're dismissed, if the superintendent asks for that"
     with scenarios {
@@ -1709,7 +1527,6 @@ test "no sequence of requests breaks a rule" (seed: request_search.Seed) with sc
 
 // A model of where the pipe is, written from the spec. It takes each claimed load from the server's
 // reply, since the spec allows many, and works out everything else for itself.
-type Captain = cal | cam
 type Pick = Int where 0 <= it <= 3
 
 type Action =
