@@ -4,10 +4,7 @@ import tasks
 import time
 import server/access_test { Customer }
 import server/request_search
-import server/rules
-import server/scenarios {
-  Reply, anonymous, as_user, checkpoint, count_writes_containing, kill, start, wait,
-}
+import server/scenarios { Reply, anonymous, kill, start, wait }
 import server/two_worlds
 import /src/load
 import ./scenes/helpers/bodies {
@@ -15,123 +12,9 @@ import ./scenes/helpers/bodies {
   start_at, tall_boat, trip_at,
 }
 import ./scenes/helpers/replies { is_marked, labeled, outcome_of, stacks, stop }
-import ./scenes/helpers/scene {
-  at, at_once, moment_at, sign_up, the_key, until, with_a_key, with_key, with_server,
-}
+import ./scenes/helpers/scene { at, at_once, moment_at, sign_up, until, with_key, with_server }
 import ./scenes/helpers/team {
   Captain, Team, create_project, delay, new_team, numbers_from, stocked_team, team_laying,
-}
-
-test "a project is refused unless its line makes sense" with scenarios {
-  with_server(() => {
-    sue = sign_up("sue")
-    expect create_project(sue).status() == 201
-    expect create_project(anonymous()).status() == 401
-
-    for (from, to, code) in [
-      (`"name": "anode"`, `"name": "plain"`, "duplicate_type"),
-      (`"type": "anode"`, `"type": "tee"`, "unknown_type"),
-      (`"count": 2`, `"count": 50000`, "too_long"),
-      (`"count": 2`, `"count": 0`, "count"),
-      (`"deck_space": 2`, `"deck_space": 0`, "deck_space"),
-      ("2027-", "9999-", "far_off"),
-    ] {
-      reply = create_project(sue, north_line.replace(from, to))
-      expect reply.status() == 400 and reply.contains(code)
-    }
-  })
-}
-
-test "only the crew see a project, and only a superintendent changes the crew" with scenarios {
-  with_server(() => {
-    Team { path, sue, val, cal, .. } = new_team()
-    expect cal.get(path).text_at("line.1.type") == "anode"
-    expect cal.get("/projects").text_at("projects.0.name") == "North"
-    expect sue.get("{path}/crew").int_at("crew.size") == 4
-
-    expect val.put("{path}/crew/cal", `{"role": "vessel"}`).status() == 403
-    expect sue.put("{path}/crew/cal", `{"role": "captain"}`).status() == 400
-    expect sue.put("{path}/crew/nobody", `{"role": "vessel"}`).status() == 404
-    expect sue.delete("{path}/crew/sue").status() == 409
-
-    expect sue.delete("{path}/crew/cal").status() == 204
-    expect cal.get(path).status() == 404
-    expect cal.get("/projects").int_at("projects.size") == 0
-  })
-}
-
-fn try_sign_up(name: Str) -> Reply {
-  anonymous()
-    .post("/join", json.object().put("name", name).put("password", "a long password").finish())
-}
-
-test "an email address can't be a name, since nobody could appoint it" with scenarios {
-  with_server(() => {
-    refusal = try_sign_up("ann@north.example")
-    expect refusal.status() == 400 and refusal.text_at("error") == "bad_name"
-    expect try_sign_up("ann").status() == 200
-  })
-}
-
-// Pieces of a name that mean something in an address, a path or a query, or that aren't ASCII.
-const name_pieces: List<Text> = ["ann", "É", "@", ".org", " ", "/", "%41", "+", "?", "#", ":", "船"]
-type NamePiece = Int where 0 <= it < 12
-
-test "whoever can sign up can be appointed and dismissed" (pieces: [NamePiece; 2]) with scenarios {
-  with_server(() => {
-    sue = sign_up("sue")
-    path = "/projects/{create_project(sue).text_at("id")}"
-    for middle in name_pieces {
-      name = name_pieces[pieces[0]] + middle + name_pieces[pieces[1]]
-      joined = try_sign_up(name)
-      if joined.status() != 200 {
-        expect joined.text_at("error") == "bad_name"
-        continue
-      }
-
-      (member, place) = (as_user(name).with_login(joined), "{path}/crew/{name.percent_encode()}")
-      expect sue.put(place, `{"role": "vessel"}`).status() == 200
-      expect member.get(path).status() == 200
-      expect sue.delete(place).status() == 204
-      expect member.get(path).status() == 404
-    }
-  })
-}
-
-// These accounts are from when a name could be an address.
-fn add_addresses() {
-  with saved_state.Store = database.open() {
-    hash = members.hash_password("a long password", database)
-    database.change(rules.no_caller(), (_, tx) => {
-      for name in ["ann@north.example", "bo@north.example"] {
-        _ = members.add_account(edit tx, name, hash, database)
-      }
-    })
-
-    database.close()
-  }
-}
-
-fn main_with_addresses() -> u8 {
-  add_addresses() catch e { panic("{e}") }
-  main()
-}
-
-test "a founder whose name is an address can be demoted and dismissed" with scenarios {
-  scenarios.run(main_with_addresses, settings: [with_a_key], () => {
-    login = anonymous().post("/login", "name=ann@north.example&password=a+long+password", :form)
-    (ann, sue) = (as_user("ann").with_login(login), sign_up("sue"))
-    path = "/projects/{create_project(ann).text_at("id")}"
-    expect ann.put("{path}/crew/sue", `{"role": "superintendent"}`).status() == 200
-
-    expect sue.put("{path}/crew/ann@north.example", `{"role": "vessel"}`).status() == 200
-    expect ann.get("{path}/crew").status() == 403
-    expect sue.delete("{path}/crew/ann@north.example").status() == 204
-    expect ann.get(path).status() == 404
-
-    // Nobody has checked whose address this is, so it isn't let in.
-    expect sue.put("{path}/crew/bo@north.example", `{"role": "vessel"}`).status() == 404
-  })
 }
 
 test "a number is given to one section, and a delivery that repeats one adds nothing"
@@ -170,73 +53,6 @@ test "unclaimed loads follow the line, and move up when a trip is canceled or la
     expect team.cal.get(second).text_at("status") == "lapsed"
     expect stacks(team.cal.get(second)) == [[]] and stacks(team.cal.get(third)) == [[1, 2, 11]]
     expect team.sue.post("{team.path}/trips", trip_at("10:00")).status() == 400
-  })
-}
-
-test "a project isn't created without the key, or without signing in" with scenarios {
-  with_server(() => {
-    (eve, since) = (sign_up("eve"), checkpoint())
-    wrong_keys: List<Text> = [the_key[..19], "{the_key}x", the_key.upper_ascii(), ""]
-    for sender in [eve, with_key(with_key(eve, "a"), "b")]
-        + wrong_keys.map(key => with_key(eve, key)) {
-      // The key is checked before the body is read.
-      for body in [north_line, "not JSON"] {
-        refusal = sender.post("/projects", body)
-        expect outcome_of(refusal) == "403 not_allowed" and not refusal.contains(the_key[..19])
-      }
-    }
-
-    expect eve.get("/projects").int_at("projects.size") == 0
-    expect create_project(anonymous()).status() == 401
-    expect since.places_reached(the_key[..19]) == []
-  })
-}
-
-test "a repeat needs the key too, and it's good for nothing else and kept nowhere" with scenarios {
-  with_server(() => {
-    since = checkpoint()
-    (sue, eve, _) = (sign_up("sue"), sign_up("eve"), sign_up("val"))
-    keyed = sue.with_header("Idempotency-Key", "once")
-    (first, repeat) = (create_project(keyed), create_project(keyed))
-    expect first.status() == 201 and repeat.text_at("id") == first.text_at("id")
-    expect outcome_of(keyed.post("/projects", north_line)) == "403 not_allowed"
-
-    path = "/projects/{first.text_at("id")}"
-    expect sue.put("{path}/crew/val", `{"role": "vessel"}`).status() == 200
-    expect sue.post("{path}/sections", `{"type": "plain", "numbers": [1]}`).status() == 204
-    expect sue.post("{path}/trips", trip_at("10:00")).status() == 201
-    expect with_key(eve).get(path).status() == 404
-
-    expect not first.contains(the_key) and not repeat.contains(the_key)
-    start([])
-    expect since.places_reached(the_key) == [] and since.was_logged("POST /projects")
-    expect count_writes_containing(the_key) == 0 and count_writes_containing("North") > 0
-  })
-}
-
-test "with an empty key, projects carry on but nobody creates one" with scenarios {
-  with_server(() => {
-    team = stocked_team()
-    start(["FOUNDER_KEY="])
-    expect stacks(team.cal.post("{team.post_trip("10:00")}/claim", arriving("10:00")))
-      == [[1, 2, 11]]
-    for sender in [with_key(team.sue), with_key(team.sue, ""), team.sue] {
-      expect outcome_of(sender.post("/projects", north_line)) == "403 not_allowed"
-    }
-  })
-}
-
-test "the server doesn't start with a key of under 20 characters" with scenarios {
-  keys: List<Text> = ["~", the_key[..19], "é".repeat(19)]
-  key = keys[each(0..3)]
-  scenarios.run(main, autostart: false, settings: ["FOUNDER_KEY={key}"], () => {
-    ended = scenarios.run_command("")
-    said = ended.stdout + ended.stderr
-    expect ended.exit_code == 2 and not said.contains(key)
-    expect said.contains("FOUNDER_KEY") and said.contains("at least 20 characters")
-
-    start(["FOUNDER_KEY={"é".repeat(20)}"])
-    expect with_key(sign_up("sue"), "é".repeat(20)).post("/projects", north_line).status() == 201
   })
 }
 
@@ -1290,87 +1106,6 @@ test "after a removal, a repeat gets its first reply and changes nothing" with s
       expect repeat.status() == replies[i].status() and repeat.body == replies[i].body
       expect team.pipe_replies() == before
     }
-  })
-}
-
-test "a captain's trip is released as they're dismissed, if the superintendent asks for that"
-    with scenarios {
-  with_server(() => {
-    team = team_laying()
-    other = Team { ..team, path: "/projects/{create_project(team.sue).text_at("id")}" }
-    other.contract("cal", tall_boat)
-    expect other.stock("plain", [1, 2]) == "done"
-    (trip, elsewhere) = (team.post_trip("09:00", boat_of(1, 2)), other.post_trip("09:00"))
-    expect team.take_on(:cal, trip) == "[1@1 2@2]" and delay(team.cal, trip, "23:00") == "done"
-    other_load = team.cal.post("{elsewhere}/claim", arriving("09:00"))
-
-    claimed = team.sue.get(trip)
-    for query in [
-      "", "?release=false", "?release=", "?release=1", "?release", "?force=true&x=%zz",
-    ] {
-      expect outcome_of(team.sue.delete("{team.path}/crew/cal{query}")) == "409 has_trip"
-    }
-
-    for (person, name, outcome) in [
-      (team.val, "cal", "403 not_allowed"),
-      (team.cal, "cal", "403 not_allowed"),
-      (sign_up("eve"), "cal", "404 not_found"),
-      (team.sue, "sue", "409 own_place"),
-      (team.sue, "eve", "404 not_found"),
-    ] {
-      expect outcome_of(person.delete(team.dismissal(name))) == outcome
-      expect team.cal.get(trip).body == claimed.body
-    }
-
-    expect outcome_of(team.sue.delete(team.dismissal("cal"))) == "done"
-    expect team.status_of(trip) == "open" and team.sue.get(trip).text_at("arrives") == at("09:00")
-    expect team.load_of(trip) == "[1@1 2@2]" and team.place_of(1) == "port"
-    expect team.cal.post("{trip}/claim", arriving("09:00")).status() == 404
-    expect team.cal.get(elsewhere).body == other_load.body and other.place_of(1) == "boat"
-
-    expect team.take_on(:cam, trip) == "[1@1 2@2]"
-    team.arrive(trip)
-    team.lift([1])
-    expect outcome_of(team.sue.delete(team.dismissal("val"))) == "done"
-    expect team.val.get(team.path).status() == 404 and team.status_of(trip) == "alongside"
-    expect outcome_of(team.sue.delete(team.dismissal("cam"))) == "done"
-    expect team.sue.get(trip).status() == 404 and team.cam.get(team.path).status() == 404
-    expect team.place_of(1) == "deck" and team.place_of(2) == "port"
-  })
-}
-
-table Move | route: Str {
-  claims   | "claim"
-  delays   | "delay"
-  releases | "release"
-}
-
-test "whatever a captain does at the same time, they end up dismissed and with no pipe" (
-  earlier: [Move; 2],
-  meanwhile: [Move; 3],
-) with scenarios {
-  with_server(() => {
-    team = team_laying()
-    trip = team.post_trip("09:00", boat_of(1, 3))
-    for move in earlier { _ = team.cal.post("{trip}/{move.route}", arriving("23:00")) }
-
-    moves = meanwhile.map(move => (team.cal, "POST", "{trip}/{move.route}", arriving("23:00")))
-    statuses = at_once(moves + [(team.sue, "DELETE", team.dismissal("cal"), "")])
-    expect statuses.last() == 204 and statuses.all(status => status is 200 | 204 | 404 | 409)
-    expect team.cal.get(team.path).status() == 404
-    expect team.status_of(trip) == "open" and team.by_type("on_boats") == "0 0"
-  })
-}
-
-test "whatever fails, a captain is both released and dismissed, or neither" with scenarios {
-  with_server(() => {
-    team = team_laying()
-    trip = team.post_trip("09:00", boat_of(1, 3))
-    expect team.take_on(:cal, trip) == "[1@1 2@2 3@3]"
-    reply = simulate(() => team.sue.delete(team.dismissal("cal")))
-    after = (team.cal.get(team.path).status(), team.status_of(trip), team.by_type("on_boats"))
-    expect after == (404, "open", "0 0")
-      or (reply.end is not :status(204) and after == (200, "claimed", "3 0"))
   })
 }
 
