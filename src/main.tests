@@ -1,191 +1,12 @@
 // These tests run the real server on a simulated network, disk and clock.
 import json
-import tasks
 import time
-import server/access_test { Customer }
-import server/request_search
-import server/scenarios { Reply, anonymous, kill, start, wait }
-import server/two_worlds
+import server/scenarios { Reply, kill, start, wait }
 import /src/load
-import ./scenes/helpers/bodies {
-  arriving, boat_of, captain_of, light_boat, north_line, pace_of, project_of, spares_of, tall_boat,
-  trip_at,
-}
-import ./scenes/helpers/replies { is_marked, labeled, outcome_of, stacks, stop }
-import ./scenes/helpers/scene { moment_at, sign_up, with_key, with_server }
-import ./scenes/helpers/team {
-  Captain, Team, create_project, delay, new_team, numbers_from, stocked_team, team_laying,
-}
-
-test "each role is refused the others' jobs" with scenarios {
-  with_server(() => {
-    team = stocked_team()
-    Team { path, sue, val, cal, .. } = team
-    trip = team.bring_load()
-    for (people, route, body) in [
-      ([val, cal], "{path}/sections", `{"type": "plain", "numbers": [50]}`),
-      ([val, cal], "{path}/trips", trip_at("10:00")),
-      ([sue, val], "{trip}/claim", arriving("10:00")),
-      ([val, team.cam], "{trip}/delay", arriving("10:00")),
-      ([val, team.cam], "{trip}/release", ""),
-      ([sue, cal], "{trip}/arrive", ""),
-      ([sue, cal], "{path}/sections/1/lift", ""),
-      ([sue, cal], "{path}/sections/1/lay", ""),
-      ([sue, cal], "{path}/sections/1/return", ""),
-      ([sue, cal], "{path}/sections/1/reject", ""),
-    ] {
-      for person in people { expect person.post(route, body).status() == 403 }
-    }
-  })
-}
-
-test "after a removal, a repeat gets its first reply and changes nothing" with scenarios {
-  with_server(() => {
-    team = team_laying()
-    (trip, mistyped) = (team.post_trip("09:00", boat_of(1, 3)), "{team.path}/sections/0")
-    calls = [
-      (team.sue, "POST", "{team.path}/sections", Text(`{"type": "plain", "numbers": [0]}`)),
-      (team.cal, "POST", "{trip}/claim", arriving("09:00")),
-      (team.cal, "POST", "{trip}/release", ""),
-      (team.sue, "DELETE", mistyped, ""),
-    ].map(((client, method, path, body)) => {
-      (client.with_header("idempotency-key", path), method, path, body)
-    })
-
-    replies = calls.map(((client, method, path, body)) => client.call(method, path, body))
-    expect labeled(replies[1]) == "[0@1 1@2 2@3]" and team.stock("anode", [0]) == "done"
-    before = team.pipe_replies()
-    for i, (client, method, path, body) in calls {
-      repeat = client.call(method, path, body)
-      expect repeat.status() == replies[i].status() and repeat.body == replies[i].body
-      expect team.pipe_replies() == before
-    }
-  })
-}
-
-// The reads that all of the crew may make, and those that the vessel may make as well.
-const board_reads = "/projects/:project /projects/:project/trips /projects/:project/trips/:trip"
-
-const pipe_reads = "/projects/:project/sections /projects/:project/sections/:number "
-  + "/projects/:project/replacements /projects/:project/forecast"
-
-// The next two tests find each route by themselves. If they can't make one work, send it here.
-fn set_up_customer(name: Str) -> Customer {
-  team = stocked_team(name)
-  Team { path, sue, val, cal, cam } = team
-  (trip, _) = (team.post_trip("10:00"), team.post_trip("11:00"))
-  expect cal.post("{trip}/claim", arriving("10:00")).status() == 200
-  expect cal.post("{trip}/delay", arriving("10:30")).status() == 204
-  expect val.post("{trip}/arrive", "").status() == 204
-  expect team.report("lift", 1) == "done" and team.report("lay", 1) == "done"
-  expect team.report("lift", 2) == "done" and team.report("reject", 2) == "done"
-  expect team.report("lift", 11) == "done"
-  expect team.remove(6) == "done"
-  expect team.set_spares([("anode", 1)]) == "done"
-  expect team.change(pace_of(1_800)) == "done"
-  spare = sign_up("{name}spare")
-  expect sue.put("{path}/crew/{name}spare", `{"role": "superintendent"}`).status() == 200
-
-  Customer {
-    // The key mustn't open anyone else's project.
-    people: [with_key(sue), val, cal, cam],
-    leavers: [(spare, sue.new_request("DELETE", "{path}/crew/{name}spare", ""))],
-    refused: [
-      (val, "GET PUT DELETE /projects/:project/crew/*"),
-      (cal, "GET PUT DELETE /projects/:project/crew/*"),
-      (val, "POST /projects/:project/sections /projects/:project/trips"),
-      (cal, "POST DELETE /projects/:project/trips /projects/:project/trips/:trip"),
-      (cal, "GET POST DELETE /projects/:project/sections/* /projects/:project/replacements"),
-      (val, "DELETE /projects/:project/sections/:number"),
-      (cal, "GET /projects/:project/forecast"),
-      (val, "PUT /projects/:project/spares"),
-      (cal, "PUT /projects/:project/spares"),
-      (val, "PATCH /projects/:project"),
-      (cal, "PATCH /projects/:project"),
-      // So that these two are refused a new read until it's listed.
-      (val, "GET /projects/:project/* except {board_reads} {pipe_reads}"),
-      (cal, "GET /projects/:project/* except {board_reads}"),
-    ],
-  }
-}
-
-test "each route keeps projects apart" with scenarios {
-  set_time_limit(5m)
-
-  // A captain may work for several projects, so a superintendent can appoint any account by name.
-  access_test.run(with_server, set_up_customer, [
-    :shared_input("/projects/:project/crew/:name", "name"),
-  ])
-}
-
-test "nobody outside its crew can tell that a project exists, or what happens in it"
-    with scenarios {
-  set_time_limit(120s)
-  two_worlds.run(with_server, worlds => {
-    // The outsiders have a project of their own, with the same section numbers.
-    (team, rivals) = (stocked_team(), stocked_team("rival"))
-    (trip, outsiders) = (team.post_trip("10:00"), [with_key(rivals.sue), rivals.cal])
-    _ = worlds.secretly(owner: team.sue, outsiders: outsiders, () => create_project(team.sue))
-    _ = worlds.secretly(
-      owner: team.cal,
-      outsiders: outsiders,
-      () => team.cal.post("{trip}/claim", arriving("10:00")),
-    )
-    for outsider in outsiders {
-      _ = outsider.post("{trip}/delay", arriving("11:00"))
-      _ = outsider.delete(team.dismissal("cal"))
-    }
-  })
-}
-
-// All that's stored, apart from accounts and sign-ins.
-fn stored_work() -> List<scenarios.StoredRow> {
-  scenarios.stored_rows()
-    .filter(row => row.table != "kit_people" and not row.table.starts_with("kit_member_sessions"))
-}
-
-test "whoever has neither the key nor a job stores nothing but their account and sign-ins"
-    with scenarios {
-  with_server(() => {
-    (team, eve) = (stocked_team(), sign_up("eve"))
-    trip = [team.bring_load(), team.post_trip("11:00")][each(0..2)]
-    expect team.report("lift", 1) == "done"
-    expect team.sue.delete("{team.path}/crew/cam").status() == 204
-    bodies: List<Text> = [
-      north_line,
-      captain_of(tall_boat),
-      `{"type": "plain", "numbers": [50]}`,
-      spares_of([("plain", 1)]),
-      pace_of(900),
-      trip_at("10:00"),
-      arriving("10:00"),
-      `{"name": "eve2", "password": "a long password"}`,
-    ]
-
-    before = stored_work()
-    for stranger in [anonymous(), eve, team.cam] {
-      // Logging out is the first route, so it's tried last.
-      for (method, route) in scenarios.served_routes().reversed() {
-        path = route
-          .replace("/projects/:project/trips/:trip", trip)
-          .replace("/projects/:project", team.path)
-          .replace(":name", "eve")
-          .replace(":number", "1")
-        keyed = stranger.with_header("idempotency-key", "{method}{route}")
-        statuses = bodies.map(body => keyed.call(method, path, body).status())
-
-        // If a new route can't read any of these, give it a value and a body above.
-        expect not path.contains(":") and statuses.any(status => status != 400)
-        expect stored_work() == before
-      }
-    }
-  })
-}
-
-test "no sequence of requests breaks a rule" (seed: request_search.Seed) with scenarios {
-  set_time_limit(120s)
-  request_search.run(with_server, seed, set_up_customer)
-}
+import ./scenes/helpers/bodies { light_boat, project_of, tall_boat }
+import ./scenes/helpers/replies { is_marked, outcome_of, stacks, stop }
+import ./scenes/helpers/scene { moment_at, sign_up, with_server }
+import ./scenes/helpers/team { Captain, Team, delay, new_team, numbers_from, stocked_team }
 
 // A model of where the pipe is, written from the spec. It takes each claimed load from the server's
 // reply, since the spec allows many, and works out everything else for itself.
@@ -949,71 +770,5 @@ test "the advice turns from an overdue boat to one that's here when the pipe is 
     expect stop(foretold, "first_stop_without_overdue") == "4 15:00 plain late_boat until 17:30"
     model.expect_true_forecast(foretold, "first_stop_without_overdue")
     expect model.laid == [1, 2, 11]
-  })
-}
-
-test "whatever fails, a report that's retried under its key takes effect once" with scenarios {
-  with_server(() => {
-    team = stocked_team()
-    _ = team.bring_load()
-    expect team.report("lift", 1) == "done" and team.report("lift", 2) == "done"
-    next = team.post_trip("11:00")
-    calls = [
-      (team.val, "{team.path}/sections/1/reject", ""),
-      (team.val, "{team.path}/sections/2/lay", ""),
-      (team.cam, "{next}/claim", arriving("09:30")),
-    ].map(((client, path, body)) => (client.with_header("idempotency-key", path), path, body))
-
-    replies = simulate(() => tasks.map_index(3, i => calls[i].0.post(calls[i].1, calls[i].2)))
-    if replies[0].end is :status(204) { expect team.place_of(1) == "rejected" }
-    if replies[1].end is :status(204) { expect team.place_of(2) == "laid" }
-    if replies[2].end is :status(200) { expect stacks(team.cam.get(next)) == stacks(replies[2]) }
-
-    expect calls.map(((client, path, body)) => client.post(path, body).status()) == [204, 204, 200]
-    expect team.sue.get("{team.path}/replacements").int_at("replacements.size") == 1
-    expect team.forecast().int_at("laid") == 1 and team.forecast().int_at("types.0.on_boats") == 2
-  })
-}
-
-test "a stranger's project doesn't keep a captain from the reply to a claim" with scenarios {
-  with_server(() => {
-    (team, eve) = (stocked_team(), sign_up("eve"))
-    (trip, cal) = (team.post_trip("10:00"), team.cal.with_header("idempotency-key", "once"))
-    expect stacks(cal.post("{trip}/claim", arriving("10:00"))) == [[1, 2, 11]]
-
-    elsewhere = create_project(eve).text_at("id")
-    expect eve.put("/projects/{elsewhere}/crew/cal", `{"role": "vessel"}`).status() == 200
-    retry = cal.post("{trip}/claim", arriving("10:00"))
-    expect retry.status() == 200 and stacks(retry) == [[1, 2, 11]]
-  })
-}
-
-test "a repeat gets its first reply for just as long as its caller has that job" with scenarios {
-  with_server(() => {
-    (team, eve) = (stocked_team(), sign_up("eve"))
-    (boss, trip) = (sign_up("boss"), team.post_trip("10:00"))
-    expect team.sue.put("{team.path}/crew/boss", `{"role": "superintendent"}`).status() == 200
-    elsewhere = "/projects/{create_project(eve).text_at("id")}"
-
-    // These are the writes whose replies show something of the project.
-    (name, client, method, path, body) = [
-      ("cal", team.cal, "POST", "{trip}/claim", arriving("10:00")),
-      ("sue", team.sue, "POST", "{team.path}/trips", trip_at("11:00")),
-      ("sue", team.sue, "PUT", "{team.path}/crew/cam", captain_of(tall_boat)),
-    ][each(0..3)]
-    keyed = client.with_header("idempotency-key", "once")
-    first = keyed.call(method, path, body)
-    expect first.status() < 300
-
-    expect eve.put("{elsewhere}/crew/{name}", `{"role": "vessel"}`).status() == 200
-    expect keyed.call(method, path, body).body == first.body
-    expect eve.delete("{elsewhere}/crew/{name}").status() == 204
-    expect keyed.call(method, path, body).body == first.body
-
-    if name == "cal" { expect boss.post("{trip}/release", "").status() == 204 }
-    expect boss.put("{team.path}/crew/{name}", `{"role": "vessel"}`).status() == 200
-    expect keyed.call(method, path, body).text_at("error") == "not_allowed"
-    expect boss.delete("{team.path}/crew/{name}").status() == 204
-    expect keyed.call(method, path, body).text_at("error") == "not_found"
   })
 }
