@@ -1,43 +1,21 @@
-// These tests run the real server on a simulated network, disk and clock.
+// Whole jobs, drawn or chosen, which are acted out on both the server and the model.
 import json
 import time
 import server/scenarios { wait }
 import /src/load
-import ./scenes/helpers/bodies { project_of }
-import ./scenes/helpers/model { Action, Few, Hours, Model, Pick, PipeType }
-import ./scenes/helpers/replies { stop }
-import ./scenes/helpers/scene { moment_at, sign_up, with_server }
-import ./scenes/helpers/team { Team, new_team, numbers_from, stocked_team }
+import ./helpers/bodies { project_of }
+import ./helpers/model { Action, Few, Hours, Model, Pick, PipeType }
+import ./helpers/replies { stop }
+import ./helpers/scene { moment_at, sign_up, with_server }
+import ./helpers/team { Team, new_team, numbers_from, stocked_team }
 
 type Actions = List<Action> where it.size <= 24
-
-test "the pipe is where a model says, and the work stops when it was foretold" (
-  actions: Actions,
-  keeps_a_spare: Bool,
-) with scenarios {
-  set_time_limit(120s)
-  with_server(() => {
-    var model = Model { team: stocked_team(), starts: moment_at("12:00") }
-    if keeps_a_spare { model.want_spares(1, 0) }
-
-    // With a boat alongside and another at sea, most of the actions have something to act on.
-    opening: List<Action> = [:sail(:cal, 0), :sail(:cam, 3), :arrive(:cal), :lift(:cal, 0)]
-    for action in opening + actions {
-      model.act(action)
-      model.expect_same_figures()
-      model.expect_same_places()
-      model.expect_safe_loads()
-    }
-
-    model.receive_due_boats()
-    model.expect_true_forecast(model.team.forecast(), "first_stop_if_nobody_claims")
-  })
-}
-
 type DrawnLine = List<PipeType> where 1 <= it.size <= 10
 type Stock = Int where 1 <= it <= 9
 type Height = Int where 1 <= it <= 4
+
 data DrawnTrip { hours: Hours, stacks: Few, height: Height, tens_of_kg: Stock }
+
 type DrawnTrips = List<DrawnTrip> where 1 <= it.size <= 4
 type DrawnSpares = List<PipeType> where it.size <= 2
 type History = List<Action> where it.size <= 8
@@ -52,6 +30,10 @@ data Job {
   trips: DrawnTrips,
   is_claimed_last_first: Bool,
   spares: DrawnSpares = [],  // as many of these as the deck allows
+}
+
+fn drawn_trip(hours: Hours, stacks: Few = 1, height: Height = 3) -> DrawnTrip {
+  DrawnTrip { hours, stacks, height, tens_of_kg: 9 }
 }
 
 fn Job.set_up(self) -> Model {
@@ -87,6 +69,17 @@ fn Job.set_up(self) -> Model {
   model
 }
 
+// Claims the open trips, acts the work out against `first_stop`, and returns that stop.
+fn Job.act_out(self) -> Text {
+  var model = @set_up()
+  foretold = model.team.forecast()
+  model.expect_safe_loads()
+  model.claim_as_posted(@is_claimed_last_first)
+  model.expect_true_forecast(foretold, "first_stop")
+  model.expect_same_places()
+  stop(foretold)
+}
+
 // Gives each open trip to a new captain who has just the boat and the time that were posted. Each
 // has to get the load that the board showed before any of them claimed.
 fn Model.claim_as_posted(edit self, is_last_first: Bool) {
@@ -111,21 +104,15 @@ fn Model.claim_as_posted(edit self, is_last_first: Bool) {
   }
 }
 
-// Claims the open trips, acts the work out against `first_stop`, and returns that stop.
-fn Job.act_out(self) -> Text {
-  var model = @set_up()
-  foretold = model.team.forecast()
-  model.expect_safe_loads()
-  model.claim_as_posted(@is_claimed_last_first)
-  model.expect_true_forecast(foretold, "first_stop")
-  model.expect_same_places()
-  stop(foretold)
-}
-
-test "once the open trips are claimed as posted, the work stops when it was foretold" (job: Job)
-    with scenarios {
-  set_time_limit(120s)
-  with_server(() => { _ = job.act_out() })
+// Lets a claimed boat miss its time and never come. Returns false if none is at sea.
+fn Model.lose_a_boat(edit self, pick: Pick) -> Bool {
+  at_sea = @boats.keys().filter(captain => @boats.get(captain)?.is_here == false)
+  if at_sea.is_empty() { return false }
+  lost = @boats.swap_remove(at_sea[pick % at_sea.size]) else panic("it was just listed")
+  expect @team.sue.post("{lost.path}/delay", "\{\"arrives\": \"{Clock.now() + 1s}\"}").status()
+    == 204
+  wait(2s)
+  true
 }
 
 // The open trips as the board shows them.
@@ -145,6 +132,48 @@ fn Model.expect_harmless_advice(edit self) {
       expect @team.open_trips() == offered and stop(@team.forecast()) == stop(advice)
     }
   }
+}
+
+test "the pipe is where a model says, and the work stops when it was foretold" (
+  actions: Actions,
+  keeps_a_spare: Bool,
+) with scenarios {
+  set_time_limit(120s)
+  with_server(() => {
+    var model = Model { team: stocked_team(), starts: moment_at("12:00") }
+    if keeps_a_spare { model.want_spares(1, 0) }
+
+    // With a boat alongside and another at sea, most of the actions have something to act on.
+    opening: List<Action> = [:sail(:cal, 0), :sail(:cam, 3), :arrive(:cal), :lift(:cal, 0)]
+    for action in opening + actions {
+      model.act(action)
+      model.expect_same_figures()
+      model.expect_same_places()
+      model.expect_safe_loads()
+    }
+
+    model.receive_due_boats()
+    model.expect_true_forecast(model.team.forecast(), "first_stop_if_nobody_claims")
+  })
+}
+
+test "once the open trips are claimed as posted, the work stops when it was foretold" (job: Job)
+    with scenarios {
+  set_time_limit(120s)
+  with_server(() => { _ = job.act_out() })
+}
+
+test "if an overdue boat never comes, the work stops when it was foretold" (job: Job, pick: Pick)
+    with scenarios {
+  set_time_limit(120s)
+  with_server(() => {
+    var model = job.set_up()
+    model.claim_as_posted(job.is_claimed_last_first)
+    expect stop(model.team.forecast(), "first_stop_without_overdue") == "none"
+    if not model.lose_a_boat(pick) { return }
+    if each(false, true) { _ = model.lose_a_boat(pick) }
+    model.expect_true_forecast(model.team.forecast(), "first_stop_without_overdue")
+  })
 }
 
 test "while trips are open, lifting as advised changes neither their loads nor the first stop" (
@@ -175,34 +204,6 @@ test "while trips are open, lifting as advised changes neither their loads nor t
       model.expect_harmless_advice()
     }
   })
-}
-
-// Lets a claimed boat miss its time and never come. Returns false if none is at sea.
-fn Model.lose_a_boat(edit self, pick: Pick) -> Bool {
-  at_sea = @boats.keys().filter(captain => @boats.get(captain)?.is_here == false)
-  if at_sea.is_empty() { return false }
-  lost = @boats.swap_remove(at_sea[pick % at_sea.size]) else panic("it was just listed")
-  expect @team.sue.post("{lost.path}/delay", "\{\"arrives\": \"{Clock.now() + 1s}\"}").status()
-    == 204
-  wait(2s)
-  true
-}
-
-test "if an overdue boat never comes, the work stops when it was foretold" (job: Job, pick: Pick)
-    with scenarios {
-  set_time_limit(120s)
-  with_server(() => {
-    var model = job.set_up()
-    model.claim_as_posted(job.is_claimed_last_first)
-    expect stop(model.team.forecast(), "first_stop_without_overdue") == "none"
-    if not model.lose_a_boat(pick) { return }
-    if each(false, true) { _ = model.lose_a_boat(pick) }
-    model.expect_true_forecast(model.team.forecast(), "first_stop_without_overdue")
-  })
-}
-
-fn drawn_trip(hours: Hours, stacks: Few = 1, height: Height = 3) -> DrawnTrip {
-  DrawnTrip { hours, stacks, height, tens_of_kg: 9 }
 }
 
 // A few drawn jobs needn't meet every cause, so this has one for each.
