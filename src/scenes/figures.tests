@@ -1,10 +1,10 @@
 // Changing a project's pace, start and deck space.
 import json
 import server/scenarios { Reply, anonymous, kill, start, wait }
-import ./helpers/bodies { arriving, boat_of, deck_of, north_line, pace_of, spares_of, start_at }
+import ./helpers/bodies { boat_of, deck_of, north_line, pace_of, spares_of, start_at }
 import ./helpers/replies { stop }
 import ./helpers/scene { at, at_once, sign_up, until, with_key, with_server }
-import ./helpers/team { Team, create_project, team_laying }
+import ./helpers/team { Team, create_project, delay, team_laying }
 
 // A project's pace, start and deck space, such as "600 12:00 2".
 fn figures_of(project: Reply) -> Text {
@@ -116,7 +116,7 @@ test "a later start leaves a claimed load alone, and no trip has to cover for it
     team = team_laying()
     late = team.post_trip("09:00", boat_of(1, 2))
     expect team.take_on(:cal, late) == "[1@1 2@2]"
-    expect team.cal.post("{late}/delay", arriving("13:00")).status() == 204
+    expect delay(team.cal, late, "13:00") == "done"
     open = team.post_trip("11:00", boat_of(1, 2))
     expect team.load_of(open) == "[3@1 4@2]"
       and stop(team.forecast()) == "3 12:20 plain late_boat until 13:00"

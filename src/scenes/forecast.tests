@@ -3,7 +3,7 @@ import server/scenarios { wait }
 import ./helpers/bodies { arriving, boat_of, north_line, pace_of, start_at }
 import ./helpers/replies { stacks, stop }
 import ./helpers/scene { at, until, with_server }
-import ./helpers/team { Team, new_team, stocked_team, team_laying }
+import ./helpers/team { Team, delay, new_team, stocked_team, team_laying }
 
 // Cal is due at 09:00 with the first half of a line of four, and Cam at 10:00 with the rest.
 // Returns their trips' paths.
@@ -41,7 +41,7 @@ test "the forecast follows stock, trips, claims and delays" with scenarios {
 
     expect team.cal.post("{first}/claim", arriving("10:00")).status() == 200
     expect stop(team.forecast(), "first_stop_if_nobody_claims") == "4 15:00 plain no_trip"
-    expect team.cal.post("{first}/delay", arriving("13:30")).status() == 204
+    expect delay(team.cal, first, "13:30") == "done"
     late = team.forecast()
     expect stop(late) == "1 12:00 plain late_boat until 13:30"
     expect first.ends_with(late.text_at("first_stop.trip"))
@@ -140,7 +140,7 @@ test "no trip covers for an overdue boat until it's given a new time" with scena
     expect stacks(team.sue.get(cover)) == [[]]
     expect team.all_stops() == ["none", "none", "3 12:20 plain no_trip"]
 
-    expect team.sue.post("{missing}/delay", arriving("14:00")).status() == 204
+    expect delay(team.sue, missing, "14:00") == "done"
     expect stacks(team.sue.get(cover)) == [[5, 6]]
     expect team.all_stops() == ["none", "3 12:20 plain late_boat until 14:00", "none"]
     expect team.forecast().text_at("first_stop_if_nobody_claims.trip")

@@ -3,7 +3,7 @@ import json
 import time
 import server/scenarios { wait }
 import /src/load
-import ./helpers/bodies { project_of }
+import ./helpers/bodies { arrival_of, project_of }
 import ./helpers/model { Action, Few, Hours, Model, Pick, PipeType }
 import ./helpers/replies { stop }
 import ./helpers/scene { moment_at, sign_up, with_server }
@@ -94,7 +94,7 @@ fn Model.claim_as_posted(edit self, is_last_first: Bool) {
     @team.contract(name, trip.json_at("boat"))
 
     arrives = time.parse(trip.text_at("arrives")) else panic("that's no time")
-    reply = captain.post("{path}/claim", "\{\"arrives\": \"{arrives}\"}")
+    reply = captain.post("{path}/claim", arrival_of(arrives))
     if trip.int_at("weight_kg") == 0 {
       expect reply.text_at("error") == "nothing_to_carry"
     } else {
@@ -109,8 +109,7 @@ fn Model.lose_a_boat(edit self, pick: Pick) -> Bool {
   at_sea = @boats.keys().filter(captain => @boats.get(captain)?.is_here == false)
   if at_sea.is_empty() { return false }
   lost = @boats.swap_remove(at_sea[pick % at_sea.size]) else panic("it was just listed")
-  expect @team.sue.post("{lost.path}/delay", "\{\"arrives\": \"{Clock.now() + 1s}\"}").status()
-    == 204
+  expect @team.sue.post("{lost.path}/delay", arrival_of(Clock.now() + 1s)).status() == 204
   wait(2s)
   true
 }

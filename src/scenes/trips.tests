@@ -89,7 +89,7 @@ test "a delay leaves the claimed load alone, and an unclaimed trip covers for it
     expect team.cal.post("{first}/claim", arriving("10:00")).status() == 200
     expect team.cam.post("{first}/delay", arriving("14:00")).status() == 403
     expect team.cal.post("{first}/delay", arriving("08:00")).status() == 400
-    expect team.cal.post("{first}/delay", arriving("15:00")).status() == 204
+    expect delay(team.cal, first, "15:00") == "done"
     expect stacks(team.cal.get(first)) == [[1, 2, 11]]
     expect team.cal.get(second).int_at("stacks.0.0.position") == 1
   })

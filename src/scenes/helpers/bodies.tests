@@ -1,6 +1,6 @@
 // The bodies of requests, as JSON.
 import json
-import ./scene { at }
+import ./scene { at, moment_at }
 
 // The line is plain, plain, anode, plain, plain, anode. One is laid each hour from noon.
 pub const north_line = """
@@ -39,11 +39,15 @@ pub fn boat_of(stack_count: Int, height: Int, kg: Int = 100_000) -> Text {
 
 pub fn captain_of(boat: Str) -> Text { "\{\"role\": \"captain\", \"boat\": {boat}}" }
 
-pub fn trip_at(time: Str, boat: Str = tall_boat) -> Text {
-  "\{\"arrives\": \"{at(time)}\", \"boat\": {boat}}"
+pub fn trip_at(time: Str, boat: Str = tall_boat) -> Text { trip_for(moment_at(time), boat) }
+
+pub fn trip_for(arrives: Moment, boat: Str) -> Text {
+  json.object().put("arrives", arrives).raw("boat", boat).finish()
 }
 
-pub fn arriving(time: Str) -> Text { json.object().put("arrives", at(time)).finish() }
+pub fn arriving(time: Str) -> Text { arrival_of(moment_at(time)) }
+
+pub fn arrival_of(arrives: Moment) -> Text { json.object().put("arrives", arrives).finish() }
 
 pub fn spares_of(counts: [(Str, Int)]) -> Text {
   listed = counts.map(((kind, count)) => "\{\"type\": \"{kind}\", \"count\": {count}}")

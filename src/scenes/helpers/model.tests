@@ -3,9 +3,9 @@
 import json
 import time
 import server/scenarios { Reply, kill, start, wait }
-import ./bodies { light_boat, tall_boat }
+import ./bodies { arrival_of, light_boat, tall_boat, trip_for }
 import ./replies { is_marked, outcome_of, stacks }
-import ./team { Captain, Team, delay }
+import ./team { Captain, Team }
 
 pub type PipeType = plain | anode
 pub type Pick = Int where 0 <= it <= 3
@@ -107,13 +107,13 @@ pub fn Model.act(edit self, action: Action) {
 }
 
 pub fn Model.post(self, hours: Int, boat: Str = tall_boat) -> Text {
-  body = "\{\"arrives\": \"{in_hours(hours)}\", \"boat\": {boat}}"
+  body = trip_for(in_hours(hours), boat)
   "{@team.path}/trips/{@team.sue.post("{@team.path}/trips", body).text_at("id")}"
 }
 
 pub fn Model.sail(edit self, captain: Captain, hours: Int) {
   (path, arrives) = (@post(hours), in_hours(hours))
-  reply = @team.captain(captain).post("{path}/claim", "\{\"arrives\": \"{arrives}\"}")
+  reply = @team.captain(captain).post("{path}/claim", arrival_of(arrives))
   if reply.status() != 200 {
     expect reply.text_at("error")
       == if @boats.has(captain.name) { "has_trip" } else { "nothing_to_carry" }
@@ -147,9 +147,9 @@ pub fn Model.load(edit self, captain: Str, path: Str, arrives: Moment, reply: Re
 fn Model.delay(edit self, captain: Captain, hours: Int) {
   (client, arrives) = (@team.captain(captain), in_hours(2 * hours))
   edit boat = @boats.get(captain.name) else return
-  by_captain = client.post("{boat.path}/delay", "\{\"arrives\": \"{arrives + 1h}\"}")
+  by_captain = client.post("{boat.path}/delay", arrival_of(arrives + 1h))
   expect outcome_of(by_captain) == if boat.is_here { "409 alongside" } else { "done" }
-  expect @team.sue.post("{boat.path}/delay", "\{\"arrives\": \"{arrives}\"}").status() == 204
+  expect @team.sue.post("{boat.path}/delay", arrival_of(arrives)).status() == 204
   boat.arrives = arrives
   boat.is_here = false
 }
