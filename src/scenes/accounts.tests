@@ -1,18 +1,20 @@
-// Signing up, and the names that an account can have.
+// Signing up, logging in and out, and the names that an account can have.
 import json
 import server/members
 import server/rules
 import server/saved_state
-import server/scenarios { Reply, anonymous, as_user }
+import server/scenarios { Reply, anonymous, as_user, kill, start }
 import /src/main
 import /src/state { database }
+import ./helpers/replies { outcome_of }
 import ./helpers/scene { sign_up, with_a_key, with_server }
 import ./helpers/team { create_project }
 
-fn try_sign_up(name: Str) -> Reply {
-  anonymous()
-    .post("/join", json.object().put("name", name).put("password", "a long password").finish())
+fn credentials(name: Str, password: Str = "a long password") -> Text {
+  json.object().put("name", name).put("password", password).finish()
 }
+
+fn try_sign_up(name: Str) -> Reply { anonymous().post("/join", credentials(name)) }
 
 // Pieces of a name that mean something in an address, a path or a query, or that aren't ASCII.
 const name_pieces: List<Text> = ["ann", "É", "@", ".org", " ", "/", "%41", "+", "?", "#", ":", "船"]
@@ -80,5 +82,18 @@ test "a founder whose name is an address can be demoted and dismissed" with scen
 
     // Nobody has checked whose address this is, so it isn't let in.
     expect sue.put("{path}/crew/bo@north.example", `{"role": "vessel"}`).status() == 404
+  })
+}
+
+test "logging out ends just that token, and it stays ended after a restart" with scenarios {
+  with_server(() => {
+    first = as_user("ann").with_login(try_sign_up("ann"))
+    second = as_user("ann").with_login(anonymous().post("/login", credentials("ann")))
+    expect anonymous().post("/login", credentials("ann", "another password")).status() == 401
+    expect outcome_of(first.post("/logout", "")) == "done"
+
+    kill()
+    start([])
+    expect first.get("/projects").status() == 401 and second.get("/projects").status() == 200
   })
 }

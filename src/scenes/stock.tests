@@ -2,7 +2,7 @@
 import server/scenarios { kill, start }
 import ./helpers/bodies { arriving, boat_of }
 import ./helpers/scene { at_once, sign_up, with_server }
-import ./helpers/team { Team, create_project, new_team, team_laying }
+import ./helpers/team { Team, create_project, new_team, numbers_from, team_laying }
 
 test "a number is given to one section, and a delivery that repeats one adds nothing"
     with scenarios {
@@ -89,5 +89,19 @@ test "a list of sections goes on past those that were removed since its last pag
     from = team.sue.get("{team.path}/sections?limit=2").text_at("next").percent_encode()
     expect team.remove(2) == "done" and team.remove(3) == "done"
     expect team.sue.get("{team.path}/sections?from={from}").int_at("sections.0.number") == 4
+  })
+}
+
+test "a delivery has 1 to 5,000 numbers, of up to 15 digits" with scenarios {
+  with_server(() => {
+    (team, largest) = (team_laying(), 999_999_999_999_999)
+    refused: List<List<Int>> = [[9, -1], [9, largest + 1], [], numbers_from(1_000, 5_001)]
+    for numbers in refused { expect team.stock("plain", numbers).starts_with("400 ") }
+    expect team.by_type("in_port") == "8 8"
+
+    expect team.stock("plain", [largest]) == "done"
+    expect team.sue.get("{team.path}/sections/{largest}").json_at("number") == "999999999999999"
+    expect team.stock("plain", numbers_from(1_000, 5_000)) == "done"
+    expect team.by_type("in_port") == "5009 8"
   })
 }

@@ -2,7 +2,7 @@
 import tasks
 import server/scenarios { kill, start, wait }
 import ./helpers/bodies { arriving, boat_of, captain_of, tall_boat, trip_at }
-import ./helpers/replies { outcome_of, stacks, stop }
+import ./helpers/replies { labeled, outcome_of, stacks, stop }
 import ./helpers/scene { at, at_once, until, with_server }
 import ./helpers/team { delay, stocked_team, team_laying }
 
@@ -148,5 +148,45 @@ test "a boat can be put back at sea after some of its load has been lifted" with
     expect outcome_of(team.sue.post("{trip}/release", "")) == "done"
     expect team.status_of(trip) == "open" and team.sue.get(trip).text_at("arrives") == at("09:00")
     expect team.load_of(trip) == "[2@2 3@3]"
+  })
+}
+
+test "a lapsed trip can be claimed for a new time, and lapses again if it's released"
+    with scenarios {
+  with_server(() => {
+    team = team_laying()
+    trip = team.post_trip("09:00", boat_of(1, 2))
+    wait(until("09:02"))
+    expect team.status_of(trip) == "lapsed" and team.load_of(trip) == "[]"
+    expect stop(team.forecast()) == "1 12:00 plain no_trip"
+
+    team.contract("cal", boat_of(1, 2))
+    expect labeled(team.cal.post("{trip}/claim", arriving("11:00"))) == "[1@1 2@2]"
+    expect team.status_of(trip) == "claimed" and stop(team.forecast()) == "3 12:20 plain no_trip"
+
+    expect outcome_of(team.cal.post("{trip}/release", "")) == "done"
+    expect team.status_of(trip) == "lapsed" and team.sue.get(trip).text_at("arrives") == at("09:00")
+    expect team.load_of(trip) == "[]" and team.place_of(1) == "port"
+  })
+}
+
+test "trips for the same time keep the order of their posting, whichever is claimed"
+    with scenarios {
+  with_server(() => {
+    team = team_laying()
+    trips = [1, 2, 1].map(height => team.post_trip("10:00", boat_of(1, height)))
+    board = team.cal.get("{team.path}/trips")
+    expect board.int_at("trips.size") == 3
+    for i, trip in trips {
+      expect trip == "{team.path}/trips/{board.text_at("trips.{i}.id")}"
+    }
+
+    loads: List<Text> = ["[1@1]", "[2@2 3@3]", "[4@4]"]
+    expect trips.map(trip => team.load_of(trip)) == loads
+    expect team.take_on(:cal, trips[1]) == loads[1]
+    expect trips.map(trip => team.load_of(trip)) == loads
+
+    expect delay(team.sue, trips[0], "11:00") == "409 unclaimed"
+    expect outcome_of(team.sue.post("{trips[0]}/release", "")) == "409 unclaimed"
   })
 }

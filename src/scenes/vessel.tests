@@ -1,10 +1,10 @@
 // The vessel's reports, and the replacement needs that its rejections leave.
 import tasks
 import server/scenarios { wait }
-import ./helpers/bodies { arriving }
-import ./helpers/replies { stacks }
+import ./helpers/bodies { arriving, boat_of }
+import ./helpers/replies { outcome_of, stacks }
 import ./helpers/scene { with_server }
-import ./helpers/team { stocked_team }
+import ./helpers/team { stocked_team, team_laying }
 
 test "pipe goes from the top of a stack to the deck, and is laid in the line's order"
     with scenarios {
@@ -123,5 +123,50 @@ test "a section that's reported laid and rejected at once ends up as just one of
     needs = team.sue.get("{team.path}/replacements").int_at("replacements.size")
     expect (team.place_of(1), needs)
       == if outcomes[0] == "done" { ("laid", 0) } else { ("rejected", 1) }
+  })
+}
+
+test "once the line is finished, nothing more is laid or loaded, and a new need stays open"
+    with scenarios {
+  with_server(() => {
+    team = team_laying("plain anode")
+    expect team.set_spares([("plain", 1)]) == "done"
+    trip = team.post_trip("09:00", boat_of(1, 3))
+    expect team.take_on(:cal, trip) == "[1@1 2*@1 101@2]"
+    team.arrive(trip)
+    team.lift([1, 2])
+    expect team.report("lay", 1) == "done"
+    team.lift_and("lay", 101)
+    expect team.forecast().int_at("laid") == 2 and team.forecast().json_at("next") == "null"
+    expect team.all_stops() == ["none", "none", "none"]
+
+    expect team.report("lay", 2) == "409 finished" and team.place_of(2) == "deck"
+    expect team.report("reject", 2) == "done" and team.needs() == ["2 plain open"]
+
+    needless = team.post_trip("10:00", boat_of(1, 3))
+    expect team.load_of(needless) == "[]"
+    expect outcome_of(team.cal.post("{needless}/claim", arriving("10:00")))
+      == "409 nothing_to_carry"
+  })
+}
+
+test "needs are listed by their sections' numbers, a page at a time" with scenarios {
+  with_server(() => {
+    team = team_laying()
+    trip = team.post_trip("09:00", boat_of(3, 1))
+    expect team.take_on(:cal, trip) == "[1@1] [2@2] [3@3]"
+    team.arrive(trip)
+    for number in [3, 1, 2] { team.lift_and("reject", number) }
+
+    list = "{team.path}/replacements"
+    first = team.sue.get("{list}?limit=2")
+    expect first.int_at("replacements.size") == 2
+    expect [0, 1].map(i => first.int_at("replacements.{i}.rejected")) == [1, 2]
+
+    last = team.sue.get("{list}?limit=2&from={first.text_at("next").percent_encode()}")
+    expect last.int_at("replacements.size") == 1 and last.int_at("replacements.0.rejected") == 3
+    expect not last.body.contains(`"next"`)
+    expect [200, 0, 201].map(limit => team.sue.get("{list}?limit={limit}").status())
+      == [200, 400, 400]
   })
 }
