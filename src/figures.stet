@@ -4,7 +4,7 @@ import json { Json }
 import server/http { Request, Response, SignedIn }
 import server/verbs { Verbs }
 import ./access { Viewer }
-import ./projects
+import ./checks { check_not_far_off }
 import ./state { database, DeckSpace, Project, SecondsPerSection, SpareCounts, State }
 
 pub fn add_routes(edit router: http.Router<Text>) {
@@ -43,7 +43,7 @@ fn check_deck_suffices(state: State, viewer: Viewer, deck_space: DeckSpace) {
 fn change(caller: SignedIn<Text>, request: Request, project: Str, changes: Changes) -> Response {
   database.write(request, caller, (state, tx) => {
     viewer = access.writer_for(state, tx, project, :manage)
-    if changes.starts is some(starts) { projects.check_not_far_off(starts, tx.now) }
+    if changes.starts is some(starts) { check_not_far_off(starts, tx.now) }
     changed = changes.applied_to(viewer.project(state))
     check_deck_suffices(state, viewer, changed.deck_space)
     state.replace_project(project, changed)

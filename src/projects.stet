@@ -5,7 +5,9 @@ import server/http { Created, Request, Response, SignedIn }
 import server/private_rows { Private }
 import server/verbs { Verbs }
 import ./access { Founder }
+import ./checks { check_not_far_off, known_kind }
 import ./line { Name, Run, RunLength, SectionType }
+import ./paging { Paging }
 import ./state { database, CrewMember, DeckSpace, Project, SecondsPerSection }
 
 pub fn add_routes(edit router: http.Router<Text>) {
@@ -58,18 +60,6 @@ fn NewProject.to_project(self) -> Project {
   project
 }
 
-pub fn known_kind(project: Project, name: Str) -> line.Kind {
-  project.kind_named(name)
-    else fail error.bad_request("the project has no such type", code: "unknown_type")
-}
-
-// Keeps every time that's worked out from this one within the years that JSON can carry.
-pub fn check_not_far_off(time: Moment, now: Moment) {
-  ten_years = 24h * 3_653
-  is_near = now - ten_years <= time <= now + ten_years
-  error.check(is_near, "a time has to be within ten years of now", code: "far_off")
-}
-
 fn create(founder: Founder, request: Request, new: NewProject) -> Response {
   project = new.to_project()
   database.write(request, founder.caller, (state, tx) => {
@@ -109,9 +99,6 @@ fn show(caller: SignedIn<Text>, request: Request, project: Str) -> ProjectView {
     }
   })
 }
-
-pub type PageSize = Int where 1 <= it <= 200
-pub data Paging is http.Query { from: Text = "", limit: PageSize = 50 }
 
 data ProjectSummary is Json { id: Text, name: Text }
 data ProjectList is Json { projects: List<ProjectSummary>, next: Text? }

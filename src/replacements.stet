@@ -1,23 +1,13 @@
-// The needs that rejected sections leave.
+// The route that lists the needs which rejected sections leave.
 import json { Json }
 import server/http { Request, SignedIn }
-import server/private_rows { Private }
 import server/verbs { Verbs }
-import ./access { Viewer }
-import ./line { Kind }
-import ./projects { Paging }
-import ./state { database, Replacement, State }
+import ./access
+import ./paging { Paging }
+import ./state { database, Replacement }
 
 pub fn add_routes(edit router: http.Router<Text>) {
   router.read("GET /projects/:project/replacements", list)
-}
-
-// Records that a section which has just been laid stands in for a rejected one, if any is waiting.
-pub fn meet_oldest(edit state: State, viewer: Viewer, kind: Kind, laid: Int) {
-  oldest = state.oldest_open_need(viewer.project_id(), kind) else return
-  _ = state.replacements.update(oldest, row => {
-    row = Private(viewer.project_id(), Replacement { ..viewer.read(row), replaced_by: laid })
-  })
 }
 
 data NeedView { rejected: Int, kind: Text, rejected_at: Moment, replaced_by: Int? }

@@ -5,8 +5,8 @@ import server/http { Request, Response, SignedIn }
 import server/private_rows { Private }
 import server/verbs { Verbs }
 import ./access
+import ./checks { known_kind }
 import ./line { Kind, SpareCount }
-import ./projects
 import ./state { database, Project, SpareCounts }
 
 pub fn add_routes(edit router: http.Router<Text>) {
@@ -21,7 +21,7 @@ fn WantedList.to_counts(self, project: Project) -> SpareCounts {
   var counts = SpareCounts { by_kind: List.filled(project.types.size, SpareCount(0)) }
   var listed = Set<Kind>()
   for wanted in @spares {
-    kind = projects.known_kind(project, wanted.kind)
+    kind = known_kind(project, wanted.kind)
     error.check(not listed.has(kind), "a type is listed twice", code: "duplicate_type")
     listed.add(kind)
     counts.by_kind[kind] = wanted.count

@@ -5,8 +5,9 @@ import server/http { Request, Response, SignedIn }
 import server/private_rows { Private }
 import server/verbs { Verbs }
 import ./access
+import ./checks { known_kind }
 import ./line { Kind, Name, Number }
-import ./projects { Paging }
+import ./paging { Paging }
 import ./state { database, Project, Section, State }
 
 pub fn add_routes(edit router: http.Router<Text>) {
@@ -27,7 +28,7 @@ Delivery is Json { kind as "type" }
 fn receive(caller: SignedIn<Text>, request: Request, project: Str, delivery: Delivery) -> Response {
   database.write(request, caller, (state, tx) => {
     viewer = access.writer_for(state, tx, project, :manage)
-    kind = projects.known_kind(viewer.project(state), delivery.kind)
+    kind = known_kind(viewer.project(state), delivery.kind)
     add_to_port(edit state, project, kind, delivery.numbers)
     http.empty(204)
   })
@@ -59,7 +60,7 @@ fn remove(caller: SignedIn<Text>, request: Request, project: Str, number: Int) -
   })
 }
 
-pub data SectionView {
+data SectionView {
   number: Int,
   kind: Text,
   place: Text,
@@ -68,9 +69,9 @@ pub data SectionView {
   spare: Bool?,  // true or left out
 }
 
-pub SectionView is Json { kind as "type" }
+SectionView is Json { kind as "type" }
 
-pub fn view(project: Project, number: Int, section: Section) -> SectionView {
+fn view(project: Project, number: Int, section: Section) -> SectionView {
   shown = SectionView {
     number,
     kind: project.types[section.kind].name,

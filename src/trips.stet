@@ -4,10 +4,10 @@ import json { Json }
 import server/http { Created, Request, Response, SignedIn }
 import server/verbs { Verbs }
 import ./access { Viewer }
+import ./checks { check_at_sea, check_not_far_off, sailing_of }
 import ./load { Boat, Cargo, Load }
 import ./outlook
 import ./plan { Offer }
-import ./projects
 import ./sailings
 import ./state { database, Project, Sailing, State, Trip, TripStatus }
 
@@ -191,7 +191,7 @@ fn show(caller: SignedIn<Text>, request: Request, project: Str, trip: Str) -> Tr
 
 fn check_arrival(arrives: Moment, now: Moment) {
   error.check(arrives > now, "an arrival time has to be in the future", code: "in_the_past")
-  projects.check_not_far_off(arrives, now)
+  check_not_far_off(arrives, now)
 }
 
 data NewTrip is Json { arrives: Moment, boat: Boat }
@@ -213,16 +213,6 @@ fn post(caller: SignedIn<Text>, request: Request, project: Str, new: NewTrip) ->
 fn check_unclaimed(trip: Trip) {
   if trip.sailing is not none {
     fail error.conflict("the trip has been claimed", code: "claimed")
-  }
-}
-
-pub fn sailing_of(trip: Trip) -> Sailing {
-  trip.sailing else fail error.conflict("the trip hasn't been claimed", code: "unclaimed")
-}
-
-pub fn check_at_sea(sailing: Sailing) {
-  if sailing.is_alongside {
-    fail error.conflict("the boat has already arrived", code: "alongside")
   }
 }
 

@@ -4,11 +4,10 @@ import server/http { Request, Response, SignedIn }
 import server/private_rows { Private }
 import server/verbs { Verbs }
 import ./access { Viewer }
-import ./line
-import ./replacements
+import ./checks { check_at_sea, sailing_of }
+import ./line { Kind }
 import ./sailings
 import ./state { database, Progress, Replacement, Section, State, Trip }
-import ./trips
 
 pub fn add_routes(edit router: http.Router<Text>) {
   router.write("POST /projects/:project/trips/:trip/arrive", arrive)
@@ -22,8 +21,8 @@ fn arrive(caller: SignedIn<Text>, request: Request, project: Str, trip: Str) -> 
   database.write(request, caller, (state, tx) => {
     viewer = access.writer_for(state, tx, project, :handle_pipe)
     found = viewer.trip(state, trip)
-    var sailing = trips.sailing_of(found)
-    trips.check_at_sea(sailing)
+    var sailing = sailing_of(found)
+    check_at_sea(sailing)
     sailing.is_alongside = true
     sailing.arrives = tx.now
     viewer.save_trip(edit state, trip, Trip { ..found, sailing })
@@ -75,10 +74,18 @@ fn lay(caller: SignedIn<Text>, request: Request, project: Str, number: Int) -> R
       fail error.conflict("position {position} takes another type", code: "wrong_type")
     }
 
-    replacements.meet_oldest(edit state, viewer, section.kind, number)
+    meet_oldest_need(edit state, viewer, section.kind, number)
     viewer.move_section(edit state, number, :laid(position))
     state.progress.put(project, Private(project, Progress { laid: position, last_laid_at: tx.now }))
     http.empty(204)
+  })
+}
+
+// Records that a section which has just been laid stands in for a rejected one, if any is waiting.
+fn meet_oldest_need(edit state: State, viewer: Viewer, kind: Kind, laid: Int) {
+  oldest = state.oldest_open_need(viewer.project_id(), kind) else return
+  _ = state.replacements.update(oldest, row => {
+    row = Private(viewer.project_id(), Replacement { ..viewer.read(row), replaced_by: laid })
   })
 }
 
