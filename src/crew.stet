@@ -50,10 +50,8 @@ fn list(caller: SignedIn<Text>, request: Request, project: Str) -> CrewList {
 }
 
 // A load was built for its captain's boat, so the contract stands until that trip is over.
-fn check_ashore(state: State, project: Str, member: Str) {
-  if state.is_sailing(project, member) {
-    fail error.conflict("that captain has a claimed trip", code: "has_trip")
-  }
+fn has_trip() -> error.Error {
+  error.conflict("that captain has a claimed trip", code: "has_trip")
 }
 
 // An older account may be named by an address that isn't its own, so it's found only if it's in the
@@ -78,7 +76,7 @@ fn appoint(
     viewer = access.writer_for(state, tx, project, :manage)
     account = account_named(state, tx, project, name)
     viewer.check_is_not(account.id)
-    check_ashore(state, project, account.id)
+    if state.trip_claimed_by(project, account.id) is not none { fail has_trip() }
     member = CrewMember { name: account.name, role: appointment.to_role() }
     state.crew.put((project, account.id), Private(project, member))
     http.json_of(200, view(member))
@@ -99,11 +97,11 @@ fn dismiss(
     viewer = access.writer_for(state, tx, project, :manage)
     account = account_named(state, tx, project, name)
     viewer.check_is_not(account.id)
-    if dismissal.release.has("true") and state.trip_claimed_by(project, account.id) is some(trip) {
+    if state.trip_claimed_by(project, account.id) is some(trip) {
+      if not dismissal.release.has("true") { fail has_trip() }
       sailings.release(edit state, viewer, trip)
     }
 
-    check_ashore(state, project, account.id)
     _ = viewer.crew_member(state, account.id)
     state.crew.remove((project, account.id))
     http.empty(204)

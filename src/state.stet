@@ -170,16 +170,13 @@ pub fn State.replace_project(edit self, id: Str, project: Project) {
   @projects.put(id, Private(id, project))
 }
 
-pub fn State.is_sailing(self, project: Str, member: Str) -> Bool {
-  claim if not result {
-    every trip: Text { @sailing_at(project, trip)?.captain != member }
+// The id of the trip that a member has claimed, whether their boat is at sea or alongside.
+pub fn State.trip_claimed_by(self, project: Str, member: Str) -> Text? {
+  claim every trip: Text {
+    if @sailing_at(project, trip)?.captain == member { result == trip }
   }
 
-  @trips.count_by(it => it.captain, (project, member)) > 0
-}
-
-pub fn State.trip_claimed_by(self, project: Str, member: Str) -> Text? {
-  @trips.all_with_key(it => it.captain, (project, member)).keys().first().map(key => key.1)
+  @trips.find(it => it.captain, (project, member)).map((((_, trip), _)) => trip)
 }
 
 // Counts the sections in a kind of place, such as on any boat.
@@ -317,7 +314,7 @@ pub State is saved_state.Stored {
     loads_are_true =
       touched.all(((project, trip)) => after.load_is_true(private_rows.read_as(project), trip))
     boats_are_unchanged = crew.all_changes(before.crew, ((project, member), _, _) => {
-      not after.is_sailing(project, member)
+      after.trip_claimed_by(project, member) is none
     })
 
     tx.guard_rule(

@@ -242,7 +242,7 @@ fn claim_trip(
     posted = viewer.trip(state, trip)
     check_unclaimed(posted)
     check_arrival(arrival.arrives, tx.now)
-    if state.is_sailing(project, tx.user_id) {
+    if state.trip_claimed_by(project, tx.user_id) is not none {
       fail error.conflict("your boat already has a load", code: "has_trip")
     }
 
