@@ -3,7 +3,7 @@ import json { Json }
 import server/http { Request, SignedIn }
 import server/verbs { Verbs }
 import ./access { Viewer }
-import ./line { Kind }
+import ./line { Kind, Number }
 import ./outlook { Outlook }
 import ./plan { Stop }
 import ./state { database, State }
@@ -42,12 +42,12 @@ NextView is Json { kind as "type" }
 data TypeView {
   kind: Text,
   to_lay: Int,
-  on_deck: List<Int>,
+  on_deck: List<Number>,
   on_boats: Int,
   in_port: Int,
   open_replacements: Int,
   spares_wanted: Int,
-  spares_on_deck: List<Int>,
+  spares_on_deck: List<Number>,
   spares_on_boats: Int,
 }
 
@@ -127,16 +127,15 @@ fn stop_view(ahead: Outlook, stop: Stop, overdue_trips: [Text]) -> StopView {
 
 fn type_view(state: State, viewer: Viewer, ahead: Outlook, kind: Kind) -> TypeView {
   project = viewer.project_id()
-  spares_on_deck = state.sections.all_with_key(it => it.spare, (project, "deck", kind))
   TypeView {
     kind: ahead.project.types[kind].name,
     to_lay: ahead.situation.to_lay.count(each => each == kind),
-    on_deck: outlook.numbers_in(state, viewer, :deck, kind).map(number => Int(number)),
-    on_boats: state.sections.count_by(it => it.place, (project, "boat", kind)),
+    on_deck: state.numbers_in(project, :deck, kind),
+    on_boats: state.count_type_in(project, :boat, kind),
     in_port: ahead.situation.port[kind].size,
     open_replacements: state.replacements.all_by(it => it.open).under((project, kind)).count(),
     spares_wanted: ahead.situation.spares_wanted[kind],
-    spares_on_deck: spares_on_deck.keys().map(((_, number)) => number),
-    spares_on_boats: state.sections.count_by(it => it.spare, (project, "boat", kind)),
+    spares_on_deck: state.spare_numbers_in(project, :deck, kind),
+    spares_on_boats: state.count_spares_in(project, :boat, kind),
   }
 }

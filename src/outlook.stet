@@ -1,10 +1,10 @@
 // Gathers what the planner needs from a project's rows. Unclaimed loads are never stored. They're
 // planned again from these rows whenever someone looks, so they follow every report at once.
 import ./access { Viewer }
-import ./line { Kind, Number }
+import ./line { Kind }
 import ./load { Cargo, Load }
 import ./plan { Offer, Situation, Voyage }
-import ./state { Place, Project, Section, State, Trip }
+import ./state { Project, State, Trip }
 
 pub data Outlook {
   project: Project,
@@ -29,14 +29,13 @@ pub fn of(state: State, viewer: Viewer, now: Moment) -> Outlook {
   laid = viewer.laid(state)
   pace = 1s * project.seconds_per_section
   ready = viewer.last_laid_at(state).map(last => last + pace) else project.starts
-  on_deck = state.sections
-    .all_by(it => it.place)
-    .under((viewer.project_id(), "deck"))
-    .values()
-    .map(row => viewer.read(row))
+  on_deck = state.rows_in(viewer.project_id(), :deck).map(row => viewer.read(row))
   situation = Situation {
     weights: project.types.map(each => each.weight_kg),
-    port: List.filled_by(project.types.size, kind => numbers_in(state, viewer, :port, Kind(kind))),
+    port: List.filled_by(
+      project.types.size,
+      kind => state.numbers_in(viewer.project_id(), :port, Kind(kind)),
+    ),
     deck: on_deck.filter(each => not each.is_spare).map(each => each.kind),
     spares_on_deck: on_deck.filter(each => each.is_spare).map(each => each.kind),
     spares_wanted: viewer.spares_wanted(state),
@@ -78,17 +77,4 @@ pub fn Outlook.load_for(self, wanted: Offer) -> Load {
   planned = plan.make(@situation, offers).unclaimed
   planned.first_where(voyage => voyage.trip == wanted.trip)?.load
     else panic("an offer wasn't planned")
-}
-
-// Lowest first.
-pub fn numbers_in(state: State, viewer: Viewer, place: Place, kind: Kind) -> List<Number> {
-  require place is :port | :deck
-  claim every number in result { state.is_at(viewer.project_id(), number, kind, place) }
-
-  claim every later in 0..result.size {
-    every i in 0..later { result[i] < result[later] }
-  }
-
-  rows = state.sections.all_with_key(it => it.place, (viewer.project_id(), place.name(), kind))
-  rows.keys().map(((_, number)) => Number(number))
 }

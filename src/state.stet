@@ -5,7 +5,7 @@ import server/private_rows { Private, Reader }
 import server/saved_state { Tx }
 import server/store
 import ./access { Founder }
-import ./line { Kind, Name, Run, SectionType, SpareCount }
+import ./line { Kind, Name, Number, Run, SectionType, SpareCount }
 import ./load { Boat, Cargo, Load }
 
 pub type DeckSpace = Int where 1 <= it <= 1_000
@@ -46,13 +46,16 @@ pub CrewIndexes is store.Indexes<(Text, Text), Private<CrewMember>> {
 
 pub type Place = port | boat(trip: Text) | deck | laid(position: Int) | rejected
 
-pub fn Place.name(self) -> Str {
+// A place without its trip or position, which is how sections are counted and shown.
+pub type Area = port | boat | deck | laid | rejected
+
+pub fn Place.area(self) -> Area {
   match self {
-    :port => "port"
-    :boat(_) => "boat"
-    :deck => "deck"
-    :laid(_) => "laid"
-    :rejected => "rejected"
+    :port => :port
+    :boat(_) => :boat
+    :deck => :deck
+    :laid(_) => :laid
+    :rejected => :rejected
   }
 }
 
@@ -66,8 +69,9 @@ table is_possible_move(from: Place, to: Place) -> Bool {
 pub type SectionKey = (Text, Int)  // project and number
 pub data Section { kind: Kind, place: Place, is_spare: Bool = false }
 
+// A key can't hold a variant, so these have an area's name. The methods of State take the Area.
 pub data SectionIndexes {
-  place: store.Index<(Text, Text, Int)>,  // project, place and type
+  place: store.Index<(Text, Text, Int)>,  // project, area and type
   trip: store.Index<(Text, Text)>,        // project and trip
   spare: store.Index<(Text, Text, Int)>,  // as `place`, but of the spares alone
 }
@@ -75,9 +79,9 @@ pub data SectionIndexes {
 pub SectionIndexes is store.Indexes<SectionKey, Private<Section>> {
   fn add_keys(edit self, key: SectionKey, row: Private<Section>) {
     section = row.read_for_index(@place)
-    @place.add((key.0, section.place.name(), section.kind))
+    @place.add((key.0, section.place.area().name, section.kind))
     if section.place is :boat(trip) { @trip.add((key.0, trip)) }
-    if section.is_spare { @spare.add((key.0, section.place.name(), section.kind)) }
+    if section.is_spare { @spare.add((key.0, section.place.area().name, section.kind)) }
   }
 }
 
@@ -179,24 +183,56 @@ pub fn State.trip_claimed_by(self, project: Str, member: Str) -> Text? {
   @trips.find(it => it.captain, (project, member)).map((((_, trip), _)) => trip)
 }
 
-// Counts the sections in a kind of place, such as on any boat.
-pub fn State.count_in(self, project: Str, place: Place) -> Int {
-  claim result == range_list(0, line.max_types).sum(kind => @count_of(project, place, kind))
+// Counts the sections of every type.
+pub fn State.count_in(self, project: Str, area: Area) -> Int {
+  claim result == range_list(0, line.max_types).sum(kind => @count_of(project, area, kind))
 
   var count = 0
   for kind in 0..line.max_types {
-    invariant count == range_list(0, kind).sum(each => @count_of(project, place, each))
+    invariant count == range_list(0, kind).sum(each => @count_of(project, area, each))
 
-    count += @sections.count_by(it => it.place, (project, place.name(), kind))
+    count += @count_type_in(project, area, kind)
   }
 
   count
 }
 
+pub fn State.count_type_in(self, project: Str, area: Area, kind: Kind) -> Int {
+  @sections.count_by(it => it.place, (project, area.name, kind))
+}
+
+pub fn State.count_spares_in(self, project: Str, area: Area, kind: Kind) -> Int {
+  @sections.count_by(it => it.spare, (project, area.name, kind))
+}
+
+pub fn State.rows_in(self, project: Str, area: Area) -> List<Private<Section>> {
+  @sections.all_by(it => it.place).under((project, area.name)).values()
+}
+
+// Lowest first. So is `spare_numbers_in`.
+pub fn State.numbers_in(self, project: Str, area: Area, kind: Kind) -> List<Number> {
+  claim every number in result {
+    @section_at(project, number) is some(found)
+      and found.kind == kind
+      and found.place.area() == area
+  }
+
+  claim every later in 0..result.size {
+    every i in 0..later { result[i] < result[later] }
+  }
+
+  rows = @sections.all_with_key(it => it.place, (project, area.name, kind))
+  rows.keys().map(((_, number)) => Number(number))
+}
+
+pub fn State.spare_numbers_in(self, project: Str, area: Area, kind: Kind) -> List<Number> {
+  rows = @sections.all_with_key(it => it.spare, (project, area.name, kind))
+  rows.keys().map(((_, number)) => Number(number))
+}
+
 // Counts a type's spares on deck and on claimed boats.
 fn State.spares_held(self, project: Str, kind: Kind) -> Int {
-  @sections.count_by(it => it.spare, (project, "deck", kind))
-    + @sections.count_by(it => it.spare, (project, "boat", kind))
+  @count_spares_in(project, :deck, kind) + @count_spares_in(project, :boat, kind)
 }
 
 // The key of the need that has waited longest for a section of this type.
@@ -331,7 +367,7 @@ pub State is saved_state.Stored {
     })
 
     laid_adds_up = progress.all_changes(before.progress, (project, _, _) => {
-      after.laid(private_rows.read_as(project)) == after.count_in(project, :laid(0))
+      after.laid(private_rows.read_as(project)) == after.count_in(project, :laid)
     })
 
     tx.guard_rule(

@@ -35,8 +35,8 @@ spec fn State.has_open_need(self, key: SectionKey, kind: Kind) -> Bool {
     and need.replaced_by is none
 }
 
-pub spec fn State.count_of(self, project: Text, place: Place, kind: Int) -> Int {
-  min(@sections.rows_with(it => it.place, (project, place.name(), kind)).size(), 1 << 50)
+pub spec fn State.count_of(self, project: Text, area: Area, kind: Int) -> Int {
+  min(@sections.rows_with(it => it.place, (project, area.name, kind)).size(), 1 << 50)
 }
 
 // Whether cargo is a section in port, listed with its real type and weight, for a position that

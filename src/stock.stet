@@ -8,7 +8,7 @@ import ./access
 import ./checks { known_kind }
 import ./line { Kind, Name, Number }
 import ./paging { Paging }
-import ./state { database, Project, Section, State }
+import ./state { database, Area, Project, Section, State }
 
 pub fn add_routes(edit router: http.Router<Text>) {
   router.with(http.Options { max_body: 256 << 10 }, group => {
@@ -63,7 +63,7 @@ fn remove(caller: SignedIn<Text>, request: Request, project: Str, number: Int) -
 data SectionView {
   number: Int,
   kind: Text,
-  place: Text,
+  place: Area,
   trip: Text? = none,
   position: Int? = none,
   spare: Bool?,  // true or left out
@@ -75,7 +75,7 @@ fn view(project: Project, number: Int, section: Section) -> SectionView {
   shown = SectionView {
     number,
     kind: project.types[section.kind].name,
-    place: section.place.name(),
+    place: section.place.area(),
     spare: if section.is_spare { true } else { none },
   }
 
