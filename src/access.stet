@@ -7,7 +7,7 @@ import server/private_rows { Private, Reader }
 import server/saved_state { Tx }
 import server/verbs
 import ./founder_key { FounderKey }
-import ./line { SpareCount }
+import ./line { SpareCounts }
 import ./load { Boat }
 import ./state { database, CrewMember, Place, Project, Role, Sailing, Section, State, Trip }
 
@@ -134,7 +134,7 @@ pub fn Viewer.last_laid_at(self, state: State) -> Moment? {
   state.progress_of(@reader)?.last_laid_at
 }
 
-pub fn Viewer.spares_wanted(self, state: State) -> List<SpareCount> { state.spares_wanted(@reader) }
+pub fn Viewer.spares_wanted(self, state: State) -> SpareCounts { state.spares_wanted(@reader) }
 
 pub fn Viewer.section(self, state: State, number: Int) -> Section {
   @read(error.found(state.sections.get((@project_id(), number))))

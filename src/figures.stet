@@ -5,7 +5,7 @@ import server/http { Request, Response, SignedIn }
 import server/verbs { Verbs }
 import ./access { Viewer }
 import ./checks { check_not_far_off }
-import ./state { database, DeckSpace, Project, SecondsPerSection, SpareCounts, State }
+import ./state { database, DeckSpace, Project, SecondsPerSection, State }
 
 pub fn add_routes(edit router: http.Router<Text>) {
   router.write("PATCH /projects/:project", change)
@@ -30,8 +30,7 @@ fn check_deck_suffices(state: State, viewer: Viewer, deck_space: DeckSpace) {
     fail error.conflict("more sections than that are on deck", code: "deck_full")
   }
 
-  counts = SpareCounts { by_kind: viewer.spares_wanted(state) }
-  if not counts.leave_room_on(deck_space) {
+  if not viewer.spares_wanted(state).leave_room_on(deck_space) {
     fail error.conflict(
       "the spares have to total less than the deck's space",
       code: "too_many_spares",

@@ -134,7 +134,7 @@ fn type_view(state: State, viewer: Viewer, ahead: Outlook, kind: Kind) -> TypeVi
     on_boats: state.count_type_in(project, :boat, kind),
     in_port: ahead.situation.port[kind].size,
     open_replacements: state.replacements.all_by(it => it.open).under((project, kind)).count(),
-    spares_wanted: ahead.situation.spares_wanted[kind],
+    spares_wanted: ahead.situation.spares_wanted.by_kind[kind],
     spares_on_deck: state.spare_numbers_in(project, :deck, kind),
     spares_on_boats: state.count_spares_in(project, :boat, kind),
   }

@@ -16,6 +16,20 @@ pub type Number = Int where 0 <= it <= 999_999_999_999_999
 // How many spares of a type to keep on deck.
 pub type SpareCount = Int where it >= 0
 
+// How many spares of each of a project's types its superintendent wants on deck.
+pub data SpareCounts { by_kind: List<SpareCount> }
+
+pub fn no_spares(type_count: Size) -> SpareCounts {
+  SpareCounts { by_kind: List.filled(type_count, SpareCount(0)) }
+}
+
+// Whether a deck that had them all would still have room for the section that's to be laid.
+pub fn SpareCounts.leave_room_on(self, deck_space: Int) -> Bool {
+  claim result == (@by_kind.sum() < deck_space)
+
+  @by_kind.sum(count => i128(count)) < deck_space
+}
+
 // A stretch of the line that is all of one type.
 pub type RunLength = Int where 1 <= it <= max_sections
 pub data Run { kind: Kind, count: RunLength }

@@ -16,7 +16,7 @@
 // A boat counts only once it has arrived, and a section on it only if the deck has room for that
 // section and all that lie on top of it. If none has one, the work stops until another boat comes.
 // If no boat helps, the rehearsal ends, since nothing beyond that position can be laid.
-import ./line { Kilograms, Kind, Number, SpareCount }
+import ./line { Kilograms, Kind, Number, SpareCounts }
 import ./load { Boat, Cargo, Load }
 
 // A trip with its load. The load of an unclaimed trip starts empty.
@@ -27,7 +27,7 @@ pub data Situation {
   port: List<List<Number>>,  // by type, in the order that they're shipped
   deck: List<Kind>,          // apart from spares
   spares_on_deck: List<Kind>,
-  spares_wanted: List<SpareCount>,  // by type
+  spares_wanted: SpareCounts,
   deck_space: Int,
   to_lay: List<Kind>,
   next_position: Int,
@@ -144,7 +144,7 @@ pub spec fn spares_loaded(voyages: [Voyage], kind: Int) -> Int {
 // allowed.
 pub spec fn Situation.allows_spares(self, kind: Int, more: Int) -> Bool {
   held = @spares_on_deck.count(each => each == kind) + spares_loaded(@claimed, kind)
-  more == 0 or held + more <= (@spares_wanted.get(kind) else 0)
+  more == 0 or held + more <= (@spares_wanted.by_kind.get(kind) else 0)
 }
 
 spec fn are_for(voyages: [Voyage], offers: [Offer]) -> Bool {
@@ -265,9 +265,9 @@ fn Situation.missing_spares(self, afloat: [Kind]) -> List<Int> {
 
   claim every kind, missing in result { missing >= 0 and @allows_spares(kind, missing) }
 
-  List.filled_by(@spares_wanted.size, kind => {
+  List.filled_by(@spares_wanted.by_kind.size, kind => {
     held = @spares_on_deck.count(each => each == kind) + afloat.count(each => each == kind)
-    max(@spares_wanted[kind] - held, 0)
+    max(@spares_wanted.by_kind[kind] - held, 0)
   })
 }
 

@@ -24,7 +24,7 @@ fn situation(
     port: [List.filled_by(a, i => Number(100 + i)), List.filled_by(b, i => Number(200 + i))],
     deck: kinds(deck.bytes.filter(letter => not is_capital(letter))),
     spares_on_deck: kinds(deck.bytes.filter(is_capital)),
-    spares_wanted: [wanted.count("A"), wanted.count("B")],
+    spares_wanted: SpareCounts { by_kind: [wanted.count("A"), wanted.count("B")] },
     deck_space,
     to_lay: kinds(letters),
     next_position: 1,
@@ -285,7 +285,7 @@ test "each spare goes with its position's own section, and none is past its coun
     for spare in listed.filter(cargo => cargo.is_spare) {
       expect listed.any(own => own.position == spare.position and not own.is_spare)
       held.push(spare.kind)
-      expect held.count(kind => kind == spare.kind) <= given.spares_wanted[spare.kind]
+      expect held.count(kind => kind == spare.kind) <= given.spares_wanted.by_kind[spare.kind]
     }
   }
 }

@@ -6,8 +6,8 @@ import server/private_rows { Private }
 import server/verbs { Verbs }
 import ./access
 import ./checks { known_kind }
-import ./line { Kind, SpareCount }
-import ./state { database, Project, SpareCounts }
+import ./line { Kind, SpareCount, SpareCounts }
+import ./state { database, Project }
 
 pub fn add_routes(edit router: http.Router<Text>) {
   router.write("PUT /projects/:project/spares", set)
@@ -18,7 +18,7 @@ Wanted is Json { kind as "type" }
 data WantedList is Json { spares: List<Wanted> }
 
 fn WantedList.to_counts(self, project: Project) -> SpareCounts {
-  var counts = SpareCounts { by_kind: List.filled(project.types.size, SpareCount(0)) }
+  var counts = line.no_spares(project.types.size)
   var listed = Set<Kind>()
   for wanted in @spares {
     kind = known_kind(project, wanted.kind)

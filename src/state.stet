@@ -5,7 +5,7 @@ import server/private_rows { Private, Reader }
 import server/saved_state { Tx }
 import server/store
 import ./access { Founder }
-import ./line { Kind, Name, Number, Run, SectionType, SpareCount }
+import ./line { Kind, Name, Number, Run, SectionType, SpareCounts }
 import ./load { Boat, Cargo, Load }
 
 pub type DeckSpace = Int where 1 <= it <= 1_000
@@ -23,16 +23,6 @@ pub data Project {
 
 pub fn Project.kind_named(self, name: Str) -> Kind? {
   Kind.of(try @types.find_where(each => each.name == name))
-}
-
-// How many spares of each of a project's types its superintendent wants on deck.
-pub data SpareCounts { by_kind: List<SpareCount> }
-
-// Whether a deck that had them all would still have room for the section that's to be laid.
-pub fn SpareCounts.leave_room_on(self, deck_space: DeckSpace) -> Bool {
-  claim result == (@by_kind.sum() < deck_space)
-
-  @by_kind.sum(count => i128(count)) < deck_space
 }
 
 pub type Role = superintendent | vessel | captain(Boat)
@@ -411,7 +401,7 @@ pub State is saved_state.Stored {
       reader = private_rows.read_as(project)
       some(Section { kind, is_spare: true, .. }) = new_row?.read(reader) else return true
       old_row?.read(reader)?.is_spare == true
-        or after.spares_held(project, kind) <= after.spares_wanted(reader)[kind]
+        or after.spares_held(project, kind) <= after.spares_wanted(reader).by_kind[kind]
     })
 
     tx.guard_rule("no new spare takes its type past its count", spares_are_wanted)
@@ -563,10 +553,8 @@ pub fn State.progress_of(self, reader: Reader) -> Progress? {
 
 pub fn State.laid(self, reader: Reader) -> Size { @progress_of(reader)?.laid else 0 }
 
-// By type.
-pub fn State.spares_wanted(self, reader: Reader) -> List<SpareCount> {
-  @spare_counts.get(reader.owner)?.read(reader)?.by_kind
-    else List.filled(@project(reader).types.size, SpareCount(0))
+pub fn State.spares_wanted(self, reader: Reader) -> SpareCounts {
+  @spare_counts.get(reader.owner)?.read(reader) else line.no_spares(@project(reader).types.size)
 }
 
 fn State.sailing(self, reader: Reader, trip: Str) -> Sailing? {

@@ -100,7 +100,7 @@ test "projects and crews have quotas" {
     .contains("full")
 }
 
-fn put_counts(edit state: State, by_kind: List<SpareCount>) {
+fn put_counts(edit state: State, by_kind: List<line.SpareCount>) {
   state.spare_counts.put("p", Private("p", SpareCounts { by_kind }))
 }
 
