@@ -33,8 +33,8 @@ data NextView {
   position: Int,
   kind: Text,
   needed_at: Moment,
-  lift: List<Int>,
-  lift_spares: List<Int>,
+  lift: List<Number>,
+  lift_spares: List<Number>,
 }
 
 NextView is Json { kind as "type" }
@@ -73,7 +73,7 @@ fn show(caller: SignedIn<Text>, request: Request, project: Str) -> Forecast {
     viewer = access.viewer_for(state, caller, project, :see_pipe)
     ahead = outlook.of(state, viewer, now)
     as_posted = plan.make(ahead.situation, ahead.offers)
-    as_claimed = plan.make(ahead.situation, [])
+    if_nobody_claims = plan.make(ahead.situation, [])
     overdue_trips =
       ahead.trips.filter(((_, trip)) => trip.status(now) is :overdue).map(each => each.0)
     stop_without_overdue = if overdue_trips.is_empty() {
@@ -88,15 +88,15 @@ fn show(caller: SignedIn<Text>, request: Request, project: Str) -> Forecast {
       position: ahead.situation.next_position,
       kind: ahead.project.types[kind].name,
       needed_at: ahead.situation.next_needed,
-      lift: as_posted.next_lifts.map(number => Int(number)),
-      lift_spares: as_posted.next_spare_lifts.map(number => Int(number)),
+      lift: as_posted.advice.lifts,
+      lift_spares: as_posted.advice.spare_lifts,
     })
 
     Forecast {
       laid: viewer.laid(state),
       next,
       first_stop: as_posted.first_stop.map(stop => stop_view(ahead, stop, overdue_trips)),
-      first_stop_if_nobody_claims: as_claimed.first_stop.map(
+      first_stop_if_nobody_claims: if_nobody_claims.first_stop.map(
         stop => stop_view(ahead, stop, overdue_trips)
       ),
       first_stop_without_overdue: stop_without_overdue.map(

@@ -52,14 +52,16 @@ pub type Cause =
 
 pub data Stop { at: Moment, position: Int, kind: Kind, cause: Cause }
 
+// What the vessel should lift from the claimed boats before its next lay.
+pub data Advice {
+  lifts: List<Number> = [],        // top first, to get the section that's needed
+  spare_lifts: List<Number> = [],  // after those
+}
+
 pub data Plan {
   unclaimed: List<Voyage>,  // in the order of the offers
   first_stop: Stop?,
-  // The sections to lift from a claimed boat, top first, to get the one that's needed next. If an
-  // unclaimed trip is to bring that one, there's nothing to lift yet, and no spares either.
-  next_lifts: List<Number>,
-  // The spares to lift after those, and before the lay.
-  next_spare_lifts: List<Number>,
+  advice: Advice,
 }
 
 // The lists count sections by type.
@@ -93,9 +95,20 @@ type Rehearsal {
   time: Moment,
 }
 
-// A section that's ready to be laid. If it came from a claimed boat, it's the last of `lifts`. If
-// it came from the port, `offer` says which of the unclaimed trips took it.
-data Supply { trip: Text = "", lifts: List<Number> = [], offer: Size? = none }
+// Where the section that's ready to be laid came from.
+type Supply =
+  | deck
+  | claimed_boat(trip: Text, lifts: List<Number>)  // It's the last of the lifts.
+  | port(offer: Size)                              // by this one of the unclaimed trips
+
+fn Supply.advice(self, spare_lifts: List<Number>) -> Advice {
+  match self {
+    :deck => Advice { spare_lifts }
+    :claimed_boat(_, lifts) => Advice { lifts, spare_lifts }
+    // An open trip is to bring the section, and any lift before it's claimed could change its load.
+    :port(_) => Advice {}
+  }
+}
 
 // Whether this is a section in port, listed with its type's weight, and labeled with a position
 // that is still to be laid and takes its type.
@@ -190,7 +203,7 @@ pub fn make(situation: Situation, offers: [Offer]) -> Plan {
   }
 
   var rehearsal = Rehearsal(situation, offers)
-  var first_stop: Stop? = none, next_lifts = List<Number>(), next_spare_lifts = List<Number>()
+  var first_stop: Stop? = none, advice = Advice {}
   for done, kind in situation.to_lay {
     invariant if situation.has_distinct_stock() { rehearsal.has_no_repeats(situation) }
     invariant rehearsal.keeps_to_counts(situation)
@@ -204,25 +217,18 @@ pub fn make(situation: Situation, offers: [Offer]) -> Plan {
     }
 
     if rehearsal.time > needed and first_stop is none {
-      first_stop = Stop {
-        at: needed,
-        position,
-        kind,
-        cause: :late_boat(supply.trip, rehearsal.time),
-      }
+      cause = Cause.late_boat(rehearsal.awaited_trip(supply), rehearsal.time)
+      first_stop = Stop { at: needed, position, kind, cause }
     }
 
     spare_lifts = rehearsal.lift_spares(position)
-    if supply.offer is some(offer) { rehearsal.ship_spares(situation, kind, position, offer) }
-    if done == 0 and supply.offer is none {
-      next_lifts = supply.lifts
-      next_spare_lifts = spare_lifts
-    }
+    if supply is :port(offer) { rehearsal.ship_spares(situation, kind, position, offer) }
+    if position == situation.next_position { advice = supply.advice(spare_lifts) }
 
     rehearsal.time += situation.pace
   }
 
-  Plan { unclaimed: rehearsal.unclaimed, first_stop, next_lifts, next_spare_lifts }
+  Plan { unclaimed: rehearsal.unclaimed, first_stop, advice }
 }
 
 fn Rehearsal.new(situation: Situation, offers: [Offer]) -> Rehearsal {
@@ -296,6 +302,16 @@ fn Rehearsal.wait_for(edit self, situation: Situation, kind: Kind, position: Int
   }
 }
 
+// The trip that ended a wait for this section.
+fn Rehearsal.awaited_trip(self, supply: Supply) -> Text {
+  match supply {
+    :claimed_boat(trip, _) => trip
+    :port(offer) => @unclaimed[offer].trip
+    :deck => panic("the deck gained a section during a wait")
+  }
+}
+
+// Tries each source, in the order that's given at the top of this file.
 fn Rehearsal.supply(edit self, situation: Situation, kind: Kind, position: Int) -> Supply? {
   proved require situation.takes(kind, position)
   claim @follows(old self, situation)
@@ -303,16 +319,24 @@ fn Rehearsal.supply(edit self, situation: Situation, kind: Kind, position: Int) 
   @take_from_deck(kind, is_spare: false)
     else @dig(kind, is_spare: false, due_by: position)
     else @ship(situation, kind, position)
-    else @dig(kind, is_spare: false, due_by: Int.max_value())
+    else @borrow(kind, is_spare: false)
     else @take_from_deck(kind, is_spare: true)
-    else @dig(kind, is_spare: true, due_by: Int.max_value())
+    else @borrow(kind, is_spare: true)
 }
 
 fn Rehearsal.take_from_deck(edit self, kind: Kind, is_spare: Bool) -> Supply? {
-  if @deck.use_up(kind, is_spare) { Supply {} } else { none }
+  if @deck.use_up(kind, is_spare) { :deck } else { none }
 }
 
-// Takes a section from a claimed boat, and leaves those that lay on top of it on the deck.
+const end_of_any_line = Int.max_value()
+
+// Takes a section from a claimed boat, even one that was loaded for a later position.
+fn Rehearsal.borrow(edit self, kind: Kind, is_spare: Bool) -> Supply? {
+  @dig(kind, is_spare, due_by: end_of_any_line)
+}
+
+// Takes from a claimed boat a section that was loaded for the position `due_by` or an earlier one,
+// and leaves those that lay on top of it on the deck.
 fn Rehearsal.dig(edit self, kind: Kind, is_spare: Bool, due_by: Int) -> Supply? {
   claim identical(@unclaimed, old @unclaimed) and identical(@shipped, old @shipped)
 
@@ -328,7 +352,7 @@ fn Rehearsal.dig(edit self, kind: Kind, is_spare: Bool, due_by: Int) -> Supply? 
     }
 
     lifts.push(voyage.load.lift(slot.stack).number)
-    return Supply { trip: voyage.trip, lifts }
+    return :claimed_boat(voyage.trip, lifts)
   }
 
   none
@@ -377,7 +401,7 @@ fn Rehearsal.ship(edit self, situation: Situation, kind: Kind, position: Int) ->
   for offer, edit voyage in @unclaimed {
     if voyage.arrives <= @time and voyage.load.add(cargo) {
       @shipped[kind] += 1
-      return Supply { trip: voyage.trip, offer }
+      return :port(offer)
     }
   }
 

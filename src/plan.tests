@@ -103,13 +103,13 @@ test "the boat that's loaded furthest is used first, or on a tie the last claime
   lengths = [each(1..=2), each(1..=2), each(1..=2)]
   boats = List.filled_by(3, i => claimed("{i}", 9, "a".repeat(lengths[i]), base: 10 * i))
   chosen = lengths.find_last_where(length => length == lengths.max()) else panic("there's no boat")
-  expect make(situation("aa", claimed: boats), []).next_lifts == [10 * chosen + 1]
+  expect make(situation("aa", claimed: boats), []).advice.lifts == [10 * chosen + 1]
 }
 
 test "the vessel digs for a section only as deep as its deck allows" {
   boats = [claimed("x", 9, "bba")]
   roomy = make(situation("abb", deck_space: 3, claimed: boats), [])
-  expect roomy.first_stop is none and roomy.next_lifts == [1, 2, 3]
+  expect roomy.first_stop is none and roomy.advice.lifts == [1, 2, 3]
 
   expect make(situation("abb", claimed: boats), []).first_stop?.cause == :buried
   expect numbers(make(situation("abb", claimed: boats), [offer("y", 9)])) == [[100]]
@@ -130,8 +130,8 @@ test "a finished line needs nothing" {
 }
 
 fn advice(given: Situation) -> (List<Number>, List<Number>) {
-  plan = make(given, [])
-  (plan.next_lifts, plan.next_spare_lifts)
+  Advice { lifts, spare_lifts } = make(given, []).advice
+  (lifts, spare_lifts)
 }
 
 test "spares are lifted lowest first, while there's room beside the section to be laid" {
@@ -468,7 +468,7 @@ test "no advised lift changes an offer's load or the stop" (world: World) {
   var now = world.situation()
   offers = world.sorted_offers()
   before = make(now, offers)
-  for number in before.next_lifts + before.next_spare_lifts {
+  for number in before.advice.lifts + before.advice.spare_lifts {
     if now.is_at_sea(number) { break }
     now.lift(number)
     after = make(now, offers)
@@ -483,9 +483,9 @@ test "there's no advice while an offer has the next section, and offers change i
   plan = make(given, world.sorted_offers())
   offered = plan.unclaimed.flat_map(voyage => voyage.load.cargo())
   if offered.any(cargo => cargo.position == given.next_position) {
-    expect plan.next_lifts.is_empty() and plan.next_spare_lifts.is_empty()
+    expect plan.advice.lifts.is_empty() and plan.advice.spare_lifts.is_empty()
   } else {
-    expect (plan.next_lifts, plan.next_spare_lifts) == advice(given)
+    expect (plan.advice.lifts, plan.advice.spare_lifts) == advice(given)
   }
 }
 
