@@ -308,9 +308,7 @@ pub State is saved_state.Stored {
     proved require kept_counts
 
     moves_are_possible = sections.all_changes(before.sections, ((project, _), old_row, new_row) => {
-      reader = private_rows.read_as(project)
-      if new_row is none { return old_row?.read(reader)?.place == :port }
-      is_possible_change(old_row?.read(reader), new_row?.read(reader))
+      is_possible_change(old_row, new_row, private_rows.read_as(project))
     })
 
     tx.guard_rule(
@@ -536,10 +534,19 @@ fn laid_kind(row: Private<Section>?, reader: Reader) -> Kind? {
   kind
 }
 
-fn is_possible_change(before: Section?, after: Section?) -> Bool {
-  now = after else return false
-  was = before else return now.place is :port
-  was.kind == now.kind and (was.place == now.place or is_possible_move(was.place, now.place))
+fn is_possible_change(
+  old_row: Private<Section>?,
+  new_row: Private<Section>?,
+  reader: Reader,
+) -> Bool {
+  match (old_row?.read(reader), new_row?.read(reader)) {
+    (none, some(now)) => now.place is :port
+    (some(was), some(now)) =>
+      was.kind == now.kind and (was.place == now.place or is_possible_move(was.place, now.place))
+    // A row that's still there, but can't be read, has been given to another project.
+    (some(was), none) => was.place is :port and new_row is none
+    (none, none) => false
+  }
 }
 
 pub fn State.project(self, reader: Reader) -> Project {

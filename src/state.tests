@@ -137,6 +137,12 @@ test "a section is removed only from port, and only moves as pipe can" {
   expect broken_by("sue", state => put_section(edit state, 1, :port, kind: 1))
     .contains("moves as pipe can")
 
+  given_away = Private("q", Section { kind: 0, place: :port })
+  for number in [1, 9] {
+    expect broken_by("sue", state => state.sections.put(("p", number), given_away))
+      .contains("moves as pipe can")
+  }
+
   var one_laid = example()
   put_laid(edit one_laid, 3, 1)
   for number in 2..=5 {
