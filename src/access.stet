@@ -198,6 +198,7 @@ pub fn Viewer.add_trip(self, edit state: State, id: Str, trip: Trip) {
 
 pub fn Viewer.save_trip(self, edit state: State, id: Str, trip: Trip) {
   claim state.sailing_at(@project_id(), id) == trip.sailing
+  claim state.trips.row((@project_id(), id))?.owner == @project_id()
   claim state.trips.differs_only_at((old state).trips, (@project_id(), id))
 
   state.trips.put((@project_id(), id), Private(@project_id(), trip))

@@ -54,6 +54,16 @@ pub fn lift(edit state: State, viewer: Viewer, id: Str, stack: Size) {
     state.only_moved_since(old state, viewer.project_id(), :boat(id), :deck)
   }
 
+  // No other trip changes, and this one either ends or keeps its captain and stays where it is.
+  claim state.trips.differs_only_at((old state).trips, (viewer.project_id(), id))
+  claim if succeeds and state.trips.row((viewer.project_id(), id)) is not none {
+    (old state).sailing_at(viewer.project_id(), id) is some(was)
+      and state.trips.row((viewer.project_id(), id))?.owner == viewer.project_id()
+      and state.sailing_at(viewer.project_id(), id) is some(now)
+      and now.captain == was.captain
+      and now.is_alongside == was.is_alongside
+  }
+
   trip = viewer.trip(state, id)
   var sailing = trip.sailing else panic("nobody claimed the trip")
   Cargo { number, is_spare, .. } = sailing.load.lift(stack)

@@ -1,5 +1,6 @@
-// The terms in which claims speak of the stored data. None of this runs. The end of `State.rules`
-// has every route proved to keep the facts that `new_state_is_valid` lists.
+// The terms in which claims speak of the stored data. None of this runs. The data is sound if
+// it has the facts that `new_state_is_valid` lists, and state_rules.stet has every route proved to
+// keep those.
 part of state
 
 // What a claim finds in a row, whoever owns it.
