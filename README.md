@@ -59,6 +59,10 @@ Anyone who can reach the server can sign up, and accounts have no cap and are ne
 **sign-ups can slowly fill a server that's open to strangers.** One address can make 600 accounts an
 hour, which could fill 256 MB in under two days, and more addresses would be quicker.
 
+**One of the crew can fill the memory too,** by making many writes that each have a new
+`Idempotency-Key`. Another project's reports may then get 507 if they have such a key, and a repeat
+may get 409 `already_done` in place of its first reply.
+
 The log warns when half of the limit is used. At three quarters, memory has run out for every
 project. Writes that add data, such as a vessel's lay or rejection, get 507 and aren't saved. Large
 requests, such as a long line's forecast, may get 503 or 500, and soon nobody can sign in. Nothing
@@ -138,11 +142,36 @@ something of a project where the caller has since lost the job. Lists of project
 replacements take `?limit=`, and `?from=` with the `next` of the page before.
 
 ## Limits
-- **Crew.** An appointment needs no consent, and nobody can leave by themselves. So any
-  superintendent can put their project in your list.
-- **Projects** are never removed, and an account can create 20 in its life.
+**Accounts and projects**
+- **A password can't be changed or reset.** Appoint a second superintendent, or a project whose only
+  one loses their password can't be managed again.
+- **A token ends 30 days after its login,** even if it's used every day. An account has at most 20,
+  so one more login ends the token that has gone unused for longest.
+- **An appointment needs no consent,** and nobody can leave by themselves. So any superintendent can
+  put their project in your list.
+- **Projects are never removed,** and an account can create 20 in its life.
 - **Projects know nothing of each other,** so a captain can hold a full load in each. The
   superintendent has to see to it that a boat isn't working for two at once.
+- **Sizes are limited.** A project has at most 50 types, a line of 100,000, 200,000 sections (5,000 in
+  a request), 200 crew, 40 trips at once, a deck of 1,000 and a day for each section. Times are within
+  ten years of now.
+
+**Boats and reports**
+- **Only the superintendent posts trips,** so a captain can't offer one.
+- **A stack limit is a number of stacks and a height,** of at most 40 and 15. There's no way to say
+  that one type can't lie on another, and all sections of a type weigh the same.
+- **A boat lies alongside until it's empty or sent back.** The plan sets no limit on that wait.
+- **A claimed load isn't restacked.** After a delay or a rejection, a section may lie beneath one
+  that's now needed later, and a smaller deck may lack the room to dig for it. Release the trip and
+  claim it again for a new load. If the boat is alongside, releasing ends its trip, so post another.
+- **A release takes effect on the captain's word.** Its sections count as in port at once, wherever
+  they really are, and another captain can claim them.
+- **An arrival can't be taken back once the boat's last section has been lifted,** since that ends
+  its trip.
+- **A lay can't be taken back.** A section that was reported laid by mistake, or that fails a test
+  afterwards, can't be rejected or returned.
+
+**The plan**
 - **The plan isn't always the best possible.** It goes a position at a time and never looks back, so
   it can foretell a stop that other lifts or loads would avoid. If the first of two boats takes a
   light section, a heavy one may then fit on neither.
@@ -150,21 +179,13 @@ replacements take `?limit=`, and `?from=` with the `next` of the page before.
   the advice to another boat, and leave a section that's needed later `buried`, though `first_stop` was
   null. That's likeliest on a small deck. Read the forecast again after an arrival or a slip in pace.
   The way out is to lift what's in the way, and return it.
-- **A claimed load isn't restacked.** After a delay or a rejection, a section may lie beneath one
-  that's now needed later, and a smaller deck may lack the room to dig for it. Release the trip and
-  claim it again for a new load. If the boat is alongside, releasing ends its trip, so post another.
+- **A deck that's full of the wrong type empties the open loads,** until the vessel returns something.
+  Meanwhile the forecast says `deck_full`, and a claim gets 409 `nothing_to_carry`.
 - **A forecast is for the figures of its time.** A new pace, start or deck can bring the stop forward,
   so read it again after a change.
 - **Spares take room,** on boats and on deck, and don't give way to sections for later positions. So
   setting a count can bring a stop forward. So can laying a spare, since its replacement may push a
   section off an open trip. `first_stop` goes by the open loads as they are now.
-- **Only the superintendent posts trips,** so a captain can't offer one.
-- **A stack limit is a number of stacks and a height,** of at most 40 and 15. There's no way to say
-  that one type can't lie on another, and all sections of a type weigh the same.
-- **A boat lies alongside until it's empty or sent back.** The plan sets no limit on that wait.
-- **Sizes.** A project has at most 50 types, a line of 100,000, 200,000 sections (5,000 in a request),
-  200 crew, 40 trips at once, a deck of 1,000 and a day for each section. Times are within ten years
-  of now.
 
 ## How sure it is
 The proofs say what can never happen, and not that a good request is accepted. They cover the loads
